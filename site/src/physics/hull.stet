@@ -2,7 +2,7 @@
 import ./geometry { Point, Polygon }
 
 // The ship keeps the same section for this many meters.
-pub const length = 40
+pub const ship_length = 40
 
 // These are in decimeters. Within these limits, every hull is convex and has room for the cargo.
 pub type Width = Int where 80 <= it <= 160

@@ -1,0 +1,93 @@
+// How a ship floats at one angle of heel: its waterline, and the two forces on it.
+import ./geometry { Point, Polygon }
+import ./hull { Hull, ship_length }
+import ./ship { Ship }
+import ./verdict { Heel, Verdict, toward_upright, verdict_for }
+import ./waterline { Outline }
+
+const sea_kilograms_per_cubic_meter = 1025
+
+// The area of the section, in square microns, that displaces a tonne of seawater.
+const area_per_tonne = waterline.square_meter * 1000 / (ship_length * sea_kilograms_per_cubic_meter)
+
+// In millimeters. Both centers are within 20 m of the keel.
+pub type Gap = Int where -40_000 <= it <= 40_000
+
+// Positions are on the heeled ship, with its keel at the origin.
+pub type Stance {
+  pub readonly heel: Heel,
+  pub readonly weight: Int,
+  pub readonly displaced: Int,
+  pub readonly sea_level: F64,
+  pub readonly submerged: Polygon,
+  pub readonly gravity: Point,
+  pub readonly buoyancy: Point,
+  // How far gravity acts to the right of buoyancy.
+  pub readonly gap: Gap,
+}
+  claim @displaced == @weight and 0 < @weight <= 10_000
+  claim if @gap > 0 { @gravity.x > @buoyancy.x }
+  claim if @gap < 0 { @gravity.x < @buoyancy.x }
+
+// To the nearest tonne, which is how the page shows it.
+fn tonnes_displaced_by(area: Int) -> Int { (area + area_per_tonne / 2) / area_per_tonne }
+
+// What the hull displaces when all of it is under water.
+pub fn capacity(hull: Hull) -> Int { tonnes_displaced_by(Outline(hull.section()).area()) }
+
+// Returns none if the ship sinks. One with nothing to spare has its deck awash, and counts as sunk.
+pub fn float(ship: Ship, heel: Heel) -> Stance? {
+  claim (result is none) == (ship.weight() >= capacity(ship.hull))
+  claim if result is some(stance) { stance.displaced == ship.weight() and stance.heel == heel }
+
+  weight = ship.weight()
+  if weight >= capacity(ship.hull) { return none }
+
+  section = ship.hull.section().turned(heel)
+  outline = Outline(section)
+  level = outline.level_holding(weight * area_per_tonne) else panic("heeling keeps a hull's area")
+  displaced = tonnes_displaced_by(outline.area_below(level))
+  sea_level = waterline.meters(level)
+  submerged = section.below(sea_level)
+  buoyancy = submerged.centroid() else panic("a ship that has weight is partly under water")
+  gravity = ship.center_of_gravity(heel).turned(heel)
+  gap = gap_between(gravity.x, buoyancy.x)
+  Stance { heel, weight, displaced, sea_level, submerged, gravity, buoyancy, gap }
+}
+
+fn gap_between(gravity_x: F64, buoyancy_x: F64) -> Gap {
+  require gravity_x.abs() <= 20.0, buoyancy_x.abs() <= 20.0
+  claim if result > 0 { gravity_x > buoyancy_x }
+  claim if result < 0 { gravity_x < buoyancy_x }
+  claim (F64(result) - (gravity_x - buoyancy_x) * 1000.0).abs() <= 0.501
+
+  ((gravity_x - buoyancy_x) * 1000.0).round().to_int() else panic("both are finite")
+}
+
+// In tonne-millimeters. It's positive when it turns the ship clockwise.
+pub fn Stance.turning_force(self) -> Int { @weight * @gap }
+
+// The lever that naval architects call GZ, in millimeters. It's negative when it capsizes the ship.
+pub fn Stance.righting_arm(self) -> Int { toward_upright(@heel, @gap) }
+
+pub fn Stance.verdict(self) -> Verdict {
+  claim (result == :righting)
+    == ((@heel > 0.0 and @turning_force() < 0) or (@heel < 0.0 and @turning_force() > 0))
+  claim (result == :balanced) == (@turning_force() == 0)
+  claim (result == :righting) == (@righting_arm() > 0)
+  claim (result == :capsizing) == (@righting_arm() < 0)
+
+  // A ship is never said to be righting while its weight hangs on the low side of its buoyancy.
+  claim if result == :righting and @heel >= 0.0 { @gravity.x < @buoyancy.x }
+  claim if result == :righting and @heel <= 0.0 { @gravity.x > @buoyancy.x }
+
+  verdict_for(@heel, @turning_force())
+}
+
+// The height of the metacenter above the center of gravity, in meters, which is GM in the books. It
+// comes from the slope of the righting arm at upright, so it allows for loose water.
+pub fn metacentric_height(ship: Ship) -> F64? {
+  small_heel = 0.1
+  stance = try float(ship, small_heel)
+  (stance.buoyancy.x - stance.gravity.x) / small_heel.to_radians().sin()
+}

@@ -1,0 +1,97 @@
+import ./tank { Tank }
+
+type Degrees = Int where -180 <= it <= 180
+
+// This weighs 1,640 t, which is 40 square meters of seawater, so it floats 4 m deep.
+const box = Hull { deck_width: 100, bottom_width: 100, depth: 80 }
+const barge = Ship { hull: box, cargo: 840 }
+const barge_gravity = (800.0 * 4.4 + 840.0 * 1.4) / 1640.0
+
+fn afloat(ship: Ship, heel: Heel) -> Stance { float(ship, heel) else panic("it sank") }
+
+test "an upright barge floats at its draft, with buoyancy halfway down" {
+  stance = afloat(barge, 0.0)
+  expect stance.sea_level.is_near(4.0, 1e-5)
+  expect (stance.buoyancy - Point { y: 2.0 }).length() < 1e-5
+  expect (stance.displaced, stance.gap, stance.verdict()) == (1640, 0, :balanced)
+}
+
+test "until its deck is wet, a barge follows the wall-sided formula" (degrees: Degrees) {
+  heel = F64(degrees % 39)
+  angle = heel.abs().to_radians()
+  radius = 10.0 * 10.0 / (12.0 * 4.0)
+  arm = angle.sin() * (2.0 + radius - barge_gravity + radius * angle.tan().powi(2) / 2.0)
+  expect F64(afloat(barge, heel).righting_arm()).is_near(arm * 1000.0, 0.51)
+}
+
+test "on its side, a barge's arm is from its center of gravity to half of its depth" {
+  expect afloat(barge, 90.0).righting_arm() == 1137
+  expect afloat(barge, 90.0).turning_force() == -1137 * 1640
+  expect afloat(Ship { ..barge, lift: 50 }, 90.0).righting_arm() == -1424
+}
+
+test "GM is KB + BM - KG" {
+  expected = 2.0 + 100.0 / 48.0 - barge_gravity
+  expect (metacentric_height(barge) else 0.0).is_near(expected, 1e-4)
+}
+
+test "loose water takes the free surface correction off GM" (dividers: tank.Dividers) {
+  ice = Ship { ..barge, tank: Tank { is_frozen: true } }
+  water = Ship { ..barge, tank: Tank { dividers } }
+  correction = 40.0 * 9.4.powi(3) / 12.0 / 2110.0 / F64(dividers + 1).powi(2)
+  loss = (metacentric_height(ice) else 0.0) - (metacentric_height(water) else 0.0)
+  expect loss.is_near(correction, 1e-3)
+}
+
+test "a barge floats with a tonne to spare at every angle, and sinks without it" {
+  expect capacity(box) == 3280
+  for degrees in -180..=180 {
+    expect afloat(Ship { ..barge, cargo: 2479 }, F64(degrees)).displaced == 3279
+    expect float(Ship { ..barge, cargo: 2480 }, F64(degrees)) is none
+  }
+}
+
+test "any hull floats with its last tonne to spare" (hull: Hull, heel: Heel) {
+  cargo = min(capacity(hull) - 801, 3000)
+  expect float(Ship { hull, cargo }, heel) is not none
+}
+
+test "the submerged part, as it's drawn, displaces the ship's weight" (ship: Ship, heel: Heel) {
+  stance = float(ship, heel) else return
+  expect (stance.submerged.area() * 40.0 * 1.025).is_near(F64(ship.weight()), 0.01)
+}
+
+test "a ship rights itself as strongly from the left as from the right" (ship: Ship, heel: Heel) {
+  right = float(ship, heel) else return
+  expect (right.righting_arm() - afloat(ship, -heel).righting_arm()).abs() <= 1
+}
+
+test "every ship is balanced when it's upright, and when it's upside down" (ship: Ship) {
+  if float(ship, 0.0) is none { return }
+  expect [-180.0, 0.0, 180.0].all(heel => afloat(ship, heel).verdict() == :balanced)
+}
+
+// This knows nothing of centroids. It adds up the sea's pressure on short pieces of the plating,
+// and returns the lift in tonnes and where it acts.
+fn lift_from_pressure(section: Polygon, sea_level: F64) -> (F64, F64) {
+  pieces = 400
+  var lift = 0.0, moment = 0.0
+  for (from, to) in section.sides() {
+    step = (to - from) / F64(pieces)
+    for piece in 0..pieces {
+      middle = from + step * (F64(piece) + 0.5)
+      pressure = max(sea_level - middle.y, 0.0) * 1.025 * 40.0
+      lift += pressure * step.x
+      moment += pressure * (middle.x * step.x + middle.y * step.y)
+    }
+  }
+
+  (lift, moment / lift)
+}
+
+test "buoyancy agrees with the sea's pressure on the plating" (ship: Ship, degrees: Degrees) {
+  stance = float(ship, F64(degrees)) else return
+  (lift, x) = lift_from_pressure(ship.hull.section().turned(F64(degrees)), stance.sea_level)
+  expect lift.is_near(F64(ship.weight()), 0.1)
+  expect x.is_near(stance.buoyancy.x, 0.001)
+}

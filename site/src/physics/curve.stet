@@ -1,0 +1,85 @@
+// The curve of righting arms, and what it says about where a ship stops recovering.
+import ./ship { Ship }
+import ./stance { Stance, float }
+
+pub type Degrees = Int where 0 <= it <= 180
+
+// A stance for each whole degree from upright to upside down.
+pub type Curve { pub readonly stances: List<Stance> } where stances.size == 181
+
+// The first run of whole degrees at which the ship rights itself. `limit` is just past its end, and
+// is what naval architects call the angle of vanishing stability.
+pub data Range { first: Degrees, limit: Degrees }
+
+pub type Outlook =
+  | sinks
+  | overturns
+  // It won't stand upright, but leans at the start of the range.
+  | lolls(Range)
+  | recovers_until(Degrees)
+  | always_recovers
+
+// Returns none if the ship sinks.
+pub fn curve_of(ship: Ship) -> Curve? {
+  var stances = List<Stance>()
+  for degrees in 0..=180 { stances.push(try float(ship, F64(degrees))) }
+  Curve { stances }
+}
+
+// In millimeters.
+pub fn Curve.arms(self) -> List<Int> { @stances.map(stance => stance.righting_arm()) }
+
+// The angle of the longest righting arm, or none if the ship never rights itself.
+pub fn Curve.peak(self) -> Degrees? {
+  arms = @arms()
+  longest = try arms.max()
+  if longest <= 0 { return none }
+  Degrees.of(try arms.find(longest))
+}
+
+fn range_of(arms: [Int]) -> Range? {
+  require arms.size == 181
+  claim (result is none) == (every degrees in 0..180 { arms[degrees] <= 0 })
+  claim if result is some(range) {
+    range.first < range.limit
+      and (every degrees in 0..range.first { arms[degrees] <= 0 })
+      and (every degrees in range.first..range.limit { arms[degrees] > 0 })
+      and (range.limit == 180 or arms[range.limit] <= 0)
+  }
+
+  first = try arms[..180].find_where(arm => arm > 0)
+  var limit = first + 1
+  while limit < 180 and arms[limit] > 0 { limit += 1 }
+  Range { first, limit }
+}
+
+fn outlook_for(arms: [Int]) -> Outlook {
+  require arms.size == 181
+
+  // Nobody is told that a ship recovers from an angle at which it's capsizing.
+  claim if result is :recovers_until(limit) {
+    arms[limit] <= 0 and every degrees in 0..limit { arms[degrees] >= 0 }
+  }
+
+  claim if result is :always_recovers {
+    every degrees in 0..180 { arms[degrees] >= 0 }
+  }
+
+  range = range_of(arms) else return :overturns
+  if arms[..range.first].any(arm => arm < 0) { return :lolls(range) }
+  if range.limit == 180 { :always_recovers } else { :recovers_until(range.limit) }
+}
+
+pub fn outlook_of(curve: Curve?) -> Outlook {
+  if curve is some(afloat) { outlook_for(afloat.arms()) } else { :sinks }
+}
+
+// The angle at which the ship stops recovering. It's 0 for one that doesn't recover at all.
+pub fn Outlook.limit(self) -> Degrees {
+  match self {
+    :sinks | :overturns => 0
+    :lolls(range) => range.limit
+    :recovers_until(limit) => limit
+    :always_recovers => 180
+  }
+}

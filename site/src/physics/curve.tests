@@ -1,0 +1,46 @@
+import ./hull { Hull }
+
+const barge = Ship { hull: Hull { deck_width: 100, bottom_width: 100, depth: 80 }, cargo: 840 }
+
+// The arms are positive in these spans of degrees, and negative elsewhere, but for the two ends.
+fn arms_righting_in(spans: [(Int, Int)]) -> List<Int> {
+  List.filled_by(181, degrees => {
+    is_righting = spans.any(((from, to)) => from <= degrees < to)
+    if degrees % 180 == 0 { 0 } else if is_righting { 5 } else { -5 }
+  })
+}
+
+test "each shape of curve has its outlook" {
+  expect outlook_for(arms_righting_in([(1, 64)])) == :recovers_until(64)
+  expect outlook_for(arms_righting_in([(1, 180)])) == :always_recovers
+  expect outlook_for(arms_righting_in([(12, 50)])) == :lolls(Range { first: 12, limit: 50 })
+  expect outlook_for(arms_righting_in([])) == :overturns
+}
+
+test "a second hump doesn't count, since the ship can't get back from it" {
+  expect outlook_for(arms_righting_in([(1, 20), (30, 70)])) == :recovers_until(20)
+}
+
+test "an arm that's too short to measure near upright isn't a loll" {
+  var arms = arms_righting_in([(1, 64)])
+  arms[1] = 0
+  expect outlook_for(arms) == :recovers_until(64)
+}
+
+test "a box with its weight at half of its depth stops recovering on its side" {
+  // The hull's center is at 4.4 m, so cargo of the same weight at 3.6 m brings the whole to 4 m.
+  hull = Hull { deck_width: 140, bottom_width: 140, depth: 80 }
+  expect outlook_of(curve_of(Ship { hull, cargo: 800, lift: 22 })) == :recovers_until(91)
+  expect outlook_of(curve_of(Ship { hull, cargo: 800, lift: 23 })) == :recovers_until(90)
+}
+
+test "an overloaded ship has no curve" {
+  expect outlook_of(curve_of(Ship { ..barge, cargo: 3000 })) == :sinks
+}
+
+test "lifting the cargo never lengthens a righting arm" (ship: Ship) {
+  lifted = curve_of(ship) else return
+  lowered = curve_of(Ship { ..ship, lift: 0 }) else panic("it weighs the same")
+  (lifted_arms, lowered_arms) = (lifted.arms(), lowered.arms())
+  for degrees in 0..=180 { expect lifted_arms[degrees] <= lowered_arms[degrees] }
+}

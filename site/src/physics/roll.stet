@@ -1,0 +1,116 @@
+// How the ship moves from one moment to the next. It's pushed by the same gap that gives the
+// verdict, but its inertia and damping are chosen to be quick to watch.
+import ./geometry { wrapped }
+import ./ship { Ship }
+import ./stance { Gap, float }
+import ./verdict { Heel }
+
+// Speeds are in degrees a second.
+const acceleration_per_millimeter = 0.14
+const damping = 1.0
+const resting_speed = 0.2
+const ripple_speed = 2.0
+const winch_speed = 55.0
+const winch_pause = 0.7
+
+// These make the water in a tank swing about once every second and a half.
+const slop_drag = 0.45
+const slop_stiffness = 18.0
+const slop_damping = 1.6
+const most_slop = 12.0
+
+pub type Seconds = F64 where 0.0 <= it <= 0.05
+
+pub type Motion =
+  | resting
+  | rolling(speed: F64)
+  | held
+  // It's being pulled over to an angle, where it will be let go after a pause.
+  | hauled(to: Heel, pause: F64)
+
+pub type Roll {
+  pub readonly heel: Heel = 0.0,
+  pub readonly motion: Motion = :resting,
+  // How many degrees the water in a tank is from level. That's drawn, but it exerts no force.
+  pub readonly slop: F64 = 0.0,
+  slop_speed: F64 = 0.0,
+}
+
+pub fn Roll.new() -> Roll { Roll { motion: :rolling(0.0) } }
+
+pub fn Roll.is_still(self) -> Bool { @motion is :resting | :held and @slop == 0.0 }
+
+pub fn Roll.hold_at(edit self, degrees: F64) {
+  @turn_to(degrees)
+  @motion = :held
+}
+
+pub fn Roll.let_go(edit self) { @motion = :rolling(0.0) }
+
+pub fn Roll.haul_to(edit self, heel: Heel) { @motion = :hauled(heel, winch_pause) }
+
+// Call this when the ship has changed, since it may no longer be in balance.
+pub fn Roll.disturb(edit self) {
+  if @motion is :resting { @let_go() }
+}
+
+pub fn Roll.advance(edit self, ship: Ship, seconds: Seconds) {
+  match @motion {
+    :resting | :held => {}
+    :rolling(speed) => @swing(ship, speed, seconds)
+    :hauled(to, pause) => @winch(to, pause, seconds)
+  }
+
+  @settle_slop(seconds)
+}
+
+fn Roll.turn_to(edit self, degrees: F64) {
+  @slop = (@slop - slop_drag * wrapped(degrees - @heel)).clamp(-most_slop, most_slop)
+  @heel = wrapped(degrees)
+}
+
+fn Roll.swing(edit self, ship: Ship, speed: F64, seconds: Seconds) {
+  gap = gap_at(ship, @heel)
+  if gap == 0 and speed.abs() < resting_speed {
+    @motion = motion_from_balance(ship, @heel)
+    return
+  }
+
+  new_speed = speed + (acceleration_per_millimeter * F64(gap) - damping * speed) * seconds
+  @turn_to(@heel + new_speed * seconds)
+  @motion = :rolling(new_speed)
+}
+
+// Nothing turns a ship that's sinking.
+fn gap_at(ship: Ship, degrees: F64) -> Gap { float(ship, wrapped(degrees))?.gap else 0 }
+
+// No sea is perfectly calm, so a ship that's balanced like a pencil on its point falls over. If it
+// could fall either way it falls outward, since it doesn't recover from its limit.
+fn motion_from_balance(ship: Ship, heel: Heel) -> Motion {
+  outward = if heel < 0.0 { -1.0 } else { 1.0 }
+  for way in [outward, -outward] {
+    if F64(gap_at(ship, heel + way)) * way > 0.0 { return :rolling(way * ripple_speed) }
+  }
+
+  :resting
+}
+
+fn Roll.winch(edit self, to: Heel, pause: F64, seconds: Seconds) {
+  step = winch_speed * seconds
+  if @heel != to {
+    @turn_to(to.clamp(@heel - step, @heel + step))
+  } else if pause > seconds {
+    @motion = :hauled(to, pause - seconds)
+  } else {
+    @let_go()
+  }
+}
+
+fn Roll.settle_slop(edit self, seconds: Seconds) {
+  @slop_speed -= (slop_stiffness * @slop + slop_damping * @slop_speed) * seconds
+  @slop += @slop_speed * seconds
+  if @slop.abs() < 0.05 and @slop_speed.abs() < 0.2 {
+    @slop = 0.0
+    @slop_speed = 0.0
+  }
+}

@@ -1,0 +1,73 @@
+import ./curve { curve_of, outlook_of }
+import ./hull { Hull }
+
+const coaster = Hull { deck_width: 130, bottom_width: 120, depth: 70, rise: 5, rounding: 20 }
+
+// This one stops recovering at 76°.
+const laden = Ship { hull: coaster, cargo: 900, lift: 30 }
+
+fn run(edit roll: Roll, ship: Ship, seconds: Int) {
+  for _ in 0..seconds * 20 { roll.advance(ship, 0.05) }
+}
+
+fn released(ship: Ship, heel: F64) -> Roll {
+  var roll = Roll()
+  roll.hold_at(heel)
+  roll.let_go()
+  run(edit roll, ship, 60)
+  roll
+}
+
+test "a ship comes back from just inside its limit, and turns over from just outside it" {
+  for side in [-1.0, 1.0] {
+    (inside, outside) = (released(laden, 75.0 * side), released(laden, 76.0 * side))
+    expect inside.is_still() and inside.heel.abs() < 0.1
+    expect outside.is_still() and outside.heel.abs() > 179.9
+  }
+}
+
+test "a top-heavy ship falls from upright by itself, and lolls" {
+  top_heavy = Ship { hull: coaster, cargo: 900, lift: 64 }
+  :lolls(range) = outlook_of(curve_of(top_heavy)) else panic("it should loll")
+  roll = released(top_heavy, 0.0)
+  expect roll.is_still() and roll.heel.is_near(F64(range.first), 1.0)
+}
+
+test "a held ship stays where it's put, even when it changes" {
+  var roll = Roll()
+  roll.hold_at(200.0)
+  roll.disturb()
+  run(edit roll, laden, 10)
+  expect roll.is_still() and roll.heel == -160.0
+}
+
+test "a hauled ship reaches its angle, waits, and is let go" {
+  var roll = Roll()
+  roll.haul_to(40.0)
+  run(edit roll, laden, 1)
+  expect roll.heel == 40.0
+  run(edit roll, laden, 1)
+  expect roll.motion is :rolling(_) and roll.heel < 40.0
+}
+
+test "a ship that's let go starts to turn the way that its verdict says" (ship: Ship, heel: Heel) {
+  stance = float(ship, heel) else return
+  var roll = Roll { heel }
+  roll.let_go()
+  roll.advance(ship, 0.01)
+  match stance.verdict() {
+    :righting => expect roll.heel.abs() < heel.abs()
+    :capsizing => expect roll.heel.abs() > heel.abs()
+    :balanced => expect roll.heel == heel
+  }
+}
+
+test "a ship that's let go inside its limit never passes it" (ship: Ship) {
+  :recovers_until(limit) = outlook_of(curve_of(ship)) else return
+  var roll = Roll { heel: F64(limit - 1) }
+  roll.let_go()
+  for _ in 0..200 {
+    roll.advance(ship, 0.05)
+    expect roll.heel.abs() < F64(limit)
+  }
+}

@@ -1,0 +1,31 @@
+// Turns meters into the scene's own units, in which the sea is at y = 0 and y grows downward.
+import ../physics/geometry { Point, Polygon }
+import ../physics/hull { in_meters }
+import ../physics/ship { Ship }
+import ../physics/stance { Stance }
+
+pub const units_per_meter = 20.0
+
+// This much is always in view. A frame of another shape shows more sea and sky around it.
+pub const width = 440.0
+pub const height = 370.0
+pub const sky_height = 200.0
+
+pub fn in_units(point: Point) -> Point { Point { x: point.x, y: -point.y } * units_per_meter }
+
+pub fn pair(point: Point) -> Text { "{point.x.to_fixed(2)},{point.y.to_fixed(2)}" }
+
+pub fn points(polygon: Polygon) -> Text {
+  polygon.corners.map(corner => pair(in_units(corner))).join(" ")
+}
+
+// The camera follows the middle of the hull sideways, so the ship turns about that point.
+pub fn middle_of(ship: Ship) -> Point { Point { y: in_meters(ship.hull.depth) / 2.0 } }
+
+// Where the keel is. A ship that's sinking starts with its highest corner at the surface.
+pub fn keel_position(ship: Ship, heel: F64, afloat: Stance?) -> Point {
+  sea_level = afloat?.sea_level
+    else ship.hull.section().turned(heel).corners.map(corner => corner.y).max()
+    else 0.0
+  -in_units(Point { x: middle_of(ship).turned(heel).x, y: sea_level })
+}

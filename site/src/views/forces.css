@@ -1,0 +1,11 @@
+.submerged { fill: light-dark(#bfe0f7, #23507e) }
+
+.weight { --force: var(--weight) }
+.buoyancy { --force: var(--buoyancy) }
+.arrow, circle, rect { fill: var(--force); stroke: var(--halo); stroke-width: 1.6; paint-order: stroke }
+text { fill: var(--halo); font-weight: 700; text-anchor: middle; dominant-baseline: central }
+.letter { font-size: 9.5px }
+.label { font-size: 11.5px }
+
+.plumb-line { stroke: var(--buoyancy); stroke-width: 1.5; stroke-dasharray: 3 2.5 }
+.gap { stroke: var(--verdict); stroke-width: 6 }

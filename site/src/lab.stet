@@ -1,5 +1,7 @@
 // The page's state, and all that changes it.
 import ./lesson/bench { Bench }
+import ./lesson/drag { Drag }
+import ./physics/geometry { Point }
 import ./physics/hull { Hull }
 import ./physics/ship { Ship }
 import ./physics/stance { float }
@@ -11,11 +13,15 @@ var bench = Bench(Ship { hull: coaster, cargo: 900, lift: 30 })
 pub live ship = @bench.ship
 pub live roll = @bench.roll
 pub live heel = @roll.heel
+pub live is_dragging = @bench.drag is not none
 pub live stance = float(@ship, @heel)
 
 pub fn hold_at(degrees: F64) { @bench.hold_at(degrees) }
 pub fn let_go() { @bench.let_go() }
 pub fn stand_upright() { @bench.stand_upright() }
+pub fn grab(take drag: Drag) { @bench.grab(drag) }
+pub fn drag_to(pointer: Int, point: Point) { @bench.drag_to(pointer, point) }
+pub fn release(pointer: Int) { @bench.release(pointer) }
 
 task keep_moving {
   run while not @roll.is_still()

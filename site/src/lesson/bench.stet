@@ -1,8 +1,10 @@
 // One passage's experiment: its ship, and what the reader has done with it.
+import ../physics/geometry { Point }
 import ../physics/roll { Roll, Seconds }
 import ../physics/ship { Ship }
+import ./drag { Drag }
 
-pub type Bench { pub readonly ship: Ship, pub readonly roll: Roll }
+pub type Bench { pub readonly ship: Ship, pub readonly roll: Roll, pub readonly drag: Drag? = none }
 
 pub fn Bench.new(ship: Ship) -> Bench { Bench { ship, roll: Roll() } }
 
@@ -13,3 +15,24 @@ pub fn Bench.let_go(edit self) { @roll.let_go() }
 pub fn Bench.stand_upright(edit self) { @roll = Roll() }
 
 pub fn Bench.advance(edit self, seconds: Seconds) { @roll.advance(@ship, seconds) }
+
+// A second finger takes over from the first.
+pub fn Bench.grab(edit self, take drag: Drag) {
+  @drag = drag
+  @hold_at(@roll.heel)
+}
+
+pub fn Bench.drag_to(edit self, pointer: Int, point: Point) {
+  drag = @drag else return
+  if drag.pointer != pointer { return }
+
+  @hold_at(@roll.heel + drag.turn_to(point))
+  @drag = Drag { ..drag, last: point }
+}
+
+pub fn Bench.release(edit self, pointer: Int) {
+  if @drag?.pointer != pointer { return }
+
+  @drag = none
+  @let_go()
+}

@@ -13,6 +13,16 @@ pub const sky_height = 200.0
 
 pub fn in_units(point: Point) -> Point { Point { x: point.x, y: -point.y } * units_per_meter }
 
+pub fn in_world(units: Point) -> Point { Point { x: units.x, y: -units.y } / units_per_meter }
+
+// The point in the scene, in meters, that's under the pointer. The browser centers the view in its
+// frame, and makes it as large as will fit.
+pub fn point_under(event: PointerEvent) -> Point {
+  scale = max(min(event.width / width, event.height / height), 0.01)
+  from_center = Point { x: event.x - event.width / 2.0, y: event.y - event.height / 2.0 } / scale
+  in_world(from_center + Point { y: height / 2.0 - sky_height })
+}
+
 pub fn pair(point: Point) -> Text { "{point.x.to_fixed(2)},{point.y.to_fixed(2)}" }
 
 pub fn points(polygon: Polygon) -> Text {

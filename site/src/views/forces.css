@@ -1,4 +1,4 @@
-.submerged { fill: light-dark(#bfe0f7, #23507e) }
+.hatch { stroke: var(--buoyancy); stroke-width: 2.2; opacity: 0.26 }
 
 .weight { --force: var(--weight) }
 .buoyancy { --force: var(--buoyancy) }
@@ -7,5 +7,5 @@ text { fill: var(--halo); font-weight: 700; text-anchor: middle; dominant-baseli
 .letter { font-size: 9.5px }
 .label { font-size: 11.5px }
 
-.plumb-line { stroke: var(--buoyancy); stroke-width: 1.5; stroke-dasharray: 3 2.5 }
+.plumb-line { stroke: var(--force); stroke-width: 1.5; stroke-dasharray: 3 2.5 }
 .gap { stroke: var(--verdict); stroke-width: 6 }

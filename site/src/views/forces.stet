@@ -6,21 +6,33 @@ import ./camera { in_units, pair, points }
 
 const arrow_length = 84.0
 
+// It's hatched so that it doesn't look like water inside the ship.
 pub view Submerged(stance: Stance) {
-  <polygon class="submerged" points={points(stance.submerged)}/>
+  <pattern
+    id="hatch"
+    width="7"
+    height="7"
+    patternUnits="userSpaceOnUse"
+    patternTransform="rotate(45)"
+  >
+    <path class="hatch" d="M 3.5 0 V 7"/>
+  </pattern>
+  <polygon class="submerged" fill="url(#hatch)" points={points(stance.submerged)}/>
 }
 
 pub view Forces(stance: Stance) {
   live gravity = in_units(stance.gravity)
   live buoyancy = in_units(stance.buoyancy)
+  live between = (@gravity.y + @buoyancy.y) / 2.0
 
-  <path class="plumb-line" d="M {pair(@buoyancy)} V {@gravity.y}"/>
+  <path class="plumb-line weight" d="M {pair(@gravity)} V {@between}"/>
+  <path class="plumb-line buoyancy" d="M {pair(@buoyancy)} V {@between}"/>
   <line
     class="gap {stance.verdict().name}"
     x1={@gravity.x}
-    y1={@gravity.y}
+    y1={@between}
     x2={@buoyancy.x}
-    y2={@gravity.y}
+    y2={@between}
   />
   <g class="force buoyancy" transform="translate({pair(@buoyancy)})">
     <Force letter="B" label="Buoyancy {wording.tonnes(stance.displaced)}" tail_side={1.0}/>

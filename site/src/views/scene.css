@@ -1,6 +1,16 @@
 .scene { position: relative; overflow: hidden; min-height: 0 }
 
-svg { position: absolute; inset: 0; width: 100%; height: 100%; user-select: none }
+#scene {
+  position: absolute;
+  inset: 0;
+  width: 100%;
+  height: 100%;
+  cursor: grab;
+  touch-action: none;
+  user-select: none;
+}
+
+#scene.dragging { cursor: grabbing }
 
 .waterline { stroke: light-dark(#1f6f9c, #7fb8dc); stroke-width: 1; opacity: 0.7 }
 
@@ -15,4 +25,10 @@ svg { position: absolute; inset: 0; width: 100%; height: 100%; user-select: none
   pointer-events: none;
 }
 
-.verdict strong { color: var(--verdict); font: 700 1.75rem/1.2 var(--font-heading) }
+.verdict strong {
+  display: flex;
+  align-items: center;
+  gap: 0.3em;
+  color: var(--verdict);
+  font: 700 1.9em/1.2 var(--font-heading);
+}

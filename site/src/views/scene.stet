@@ -1,5 +1,7 @@
 // The ship in the sea, with the verdict on it.
+import icons { Icon }
 import ../lab
+import ../lesson/drag { Drag }
 import ../lesson/wording
 import ./backdrop { Sea, Sky }
 import ./camera { pair }
@@ -8,6 +10,13 @@ import ./vessel { Cargo, Interior, Plating, Wheelhouse }
 
 live keel = camera.keel_position(lab.ship, lab.heel, lab.stance)
 
+fn press(event: PointerEvent) {
+  if event.button != 0 or lab.stance is none { return }
+
+  pivot = camera.in_world(@keel) + camera.middle_of(lab.ship).turned(lab.heel)
+  lab.grab(Drag { pointer: event.id, pivot, last: camera.point_under(event) })
+}
+
 pub view Scene() {
   <div class="scene">
     <svg
@@ -15,6 +24,11 @@ pub view Scene() {
       viewBox="{-camera.width / 2.0} {-camera.sky_height} {camera.width} {camera.height}"
       role="img"
       aria-label="The ship’s cross section, at a heel of {wording.heel(lab.heel)}"
+      class.dragging={lab.is_dragging}
+      on.pointerdown={press(event)}
+      on.pointermove={if lab.is_dragging { lab.drag_to(event.id, camera.point_under(event)) }}
+      on.pointerup={lab.release(event.id)}
+      on.pointercancel={lab.release(event.id)}
     >
       <Sky/>
       <Aboard><Wheelhouse hull={lab.ship.hull}/></Aboard>
@@ -41,8 +55,14 @@ view Aboard(children: view()) {
 }
 
 view Verdict() {
+  live force = lab.stance?.turning_force() else 0
+
   <div class="verdict {lab.stance?.verdict().name else "sinking"}">
-    <strong id="verdict">{wording.verdict(lab.stance)}</strong>
+    <strong id="verdict">
+      {wording.verdict(lab.stance)}
+      if @force > 0 { <Icon name={icons.rotate_cw} class="clockwise"/> }
+      if @force < 0 { <Icon name={icons.rotate_ccw} class="counterclockwise"/> }
+    </strong>
     <span id="reason">{wording.reason(lab.stance)}</span>
   </div>
 }

@@ -16,7 +16,7 @@ main { display: grid; grid-template: minmax(0, 1fr) / clamp(21rem, 33vw, 31rem) 
 
 .stage {
   display: grid;
-  grid-template: minmax(0, 1fr) auto auto / minmax(0, 1fr);
+  grid-template: minmax(0, 1fr) auto auto auto / minmax(0, 1fr);
   border-left: 1px solid var(--border);
   background: var(--card);
 }

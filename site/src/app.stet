@@ -1,3 +1,5 @@
+import ./views/chart { Chart }
+import ./views/figures { Figures }
 import ./views/helm { Helm }
 import ./views/scene { Scene }
 
@@ -9,6 +11,8 @@ view Page() {
       <section class="stage" aria-label="The experiment">
         <Scene/>
         <Helm/>
+        <Figures/>
+        <Chart/>
       </section>
     </main>
   </div>

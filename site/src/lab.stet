@@ -1,6 +1,7 @@
 // The page's state, and all that changes it.
 import ./lesson/bench { Bench }
 import ./lesson/drag { Drag }
+import ./physics/curve { curve_of, outlook_of }
 import ./physics/geometry { Point }
 import ./physics/hull { Hull }
 import ./physics/ship { Ship }
@@ -15,6 +16,14 @@ pub live roll = @bench.roll
 pub live heel = @roll.heel
 pub live is_dragging = @bench.drag is not none
 pub live stance = float(@ship, @heel)
+
+pub live curve = curve_of(@ship)
+pub live arms = @curve?.arms() else []
+pub live traced = @bench.traced
+live outlook = outlook_of(@curve)
+
+// This is none until the reader has traced the curve as far as the limit.
+pub live known_outlook = if @traced >= @outlook.limit() { some(@outlook) } else { none }
 
 pub fn hold_at(degrees: F64) { @bench.hold_at(degrees) }
 pub fn let_go() { @bench.let_go() }

@@ -1,20 +1,37 @@
 // One passage's experiment: its ship, and what the reader has done with it.
+import ../physics/curve { Degrees }
 import ../physics/geometry { Point }
 import ../physics/roll { Roll, Seconds }
 import ../physics/ship { Ship }
 import ./drag { Drag }
 
-pub type Bench { pub readonly ship: Ship, pub readonly roll: Roll, pub readonly drag: Drag? = none }
+pub type Bench {
+  pub readonly ship: Ship,
+  pub readonly roll: Roll,
+  pub readonly drag: Drag? = none,
+  // The curve is drawn only as far as the ship has been heeled.
+  pub readonly traced: Degrees = 0,
+}
 
 pub fn Bench.new(ship: Ship) -> Bench { Bench { ship, roll: Roll() } }
 
-pub fn Bench.hold_at(edit self, degrees: F64) { @roll.hold_at(degrees) }
+pub fn Bench.hold_at(edit self, degrees: F64) {
+  @roll.hold_at(degrees)
+  @trace()
+}
 
 pub fn Bench.let_go(edit self) { @roll.let_go() }
 
 pub fn Bench.stand_upright(edit self) { @roll = Roll() }
 
-pub fn Bench.advance(edit self, seconds: Seconds) { @roll.advance(@ship, seconds) }
+pub fn Bench.advance(edit self, seconds: Seconds) {
+  @roll.advance(@ship, seconds)
+  @trace()
+}
+
+fn Bench.trace(edit self) {
+  @traced = max(@traced, @roll.heel.abs().round().to_int_clamped(0, 180))
+}
 
 // A second finger takes over from the first.
 pub fn Bench.grab(edit self, take drag: Drag) {

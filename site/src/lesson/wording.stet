@@ -1,11 +1,19 @@
 // How figures and verdicts are put into words.
+import ../physics/curve { Outlook, peak_of }
 import ../physics/stance { Stance }
+
+pub const blank = "—"
+const untraced = "heel it to see"
 
 pub fn tonnes(weight: Int) -> Text { "{weight.with_commas()} t" }
 
 fn minus_if(is_negative: Bool) -> Str {
   if is_negative { "−" } else { "" }
 }
+
+pub fn whole(number: Int) -> Text { "{minus_if(number < 0)}{number.abs()}" }
+
+pub fn meters(length: F64) -> Text { "{minus_if(length <= -0.005)}{length.abs().to_fixed(2)} m" }
 
 pub fn arm(millimeters: Int) -> Text {
   "{minus_if(millimeters < 0)}{millimeters.abs() / 1000}.{(millimeters.abs() % 1000).zero_pad(3)} m"
@@ -41,6 +49,33 @@ pub fn reason(afloat: Stance?) -> Text {
   }
 }
 
+// The reader has seen the curve only as far as `traced` degrees.
+pub fn peak(arms: [Int], traced: Int) -> Text {
+  degrees = peak_of(arms) else return blank
+  if traced < degrees { untraced } else { "{meters(F64(arms[degrees]) / 1000.0)} at {degrees}°" }
+}
+
+pub fn limit(known: Outlook?) -> Text {
+  match (known else return untraced) {
+    :sinks => blank
+    :overturns => "at once"
+    :lolls(range) => "at {range.limit}°"
+    :recovers_until(degrees) => "at {degrees}°"
+    :always_recovers => "never"
+  }
+}
+
+pub fn outlook(known: Outlook?) -> Text {
+  match (known else return "Heel the ship to trace its curve.") {
+    :sinks => "This ship sinks."
+    :overturns => "This ship can’t stay upright at all."
+    :lolls(range) => "This ship won’t stand upright. It lolls at about {range.first}°."
+    :recovers_until(degrees) => "This ship recovers from any heel short of {degrees}°."
+    :always_recovers => "This ship rights itself from any angle."
+  }
+}
+
+expect [meters(-0.004), meters(-0.26), meters(1.5)] == ["0.00 m", "−0.26 m", "1.50 m"]
 expect [arm(0), arm(-7), arm(1050)] == ["0.000 m", "−0.007 m", "1.050 m"]
 
 expect [heel(-0.4), heel(-12.6), heel(30.0), heel(-179.8)]

@@ -30,11 +30,14 @@ pub fn curve_of(ship: Ship) -> Curve? {
 pub fn Curve.arms(self) -> List<Int> { @stances.map(stance => stance.righting_arm()) }
 
 // The angle of the longest righting arm, or none if the ship never rights itself.
-pub fn Curve.peak(self) -> Degrees? {
-  arms = @arms()
+pub fn peak_of(arms: [Int]) -> Int? {
+  claim (result is none) == (every arm in arms { arm <= 0 })
+  claim if result is some(peak) {
+    every arm in arms { arm <= arms[peak] }
+  }
+
   longest = try arms.max()
-  if longest <= 0 { return none }
-  Degrees.of(try arms.find(longest))
+  if longest > 0 { arms.find(longest) } else { none }
 }
 
 fn range_of(arms: [Int]) -> Range? {

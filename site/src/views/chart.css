@@ -1,0 +1,26 @@
+.chart { height: clamp(9rem, 25vh, 17rem); padding: 1.25rem 1.75rem 1.75rem 3.25rem }
+
+svg { overflow: visible }
+
+#chart { display: block; width: 100%; height: 100%; cursor: ew-resize; touch-action: pan-y; user-select: none }
+
+text { fill: var(--muted-foreground); font-size: 0.72rem; font-variant-numeric: tabular-nums }
+.angle, .flag, .notice { text-anchor: middle }
+.length { text-anchor: end; dominant-baseline: central }
+.side { fill: var(--verdict) }
+.side.righting { text-anchor: end }
+.notice { font-size: 0.9rem }
+.flag { font-size: 0.8rem; font-weight: 700 }
+
+.grid { stroke: var(--border) }
+.axis { stroke: var(--muted-foreground) }
+
+.area { fill: var(--verdict); opacity: 0.18 }
+polyline { fill: none; stroke-linejoin: round; vector-effect: non-scaling-stroke }
+#curve { stroke: var(--steel); stroke-width: 2.25 }
+
+#limit-line { stroke: var(--capsizing); stroke-width: 1.5 }
+.limit { fill: var(--capsizing) }
+
+.arm { stroke: var(--verdict); stroke-width: 6 }
+#dot { fill: var(--verdict); stroke: var(--halo); stroke-width: 2 }

@@ -1,0 +1,85 @@
+// The curve of righting arms, with a dot for the ship as it is now.
+import ../lab
+import ../lesson/wording
+import ../physics/stance { Stance }
+import ./plot { across }
+
+live scale = plot.scale_for(lab.arms)
+live traced_arms = List.filled_by(min(lab.arms.size, lab.traced + 1), degrees => lab.arms[degrees])
+
+// The pointer that's pressed on the chart, if there is one.
+var pointer: Int? = none
+
+fn point(event: PointerEvent) {
+  if @pointer != event.id or lab.stance is none { return }
+
+  lab.hold_at(F64(plot.angle_under(event)))
+}
+
+pub view Chart() {
+  <div class="chart">
+    <svg
+      id="chart"
+      role="img"
+      aria-label="Righting arm against heel. {wording.outlook(lab.known_outlook)}"
+      on.pointerdown={
+        if event.button == 0 { @pointer = event.id }
+        point(event)
+      }
+      on.pointermove={point(event)}
+      on.pointerup={@pointer = none}
+      on.pointercancel={@pointer = none}
+    >
+      <Axes/>
+      <Curve/>
+      if lab.known_outlook?.limit() is some(limit) and 0 < limit < 180 { <Limit degrees={limit}/> }
+      if lab.stance is some(stance) {
+        <Dot stance={stance}/>
+      } else {
+        <text class="notice" x="50%" y="28%">"A ship that sinks has no curve."</text>
+      }
+    </svg>
+  </div>
+}
+
+view Axes() {
+  for degrees in 0..=180 by 30 {
+    x = across(F64(degrees))
+    <line class="grid" x1={x} x2={x} y1="0" y2="100%"/>
+    <text class="angle" x={x} y="100%" dy="17">"{degrees}°"</text>
+  }
+  for meters in @scale.ticks() {
+    y = @scale.down(meters * 1000)
+    <line class="grid" class.axis={meters == 0} x1="0" x2="100%" y1={y} y2={y}/>
+    <text class="length" x="-7" y={y}>"{wording.whole(meters)} m"</text>
+  }
+  <text class="side righting" x="100%" dx="-6" y="14">"↑ rights it"</text>
+  <text class="side capsizing" x="6" y="100%" dy="-6">"↓ capsizes it"</text>
+}
+
+view Curve() {
+  <svg viewBox={@scale.view_box()} preserveAspectRatio="none">
+    if not @traced_arms.is_empty() {
+      <polygon class="area righting" points={plot.area(@traced_arms.map(arm => max(arm, 0)))}/>
+      <polygon class="area capsizing" points={plot.area(@traced_arms.map(arm => min(arm, 0)))}/>
+      <polyline id="curve" points={plot.line(@traced_arms)}/>
+    }
+  </svg>
+}
+
+view Limit(degrees: Int) {
+  live x = across(F64(degrees))
+
+  <line id="limit-line" x1={@x} x2={@x} y1="0" y2="100%"/>
+  <text class="flag limit" x={@x} y="-5">"{degrees}°"</text>
+}
+
+view Dot(stance: Stance) {
+  live x = across(stance.heel.abs())
+  live y = @scale.down(stance.righting_arm())
+
+  <g class={stance.verdict().name}>
+    <line class="arm" x1={@x} x2={@x} y1={@scale.down(0)} y2={@y}/>
+    <circle id="dot" cx={@x} cy={@y} r="5.5"/>
+  </g>
+}

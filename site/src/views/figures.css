@@ -1,0 +1,11 @@
+.figures {
+  display: grid;
+  grid-template-columns: repeat(4, 1fr);
+  gap: 0 1rem;
+  margin: 0;
+  padding: 0.6rem 1.25rem 0;
+  white-space: nowrap;
+}
+
+dt { color: var(--muted-foreground); font-size: 0.75rem }
+dd { margin: 0; font-size: 1.05rem; font-weight: 600; font-variant-numeric: tabular-nums }

@@ -12,6 +12,8 @@
   --capsizing: light-dark(#c72f2a, #ff8a7d);
   --steel: light-dark(#22384a, #c7d4e0);
   --cargo: light-dark(#f2bd5a, #d9a340);
+  --tank: light-dark(#19b5ab, #22c4b9);
+  --ballast: light-dark(#8c4a35, #b9735b);
   --halo: light-dark(#fff, #101a26);
 }
 

@@ -20,3 +20,22 @@ main { display: grid; grid-template: minmax(0, 1fr) / clamp(21rem, 33vw, 31rem) 
   border-left: 1px solid var(--border);
   background: var(--card);
 }
+
+.passages { align-self: stretch; border: 0 }
+
+.reading { min-height: 0; margin: 0; padding: 0 }
+
+article {
+  display: flex;
+  flex-direction: column;
+  gap: 0.9rem;
+  height: 100%;
+  padding: 1.4rem 1.75rem 1rem;
+  overflow-y: auto;
+}
+
+hgroup p { margin: 0; color: var(--muted-foreground); font-size: 0.72rem; letter-spacing: 0.08em; text-transform: uppercase }
+
+h2 { margin: 0; font-size: 1.85rem; line-height: 1.15; outline: none }
+
+footer { display: flex; justify-content: space-between; margin-top: auto; padding-top: 0.25rem }

@@ -1,17 +1,23 @@
 // The page's state, and all that changes it.
+import router
 import ./lesson/bench { Bench }
 import ./lesson/drag { Drag }
+import ./lesson/passage { Passage }
+import ./lesson/setting { Setting }
 import ./physics/curve { curve_of, outlook_of }
 import ./physics/geometry { Point }
-import ./physics/hull { Hull }
-import ./physics/ship { Ship }
-import ./physics/stance { float }
+import ./physics/stance { capacity_of, float }
 
-const coaster = Hull { deck_width: 130, bottom_width: 120, depth: 70, rise: 5, rounding: 20 }
+// Each passage keeps its own experiment, so the reader can look back without losing anything.
+var benches: List<Bench> = Passage.all.map(each_passage => Bench(each_passage))
 
-var bench = Bench(Ship { hull: coaster, cargo: 900, lift: 30 })
+pub live passage = Passage.from_name(router.query("passage") else "") else :heel
+live index = Int(@passage)
+live bench = @benches[@index]
 
 pub live ship = @bench.ship
+pub live settings = @bench.settings()
+pub live capacity = capacity_of(@ship.hull)
 pub live roll = @bench.roll
 pub live heel = @roll.heel
 pub live is_dragging = @bench.drag is not none
@@ -25,12 +31,27 @@ live outlook = outlook_of(@curve)
 // This is none until the reader has traced the curve as far as the limit.
 pub live known_outlook = if @traced >= @outlook.limit() { some(@outlook) } else { none }
 
-pub fn hold_at(degrees: F64) { @bench.hold_at(degrees) }
-pub fn let_go() { @bench.let_go() }
-pub fn stand_upright() { @bench.stand_upright() }
-pub fn grab(take drag: Drag) { @bench.grab(drag) }
-pub fn drag_to(pointer: Int, point: Point) { @bench.drag_to(pointer, point) }
-pub fn release(pointer: Int) { @bench.release(pointer) }
+// The curve that the passage began with, to compare with once the ship has changed.
+live first_ship = @passage.first_ship()
+live first_arms = curve_of(@first_ship)?.arms() else []
+pub live earlier_arms = if @ship == @first_ship { [] } else { @first_arms }
+
+pub fn open(chosen: Passage) {
+  if chosen != @passage { router.push("?passage={chosen.name}") }
+}
+
+pub fn start_over() { @benches[@index] = Bench(@passage) }
+pub fn adjust(setting: Setting, value: Int) { @benches[@index].adjust(setting, value) }
+pub fn hold_at(degrees: F64) { @benches[@index].hold_at(degrees) }
+pub fn let_go() { @benches[@index].let_go() }
+pub fn stand_upright() { @benches[@index].stand_upright() }
+pub fn grab(take drag: Drag) { @benches[@index].grab(drag) }
+pub fn drag_to(pointer: Int, point: Point) { @benches[@index].drag_to(pointer, point) }
+
+// The passage may have changed since the drag began.
+pub fn release(pointer: Int) {
+  for edit each_bench in @benches { each_bench.release(pointer) }
+}
 
 task keep_moving {
   run while not @roll.is_still()
@@ -40,7 +61,7 @@ task keep_moving {
     now = await Window.next_frame()
 
     // A hidden tab gets no frames, so a long gap counts as a short one.
-    @bench.advance(((now - last_frame) / 1000.0).clamp(0.0, 0.05))
+    @benches[@index].advance(((now - last_frame) / 1000.0).clamp(0.0, 0.05))
     last_frame = now
   }
 }

@@ -4,16 +4,29 @@ import ../physics/geometry { Point }
 import ../physics/roll { Roll, Seconds }
 import ../physics/ship { Ship }
 import ./drag { Drag }
+import ./passage { Passage }
+import ./setting { Setting }
 
 pub type Bench {
+  pub readonly passage: Passage,
   pub readonly ship: Ship,
   pub readonly roll: Roll,
   pub readonly drag: Drag? = none,
   // The curve is drawn only as far as the ship has been heeled.
-  pub readonly traced: Degrees = 0,
+  pub readonly traced: Degrees,
 }
 
-pub fn Bench.new(ship: Ship) -> Bench { Bench { ship, roll: Roll() } }
+pub fn Bench.new(passage: Passage) -> Bench {
+  traced = if passage == :heel { 0 } else { 180 }
+  Bench { passage, ship: passage.first_ship(), roll: Roll(), traced }
+}
+
+pub fn Bench.settings(self) -> List<Setting> { @passage.settings() }
+
+pub fn Bench.adjust(edit self, setting: Setting, value: Int) {
+  setting.adjust(edit @ship, value)
+  @roll.disturb()
+}
 
 pub fn Bench.hold_at(edit self, degrees: F64) {
   @roll.hold_at(degrees)

@@ -1,11 +1,21 @@
 // How figures and verdicts are put into words.
 import ../physics/curve { Outlook, peak_of }
 import ../physics/stance { Stance }
+import ./setting { Unit }
 
 pub const blank = "—"
 const untraced = "heel it to see"
 
 pub fn tonnes(weight: Int) -> Text { "{weight.with_commas()} t" }
+
+pub fn amount(value: Int, unit: Unit) -> Text {
+  match unit {
+    :decimeters => "{value / 10}.{value % 10} m"
+    :tonnes => tonnes(value)
+    :percent => "{value}%"
+    :count => "{value}"
+  }
+}
 
 fn minus_if(is_negative: Bool) -> Str {
   if is_negative { "−" } else { "" }
@@ -39,7 +49,7 @@ pub fn verdict(afloat: Stance?) -> Str {
 }
 
 pub fn reason(afloat: Stance?) -> Text {
-  stance = afloat else return "Even the whole hull can’t displace more than this weight."
+  stance = afloat else return "The whole hull is under water, with nothing left in reserve."
   force = ((stance.turning_force().abs() + 500) / 1000).with_commas()
   match stance.verdict() {
     :righting => "{force} t·m turns it toward upright."

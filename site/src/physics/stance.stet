@@ -33,15 +33,15 @@ pub type Stance {
 fn tonnes_displaced_by(area: Int) -> Int { (area + area_per_tonne / 2) / area_per_tonne }
 
 // What the hull displaces when all of it is under water.
-pub fn capacity(hull: Hull) -> Int { tonnes_displaced_by(Outline(hull.section()).area()) }
+pub fn capacity_of(hull: Hull) -> Int { tonnes_displaced_by(Outline(hull.section()).area()) }
 
 // Returns none if the ship sinks. One with nothing to spare has its deck awash, and counts as sunk.
 pub fn float(ship: Ship, heel: Heel) -> Stance? {
-  claim (result is none) == (ship.weight() >= capacity(ship.hull))
+  claim (result is none) == (ship.weight() >= capacity_of(ship.hull))
   claim if result is some(stance) { stance.displaced == ship.weight() and stance.heel == heel }
 
   weight = ship.weight()
-  if weight >= capacity(ship.hull) { return none }
+  if weight >= capacity_of(ship.hull) { return none }
 
   section = ship.hull.section().turned(heel)
   outline = Outline(section)

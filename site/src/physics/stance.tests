@@ -44,7 +44,7 @@ test "loose water takes the free surface correction off GM" (dividers: tank.Divi
 }
 
 test "a barge floats with a tonne to spare at every angle, and sinks without it" {
-  expect capacity(box) == 3280
+  expect capacity_of(box) == 3280
   for degrees in -180..=180 {
     expect afloat(Ship { ..barge, cargo: 2479 }, F64(degrees)).displaced == 3279
     expect float(Ship { ..barge, cargo: 2480 }, F64(degrees)) is none
@@ -52,7 +52,7 @@ test "a barge floats with a tonne to spare at every angle, and sinks without it"
 }
 
 test "any hull floats with its last tonne to spare" (hull: Hull, heel: Heel) {
-  cargo = min(capacity(hull) - 801, 3000)
+  cargo = min(capacity_of(hull) - 801, 3000)
   expect float(Ship { hull, cargo }, heel) is not none
 }
 

@@ -5,3 +5,14 @@
 .cloud { fill: light-dark(#ffffffcc, #ffffff14) }
 .land { fill: light-dark(#b9cdd0, #1b2b3f) }
 .ripple { fill: none; stroke: #ffffff30; stroke-width: 1.2; stroke-linecap: round }
+
+.bubble { fill: #ffffff40; stroke: #fff; opacity: 0; animation: rise 2.25s ease-in infinite }
+
+@keyframes rise {
+  40% { opacity: 0.9 }
+  to { translate: 0 -58px }
+}
+
+@media (prefers-reduced-motion: reduce) {
+  .bubble { animation: none }
+}

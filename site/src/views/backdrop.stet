@@ -16,10 +16,13 @@ pub view Sky() {
     class="cloud"
     d="M -330 -72 a 10 10 0 0 1 13 -11 a 16 16 0 0 1 30 -3 a 11 11 0 0 1 18 14 Z"
   />
-  <path class="land" d="M -900 0 V -30 Q -640 -64 -470 -30 T -330 -14 Q -280 -12 -250 0 Z"/>
   <path
     class="land"
-    d="M 280 0 q 22 -14 52 -15 l 3 -30 h -2 l 6 -8 l 6 8 h -2 l 3 29 Q 520 -44 900 -20 V 0 Z"
+    d="M -900 0 V -30 Q -600 -70 -420 -32 Q -380 -20 -330 -22 Q -270 -22 -230 0 Z"
+  />
+  <path
+    class="land"
+    d="M 230 0 q 22 -14 52 -15 l 3 -30 h -2 l 6 -8 l 6 8 h -2 l 3 29 Q 520 -44 900 -20 V 0 Z"
   />
 }
 
@@ -35,4 +38,16 @@ pub view Sea() {
   </defs>
   <rect x="-2000" width="4000" height="1000" fill="url(#sea)"/>
   <rect x="-2000" width="4000" height="1000" fill="url(#ripples)"/>
+}
+
+pub view Bubbles() {
+  for bubble in 0..9 {
+    <circle
+      class="bubble"
+      cx={bubble * 27 - 108}
+      cy="60"
+      r={2 + bubble * 5 % 3}
+      style.animation-delay="{bubble * 7 % 9 * 250}ms"
+    />
+  }
 }

@@ -8,7 +8,7 @@ text { fill: var(--muted-foreground); font-size: 0.72rem; font-variant-numeric: 
 .angle, .flag, .notice { text-anchor: middle }
 .length { text-anchor: end; dominant-baseline: central }
 .side { fill: var(--verdict) }
-.side.righting { text-anchor: end }
+.side.righting, .key { text-anchor: end }
 .notice { font-size: 0.9rem }
 .flag { font-size: 0.8rem; font-weight: 700 }
 
@@ -17,6 +17,7 @@ text { fill: var(--muted-foreground); font-size: 0.72rem; font-variant-numeric: 
 
 .area { fill: var(--verdict); opacity: 0.18 }
 polyline { fill: none; stroke-linejoin: round; vector-effect: non-scaling-stroke }
+#earlier-curve { stroke: var(--muted-foreground); stroke-width: 1.5; stroke-dasharray: 5 4 }
 #curve { stroke: var(--steel); stroke-width: 2.25 }
 
 #limit-line { stroke: var(--capsizing); stroke-width: 1.5 }

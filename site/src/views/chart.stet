@@ -4,7 +4,7 @@ import ../lesson/wording
 import ../physics/stance { Stance }
 import ./plot { across }
 
-live scale = plot.scale_for(lab.arms)
+live scale = plot.scale_for(lab.arms + lab.earlier_arms)
 live traced_arms = List.filled_by(min(lab.arms.size, lab.traced + 1), degrees => lab.arms[degrees])
 
 // The pointer that's pressed on the chart, if there is one.
@@ -55,10 +55,16 @@ view Axes() {
   }
   <text class="side righting" x="100%" dx="-6" y="14">"↑ rights it"</text>
   <text class="side capsizing" x="6" y="100%" dy="-6">"↓ capsizes it"</text>
+  if not lab.earlier_arms.is_empty() {
+    <text class="key" x="100%" y="-6">"- - - as it began"</text>
+  }
 }
 
 view Curve() {
   <svg viewBox={@scale.view_box()} preserveAspectRatio="none">
+    if not lab.earlier_arms.is_empty() {
+      <polyline id="earlier-curve" points={plot.line(lab.earlier_arms)}/>
+    }
     if not @traced_arms.is_empty() {
       <polygon class="area righting" points={plot.area(@traced_arms.map(arm => max(arm, 0)))}/>
       <polygon class="area capsizing" points={plot.area(@traced_arms.map(arm => min(arm, 0)))}/>

@@ -9,10 +9,10 @@ fn curve_points(tab: BrowserTab) -> List<Text> {
 test "the curve and its figures appear only as far as the ship has been heeled" {
   tab = open_tab("/")
   expect tab.texts(css(".figures dd"))[1..3] == ["heel it to see", "heel it to see"]
-  tab.type("Heel", "-50")
-  tab.type("Heel", "10")
+  tab.type(css("#heel"), "-50")
+  tab.type(css("#heel"), "10")
   expect curve_points(tab).size == 51 and tab.count(css("#limit-line")) == 0
-  tab.type("Heel", "76")
+  tab.type(css("#heel"), "76")
   expect tab.texts(css(".figures dd"))[2] == "at 76°"
   expect tab.attribute(css("#limit-line"), "x1") == "42.22%"
 }

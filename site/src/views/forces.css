@@ -1,8 +1,9 @@
-.hatch { stroke: var(--buoyancy); stroke-width: 2.2; opacity: 0.26 }
+.hatch { stroke: var(--buoyancy); stroke-width: 1; opacity: 0.25 }
+.wash { fill: var(--buoyancy); opacity: 0.14 }
 
 .weight { --force: var(--weight) }
 .buoyancy { --force: var(--buoyancy) }
-.arrow, circle, rect { fill: var(--force); stroke: var(--halo); stroke-width: 1.6; paint-order: stroke }
+.arrow, circle, .tag { fill: var(--force); stroke: var(--halo); stroke-width: 1.6; paint-order: stroke }
 text { fill: var(--halo); font-weight: 700; text-anchor: middle; dominant-baseline: central }
 .letter { font-size: 9.5px }
 .label { font-size: 11.5px }

@@ -15,6 +15,7 @@ pub view Submerged(stance: Stance) {
     patternUnits="userSpaceOnUse"
     patternTransform="rotate(45)"
   >
+    <rect class="wash" width="7" height="7"/>
     <path class="hatch" d="M 3.5 0 V 7"/>
   </pattern>
   <polygon class="submerged" fill="url(#hatch)" points={points(stance.submerged)}/>
@@ -52,7 +53,7 @@ view Force(letter: Str, label: Str, tail_side: F64) {
   <circle r="7"/>
   <text class="letter" aria-hidden="true">{letter}</text>
   <g transform="translate(0 {tail_side * (arrow_length + 8.0)})">
-    <rect x="-59" y="-10" width="118" height="20" rx="10"/>
+    <rect class="tag" x="-59" y="-10" width="118" height="20" rx="10"/>
     <text class="label">{label}</text>
   </g>
 }

@@ -32,3 +32,6 @@
   color: var(--verdict);
   font: 700 1.9em/1.2 var(--font-heading);
 }
+
+#scene.sunk { --interior: light-dark(#5f9fc2, #1c4664); cursor: default }
+.sunk .aboard { translate: 0 22px; transition: translate 2.5s ease-in-out }

@@ -3,7 +3,7 @@ import icons { Icon }
 import ../lab
 import ../lesson/drag { Drag }
 import ../lesson/wording
-import ./backdrop { Sea, Sky }
+import ./backdrop { Bubbles, Sea, Sky }
 import ./camera { pair }
 import ./forces { Forces, Submerged }
 import ./vessel { Cargo, Interior, Plating, Wheelhouse }
@@ -24,6 +24,7 @@ pub view Scene() {
       viewBox="{-camera.width / 2.0} {-camera.sky_height} {camera.width} {camera.height}"
       role="img"
       aria-label="The ship’s cross section, at a heel of {wording.heel(lab.heel)}"
+      class.sunk={lab.stance is none}
       class.dragging={lab.is_dragging}
       on.pointerdown={press(event)}
       on.pointermove={if lab.is_dragging { lab.drag_to(event.id, camera.point_under(event)) }}
@@ -39,6 +40,7 @@ pub view Scene() {
         <Plating hull={lab.ship.hull}/>
         <Cargo ship={lab.ship}/>
       </Aboard>
+      if lab.stance is none { <Bubbles/> }
       <path class="waterline" d="M -2000 0 H 2000"/>
       if lab.stance is some(stance) { <AtKeel><Forces stance={stance}/></AtKeel> }
     </svg>

@@ -5,7 +5,7 @@
 .funnel { fill: light-dark(#8ea2b1, #56687d) }
 .pennant { fill: #e2563b }
 
-.interior { fill: light-dark(#fffaf0, #222f40) }
+.interior { fill: var(--interior, light-dark(#fffaf0, #222f40)) }
 .plating { fill: none; stroke: var(--steel); stroke-width: 3.5; stroke-linejoin: round }
 .floor { stroke: var(--steel); stroke-width: 1; opacity: 0.5 }
 

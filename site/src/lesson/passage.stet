@@ -1,0 +1,27 @@
+// The passages of the lesson, each with the ship that it starts from and what it lets one change.
+import ../physics/hull { Hull }
+import ../physics/ship { Ship }
+import ./setting { Setting }
+
+pub table Passage | tab: Str | title: Str {
+  heel            | "Heel"   | "Push it over"
+  load            | "Load"   | "It sinks until it floats"
+}
+
+const coaster = Hull { deck_width: 130, bottom_width: 120, depth: 70, rise: 5, rounding: 20 }
+
+pub fn Passage.first_ship(self) -> Ship {
+  match self {
+    :heel => Ship { hull: coaster, cargo: 900, lift: 30 }
+    :load => Ship { hull: coaster, cargo: 900 }
+  }
+}
+
+pub fn Passage.settings(self) -> List<Setting> {
+  match self {
+    :heel => []
+    :load => [:cargo]
+  }
+}
+
+pub fn Passage.next(self) -> Passage? { Passage.all.get(Int(self) + 1) }

@@ -1,0 +1,29 @@
+// The controls that change the ship.
+import ../lab
+import ../lesson/setting { Setting }
+import ../lesson/wording
+
+pub view Sliders() {
+  <div class="sliders">
+    for setting in lab.settings key setting {
+      if setting.on(lab.ship) is some(amount) { <Slider setting={setting} amount={amount}/> }
+    }
+  </div>
+}
+
+view Slider(setting: Setting, amount: Int) {
+  live reading = wording.amount(amount, setting.unit)
+
+  <label for="set-{setting.name}">{setting.label}</label>
+  <input
+    id="set-{setting.name}"
+    type="range"
+    min={setting.least}
+    max={setting.most}
+    step={setting.step}
+    aria-valuetext={@reading}
+    value={amount}
+    on.input={lab.adjust(setting, value)}
+  />
+  <span class="reading">{@reading}</span>
+}

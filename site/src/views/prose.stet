@@ -1,0 +1,46 @@
+// What each passage says, with its controls in their places.
+import ../lesson/passage { Passage }
+import ./controls { Sliders }
+import ./weights { Weights }
+
+pub view Prose(passage: Passage) {
+  match passage {
+    :heel => <Heel/>
+    :load => <Load/>
+  }
+}
+
+view G() { <b class="weight">"G"</b> }
+view B() { <b class="buoyancy">"B"</b> }
+
+view Heel() {
+  <p>
+    "This is a slice through a ship, seen from astern. "
+    <strong>"Take hold of it, tip it, and let go."</strong>
+  </p>
+  <p>
+    "Its " <b class="weight">"weight"</b> " pulls down through one point, " <G/>
+    ", which is fixed in the ship. The sea’s " <b class="buoyancy">"buoyancy"</b>
+    " pushes up just as hard through " <B/>
+    ", the center of the hatched area under the waterline."
+  </p>
+  <p>
+    "As the ship heels, that area changes shape, and " <B/> " slides toward the low side. The "
+    "two forces no longer line up. The sideways gap between them is a lever, the "
+    <b class="lever">"righting arm"</b> ", and the chart traces its length as you go."
+  </p>
+  <p>"Keep pushing. Somewhere " <G/> " overtakes " <B/> ", and the lever changes sides."</p>
+}
+
+view Load() {
+  <p>
+    "A hull settles until the water that it pushes aside weighs exactly what the ship does. "
+    "Heel it and the waterline moves, but the hatched area stays the same size."
+  </p>
+  <p>
+    "The dry part of the hull is all that it has in reserve. " <strong>"Add cargo"</strong>
+    ", and watch the curve flatten: with the deck close to the sea, " <B/> " has nowhere to go."
+  </p>
+  <Sliders/>
+  <Weights/>
+}

@@ -21,7 +21,7 @@ main { display: grid; grid-template: minmax(0, 1fr) / clamp(21rem, 33vw, 31rem) 
   background: var(--card);
 }
 
-.passages { align-self: stretch; border: 0 }
+.passages { align-self: stretch; border: 0; box-shadow: none }
 
 .reading { min-height: 0; margin: 0; padding: 0 }
 
@@ -36,6 +36,6 @@ article {
 
 hgroup p { margin: 0; color: var(--muted-foreground); font-size: 0.72rem; letter-spacing: 0.08em; text-transform: uppercase }
 
-h2 { margin: 0; font-size: 1.85rem; line-height: 1.15; outline: none }
+h2 { margin: 0; font: 700 1.85rem/1.15 var(--font-heading); outline: none }
 
 footer { display: flex; justify-content: space-between; margin-top: auto; padding-top: 0.25rem }

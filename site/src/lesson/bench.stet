@@ -3,7 +3,7 @@ import ../physics/curve { Degrees }
 import ../physics/geometry { Point }
 import ../physics/roll { Roll, Seconds }
 import ../physics/ship { Ship }
-import ./drag { Drag }
+import ./drag { Drag, Turn }
 import ./passage { Passage }
 import ./setting { Setting }
 
@@ -48,21 +48,27 @@ fn Bench.trace(edit self) {
 
 // A second finger takes over from the first.
 pub fn Bench.grab(edit self, take drag: Drag) {
+  if @drag is some(earlier) { @release(copy earlier.pointer) }
+  if drag.grip is :turning(_) { @hold_at(@roll.heel) }
   @drag = drag
-  @hold_at(@roll.heel)
 }
 
 pub fn Bench.drag_to(edit self, pointer: Int, point: Point) {
   drag = @drag else return
   if drag.pointer != pointer { return }
 
-  @hold_at(@roll.heel + drag.turn_to(point))
-  @drag = Drag { ..drag, last: point }
+  match drag.grip {
+    :turning(turn) => {
+      @hold_at(@roll.heel + turn.angle_to(point))
+      @drag = Drag { pointer, grip: :turning(Turn { ..turn, last: point }) }
+    }
+    :pulling(pull) => for (setting, value) in pull.settings_at(point) { @adjust(setting, value) }
+  }
 }
 
 pub fn Bench.release(edit self, pointer: Int) {
   if @drag?.pointer != pointer { return }
 
+  if @drag?.grip is some(:turning(_)) { @let_go() }
   @drag = none
-  @let_go()
 }

@@ -6,13 +6,14 @@ import ./setting { Setting }
 pub table Passage | tab: Str | title: Str {
   heel            | "Heel"   | "Push it over"
   load            | "Load"   | "It sinks until it floats"
+  shape           | "Shape"  | "Draw a better hull"
 }
 
 const coaster = Hull { deck_width: 130, bottom_width: 120, depth: 70, rise: 5, rounding: 20 }
 
 pub fn Passage.first_ship(self) -> Ship {
   match self {
-    :heel => Ship { hull: coaster, cargo: 900, lift: 30 }
+    :heel | :shape => Ship { hull: coaster, cargo: 900, lift: 30 }
     :load => Ship { hull: coaster, cargo: 900 }
   }
 }
@@ -21,6 +22,7 @@ pub fn Passage.settings(self) -> List<Setting> {
   match self {
     :heel => []
     :load => [:cargo]
+    :shape => [:deck_width, :bottom_width, :depth, :rise, :rounding]
   }
 }
 

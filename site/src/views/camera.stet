@@ -8,8 +8,8 @@ pub const units_per_meter = 20.0
 
 // This much is always in view. A frame of another shape shows more sea and sky around it.
 pub const width = 440.0
-pub const height = 370.0
-pub const sky_height = 200.0
+pub const height = 385.0
+pub const sky_height = 215.0
 
 pub fn in_units(point: Point) -> Point { Point { x: point.x, y: -point.y } * units_per_meter }
 

@@ -7,6 +7,7 @@ pub view Prose(passage: Passage) {
   match passage {
     :heel => <Heel/>
     :load => <Load/>
+    :shape => <Shape/>
   }
 }
 
@@ -43,4 +44,17 @@ view Load() {
   </p>
   <Sliders/>
   <Weights/>
+}
+
+view Shape() {
+  <p>
+    "The shape of the hull decides how far " <B/> " can travel. "
+    <strong>"Drag its corners"</strong> ", and compare the new curve with the dashed one."
+  </p>
+  <p>
+    "Width makes the curve start steeply, which is called stiffness. But the lever soon stops "
+    "growing once the deck’s edge is under water, so it’s a high side that keeps a ship "
+    "recovering at large angles."
+  </p>
+  <Sliders/>
 }

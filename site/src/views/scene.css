@@ -33,5 +33,5 @@
   font: 700 1.9em/1.2 var(--font-heading);
 }
 
-#scene.sunk { --interior: light-dark(#5f9fc2, #1c4664); cursor: default }
+#scene.sunk { --interior: light-dark(#cfe0ea, #1c3650); cursor: default }
 .sunk .aboard { translate: 0 22px; transition: translate 2.5s ease-in-out }

@@ -1,20 +1,31 @@
 // The ship in the sea, with the verdict on it.
 import icons { Icon }
 import ../lab
-import ../lesson/drag { Drag }
+import ../lesson/drag { Drag, Handle, Pull, Turn }
 import ../lesson/wording
 import ./backdrop { Bubbles, Sea, Sky }
 import ./camera { pair }
 import ./forces { Forces, Submerged }
+import ./handles { Handles }
 import ./vessel { Cargo, Interior, Plating, Wheelhouse }
 
 live keel = camera.keel_position(lab.ship, lab.heel, lab.stance)
 
-fn press(event: PointerEvent) {
-  if event.button != 0 or lab.stance is none { return }
+// A knob hears a press just before the scene does, but only the scene knows where it was.
+var pressed_handle: Handle? = none
 
-  pivot = camera.in_world(@keel) + camera.middle_of(lab.ship).turned(lab.heel)
-  lab.grab(Drag { pointer: event.id, pivot, last: camera.point_under(event) })
+fn press(event: PointerEvent) {
+  pressed = @pressed_handle.take()
+  if event.button != 0 { return }
+
+  point = camera.point_under(event)
+  if pressed is some(handle) {
+    pull = Pull { handle, start: point, heel: lab.heel, ship: lab.ship }
+    lab.grab(Drag { pointer: event.id, grip: :pulling(pull) })
+  } else if lab.stance is not none {
+    pivot = camera.in_world(@keel) + camera.middle_of(lab.ship).turned(lab.heel)
+    lab.grab(Drag { pointer: event.id, grip: :turning(Turn { pivot, last: point }) })
+  }
 }
 
 pub view Scene() {
@@ -43,6 +54,7 @@ pub view Scene() {
       if lab.stance is none { <Bubbles/> }
       <path class="waterline" d="M -2000 0 H 2000"/>
       if lab.stance is some(stance) { <AtKeel><Forces stance={stance}/></AtKeel> }
+      <Aboard><Handles on.press={@pressed_handle = value}/></Aboard>
     </svg>
     <Verdict/>
   </div>

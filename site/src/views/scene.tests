@@ -41,3 +41,33 @@ test "a second finger takes over, and lifting the first doesn't drop the ship" {
   wait(2s)
   expect reading(tab) == ["Righting", "45° starboard"]
 }
+
+// The upright ship's deck edge is 6.5 m out and 3.27 m above the sea.
+fn grab_deck_edge(tab: BrowserTab) {
+  tab.point_at(css("#scene"), 130.0, -65.0)
+  tab.pointer_down()
+}
+
+test "dragging a corner reshapes the hull, and doesn't heel it" {
+  tab = open_tab("/?passage=shape")
+  grab_deck_edge(tab)
+  tab.point_at(css("#scene"), 150.0, -85.0)
+  tab.pointer_up()
+  tab.point_at(css("#scene"), 100.0, -20.0)
+  expect tab.texts(css(".sliders .reading")) == ["15.0 m", "12.0 m", "8.0 m", "0.5 m", "2.0 m"]
+  expect reading(tab) == ["Balanced", "0°"]
+  expect tab.attribute(css("#knob-port_deck"), "transform") == "translate(-150.00,-160.00)"
+}
+
+test "a drag that outlasts its passage changes neither ship" {
+  tab = open_tab("/?passage=load")
+  tab.click("Shape")
+  grab_deck_edge(tab)
+  tab.back()
+  tab.point_at(css("#scene"), 150.0, -85.0)
+  tab.pointer_up()
+  expect tab.count(css("#earlier-curve, .knob")) == 0
+  tab.forward()
+  tab.point_at(css("#scene"), 160.0, -95.0)
+  expect tab.count(css("#earlier-curve")) == 0 and tab.count(css(".knob")) == 4
+}

@@ -7,8 +7,8 @@ import ./camera { in_units, pair, points }
 // The wheelhouse is farther along the ship. It shows which way is up, but it doesn't float.
 pub view Wheelhouse(hull: Hull) {
   <g class="wheelhouse" transform="translate(0 {in_units(hull.deck_edge()).y})">
-    <path class="rigging" d="M 42 -58 V -104 M 33 -84 H 51"/>
-    <path class="pennant" d="M 42 -104 l 24 6 l -24 6 Z"/>
+    <path class="rigging" d="M 42 -58 V -94 M 34 -73 H 50"/>
+    <path class="pennant" d="M 42 -94 l 24 6 l -24 6 Z"/>
     <path class="funnel" d="M -46 -58 l 2 -24 h 20 l 2 24 Z"/>
     <path class="walls" d="M -58 0 V -32 L -66 -58 H 66 L 58 -32 V 0 Z"/>
     <path class="roof" d="M -70 -58 H 70"/>

@@ -10,6 +10,7 @@
   --buoyancy: light-dark(#0b5fc0, #7cc0ff);
   --righting: light-dark(#0b7d4b, #52d69a);
   --capsizing: light-dark(#c72f2a, #ff8a7d);
+  --guess: light-dark(#a35a00, #ffbf5e);
   --steel: light-dark(#22384a, #c7d4e0);
   --cargo: light-dark(#f2bd5a, #d9a340);
   --tank: light-dark(#19b5ab, #22c4b9);

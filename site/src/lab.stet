@@ -17,6 +17,9 @@ live bench = @benches[@index]
 
 pub live ship = @bench.ship
 pub live settings = @bench.settings()
+pub live open_question = @bench.open_question()
+pub live guess = @bench.guess
+pub live answer = @bench.answer
 pub live capacity = capacity_of(@ship.hull)
 pub live roll = @bench.roll
 pub live heel = @roll.heel
@@ -42,6 +45,8 @@ pub fn open(chosen: Passage) {
 
 pub fn start_over() { @benches[@index] = Bench(@passage) }
 pub fn adjust(setting: Setting, value: Int) { @benches[@index].adjust(setting, value) }
+pub fn set_guess(degrees: Int) { @benches[@index].set_guess(degrees) }
+pub fn try_guess() { @benches[@index].try_guess() }
 pub fn hold_at(degrees: F64) { @benches[@index].hold_at(degrees) }
 pub fn let_go() { @benches[@index].let_go() }
 pub fn stand_upright() { @benches[@index].stand_upright() }

@@ -5,6 +5,7 @@ import ../physics/roll { Roll, Seconds }
 import ../physics/ship { Ship }
 import ./drag { Drag, Turn }
 import ./passage { Passage }
+import ./question { Answer, Question, limit_of }
 import ./setting { Setting }
 
 pub type Bench {
@@ -14,16 +15,42 @@ pub type Bench {
   pub readonly drag: Drag? = none,
   // The curve is drawn only as far as the ship has been heeled.
   pub readonly traced: Degrees,
+  pub readonly guess: Degrees,
+  pub readonly answer: Answer? = none,
 }
 
 pub fn Bench.new(passage: Passage) -> Bench {
   traced = if passage == :heel { 0 } else { 180 }
-  Bench { passage, ship: passage.first_ship(), roll: Roll(), traced }
+
+  // The guess starts at "no change".
+  guess = passage.question().map(question => limit_of(question.before)) else 0
+  Bench { passage, ship: passage.first_ship(), roll: Roll(), traced, guess }
 }
 
-pub fn Bench.settings(self) -> List<Setting> { @passage.settings() }
+pub fn Bench.open_question(self) -> Question? {
+  if @answer is none { @passage.question() } else { none }
+}
+
+// The ship can't be changed while there's a question about it, which would give the answer away.
+pub fn Bench.settings(self) -> List<Setting> {
+  if @open_question() is none { @passage.settings() } else { [] }
+}
+
+pub fn Bench.set_guess(edit self, degrees: Int) {
+  if @answer is none { @guess = degrees.clamp(0, 180) }
+}
+
+pub fn Bench.try_guess(edit self) {
+  question = @open_question() else return
+  @answer = Answer { guess: @guess, limit: limit_of(question.after) }
+  @ship = question.after
+  @stand_upright()
+  @roll.haul_to(F64(@guess))
+}
 
 pub fn Bench.adjust(edit self, setting: Setting, value: Int) {
+  if not @settings().has(setting) { return }
+
   setting.adjust(edit @ship, value)
   @roll.disturb()
 }
@@ -35,7 +62,10 @@ pub fn Bench.hold_at(edit self, degrees: F64) {
 
 pub fn Bench.let_go(edit self) { @roll.let_go() }
 
-pub fn Bench.stand_upright(edit self) { @roll = Roll() }
+pub fn Bench.stand_upright(edit self) {
+  @drag = none
+  @roll = Roll()
+}
 
 pub fn Bench.advance(edit self, seconds: Seconds) {
   @roll.advance(@ship, seconds)

@@ -25,3 +25,6 @@ polyline { fill: none; stroke-linejoin: round; vector-effect: non-scaling-stroke
 
 .arm { stroke: var(--verdict); stroke-width: 6 }
 #dot { fill: var(--verdict); stroke: var(--halo); stroke-width: 2 }
+
+#guess-line { stroke: var(--guess); stroke-width: 2.5; stroke-dasharray: 2 3 }
+.guess { fill: var(--guess); stroke: var(--card); stroke-width: 4; paint-order: stroke }

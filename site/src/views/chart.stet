@@ -13,7 +13,8 @@ var pointer: Int? = none
 fn point(event: PointerEvent) {
   if @pointer != event.id or lab.stance is none { return }
 
-  lab.hold_at(F64(plot.angle_under(event)))
+  degrees = plot.angle_under(event)
+  if lab.open_question is none { lab.hold_at(F64(degrees)) } else { lab.set_guess(degrees) }
 }
 
 pub view Chart() {
@@ -33,6 +34,7 @@ pub view Chart() {
       <Axes/>
       <Curve/>
       if lab.known_outlook?.limit() is some(limit) and 0 < limit < 180 { <Limit degrees={limit}/> }
+      if lab.passage.question() is not none { <GuessLine/> }
       if lab.stance is some(stance) {
         <Dot stance={stance}/>
       } else {
@@ -78,6 +80,13 @@ view Limit(degrees: Int) {
 
   <line id="limit-line" x1={@x} x2={@x} y1="0" y2="100%"/>
   <text class="flag limit" x={@x} y="-5">"{degrees}°"</text>
+}
+
+view GuessLine() {
+  live x = across(F64(lab.guess))
+
+  <line id="guess-line" x1={@x} x2={@x} y1="0" y2="100%"/>
+  <text class="flag guess" x={@x} y="100%" dy="-22">"your guess"</text>
 }
 
 view Dot(stance: Stance) {

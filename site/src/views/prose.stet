@@ -1,6 +1,7 @@
 // What each passage says, with its controls in their places.
 import ../lesson/passage { Passage }
 import ./controls { Sliders }
+import ./quiz { Quiz }
 import ./weights { Weights }
 
 pub view Prose(passage: Passage) {
@@ -8,6 +9,7 @@ pub view Prose(passage: Passage) {
     :heel => <Heel/>
     :load => <Load/>
     :shape => <Shape/>
+    :cargo => <Cargo/>
   }
 }
 
@@ -57,4 +59,23 @@ view Shape() {
     "recovering at large angles."
   </p>
   <Sliders/>
+}
+
+view Cargo() {
+  <p>
+    "With its cargo on the floor of the hold, this ship can be laid flat on its side and still "
+    "come back. Suppose that we lift that cargo by 5 m. Nothing gets heavier, and the waterline "
+    "doesn’t move."
+  </p>
+  <Quiz>
+    <p>
+      <B/> " follows just the same path as before, but " <G/> " is higher, so it swings out "
+      "farther and overtakes " <B/> " sooner."
+    </p>
+    <p>
+      <strong>"Lift it higher still,"</strong> " and the curve starts below zero. Now the ship "
+      "falls from upright by itself, and leans where the lever returns. That’s called lolling."
+    </p>
+    <Sliders/>
+  </Quiz>
 }

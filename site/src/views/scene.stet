@@ -7,7 +7,7 @@ import ./backdrop { Bubbles, Sea, Sky }
 import ./camera { pair }
 import ./forces { Forces, Submerged }
 import ./handles { Handles }
-import ./vessel { Cargo, Interior, Plating, Wheelhouse }
+import ./vessel { Cargo, Interior, Plan, Plating, Wheelhouse }
 
 live keel = camera.keel_position(lab.ship, lab.heel, lab.stance)
 
@@ -36,6 +36,7 @@ pub view Scene() {
       role="img"
       aria-label="The ship’s cross section, at a heel of {wording.heel(lab.heel)}"
       class.sunk={lab.stance is none}
+      class.hauled={lab.roll.motion is :hauled(_, _)}
       class.dragging={lab.is_dragging}
       on.pointerdown={press(event)}
       on.pointermove={if lab.is_dragging { lab.drag_to(event.id, camera.point_under(event)) }}
@@ -50,6 +51,7 @@ pub view Scene() {
       <Aboard>
         <Plating hull={lab.ship.hull}/>
         <Cargo ship={lab.ship}/>
+        if lab.open_question is some(question) { <Plan question={question}/> }
       </Aboard>
       if lab.stance is none { <Bubbles/> }
       <path class="waterline" d="M -2000 0 H 2000"/>

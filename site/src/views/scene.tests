@@ -16,6 +16,7 @@ test "the ship follows a hand, and rolls back when the hand lets go" {
   expect reading(tab) == ["Righting", "45° starboard"]
   expect tab.count(css(".counterclockwise")) == 1 and tab.count(css(".clockwise")) == 0
   tab.pointer_up()
+  tab.set_frame_rate(20)
   wait(15s)
   expect reading(tab) == ["Balanced", "0°"]
 }
@@ -27,6 +28,7 @@ test "a touch that's interrupted lets go of the ship" {
   expect reading(tab) == ["Righting", "45° port"]
   expect tab.count(css(".clockwise")) == 1
   tab.cancel_touch()
+  tab.set_frame_rate(20)
   wait(15s)
   expect reading(tab) == ["Balanced", "0°"]
 }

@@ -13,3 +13,9 @@
 .crate { fill: var(--cargo); stroke: #8a5a12 }
 .rib { stroke: #8a5a12; opacity: 0.35 }
 .platform { stroke: var(--steel); stroke-width: 2.5; stroke-linecap: round }
+
+.plan { fill: none; stroke: var(--guess); stroke-width: 1.8; stroke-dasharray: 4 3 }
+
+/* The change that a question makes is shown in passing, while the ship is pulled over. */
+:global(.hauled) .cargo { transition: transform 0.6s }
+:global(.hauled) .scissors { transition: d 0.6s }

@@ -1,4 +1,5 @@
 // The parts of the ship. Each is drawn upright, with the keel at the origin.
+import ../lesson/question { Question }
 import ../physics/geometry { Point }
 import ../physics/hull { Hull }
 import ../physics/ship { Ship }
@@ -40,6 +41,13 @@ pub view Cargo(ship: Ship) {
     for rib in -3..=3 { <path class="rib" d="M {rib * 12} 0 v {-@height}"/> }
     <path class="platform" d="M {@base.x - 3.0} 0 H {3.0 - @base.x}"/>
   </g>
+}
+
+// A dashed outline of the change that a question is about.
+pub view Plan(question: Question) {
+  if question.after.lift != question.before.lift {
+    <polygon class="plan" points={points(question.after.cargo_section())}/>
+  }
 }
 
 // The legs of the lift that holds the cargo up.

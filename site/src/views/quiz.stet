@@ -1,0 +1,46 @@
+// Asks for a guess, and then says how it turned out.
+import ../lab
+import ../lesson/question { Answer, Question }
+
+// The children explain the answer, so they're held back until the guess has been tried.
+pub view Quiz(children: view()) {
+  if lab.answer is some(answer) {
+    <Result answer={answer}/>
+    children()
+  } else if lab.open_question is some(question) {
+    <Guess question={question}/>
+  }
+}
+
+view Guess(question: Question) {
+  <form
+    class="quiz"
+    on.submit={
+      lab.try_guess()
+      Window.focus("result")
+    }
+  >
+    <label for="guess">"Where will it stop recovering then?"</label>
+    <div class="guess">
+      <input
+        id="guess"
+        type="range"
+        min="0"
+        max="180"
+        aria-valuetext="{lab.guess}°"
+        value={lab.guess}
+        on.input={lab.set_guess(value)}
+      />
+      <strong>"{lab.guess}°"</strong>
+    </div>
+    <small>"We’ll make the change, pull the ship over to your guess, and let go."</small>
+    <button class="primary">{question.action}</button>
+  </form>
+}
+
+view Result(answer: Answer) {
+  <div id="result" class="quiz" class.close={answer.is_close()} tabindex="-1">
+    <strong>"With that change, it stops recovering at {answer.limit}°."</strong>
+    <span>{answer.report()}</span>
+  </div>
+}

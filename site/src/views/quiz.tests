@@ -1,0 +1,57 @@
+import test_tabs { BrowserTab, css, open_tab, wait }
+
+with test_tabs
+
+fn try_guess(passage: Str, action: Str, degrees: Int) -> BrowserTab {
+  tab = open_tab("/?passage={passage}")
+  tab.set_frame_rate(20)
+  tab.type(css("#guess"), "{degrees}")
+  tab.click(action)
+  tab
+}
+
+test "a hopeful guess capsizes the ship" {
+  tab = try_guess("cargo", "Lift the cargo 5 m", 70)
+  expect tab.is_focused(css("#result"))
+    and tab.texts(css("#result > *")) == [
+      "With that change, it stops recovering at 54°.",
+      "You said 70°, which is 16° too hopeful. Released there, it turns over.",
+    ]
+  wait(1.6s)
+  expect tab.texts(css("#verdict, #heel-reading")) == ["Capsizing", "70° starboard"]
+  wait(20s)
+  expect tab.texts(css("#heel-reading")) == ["180°"]
+}
+
+test "a cautious guess brings the ship back" {
+  tab = try_guess("cargo", "Lift the cargo 5 m", 53)
+  expect tab.has_text(css("#result"), "1° too cautious. Released there, it comes back.")
+  wait(25s)
+  expect tab.texts(css("#verdict, #heel-reading")) == ["Balanced", "0°"]
+}
+
+test "the ship can't be changed until the guess is tried, and the result then stands" {
+  tab = open_tab("/?passage=cargo")
+  expect tab.count(css(".sliders, .knob")) == 0 and tab.count(css(".plan")) == 1
+  tab.click("Lift the cargo 5 m")
+  expect tab.count(css(".sliders, .knob")) == 2 and tab.count(css(".plan")) == 0
+  tab.type("Cargo lifted", "30")
+  expect tab.texts(css(".figures dd"))[2] == "at 76°" and tab.has_text(css("#result"), "at 54°")
+}
+
+test "starting over in the middle of a trial stops it, and asks again" {
+  tab = try_guess("cargo", "Lift the cargo 5 m", 120)
+  wait(1s)
+  tab.click("Start over")
+  wait(5s)
+  expect tab.texts(css("#heel-reading")) == ["0°"] and tab.is_visible("Lift the cargo 5 m")
+}
+
+test "while there's a question, pressing the chart moves the guess" {
+  tab = open_tab("/?passage=cargo")
+  tab.point_at(css("#chart"), tab.bounding_box(css("#chart")).width / 4.0, 20.0)
+  tab.pointer_down()
+  tab.pointer_up()
+  expect tab.value(css("#guess")) == "45" and tab.attribute(css("#guess-line"), "x1") == "25.00%"
+  expect tab.texts(css("#heel-reading")) == ["0°"]
+}

@@ -45,6 +45,7 @@ pub fn open(chosen: Passage) {
 
 pub fn start_over() { @benches[@index] = Bench(@passage) }
 pub fn adjust(setting: Setting, value: Int) { @benches[@index].adjust(setting, value) }
+pub fn set_frozen(is_frozen: Bool) { @benches[@index].set_frozen(is_frozen) }
 pub fn set_guess(degrees: Int) { @benches[@index].set_guess(degrees) }
 pub fn try_guess() { @benches[@index].try_guess() }
 pub fn hold_at(degrees: F64) { @benches[@index].hold_at(degrees) }

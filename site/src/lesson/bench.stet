@@ -55,6 +55,13 @@ pub fn Bench.adjust(edit self, setting: Setting, value: Int) {
   @roll.disturb()
 }
 
+pub fn Bench.set_frozen(edit self, is_frozen: Bool) {
+  if not @settings().has(:fill) { return }
+
+  if edit @ship.tank is some(tank) { tank.is_frozen = is_frozen }
+  @roll.disturb()
+}
+
 pub fn Bench.hold_at(edit self, degrees: F64) {
   @roll.hold_at(degrees)
   @trace()

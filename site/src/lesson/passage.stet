@@ -1,22 +1,30 @@
 // The passages of the lesson, each with the ship that it starts from and what it lets one change.
 import ../physics/hull { Hull }
 import ../physics/ship { Ship }
+import ../physics/tank { Tank }
 import ./question { Question }
 import ./setting { Setting }
 
-pub table Passage | tab: Str | title: Str {
-  heel            | "Heel"   | "Push it over"
-  load            | "Load"   | "It sinks until it floats"
-  shape           | "Shape"  | "Draw a better hull"
-  cargo           | "Cargo"  | "Raise the cargo"
+pub table Passage | tab: Str   | title: Str {
+  heel            | "Heel"     | "Push it over"
+  load            | "Load"     | "It sinks until it floats"
+  shape           | "Shape"    | "Draw a better hull"
+  cargo           | "Cargo"    | "Raise the cargo"
+  tank            | "Tank"     | "Let it slosh"
+  dividers        | "Dividers" | "Fence it in"
 }
 
 const coaster = Hull { deck_width: 130, bottom_width: 120, depth: 70, rise: 5, rounding: 20 }
+
+// Its cargo stands on deck, above the tank.
+const tanker = Ship { hull: Hull { ..coaster, deck_width: 150, depth: 60 }, cargo: 800, lift: 26 }
 
 pub fn Passage.first_ship(self) -> Ship {
   match self {
     :heel | :shape => Ship { hull: coaster, cargo: 900, lift: 30 }
     :load | :cargo => Ship { hull: coaster, cargo: 900 }
+    :tank => Ship { ..tanker, tank: Tank { is_frozen: true } }
+    :dividers => Ship { ..tanker, tank: Tank {} }
   }
 }
 
@@ -26,6 +34,8 @@ pub fn Passage.settings(self) -> List<Setting> {
     :load => [:cargo]
     :shape => [:deck_width, :bottom_width, :depth, :rise, :rounding]
     :cargo => [:lift]
+    :tank => [:fill]
+    :dividers => [:dividers]
   }
 }
 
@@ -34,6 +44,11 @@ pub fn Passage.question(self) -> Question? {
   match self {
     :heel | :load | :shape => none
     :cargo => Question { action: "Lift the cargo 5 m", before, after: Ship { ..before, lift: 50 } }
+    :tank => Question { action: "Thaw the tank", before, after: Ship { ..before, tank: Tank {} } }
+    :dividers => {
+      after = Ship { ..before, tank: Tank { dividers: 2 } }
+      Question { action: "Fit two dividers", before, after }
+    }
   }
 }
 

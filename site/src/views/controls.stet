@@ -27,3 +27,17 @@ view Slider(setting: Setting, amount: Int) {
   />
   <span class="reading">{@reading}</span>
 }
+
+pub view FreezeSwitch() {
+  if lab.ship.tank is some(tank) {
+    <label>
+      <input
+        type="checkbox"
+        role="switch"
+        checked={tank.is_frozen}
+        on.change={lab.set_frozen(checked)}
+      />
+      "Frozen"
+    </label>
+  }
+}

@@ -1,6 +1,6 @@
 // What each passage says, with its controls in their places.
 import ../lesson/passage { Passage }
-import ./controls { Sliders }
+import ./controls { FreezeSwitch, Sliders }
 import ./quiz { Quiz }
 import ./weights { Weights }
 
@@ -10,6 +10,8 @@ pub view Prose(passage: Passage) {
     :load => <Load/>
     :shape => <Shape/>
     :cargo => <Cargo/>
+    :tank => <Tank/>
+    :dividers => <Dividers/>
   }
 }
 
@@ -76,6 +78,38 @@ view Cargo() {
       <strong>"Lift it higher still,"</strong> " and the curve starts below zero. Now the ship "
       "falls from upright by itself, and leans where the lever returns. That’s called lolling."
     </p>
+    <Sliders/>
+  </Quiz>
+}
+
+view Tank() {
+  <p>
+    "Here’s a wider ship, with cargo on deck and a half-full tank below. The tank is frozen, so "
+    "its water stays where it is. Suppose that it thaws, and not a drop is added."
+  </p>
+  <Quiz>
+    <p>
+      "Loose water runs to the low side, and takes " <G/> " with it, chasing " <B/>
+      ". That’s the free surface effect. " <strong>"Rock the ship,"</strong>
+      " and then fill the tank to the brim, so that the water has nowhere to run."
+    </p>
+    <Sliders/>
+    <FreezeSwitch/>
+  </Quiz>
+  <Weights/>
+}
+
+view Dividers() {
+  <p>
+    "A tank can’t always be kept full, so shipbuilders put walls along it. This is the same ship "
+    "with the same loose water. Suppose that two thin dividers split its tank into three."
+  </p>
+  <Quiz>
+    <p>
+      "All of the water still moves, but none of it gets far. Three compartments lose only a ninth "
+      "of the stiffness that one did, and four would lose a sixteenth."
+    </p>
+    <p><strong>"Try other numbers."</strong> " The first divider does more than all the rest."</p>
     <Sliders/>
   </Quiz>
 }

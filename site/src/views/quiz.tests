@@ -55,3 +55,24 @@ test "while there's a question, pressing the chart moves the guess" {
   expect tab.value(css("#guess")) == "45" and tab.attribute(css("#guess-line"), "x1") == "25.00%"
   expect tab.texts(css("#heel-reading")) == ["0°"]
 }
+
+test "thawing the tank costs range, and changes no weight" {
+  tab = open_tab("/?passage=tank")
+  weights: List<Text> = ["Hull 800 t", "Tank 535 t", "Cargo 800 t", "Weight 2,135 t"]
+  expect tab.texts(css("#items div")) == weights and tab.count(css(".ice")) == 1
+  frozen_figures = tab.texts(css(".figures dd"))
+  tab.click("Thaw the tank")
+  expect tab.texts(css("#items div")) == weights and tab.count(css(".ice")) == 0
+  expect tab.has_text(css("#result"), "at 43°") and frozen_figures[2] == "at 62°"
+  tab.click("Frozen")
+  expect tab.texts(css(".figures dd")) == frozen_figures
+}
+
+test "two dividers make three pools, and win back some of the range" {
+  tab = open_tab("/?passage=dividers")
+  expect tab.count(css(".pool")) == 1 and tab.count(css(".plan")) == 2
+  tab.click("Fit two dividers")
+  expect tab.count(css(".pool")) == 3 and tab.has_text(css("#result"), "at 56°")
+  tab.type(css("#set-dividers"), "5")
+  expect tab.count(css(".pool")) == 6
+}

@@ -7,7 +7,7 @@ import ./backdrop { Bubbles, Sea, Sky }
 import ./camera { pair }
 import ./forces { Forces, Submerged }
 import ./handles { Handles }
-import ./vessel { Cargo, Interior, Plan, Plating, Wheelhouse }
+import ./vessel { Cargo, Interior, Plan, Plating, Water, Wheelhouse }
 
 live keel = camera.keel_position(lab.ship, lab.heel, lab.stance)
 
@@ -49,6 +49,9 @@ pub view Scene() {
       <Aboard><Interior hull={lab.ship.hull}/></Aboard>
       if lab.stance is some(stance) { <AtKeel><Submerged stance={stance}/></AtKeel> }
       <Aboard>
+        if lab.ship.tank is some(tank) {
+          <Water tank={tank} hull={lab.ship.hull} heel={lab.heel + lab.roll.slop}/>
+        }
         <Plating hull={lab.ship.hull}/>
         <Cargo ship={lab.ship}/>
         if lab.open_question is some(question) { <Plan question={question}/> }

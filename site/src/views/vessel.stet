@@ -3,6 +3,7 @@ import ../lesson/question { Question }
 import ../physics/geometry { Point }
 import ../physics/hull { Hull }
 import ../physics/ship { Ship }
+import ../physics/tank { Tank }
 import ./camera { in_units, pair, points }
 
 // The wheelhouse is farther along the ship. It shows which way is up, but it doesn't float.
@@ -30,6 +31,16 @@ pub view Plating(hull: Hull) {
   <polygon class="plating" points={points(hull.section())}/>
 }
 
+// The water's surface is level when the ship is at `heel`.
+pub view Water(tank: Tank, hull: Hull, heel: F64) {
+  for i, pool in tank.pools(hull, heel) key i {
+    <polygon class="pool" class.ice={tank.is_frozen} points={points(pool)}/>
+  }
+  for i, compartment in tank.compartments(hull) key i {
+    <polygon class="compartment" points={points(compartment)}/>
+  }
+}
+
 pub view Cargo(ship: Ship) {
   live corners = ship.cargo_section().corners.map(in_units)
   live base = @corners[0]
@@ -47,6 +58,12 @@ pub view Cargo(ship: Ship) {
 pub view Plan(question: Question) {
   if question.after.lift != question.before.lift {
     <polygon class="plan" points={points(question.after.cargo_section())}/>
+  }
+  if question.after.tank is some(tank) {
+    for i, compartment in tank.compartments(question.after.hull)[1..] key i {
+      foot = in_units(compartment.corners[0])
+      <path class="plan" d="M {pair(foot)} V {in_units(compartment.corners[3]).y}"/>
+    }
   }
 }
 

@@ -39,3 +39,5 @@ hgroup p { margin: 0; color: var(--muted-foreground); font-size: 0.72rem; letter
 h2 { margin: 0; font: 700 1.85rem/1.15 var(--font-heading); outline: none }
 
 footer { display: flex; justify-content: space-between; margin-top: auto; padding-top: 0.25rem }
+
+.finished { width: 0.9em; height: 0.9em; color: var(--righting); stroke-width: 3.5 }

@@ -21,7 +21,10 @@ view Page() {
         selected={lab.passage}
         on.select={lab.open(value)}
       >
-        view label(passage) { {passage.tab} }
+        view label(passage) {
+          {passage.tab}
+          if lab.is_finished(passage) { <Icon name={icons.check} class="finished"/> }
+        }
       </tabs.Tabs>
     </header>
     <main>
@@ -49,6 +52,7 @@ view Article(passage: Passage) {
       <button class="ghost" on.click={lab.start_over()}>"Start over"</button>
       if passage.next() is some(next) {
         <button
+          class.primary={lab.is_finished(passage)}
           on.click={
             lab.open(next)
             Window.focus("title")

@@ -2,6 +2,7 @@
 import router
 import ./lesson/bench { Bench }
 import ./lesson/drag { Drag }
+import ./lesson/goal { Goal }
 import ./lesson/passage { Passage }
 import ./lesson/setting { Setting }
 import ./physics/curve { curve_of, outlook_of }
@@ -29,7 +30,7 @@ pub live stance = float(@ship, @heel)
 pub live curve = curve_of(@ship)
 pub live arms = @curve?.arms() else []
 pub live traced = @bench.traced
-live outlook = outlook_of(@curve)
+pub live outlook = outlook_of(@curve)
 
 // This is none until the reader has traced the curve as far as the limit.
 pub live known_outlook = if @traced >= @outlook.limit() { some(@outlook) } else { none }
@@ -39,13 +40,34 @@ live first_ship = @passage.first_ship()
 live first_arms = curve_of(@first_ship)?.arms() else []
 pub live earlier_arms = if @ship == @first_ship { [] } else { @first_arms }
 
+// A goal stays achieved after the ship has changed again.
+pub var achieved = Set<Goal>()
+pub live goals = Goal.all.filter(goal => goal.passage == @passage)
+live goals_met_now = @goals.filter(goal => goal.is_met(@ship, @known_outlook))
+
+task note_goals {
+  restart on @goals_met_now
+
+  for goal in @goals_met_now { @achieved.add(goal) }
+}
+
+pub fn is_finished(asked: Passage) -> Bool {
+  if asked.question() is not none { return @benches[Int(asked)].answer is not none }
+  Goal.all.all(goal => goal.passage != asked or @achieved.has(goal))
+}
+
 pub fn open(chosen: Passage) {
   if chosen != @passage { router.push("?passage={chosen.name}") }
 }
 
-pub fn start_over() { @benches[@index] = Bench(@passage) }
+pub fn start_over() {
+  @benches[@index] = Bench(@passage)
+  for goal in @goals { @achieved.swap_remove(goal) }
+}
+
 pub fn adjust(setting: Setting, value: Int) { @benches[@index].adjust(setting, value) }
 pub fn set_frozen(is_frozen: Bool) { @benches[@index].set_frozen(is_frozen) }
+pub fn set_has_tank(has_tank: Bool) { @benches[@index].set_has_tank(has_tank) }
 pub fn set_guess(degrees: Int) { @benches[@index].set_guess(degrees) }
 pub fn try_guess() { @benches[@index].try_guess() }
 pub fn hold_at(degrees: F64) { @benches[@index].hold_at(degrees) }

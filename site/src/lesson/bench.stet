@@ -3,6 +3,7 @@ import ../physics/curve { Degrees }
 import ../physics/geometry { Point }
 import ../physics/roll { Roll, Seconds }
 import ../physics/ship { Ship }
+import ../physics/tank { Tank }
 import ./drag { Drag, Turn }
 import ./passage { Passage }
 import ./question { Answer, Question, limit_of }
@@ -59,6 +60,13 @@ pub fn Bench.set_frozen(edit self, is_frozen: Bool) {
   if not @settings().has(:fill) { return }
 
   if edit @ship.tank is some(tank) { tank.is_frozen = is_frozen }
+  @roll.disturb()
+}
+
+pub fn Bench.set_has_tank(edit self, has_tank: Bool) {
+  if @passage != :yard { return }
+
+  @ship.tank = if has_tank { Tank {} } else { none }
   @roll.disturb()
 }
 

@@ -12,6 +12,7 @@ pub table Passage | tab: Str   | title: Str {
   cargo           | "Cargo"    | "Raise the cargo"
   tank            | "Tank"     | "Let it slosh"
   dividers        | "Dividers" | "Fence it in"
+  yard            | "Yard"     | "The yard is yours"
 }
 
 const coaster = Hull { deck_width: 130, bottom_width: 120, depth: 70, rise: 5, rounding: 20 }
@@ -21,7 +22,7 @@ const tanker = Ship { hull: Hull { ..coaster, deck_width: 150, depth: 60 }, carg
 
 pub fn Passage.first_ship(self) -> Ship {
   match self {
-    :heel | :shape => Ship { hull: coaster, cargo: 900, lift: 30 }
+    :heel | :shape | :yard => Ship { hull: coaster, cargo: 900, lift: 30 }
     :load | :cargo => Ship { hull: coaster, cargo: 900 }
     :tank => Ship { ..tanker, tank: Tank { is_frozen: true } }
     :dividers => Ship { ..tanker, tank: Tank {} }
@@ -36,13 +37,14 @@ pub fn Passage.settings(self) -> List<Setting> {
     :cargo => [:lift]
     :tank => [:fill]
     :dividers => [:dividers]
+    :yard => Setting.all.map(setting => setting)
   }
 }
 
 pub fn Passage.question(self) -> Question? {
   before = @first_ship()
   match self {
-    :heel | :load | :shape => none
+    :heel | :load | :shape | :yard => none
     :cargo => Question { action: "Lift the cargo 5 m", before, after: Ship { ..before, lift: 50 } }
     :tank => Question { action: "Thaw the tank", before, after: Ship { ..before, tank: Tank {} } }
     :dividers => {

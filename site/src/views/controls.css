@@ -3,3 +3,5 @@
 .sliders input { width: 100%; min-height: 1.75rem }
 
 .reading { font-weight: 600; font-variant-numeric: tabular-nums; text-align: end; white-space: nowrap }
+
+#outlook { margin: 0; color: var(--muted-foreground); font-style: italic }

@@ -11,6 +11,10 @@ pub view Sliders() {
   </div>
 }
 
+pub view Summary() {
+  <p id="outlook" role="status">{wording.outlook(lab.known_outlook)}</p>
+}
+
 view Slider(setting: Setting, amount: Int) {
   live reading = wording.amount(amount, setting.unit)
 
@@ -26,6 +30,18 @@ view Slider(setting: Setting, amount: Int) {
     on.input={lab.adjust(setting, value)}
   />
   <span class="reading">{@reading}</span>
+}
+
+pub view TankSwitch() {
+  <label>
+    <input
+      type="checkbox"
+      role="switch"
+      checked={lab.ship.tank is not none}
+      on.change={lab.set_has_tank(checked)}
+    />
+    "Fit a tank"
+  </label>
 }
 
 pub view FreezeSwitch() {

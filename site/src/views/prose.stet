@@ -1,6 +1,7 @@
 // What each passage says, with its controls in their places.
 import ../lesson/passage { Passage }
-import ./controls { FreezeSwitch, Sliders }
+import ./controls { FreezeSwitch, Sliders, Summary, TankSwitch }
+import ./goals { Goals }
 import ./quiz { Quiz }
 import ./weights { Weights }
 
@@ -12,6 +13,7 @@ pub view Prose(passage: Passage) {
     :cargo => <Cargo/>
     :tank => <Tank/>
     :dividers => <Dividers/>
+    :yard => <Yard/>
   }
 }
 
@@ -35,6 +37,20 @@ view Heel() {
     <b class="lever">"righting arm"</b> ", and the chart traces its length as you go."
   </p>
   <p>"Keep pushing. Somewhere " <G/> " overtakes " <B/> ", and the lever changes sides."</p>
+  <Goals/>
+  <Assumptions/>
+}
+
+view Assumptions() {
+  <details>
+    <summary>"What this model leaves out"</summary>
+    <small>
+      "The ship has this section for all of its 40 m, in calm seawater. Its deck is watertight, "
+      "its cargo is lashed, and only its hull floats. A real ship would usually flood through a "
+      "hatch or a vent well before these angles. The rolling is sped up, and the forces treat a "
+      "tank’s surface as level even while you see it slop."
+    </small>
+  </details>
 }
 
 view Load() {
@@ -48,6 +64,7 @@ view Load() {
   </p>
   <Sliders/>
   <Weights/>
+  <Goals/>
 }
 
 view Shape() {
@@ -61,6 +78,8 @@ view Shape() {
     "recovering at large angles."
   </p>
   <Sliders/>
+  <Summary/>
+  <Goals/>
 }
 
 view Cargo() {
@@ -79,6 +98,7 @@ view Cargo() {
       "falls from upright by itself, and leans where the lever returns. That’s called lolling."
     </p>
     <Sliders/>
+    <Summary/>
   </Quiz>
 }
 
@@ -91,7 +111,7 @@ view Tank() {
     <p>
       "Loose water runs to the low side, and takes " <G/> " with it, chasing " <B/>
       ". That’s the free surface effect. " <strong>"Rock the ship,"</strong>
-      " and then fill the tank to the brim, so that the water has nowhere to run."
+      " and then fill the tank to the brim: with nowhere to run, water is as good as ice."
     </p>
     <Sliders/>
     <FreezeSwitch/>
@@ -112,4 +132,16 @@ view Dividers() {
     <p><strong>"Try other numbers."</strong> " The first divider does more than all the rest."</p>
     <Sliders/>
   </Quiz>
+}
+
+view Yard() {
+  <p>"Three orders have come in, and everything can be changed. That includes iron ballast."</p>
+  <Goals/>
+  <div class="switches">
+    <TankSwitch/>
+    <FreezeSwitch/>
+  </div>
+  <Sliders/>
+  <Summary/>
+  <Weights/>
 }

@@ -7,7 +7,7 @@ import ./backdrop { Bubbles, Sea, Sky }
 import ./camera { pair }
 import ./forces { Forces, Submerged }
 import ./handles { Handles }
-import ./vessel { Cargo, Interior, Plan, Plating, Water, Wheelhouse }
+import ./vessel { Ballast, Cargo, Interior, Plan, Plating, Water, Wheelhouse }
 
 live keel = camera.keel_position(lab.ship, lab.heel, lab.stance)
 
@@ -52,6 +52,7 @@ pub view Scene() {
         if lab.ship.tank is some(tank) {
           <Water tank={tank} hull={lab.ship.hull} heel={lab.heel + lab.roll.slop}/>
         }
+        <Ballast ship={lab.ship}/>
         <Plating hull={lab.ship.hull}/>
         <Cargo ship={lab.ship}/>
         if lab.open_question is some(question) { <Plan question={question}/> }

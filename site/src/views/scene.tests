@@ -2,8 +2,8 @@ import test_tabs { BrowserTab, css, open_tab, wait }
 
 with test_tabs
 
-// The ship floats 3.73 m deep and turns about a point 3.5 m above its keel, at 20 units to a meter.
-const pivot_y = 4.6
+// The ship floats 3.75 m deep and turns about a point 3.5 m above its keel, at 20 units to a meter.
+const pivot_y = 5.0
 
 fn reading(tab: BrowserTab) -> List<Text> { tab.texts(css("#verdict, #heel-reading")) }
 
@@ -44,7 +44,7 @@ test "a second finger takes over, and lifting the first doesn't drop the ship" {
   expect reading(tab) == ["Righting", "45° starboard"]
 }
 
-// The upright ship's deck edge is 6.5 m out and 3.27 m above the sea.
+// The upright ship's deck edge is 6.5 m out and 3.25 m above the sea.
 fn grab_deck_edge(tab: BrowserTab) {
   tab.point_at(css("#scene"), 130.0, -65.0)
   tab.pointer_down()

@@ -9,6 +9,8 @@
 .plating { fill: none; stroke: var(--steel); stroke-width: 3.5; stroke-linejoin: round }
 .floor { stroke: var(--steel); stroke-width: 1; opacity: 0.5 }
 
+.ballast { fill: var(--ballast) }
+
 .pool { fill: var(--tank); opacity: 0.9 }
 .pool.ice { fill: light-dark(#f2fdff, #bfe3ee); stroke: light-dark(#7ccbd9, #fff); stroke-width: 2 }
 .compartment { fill: none; stroke: var(--steel); stroke-width: 1.5; stroke-linejoin: round }

@@ -24,6 +24,10 @@ pub view Interior(hull: Hull) {
   <polygon class="interior" points={points(hull.section())}/>
 }
 
+pub view Ballast(ship: Ship) {
+  <polygon class="ballast" points={points(ship.ballast_section())}/>
+}
+
 pub view Plating(hull: Hull) {
   live floor = in_units(Point { x: hull.width_at(hull.floor()) / 2.0, y: hull.floor() })
 

@@ -1,0 +1,43 @@
+// The tasks that a passage sets, and what it takes to meet each one.
+import ../physics/curve { Outlook }
+import ../physics/hull { in_meters }
+import ../physics/ship { Ship }
+import ../physics/stance { capacity_of }
+import ./passage { Passage }
+import ./setting { Setting }
+
+pub table Goal | passage: Passage | text: Str {
+  find_limit   | :heel            | "Find the angle where it stops recovering."
+  load_fully   | :load            | "Find the heaviest cargo that it can float."
+  pass_95      | :shape           | "Draw a hull that recovers from 95°."
+  river_barge  | :yard            | "Carry 3,000 t in a hull no deeper than 6.5 m, and recover from 60°."
+  deck_cargo   | :yard            | "Carry 1,000 t on deck over a half-full tank of water, and recover from 70°."
+  lifeboat     | :yard            | "Build a lifeboat, which rights itself from any angle."
+}
+
+// `known` is the ship's outlook, or none if the reader hasn't traced the curve that far.
+pub fn Goal.is_met(self, ship: Ship, known: Outlook?) -> Bool {
+  outlook = known else return false
+  match self {
+    :find_limit => true
+    :load_fully => 0 < capacity_of(ship.hull) - ship.weight() <= Setting.cargo.step
+    :pass_95 => recovers_from(outlook, 95)
+    :river_barge => ship.cargo >= 3000 and ship.hull.depth <= 65 and recovers_from(outlook, 60)
+    :deck_cargo => has_deck_cargo(ship) and has_half_tank(ship) and recovers_from(outlook, 70)
+    :lifeboat => outlook is :always_recovers
+  }
+}
+
+// A ship that lolls comes back only as far as its lean, which doesn't count.
+fn recovers_from(outlook: Outlook, degrees: Int) -> Bool {
+  outlook is not :lolls(_) and outlook.limit() > degrees
+}
+
+// The millimeter allows for rounding, when the cargo is exactly level with the deck.
+fn has_deck_cargo(ship: Ship) -> Bool {
+  ship.cargo >= 1000 and ship.cargo_base() >= in_meters(ship.hull.depth) - 0.001
+}
+
+fn has_half_tank(ship: Ship) -> Bool {
+  ship.tank is some(tank) and tank.percent_full == 50 and not tank.is_frozen
+}

@@ -1,0 +1,45 @@
+import ../physics/curve { curve_of, outlook_of }
+import ../physics/hull { Hull }
+import ../physics/tank { Tank }
+
+const deck_carrier = Ship {
+  hull: Hull { deck_width: 160, bottom_width: 160, depth: 75 },
+  cargo: 1000,
+  lift: 43,
+  ballast: 400,
+  tank: Tank { dividers: 4 },
+}
+
+fn meets(goal: Goal, ship: Ship) -> Bool { goal.is_met(ship, outlook_of(curve_of(ship))) }
+
+test "no goal is met before the reader has done anything" {
+  expect not Goal.find_limit.is_met(Passage.heel.first_ship(), none)
+  for goal in Goal.all {
+    if goal != :find_limit { expect not meets(goal, goal.passage.first_ship()) }
+  }
+}
+
+test "only the last cargo that floats is the heaviest" {
+  ship = Passage.load.first_ship()
+  expect not meets(:load_fully, Ship { ..ship, cargo: 2580 })
+  expect meets(:load_fully, Ship { ..ship, cargo: 2590 })
+  expect not meets(:load_fully, Ship { ..ship, cargo: 2600 })
+}
+
+test "each design can be built" {
+  flared = Hull { deck_width: 150, bottom_width: 80, depth: 90 }
+  barge = Hull { deck_width: 160, bottom_width: 160, depth: 65 }
+  expect meets(:pass_95, Ship { ..Passage.shape.first_ship(), hull: flared })
+  expect meets(:river_barge, Ship { hull: barge, cargo: 3000 })
+  expect not meets(:river_barge, Ship { hull: Hull { ..barge, depth: 66 }, cargo: 3000 })
+  expect meets(:deck_cargo, deck_carrier)
+  expect meets(:lifeboat, Ship { hull: flared, cargo: 0, ballast: 800 })
+}
+
+test "deck cargo has to be on deck, over water that's loose, in a ship that stands upright" {
+  expect not meets(:deck_cargo, Ship { ..deck_carrier, lift: 42 })
+  expect not meets(:deck_cargo, Ship { ..deck_carrier, cargo: 990 })
+  expect not meets(:deck_cargo, Ship { ..deck_carrier, tank: Tank { is_frozen: true } })
+  expect not meets(:deck_cargo, Ship { ..deck_carrier, tank: Tank { percent_full: 100 } })
+  expect not Goal.deck_cargo.is_met(deck_carrier, :lolls(curve.Range { first: 9, limit: 90 }))
+}

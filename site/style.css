@@ -5,6 +5,9 @@
 :root {
   --font-heading: "Iowan Old Style", "Palatino Linotype", Palatino, Charter, Georgia, "Liberation Serif", serif;
 
+  --card: light-dark(#fff, #171e28);
+  --border: light-dark(#e4dfd5, #2b3442);
+
   /* Each of these means the same thing in the scene, the chart and the text. */
   --weight: light-dark(#6b3fb0, #c9adff);
   --buoyancy: light-dark(#0b5fc0, #7cc0ff);

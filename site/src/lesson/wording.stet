@@ -62,7 +62,7 @@ pub fn reason(afloat: Stance?) -> Text {
 // The reader has seen the curve only as far as `traced` degrees.
 pub fn peak(arms: [Int], traced: Int) -> Text {
   degrees = peak_of(arms) else return blank
-  if traced < degrees { untraced } else { "{meters(F64(arms[degrees]) / 1000.0)} at {degrees}°" }
+  if traced < degrees { untraced } else { "{arm(arms[degrees])} at {degrees}°" }
 }
 
 pub fn limit(known: Outlook?) -> Text {

@@ -1,4 +1,5 @@
 // The curve of righting arms, and what it says about where a ship stops recovering.
+import ./geometry { Point }
 import ./ship { Ship }
 import ./stance { Stance, float }
 
@@ -28,6 +29,15 @@ pub fn curve_of(ship: Ship) -> Curve? {
 
 // In millimeters.
 pub fn Curve.arms(self) -> List<Int> { @stances.map(stance => stance.righting_arm()) }
+
+// Where buoyancy acts on the upright ship, at each whole degree from 0 to this heel.
+pub fn Curve.buoyancy_trail(self, heel: F64) -> List<Point> {
+  last = heel.abs().round().to_int_clamped(0, 180)
+  @stances[..=last].map(stance => {
+    center = stance.buoyancy.turned(-stance.heel)
+    if heel < 0.0 { center.mirrored() } else { center }
+  })
+}
 
 // The angle of the longest righting arm, or none if the ship never rights itself.
 pub fn peak_of(arms: [Int]) -> Int? {

@@ -44,3 +44,10 @@ test "lifting the cargo never lengthens a righting arm" (ship: Ship) {
   (lifted_arms, lowered_arms) = (lifted.arms(), lowered.arms())
   for degrees in 0..=180 { expect lifted_arms[degrees] <= lowered_arms[degrees] }
 }
+
+test "buoyancy's trail runs from under the middle of the ship to its low side" {
+  trail = curve_of(barge)?.buoyancy_trail(-90.0) else []
+  expect trail.size == 91
+  expect (trail[0] - Point { y: 2.0 }).length() < 1e-5
+  expect (trail[90] - Point { x: -2.5, y: 4.0 }).length() < 1e-5
+}

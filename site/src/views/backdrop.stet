@@ -10,7 +10,7 @@ pub view Sky() {
   <rect x="-2000" y="-1000" width="4000" height="1000" fill="url(#sky)"/>
   <path
     class="cloud"
-    d="M 196 -128 a 13 13 0 0 1 17 -15 a 21 21 0 0 1 40 -4 a 15 15 0 0 1 23 19 Z"
+    d="M 226 -158 a 13 13 0 0 1 17 -15 a 21 21 0 0 1 40 -4 a 15 15 0 0 1 23 19 Z"
   />
   <path
     class="cloud"

@@ -1,6 +1,6 @@
 // Turns meters into the scene's own units, in which the sea is at y = 0 and y grows downward.
 import ../physics/geometry { Point, Polygon }
-import ../physics/hull { in_meters }
+import ../physics/hull { Hull, in_meters }
 import ../physics/ship { Ship }
 import ../physics/stance { Stance }
 
@@ -10,13 +10,14 @@ pub const units_per_meter = 20.0
 pub const width = 440.0
 pub const height = 385.0
 pub const sky_height = 215.0
+const label_room = 36.0
 
 pub fn in_units(point: Point) -> Point { Point { x: point.x, y: -point.y } * units_per_meter }
 
 pub fn in_world(units: Point) -> Point { Point { x: units.x, y: -units.y } / units_per_meter }
 
-// The point in the scene, in meters, that's under the pointer. The browser centers the view in its
-// frame, and makes it as large as will fit.
+// The point that's under the pointer, in meters, as if the camera hadn't panned. The browser
+// centers the view in its frame, and makes it as large as will fit.
 pub fn point_under(event: PointerEvent) -> Point {
   scale = max(min(event.width / width, event.height / height), 0.01)
   from_center = Point { x: event.x - event.width / 2.0, y: event.y - event.height / 2.0 } / scale
@@ -38,4 +39,12 @@ pub fn keel_position(ship: Ship, heel: F64, afloat: Stance?) -> Point {
     else ship.hull.section().turned(heel).corners.map(corner => corner.y).max()
     else 0.0
   -in_units(Point { x: middle_of(ship).turned(heel).x, y: sea_level })
+}
+
+// How far down the camera looks, to keep a hull that's deep in the water clear of the labels.
+pub fn pan(ship: Ship, heel: F64, keel: Point) -> F64 {
+  // The knobs are at the corners that the hull has before it's rounded.
+  sharp = Hull { ..ship.hull, rounding: 0 }
+  lowest = sharp.section().turned(heel).corners.map(corner => in_units(corner).y).max() else 0.0
+  max(keel.y + lowest + label_room - (height - sky_height), 0.0)
 }

@@ -3,10 +3,13 @@
 
 .weight { --force: var(--weight) }
 .buoyancy { --force: var(--buoyancy) }
-.arrow, circle, .tag { fill: var(--force); stroke: var(--halo); stroke-width: 1.6; paint-order: stroke }
+.arrow, .center, .tag { fill: var(--force); stroke: var(--halo); stroke-width: 1.6; paint-order: stroke }
 text { fill: var(--halo); font-weight: 700; text-anchor: middle; dominant-baseline: central }
 .letter { font-size: 9.5px }
 .label { font-size: 11.5px }
 
-.plumb-line { stroke: var(--force); stroke-width: 1.5; stroke-dasharray: 3 2.5 }
-.gap { stroke: var(--verdict); stroke-width: 6 }
+.plumb-line { stroke: var(--force); stroke-width: 1.2; stroke-dasharray: 3 2.5 }
+#gap { stroke: var(--verdict); stroke-width: 6 }
+
+#trail { fill: none; stroke: var(--buoyancy); stroke-width: 2; stroke-linecap: round; opacity: 0.6 }
+.trail-start { fill: var(--halo); stroke: var(--buoyancy); stroke-width: 1.3 }

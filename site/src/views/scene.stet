@@ -3,13 +3,16 @@ import icons { Icon }
 import ../lab
 import ../lesson/drag { Drag, Handle, Pull, Turn }
 import ../lesson/wording
+import ../physics/geometry { Point }
 import ./backdrop { Bubbles, Sea, Sky }
 import ./camera { pair }
-import ./forces { Forces, Submerged }
+import ./forces { Forces, Submerged, Trail }
 import ./handles { Handles }
+import ./hint { Hint }
 import ./vessel { Ballast, Cargo, Interior, Plan, Plating, Water, Wheelhouse }
 
 live keel = camera.keel_position(lab.ship, lab.heel, lab.stance)
+live pan = camera.pan(lab.ship, lab.heel, @keel)
 
 // A knob hears a press just before the scene does, but only the scene knows where it was.
 var pressed_handle: Handle? = none
@@ -23,7 +26,7 @@ fn press(event: PointerEvent) {
     pull = Pull { handle, start: point, heel: lab.heel, ship: lab.ship }
     lab.grab(Drag { pointer: event.id, grip: :pulling(pull) })
   } else if lab.stance is not none {
-    pivot = camera.in_world(@keel) + camera.middle_of(lab.ship).turned(lab.heel)
+    pivot = camera.in_world(@keel - Point { y: @pan }) + camera.middle_of(lab.ship).turned(lab.heel)
     lab.grab(Drag { pointer: event.id, grip: :turning(Turn { pivot, last: point }) })
   }
 }
@@ -43,27 +46,43 @@ pub view Scene() {
       on.pointerup={lab.release(event.id)}
       on.pointercancel={lab.release(event.id)}
     >
-      <Sky/>
-      <Aboard><Wheelhouse hull={lab.ship.hull}/></Aboard>
-      <Sea/>
-      <Aboard><Interior hull={lab.ship.hull}/></Aboard>
-      if lab.stance is some(stance) { <AtKeel><Submerged stance={stance}/></AtKeel> }
-      <Aboard>
-        if lab.ship.tank is some(tank) {
-          <Water tank={tank} hull={lab.ship.hull} heel={lab.heel + lab.roll.slop}/>
-        }
-        <Ballast ship={lab.ship}/>
-        <Plating hull={lab.ship.hull}/>
-        <Cargo ship={lab.ship}/>
-        if lab.open_question is some(question) { <Plan question={question}/> }
-      </Aboard>
-      if lab.stance is none { <Bubbles/> }
-      <path class="waterline" d="M -2000 0 H 2000"/>
-      if lab.stance is some(stance) { <AtKeel><Forces stance={stance}/></AtKeel> }
-      <Aboard><Handles on.press={@pressed_handle = value}/></Aboard>
+      <g transform="translate(0 {-@pan})"><World/></g>
+      if lab.traced < 5 { <Hint/> }
     </svg>
     <Verdict/>
   </div>
+}
+
+// From back to front.
+view World() {
+  live top = @pan - camera.sky_height - @keel.y
+
+  <Sky/>
+  <Aboard><Wheelhouse hull={lab.ship.hull}/></Aboard>
+  <Sea/>
+  <Aboard><Interior hull={lab.ship.hull}/></Aboard>
+  if lab.stance is some(stance) { <AtKeel><Submerged stance={stance}/></AtKeel> }
+  <Aboard><Contents/></Aboard>
+  <path class="waterline" d="M -2000 0 H 2000"/>
+  if lab.stance is some(stance) and lab.curve is some(curve) {
+    <AtKeel>
+      <Trail curve={curve} heel={stance.heel}/>
+      <Forces stance={stance} top={@top} bottom={@top + camera.height}/>
+    </AtKeel>
+  } else {
+    <Bubbles/>
+  }
+  <Aboard><Handles on.press={@pressed_handle = value}/></Aboard>
+}
+
+view Contents() {
+  if lab.ship.tank is some(tank) {
+    <Water tank={tank} hull={lab.ship.hull} heel={lab.heel + lab.roll.slop}/>
+  }
+  <Ballast ship={lab.ship}/>
+  <Plating hull={lab.ship.hull}/>
+  <Cargo ship={lab.ship}/>
+  if lab.open_question is some(question) { <Plan question={question}/> }
 }
 
 view AtKeel(children: view()) { <g transform="translate({pair(@keel)})">children()</g> }

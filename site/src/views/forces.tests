@@ -1,0 +1,89 @@
+// These read the drawings back. The expected figures were worked out by a separate program, which
+// added up thin horizontal strips of the heeled hull.
+import test_tabs { BrowserTab, css, open_tab, wait }
+import ./camera { in_world }
+
+with test_tabs
+
+fn attribute(tab: BrowserTab, selector: Str, name: Str) -> Text {
+  tab.attribute(css(selector), name) else panic("{selector} has no {name}")
+}
+
+fn read_point(text: Str) -> Point {
+  (x, some(y)) = text.cut(',') else panic("{text} isn't a point")
+  Point { x: x.to_float() else panic("no x"), y: y.to_float() else panic("no y") }
+}
+
+fn drawn_points(tab: BrowserTab, selector: Str) -> List<Point> {
+  attribute(tab, selector, "points").split(' ').list().map(read_point)
+}
+
+fn drawn_shape(tab: BrowserTab, selector: Str) -> Polygon {
+  Polygon { corners: drawn_points(tab, selector).map(in_world) }
+}
+
+fn position(tab: BrowserTab, selector: Str) -> Point {
+  (_, some(rest)) = attribute(tab, selector, "transform").cut('(') else panic("it isn't moved")
+  in_world(read_point(rest.cut(')').0))
+}
+
+fn held_at(address: Str, heel: Int) -> BrowserTab {
+  tab = open_tab(address)
+  tab.type(css("#heel"), "{heel}")
+  tab
+}
+
+test "at 30°, the hatching, both centers and the gap are where they should be" {
+  tab = held_at("/", 30)
+  submerged = drawn_shape(tab, "#submerged")
+  buoyancy = position(tab, "#center-of-buoyancy")
+  expect (submerged.area() * 41.0).is_near(1700.0, 0.5)
+  expect (submerged.corners.map(corner => corner.y).max() else 0.0).is_near(3.144, 0.002)
+  expect ((submerged.centroid() else Point {}) - buoyancy).length() < 0.002
+  expect buoyancy.x.is_near(3.192, 0.002)
+  expect position(tab, "#center-of-gravity").x.is_near(2.150, 0.002)
+  expect (attribute(tab, "#gap", "x1").to_float() else 0.0).is_near(2.150 * 20.0, 0.04)
+  expect (attribute(tab, "#gap", "x2").to_float() else 0.0).is_near(3.192 * 20.0, 0.04)
+  expect attribute(tab, "#gap", "class").contains("righting")
+}
+
+test "the hull is drawn at its heel, with its waterline at the sea's" {
+  tab = held_at("/", 30)
+  expect position(tab, ".aboard:has(.plating)").y.is_near(-3.144, 0.002)
+  expect attribute(tab, ".aboard:has(.plating)", "transform").ends_with("rotate(30.00)")
+}
+
+test "buoyancy's trail ends at buoyancy, on either side" {
+  tab = held_at("/", each(-60, 60))
+  trail = drawn_shape(tab, "#trail").corners
+  expect (trail[60] - position(tab, "#center-of-buoyancy")).length() < 0.002
+}
+
+test "the figures and the curve agree with the separate program" {
+  tab = held_at("/", -120)
+  expect tab.texts(css(".figures dd")) == ["−1.640 m", "1.135 m at 37°", "at 76°", "1.67 m"]
+  expect tab.texts(css("#reason")) == ["2,788 t·m turns it away from upright."]
+  curve = drawn_points(tab, "#curve")
+  for (degrees, arm) in [(0, 0.0), (30, 1041.5), (60, 628.5), (76, 0.3), (120, -1640.2)] {
+    expect curve[degrees].x == F64(degrees) and curve[degrees].y.is_near(-arm, 1.0)
+  }
+
+  // The chart runs from 2 m down to -2 m.
+  expect attribute(tab, "#chart svg", "viewBox") == "0 -2000 180 4000"
+  expect (attribute(tab, "#dot", "cx"), attribute(tab, "#dot", "cy")) == ("66.67%", "91.00%")
+}
+
+test "a tank's water slops, settles level, and pulls the center of gravity after it" {
+  tab = held_at("/?passage=dividers", 20)
+  expect not is_level(drawn_shape(tab, ".pool").turned(20.0))
+  wait(10s)
+  pool = drawn_shape(tab, ".pool").turned(20.0)
+  expect is_level(pool) and (pool.area() * 40.0).is_near(535.0, 0.5)
+  expect position(tab, "#center-of-gravity").x.is_near(1.993, 0.002)
+  expect tab.texts(css(".figures dd"))[0] == "0.258 m"
+}
+
+fn is_level(pool: Polygon) -> Bool {
+  heights = pool.corners.map(corner => corner.y).sorted().reversed()
+  heights[0].is_near(heights[1], 0.002)
+}

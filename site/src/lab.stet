@@ -4,6 +4,7 @@ import ./lesson/bench { Bench }
 import ./lesson/drag { Drag }
 import ./lesson/goal { Goal }
 import ./lesson/passage { Passage }
+import ./lesson/question { Answer }
 import ./lesson/setting { Setting }
 import ./physics/curve { curve_of, outlook_of }
 import ./physics/geometry { Point }
@@ -51,8 +52,10 @@ task note_goals {
   for goal in @goals_met_now { @achieved.add(goal) }
 }
 
+pub fn answer_in(asked: Passage) -> Answer? { @benches[Int(asked)].answer }
+
 pub fn is_finished(asked: Passage) -> Bool {
-  if asked.question() is not none { return @benches[Int(asked)].answer is not none }
+  if asked.question() is not none { return answer_in(asked) is not none }
   Goal.all.all(goal => goal.passage != asked or @achieved.has(goal))
 }
 

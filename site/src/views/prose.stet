@@ -2,6 +2,7 @@
 import ../lesson/passage { Passage }
 import ./controls { FreezeSwitch, Sliders, Summary, TankSwitch }
 import ./goals { Goals }
+import ./logbook { Logbook }
 import ./quiz { Quiz }
 import ./weights { Weights }
 
@@ -131,6 +132,7 @@ view Dividers() {
     </p>
     <p><strong>"Try other numbers."</strong> " The first divider does more than all the rest."</p>
     <Sliders/>
+    <Logbook/>
   </Quiz>
 }
 

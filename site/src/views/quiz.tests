@@ -76,3 +76,13 @@ test "two dividers make three pools, and win back some of the range" {
   tab.type(css("#set-dividers"), "5")
   expect tab.count(css(".pool")) == 6
 }
+
+test "the logbook lists the guesses that were tried, in the lesson's order" {
+  tab = try_guess("dividers", "Fit two dividers", 56)
+  tab.click("Cargo")
+  tab.type(css("#guess"), "40")
+  tab.click("Lift the cargo 5 m")
+  tab.click("Dividers")
+  expect tab.texts(css(".logbook tbody tr"))
+    == ["Cargo 40° 54° 14° too cautious", "Dividers 56° 56° exactly right"]
+}

@@ -26,3 +26,12 @@ body { margin: 0; background: light-dark(#faf6ee, #14181d) }
 .righting { --verdict: var(--righting) }
 .capsizing, .sinking { --verdict: var(--capsizing) }
 .balanced { --verdict: var(--steel) }
+
+@media (max-width: 56rem) {
+  :root { --scene-height: clamp(15rem, 36svh, 26rem); --chart-height: 8.25rem }
+}
+
+/* Whatever gets the focus has to be scrolled clear of the pictures that are stuck to the top. */
+@media (max-width: 56rem) and (min-height: 40rem) {
+  :root { scroll-padding-top: calc(var(--scene-height) + var(--chart-height) + 2.5rem) }
+}

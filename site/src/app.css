@@ -1,4 +1,4 @@
-.page { display: grid; grid-template: auto minmax(0, 1fr) / minmax(0, 1fr); height: 100dvh }
+.page { display: grid; grid-template: auto minmax(0, 1fr) / minmax(0, 1fr); height: 100dvh; min-height: 36rem }
 
 header {
   display: flex;
@@ -41,3 +41,16 @@ h2 { margin: 0; font: 700 1.85rem/1.15 var(--font-heading); outline: none }
 footer { display: flex; justify-content: space-between; margin-top: auto; padding-top: 0.25rem }
 
 .finished { width: 0.9em; height: 0.9em; color: var(--righting); stroke-width: 3.5 }
+
+/* On a narrow screen the page scrolls, and the scene and the chart stay in view above the text. */
+@media (max-width: 56rem) {
+  .page { display: block; height: auto }
+  header { padding: 0 1rem }
+  h1 { margin-bottom: 0 }
+  .passages { width: 100%; justify-content: space-between; gap: 0.5rem; overflow-x: auto }
+
+  main { display: flex; flex-direction: column }
+  .stage { display: contents }
+  .reading { order: 2; margin-top: 0.5rem; border-top: 1px solid var(--border) }
+  article { height: auto; padding: 1rem; overflow: visible }
+}

@@ -1,4 +1,4 @@
-import test_tabs { css, open_tab, wait }
+import test_tabs { css, open_tab, role, wait }
 
 with test_tabs
 
@@ -35,4 +35,34 @@ test "each passage has an address, and keeps its own ship" {
   expect tab.texts(css("h2, #heel-reading")) == ["Push it over", "20° starboard"]
   tab.visit("/?passage=nonsense")
   expect tab.texts(css("h2")) == ["Push it over"]
+}
+
+test "every passage fits a phone, with its question answered" {
+  set_time_limit(120s)
+  tab = open_tab("/")
+  tab.resize(360, 740)
+  for passage in Passage.all {
+    tab.click(role(:tab, passage.tab))
+    if passage.question() is some(question) { tab.click(question.action) }
+    expect not tab.overflows_horizontally(css("html, .figures"))
+  }
+
+  tab.click(role(:tab, "Dividers"))
+  expect not tab.overflows_horizontally(css(".logbook"))
+}
+
+test "on a phone, the ship and its curve stay in view while a slider is used" {
+  tab = open_tab("/?passage=yard")
+  tab.resize(390, 800)
+  tab.type("Ballast", "300")
+  (scene, chart) = (tab.bounding_box(css(".scene")), tab.bounding_box(css(".chart")))
+  expect scene.y == 0.0 and chart.y == scene.height
+  expect tab.bounding_box(css("#set-ballast")).y > chart.y + chart.height
+}
+
+test "nothing that's done at random breaks the page" {
+  set_time_limit(120s)
+  tab = open_tab("/?passage={each("heel", "tank", "yard")}")
+  tab.set_frame_rate(10)
+  tab.run_random_steps(40)
 }

@@ -49,7 +49,7 @@ pub fn verdict(afloat: Stance?) -> Str {
 }
 
 pub fn reason(afloat: Stance?) -> Text {
-  stance = afloat else return "The whole hull is under water, with nothing left in reserve."
+  stance = afloat else return "Even its whole hull can’t hold it up."
   force = ((stance.turning_force().abs() + 500) / 1000).with_commas()
   match stance.verdict() {
     :righting => "{force} t·m turns it toward upright."

@@ -28,3 +28,16 @@ polyline { fill: none; stroke-linejoin: round; vector-effect: non-scaling-stroke
 
 #guess-line { stroke: var(--guess); stroke-width: 2.5; stroke-dasharray: 2 3 }
 .guess { fill: var(--guess); stroke: var(--card); stroke-width: 4; paint-order: stroke }
+
+@media (max-width: 56rem) {
+  .chart {
+    height: var(--chart-height);
+    padding: 1.25rem 1.25rem 1.5rem 2.75rem;
+    border-bottom: 1px solid var(--border);
+    background: var(--card);
+  }
+}
+
+@media (max-width: 56rem) and (min-height: 40rem) {
+  .chart { position: sticky; top: var(--scene-height); z-index: 1 }
+}

@@ -13,3 +13,7 @@ text { fill: var(--halo); font-weight: 700; text-anchor: middle; dominant-baseli
 
 #trail { fill: none; stroke: var(--buoyancy); stroke-width: 2; stroke-linecap: round; opacity: 0.6 }
 .trail-start { fill: var(--halo); stroke: var(--buoyancy); stroke-width: 1.3 }
+
+@media (max-width: 34rem) {
+  .tag, .label { scale: 1.35 }
+}

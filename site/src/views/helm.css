@@ -9,3 +9,13 @@
 input { flex: 1; min-width: 0 }
 button { white-space: nowrap }
 span { width: 7.5em; font-size: 0.875rem; font-variant-numeric: tabular-nums }
+
+@media (max-width: 56rem) {
+  .helm { order: 1 }
+}
+
+@media (max-width: 34rem) {
+  .helm { flex-wrap: wrap; gap: 0 0.5rem; padding: 0.25rem 1rem 0.5rem }
+  input { flex-basis: calc(100% - 4rem) }
+  span { flex: 1 0 auto }
+}

@@ -19,10 +19,10 @@ fn entry_for(passage: Passage) -> Entry? {
 
 pub view Logbook() {
   live columns = [
-    data_table.column("passage", "Passage", sortable: false),
-    data_table.column("guess", "Guess", sortable: false, numeric: true),
-    data_table.column("limit", "Limit", sortable: false, numeric: true),
-    data_table.column("miss", "You were", sortable: false),
+    data_table.column("passage", "Passage", sortable: false, width: 74),
+    data_table.column("guess", "Guess", sortable: false, width: 56, numeric: true),
+    data_table.column("limit", "Limit", sortable: false, width: 50, numeric: true),
+    data_table.column("miss", "You were", sortable: false, width: 126),
   ]
   live entries = Passage.all.filter_map(entry_for)
   live table = data_table.table(@entries, entry => entry.passage, @columns, is_paged: false)

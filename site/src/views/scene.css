@@ -18,7 +18,7 @@
   position: absolute;
   inset: 1rem auto auto 1.25rem;
   display: grid;
-  max-width: 15rem;
+  max-width: min(16rem, 32%);
   font-size: 0.875rem;
   font-variant-numeric: tabular-nums;
   line-height: 1.3;
@@ -35,3 +35,30 @@
 
 #scene.sunk { --interior: light-dark(#cfe0ea, #1c3650); cursor: default }
 .sunk .aboard { translate: 0 22px; transition: translate 2.5s ease-in-out }
+
+@media (max-width: 56rem) {
+  .scene { height: var(--scene-height); background: var(--card) }
+
+  /* There's no room for the verdict in the sky, so it has a strip of its own. */
+  #scene { top: 2rem; height: calc(100% - 2rem) }
+
+  .verdict {
+    inset: 0 0 auto;
+    display: flex;
+    align-items: center;
+    justify-content: space-between;
+    gap: 0.5rem;
+    max-width: none;
+    height: 2rem;
+    padding: 0 1rem;
+    font-size: 0.72rem;
+    line-height: 1.1;
+    text-align: end;
+  }
+
+  .verdict strong { font-size: 1.15rem }
+}
+
+@media (max-width: 56rem) and (min-height: 40rem) {
+  .scene { position: sticky; top: 0; z-index: 1 }
+}

@@ -3,7 +3,7 @@ import ./geometry { Point, Polygon }
 import ./hull { Hull, ship_length }
 import ./ship { Ship }
 import ./verdict { Heel, Verdict, toward_upright, verdict_for }
-import ./waterline { Outline }
+import ./waterline { Microns, Outline }
 
 const sea_kilograms_per_cubic_meter = 1025
 
@@ -18,7 +18,7 @@ pub type Stance {
   pub readonly heel: Heel,
   pub readonly weight: Int,
   pub readonly displaced: Int,
-  pub readonly sea_level: F64,
+  level: Microns,
   pub readonly submerged: Polygon,
   pub readonly gravity: Point,
   pub readonly buoyancy: Point,
@@ -26,6 +26,7 @@ pub type Stance {
   pub readonly gap: Gap,
 }
   claim @displaced == @weight and 0 < @weight <= 10_000
+  claim (F64(@gap) - (@gravity.x - @buoyancy.x) * 1000.0).abs() <= 0.501
   claim if @gap > 0 { @gravity.x > @buoyancy.x }
   claim if @gap < 0 { @gravity.x < @buoyancy.x }
 
@@ -40,6 +41,13 @@ pub fn float(ship: Ship, heel: Heel) -> Stance? {
   claim (result is none) == (ship.weight() >= capacity_of(ship.hull))
   claim if result is some(stance) { stance.displaced == ship.weight() and stance.heel == heel }
 
+  // The figure isn't just copied from the weight. It's what lies under the waterline that was
+  // found.
+  claim if result is some(stance) {
+    heeled = Outline(ship.hull.section().turned(heel))
+    (heeled.area_below(stance.level) - ship.weight() * area_per_tonne).abs() * 10 < area_per_tonne
+  }
+
   weight = ship.weight()
   if weight >= capacity_of(ship.hull) { return none }
 
@@ -47,12 +55,11 @@ pub fn float(ship: Ship, heel: Heel) -> Stance? {
   outline = Outline(section)
   level = outline.level_holding(weight * area_per_tonne) else panic("heeling keeps a hull's area")
   displaced = tonnes_displaced_by(outline.area_below(level))
-  sea_level = waterline.meters(level)
-  submerged = section.below(sea_level)
+  submerged = section.below(waterline.meters(level))
   buoyancy = submerged.centroid() else panic("a ship that has weight is partly under water")
   gravity = ship.center_of_gravity(heel).turned(heel)
   gap = gap_between(gravity.x, buoyancy.x)
-  Stance { heel, weight, displaced, sea_level, submerged, gravity, buoyancy, gap }
+  Stance { heel, weight, displaced, level, submerged, gravity, buoyancy, gap }
 }
 
 fn gap_between(gravity_x: F64, buoyancy_x: F64) -> Gap {
@@ -63,6 +70,8 @@ fn gap_between(gravity_x: F64, buoyancy_x: F64) -> Gap {
 
   ((gravity_x - buoyancy_x) * 1000.0).round().to_int() else panic("both are finite")
 }
+
+pub fn Stance.sea_level(self) -> F64 { waterline.meters(@level) }
 
 // In tonne-millimeters. It's positive when it turns the ship clockwise.
 pub fn Stance.turning_force(self) -> Int { @weight * @gap }

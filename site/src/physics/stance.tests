@@ -11,7 +11,7 @@ fn afloat(ship: Ship, heel: Heel) -> Stance { float(ship, heel) else panic("it s
 
 test "an upright barge floats at its draft, with buoyancy halfway down" {
   stance = afloat(barge, 0.0)
-  expect stance.sea_level.is_near(4.0, 1e-5)
+  expect stance.sea_level().is_near(4.0, 1e-5)
   expect (stance.buoyancy - Point { y: 2.0 }).length() < 1e-5
   expect (stance.displaced, stance.gap, stance.verdict()) == (1640, 0, :balanced)
 }
@@ -91,7 +91,7 @@ fn lift_from_pressure(section: Polygon, sea_level: F64) -> (F64, F64) {
 
 test "buoyancy agrees with the sea's pressure on the plating" (ship: Ship, degrees: Degrees) {
   stance = float(ship, F64(degrees)) else return
-  (lift, x) = lift_from_pressure(ship.hull.section().turned(F64(degrees)), stance.sea_level)
+  (lift, x) = lift_from_pressure(ship.hull.section().turned(F64(degrees)), stance.sea_level())
   expect lift.is_near(F64(ship.weight()), 0.1)
   expect x.is_near(stance.buoyancy.x, 0.001)
 }

@@ -35,7 +35,7 @@ pub fn middle_of(ship: Ship) -> Point { Point { y: in_meters(ship.hull.depth) / 
 
 // Where the keel is. A ship that's sinking starts with its highest corner at the surface.
 pub fn keel_position(ship: Ship, heel: F64, afloat: Stance?) -> Point {
-  sea_level = afloat?.sea_level
+  sea_level = afloat?.sea_level()
     else ship.hull.section().turned(heel).corners.map(corner => corner.y).max()
     else 0.0
   -in_units(Point { x: middle_of(ship).turned(heel).x, y: sea_level })

@@ -9,6 +9,7 @@ test "a ship that's held over shows its righting force, and comes back when it's
   wait(3s)
   expect tab.texts(css("#verdict, #heel-reading")) == ["Righting", "40° port"]
   tab.click("Let go")
+  expect tab.is_focused(css("#heel"))
   wait(20s)
   expect tab.texts(css("#verdict, #heel-reading")) == ["Balanced", "0°"]
 }

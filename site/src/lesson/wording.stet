@@ -59,6 +59,10 @@ pub fn reason(afloat: Stance?) -> Text {
   }
 }
 
+pub fn overload(excess: Int) -> Text {
+  if excess == 0 { "deck awash" } else { "{tonnes(excess)} over" }
+}
+
 // The reader has seen the curve only as far as `traced` degrees.
 pub fn peak(arms: [Int], traced: Int) -> Text {
   degrees = peak_of(arms) else return blank
@@ -69,7 +73,7 @@ pub fn limit(known: Outlook?) -> Text {
   match (known else return untraced) {
     :sinks => blank
     :overturns => "at once"
-    :lolls(range) => "at {range.limit}°"
+    :lolls(lean, _) => "lolls at {lean}°"
     :recovers_until(degrees) => "at {degrees}°"
     :always_recovers => "never"
   }
@@ -79,7 +83,10 @@ pub fn outlook(known: Outlook?) -> Text {
   match (known else return "Heel the ship to trace its curve.") {
     :sinks => "This ship sinks."
     :overturns => "This ship can’t stay upright at all."
-    :lolls(range) => "This ship won’t stand upright. It lolls at about {range.first}°."
+    :lolls(lean, last) => {
+      beyond = if last < 180 { ", and turns over from {last}°" } else { "" }
+      "This ship won’t stand upright. It lolls at about {lean}°{beyond}."
+    }
     :recovers_until(degrees) => "This ship recovers from any heel short of {degrees}°."
     :always_recovers => "This ship rights itself from any angle."
   }

@@ -10,13 +10,13 @@ pub type Curve { pub readonly stances: List<Stance> } where stances.size == 181
 
 // The first run of whole degrees at which the ship rights itself. `limit` is just past its end, and
 // is what naval architects call the angle of vanishing stability.
-pub data Range { first: Degrees, limit: Degrees }
+data Range { first: Degrees, limit: Degrees }
 
 pub type Outlook =
   | sinks
   | overturns
-  // It won't stand upright, but leans at the start of the range.
-  | lolls(Range)
+  // It won't stand upright, but comes to rest at the lean.
+  | lolls(lean: Degrees, limit: Degrees)
   | recovers_until(Degrees)
   | always_recovers
 
@@ -79,8 +79,17 @@ fn outlook_for(arms: [Int]) -> Outlook {
   }
 
   range = range_of(arms) else return :overturns
-  if arms[..range.first].any(arm => arm < 0) { return :lolls(range) }
+  if arms[..range.first].any(arm => arm < 0) {
+    return :lolls(lean_before(range, arms), range.limit)
+  }
+
   if range.limit == 180 { :always_recovers } else { :recovers_until(range.limit) }
+}
+
+// The curve crosses zero just before the range begins, and this is the nearer whole degree.
+fn lean_before(range: Range, arms: [Int]) -> Degrees {
+  before = range.first - 1
+  if -arms[before] < arms[range.first] { before } else { range.first }
 }
 
 pub fn outlook_of(curve: Curve?) -> Outlook {
@@ -91,7 +100,7 @@ pub fn outlook_of(curve: Curve?) -> Outlook {
 pub fn Outlook.limit(self) -> Degrees {
   match self {
     :sinks | :overturns => 0
-    :lolls(range) => range.limit
+    :lolls(_, limit) => limit
     :recovers_until(limit) => limit
     :always_recovers => 180
   }

@@ -13,8 +13,14 @@ fn arms_righting_in(spans: [(Int, Int)]) -> List<Int> {
 test "each shape of curve has its outlook" {
   expect outlook_for(arms_righting_in([(1, 64)])) == :recovers_until(64)
   expect outlook_for(arms_righting_in([(1, 180)])) == :always_recovers
-  expect outlook_for(arms_righting_in([(12, 50)])) == :lolls(Range { first: 12, limit: 50 })
+  expect outlook_for(arms_righting_in([(12, 50)])) == :lolls(12, 50)
   expect outlook_for(arms_righting_in([])) == :overturns
+}
+
+test "a loll is given to the nearer degree" {
+  var arms = arms_righting_in([(12, 50)])
+  arms[11] = -1
+  expect outlook_for(arms) == :lolls(11, 50)
 }
 
 test "a second hump doesn't count, since the ship can't get back from it" {

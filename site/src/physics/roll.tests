@@ -28,9 +28,9 @@ test "a ship comes back from just inside its limit, and turns over from just out
 
 test "a top-heavy ship falls from upright by itself, and lolls" {
   top_heavy = Ship { hull: coaster, cargo: 900, lift: 64 }
-  :lolls(range) = outlook_of(curve_of(top_heavy)) else panic("it should loll")
+  :lolls(lean, _) = outlook_of(curve_of(top_heavy)) else panic("it should loll")
   roll = released(top_heavy, 0.0)
-  expect roll.is_still() and roll.heel.is_near(F64(range.first), 1.0)
+  expect roll.is_still() and roll.heel.is_near(F64(lean), 0.6)
 }
 
 test "a held ship stays where it's put, even when it changes" {

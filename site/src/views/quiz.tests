@@ -86,3 +86,14 @@ test "the logbook lists the guesses that were tried, in the lesson's order" {
   expect tab.texts(css(".logbook tbody tr"))
     == ["Cargo 40° 54° 14° too cautious", "Dividers 56° 56° exactly right"]
 }
+
+test "cargo that's lifted too high makes the ship fall from upright, and loll" {
+  tab = try_guess("cargo", "Lift the cargo 5 m", 0)
+  wait(2s)
+  tab.type("Cargo lifted", "65")
+  wait(60s)
+  expect tab.texts(css("#outlook"))
+    == ["This ship won’t stand upright. It lolls at about 17°, and turns over from 38°."]
+  expect tab.texts(css(".figures dd"))[2] == "lolls at 17°"
+  expect tab.texts(css("#verdict, #heel-reading")) == ["Balanced", "17° starboard"]
+}

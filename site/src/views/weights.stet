@@ -28,7 +28,7 @@ pub view Weights() {
         <div class="total"><dt>"Displaced"</dt><dd>{tonnes(stance.displaced)}</dd></div>
       } else {
         <div class="total over">
-          <dt>"Sinks, over by"</dt><dd>{tonnes(@weight - lab.capacity)}</dd>
+          <dt>"Sinks"</dt><dd>{wording.overload(@weight - lab.capacity)}</dd>
         </div>
       }
     </dl>

@@ -16,7 +16,7 @@ test "the weights add up, and the displaced water matches them at every heel" {
 test "an overloaded hull is reported as sinking, and floats again when it's lightened" {
   tab = open_tab("/?passage=load")
   tab.type(css("#set-cargo"), "2600")
-  expect tab.texts(css("#verdict, .over")) == ["Sinks, over by 1 t", "Sinking"]
+  expect tab.texts(css("#verdict, .over")) == ["Sinks 1 t over", "Sinking"]
   expect tab.texts(css(".figures dd")) == ["—", "—", "—", "—"]
   expect tab.count(css("#curve, .force")) == 0 and tab.is_disabled(css("#heel"))
   tab.type(css("#set-cargo"), "2590")
@@ -29,4 +29,14 @@ test "starting over puts the first ship back" {
   expect tab.texts(css("#items dd")) == ["800 t", "800 t"] and tab.count(css("#earlier-curve")) == 1
   tab.click("Start over")
   expect tab.value(css("#set-cargo")) == "900" and tab.count(css("#earlier-curve")) == 0
+}
+
+test "a hull with exactly nothing in reserve sinks" {
+  tab = open_tab("/?passage=yard")
+  for label in ["Deck width", "Bottom width"] { tab.type(label, "100") }
+  for label in ["Vee of bottom", "Round of bilge"] { tab.type(label, "0") }
+
+  // 10 by 7 by 40 m of seawater weighs 2,870 t.
+  tab.type(css("#set-cargo"), "2070")
+  expect tab.texts(css("#verdict, .over")) == ["Sinks deck awash", "Sinking"]
 }

@@ -87,3 +87,25 @@ fn is_level(pool: Polygon) -> Bool {
   heights = pool.corners.map(corner => corner.y).sorted().reversed()
   heights[0].is_near(heights[1], 0.002)
 }
+
+test "the dashed curve is the one that the passage began with" {
+  tab = open_tab("/?passage=shape")
+  first = drawn_points(tab, "#curve")
+  tab.type("Depth", "90")
+  expect drawn_points(tab, "#earlier-curve") == first and drawn_points(tab, "#curve") != first
+}
+
+test "the chart is green above its axis and red below, and its scale runs upward" {
+  tab = held_at("/", 180)
+  (green, red) = (drawn_points(tab, ".area.righting"), drawn_points(tab, ".area.capsizing"))
+  expect (green[37].y, green[120].y, red[37].y, red[120].y) == (-1135.0, 0.0, 0.0, 1640.0)
+  expect tab.attribute(css(".length", text: "1 m"), "y") == "25.00%"
+  expect tab.attribute(css(".angle", text: "90°"), "x") == "50.00%"
+}
+
+test "the cargo is drawn at its size, on its lift" {
+  // The floor is 0.95 m above the keel, the lift is 3 m, and 900 t stands 1.5 m high.
+  tab = open_tab("/")
+  expect position(tab, ".cargo").y.is_near(3.95, 0.001)
+  expect (attribute(tab, ".crate", "y").to_float() else 0.0).is_near(-30.0, 0.001)
+}

@@ -73,3 +73,16 @@ test "a drag that outlasts its passage changes neither ship" {
   tab.point_at(css("#scene"), 160.0, -95.0)
   expect tab.count(css("#earlier-curve")) == 0 and tab.count(css(".knob")) == 4
 }
+
+test "a deep ship still follows the hand when the camera has panned down to it" {
+  tab = open_tab("/?passage=yard")
+  tab.type("Depth", "90")
+  tab.type("Cargo lifted", "0")
+  tab.type(css("#set-cargo"), "3000")
+
+  // The keel is kept at 134 units, and the pivot is 4.5 m above it.
+  tab.point_at(css("#scene"), 0.0, 44.0 - 100.0)
+  tab.pointer_down()
+  tab.point_at(css("#scene"), 100.0, 44.0 - 100.0)
+  expect reading(tab) == ["Righting", "45° starboard"]
+}

@@ -51,7 +51,7 @@ pub view Cargo(ship: Ship) {
   live height = @base.y - @corners[2].y
 
   <path class="scissors" d={scissors(in_units(Point { y: ship.hold_floor() }).y, @base.y)}/>
-  <g class="cargo" transform="translate(0 {@base.y})">
+  <g class="cargo" transform="translate(0,{@base.y})">
     <rect class="crate" x={@base.x} y={-@height} width={-2.0 * @base.x} height={@height}/>
     for rib in -3..=3 { <path class="rib" d="M {rib * 12} 0 v {-@height}"/> }
     <path class="platform" d="M {@base.x - 3.0} 0 H {3.0 - @base.x}"/>

@@ -40,3 +40,10 @@ test "a hull with exactly nothing in reserve sinks" {
   tab.type(css("#set-cargo"), "2070")
   expect tab.texts(css("#verdict, .over")) == ["Sinks deck awash", "Sinking"]
 }
+
+test "the bar shows each item as its share of what the whole hull displaces" {
+  tab = open_tab("/?passage=load")
+  whole = tab.bounding_box(css(".bar .capacity")).width
+  expect (tab.bounding_box(css(".bar .part-hull")).width / whole).is_near(800.0 / 3399.0, 0.005)
+  expect (tab.bounding_box(css(".bar .part-cargo")).width / whole).is_near(900.0 / 3399.0, 0.005)
+}

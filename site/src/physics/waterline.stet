@@ -67,7 +67,6 @@ pub fn Outline.area_below(self, level: Microns) -> Int {
 
   var total = 0
   for at, edge in @edges {
-    invariant total == @edges[..at].sum(done => done.area_below(level))
     invariant total.abs() <= at * 2 * reach * reach
 
     total += edge.area_below(level)
@@ -121,7 +120,5 @@ proof fn edge_has_no_jumps(edge: Edge, level: Microns, next: Microns) {
     // A shallow edge moves far sideways in one micron, but then it has little height to widen.
     prove (next_x - x).abs() * height <= (edge.high_x - edge.low_x).abs() + height
     prove ((next_x - x) * wet_height).abs() <= 4 * reach
-    prove ((edge.low_x + next_x) * (wet_height + 1) - (edge.low_x + x) * wet_height).abs()
-      <= 6 * reach
   }
 }

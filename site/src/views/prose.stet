@@ -33,7 +33,9 @@ view Heel() {
     ", the center of the hatched area under the waterline."
   </p>
   <p>
-    "As the ship heels, that area changes shape, and " <B/> " slides toward the low side. The "
+    "As the ship heels, that area changes shape, and "
+    <B/>
+    " leaves a trail toward the low side. The "
     "two forces no longer line up. The sideways gap between them is a lever, the "
     <b class="lever">"righting arm"</b> ", and the chart traces its length as you go."
   </p>

@@ -66,8 +66,62 @@ fn range_of(arms: [Int]) -> Range? {
   Range { first, limit }
 }
 
+// What each outlook tells the reader about the arms.
+pub spec fn Outlook.describes(self, arms: [Int]) -> Bool {
+  require arms.size == 181
+
+  match self {
+    :sinks => false
+    :overturns => every degrees in 0..180 { arms[degrees] <= 0 }
+    :lolls(lean, limit) => lean < limit and comes_to_rest_at(lean, arms) and ends_at(limit, arms)
+    :recovers_until(limit) => limit < 180 and stands_up_to(limit, arms) and ends_at(limit, arms)
+    :always_recovers => stands_up_to(180, arms) and ends_at(180, arms)
+  }
+}
+
+// Once the ship has begun to right itself, it does so at every degree before the limit, and not at
+// the limit itself.
+spec fn ends_at(limit: Degrees, arms: [Int]) -> Bool {
+  require arms.size == 181
+
+  limit > 0
+    and arms[limit - 1] > 0
+    and (every degrees in 1..limit {
+      if arms[degrees - 1] > 0 { arms[degrees] > 0 }
+    })
+    and (limit == 180 or arms[limit] <= 0)
+}
+
+spec fn stands_up_to(limit: Degrees, arms: [Int]) -> Bool {
+  require arms.size == 181
+
+  every degrees in 0..limit { arms[degrees] >= 0 }
+}
+
+// The ship falls from upright, and this is the degree nearest to where its curve first rises
+// past 0.
+spec fn comes_to_rest_at(lean: Degrees, arms: [Int]) -> Bool {
+  require arms.size == 181, lean < 180
+
+  (any degrees in 0..=lean { arms[degrees] < 0 })
+    and (every degrees in 0..lean { arms[degrees] <= 0 })
+    and if arms[lean] > 0 {
+      lean > 0 and arms[lean] <= -arms[lean - 1]
+    } else {
+      -arms[lean] < arms[lean + 1]
+    }
+}
+
+// So these descriptions leave nothing open: a wrong outlook, or a wrong angle in it, can't fit.
+pub proof fn only_one_outlook_fits(arms: [Int], one: Outlook, other: Outlook) {
+  require arms.size == 181, one.describes(arms), other.describes(arms)
+  claim one == other
+}
+
 fn outlook_for(arms: [Int]) -> Outlook {
   require arms.size == 181
+  claim result.describes(arms)
+  claim never panics
 
   // Nobody is told that a ship recovers from an angle at which it's capsizing.
   claim if result is :recovers_until(limit) {
@@ -89,7 +143,7 @@ fn outlook_for(arms: [Int]) -> Outlook {
 // The curve crosses zero just before the range begins, and this is the nearer whole degree.
 fn lean_before(range: Range, arms: [Int]) -> Degrees {
   before = range.first - 1
-  if -arms[before] < arms[range.first] { before } else { range.first }
+  if arms[before] + arms[range.first] > 0 { before } else { range.first }
 }
 
 pub fn outlook_of(curve: Curve?) -> Outlook {

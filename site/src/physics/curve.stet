@@ -1,7 +1,7 @@
 // The curve of righting arms, and what it says about where a ship stops recovering.
 import ./geometry { Point }
 import ./ship { Ship }
-import ./stance { Stance, float }
+import ./stance { Stance, capacity_of, float }
 
 pub type Degrees = Int where 0 <= it <= 180
 
@@ -22,13 +22,25 @@ pub type Outlook =
 
 // Returns none if the ship sinks.
 pub fn curve_of(ship: Ship) -> Curve? {
+  claim (result is none) == (ship.weight() >= capacity_of(ship.hull))
+  claim if result is some(curve) {
+    every degrees in 0..=180 {
+      identical(float(ship, F64(degrees)), some(curve.stances[degrees]))
+    }
+  }
+
   var stances = List<Stance>()
   for degrees in 0..=180 { stances.push(try float(ship, F64(degrees))) }
   Curve { stances }
 }
 
 // In millimeters.
-pub fn Curve.arms(self) -> List<Int> { @stances.map(stance => stance.righting_arm()) }
+pub fn Curve.arms(self) -> List<Int> {
+  claim result.size == 181
+  claim every degrees in 0..=180 { result[degrees] == @stances[degrees].righting_arm() }
+
+  @stances.map(stance => stance.righting_arm())
+}
 
 // Where buoyancy acts on the upright ship, at each whole degree from 0 to this heel.
 pub fn Curve.buoyancy_trail(self, heel: F64) -> List<Point> {
@@ -147,7 +159,31 @@ fn lean_before(range: Range, arms: [Int]) -> Degrees {
 }
 
 pub fn outlook_of(curve: Curve?) -> Outlook {
+  claim (result is :sinks) == (curve is none)
+  claim if curve is some(afloat) { result.describes(afloat.arms()) }
+
   if curve is some(afloat) { outlook_for(afloat.arms()) } else { :sinks }
+}
+
+// A reader who's told a ship's outlook, and then heels that ship, never sees a verdict against it.
+pub proof fn outlook_agrees_with_verdict(ship: Ship, degrees: Degrees) {
+  require curve_of(ship) returns _, float(ship, F64(degrees)) returns _
+
+  spec outlook = outlook_of(curve_of(ship))
+  spec verdict = float(ship, F64(degrees))?.verdict()
+  claim (outlook is :sinks) == (verdict is none)
+  claim if outlook is :overturns and degrees < 180 { verdict != :righting }
+  claim if outlook is :recovers_until(_) | :always_recovers and degrees < outlook.limit() {
+    verdict != :capsizing
+  }
+
+  claim if outlook is :lolls(lean, limit) {
+    (if degrees < lean { verdict != :righting })
+      and (if lean < degrees < limit { verdict == :righting })
+  }
+
+  claim if degrees == outlook.limit() - 1 { verdict == :righting }
+  claim if degrees == outlook.limit() and degrees < 180 { verdict != :righting }
 }
 
 // The angle at which the ship stops recovering. It's 0 for one that doesn't recover at all.

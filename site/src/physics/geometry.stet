@@ -7,14 +7,34 @@ pub Point is vector
 // The corners run counterclockwise.
 pub data Polygon { corners: List<Point> }
 
-pub fn Point.length(self) -> F64 { @x.hypot(@y) }
+// The prover can't follow `sin` and `cos`, so the one fact about them that the proofs rely on is
+// checked each time that they're called.
+pub type Rotation { sine: F64, cosine: F64 }
+  where sine.abs() <= 1.0
+    and cosine.abs() <= 1.0
+    and (sine * sine + cosine * cosine - 1.0).abs() <= 1e-14
+
+pub spec fn Point.is_within(self, meters: F64) -> Bool { @x.abs() <= meters and @y.abs() <= meters }
+
+pub spec fn Polygon.is_within(self, meters: F64) -> Bool {
+  every corner in @corners { corner.is_within(meters) }
+}
+
+pub fn Point.length(self) -> F64 { (@x * @x + @y * @y).sqrt() }
 pub fn Point.mirrored(self) -> Point { Point { x: -@x, y: @y } }
 pub fn Point.toward(self, other: Point, share: F64) -> Point { self + (other - self) * share }
 
 // Turns the point clockwise about the origin, as a ship turns when it heels to the right.
-pub fn Point.turned(self, degrees: F64) -> Point {
-  (sine, cosine) = (degrees.to_radians().sin(), degrees.to_radians().cos())
-  Point { x: @x * cosine + @y * sine, y: @y * cosine - @x * sine }
+pub fn Point.turned(self, degrees: F64) -> Point { rotation_by(degrees).of(self) }
+
+pub fn rotation_by(degrees: F64) -> Rotation {
+  Rotation { sine: degrees.to_radians().sin(), cosine: degrees.to_radians().cos() }
+}
+
+fn Rotation.of(self, point: Point) -> Point {
+  claim if point.is_within(10.0) { result.is_within(20.0) }
+
+  Point { x: point.x * @cosine + point.y * @sine, y: point.y * @cosine - point.x * @sine }
 }
 
 // Returns the same direction as an angle from -180 to 180.
@@ -28,7 +48,11 @@ pub fn rectangle(lower_left: Point, width: F64, height: F64) -> Polygon {
 }
 
 pub fn Polygon.turned(self, degrees: F64) -> Polygon {
-  Polygon { corners: @corners.map(corner => corner.turned(degrees)) }
+  claim result.corners.size == @corners.size
+  claim if @is_within(10.0) { result.is_within(20.0) }
+
+  rotation = rotation_by(degrees)
+  Polygon { corners: @corners.map(corner => rotation.of(corner)) }
 }
 
 pub fn Polygon.moved(self, offset: Point) -> Polygon {
@@ -36,6 +60,11 @@ pub fn Polygon.moved(self, offset: Point) -> Polygon {
 }
 
 pub fn Polygon.sides(self) -> List<(Point, Point)> {
+  claim result.size == @corners.size
+  claim every i, side in result {
+    identical(side, (@corners[i], @corners[(i + 1) % @corners.size]))
+  }
+
   List.filled_by(@corners.size, i => (@corners[i], @corners[(i + 1) % @corners.size]))
 }
 

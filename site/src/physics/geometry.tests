@@ -26,3 +26,10 @@ test "a quarter turn lays the mast over to the right" {
 }
 
 expect wrapped(190.0) == -170.0 and wrapped(-190.0) == 170.0 and wrapped(180.0) == 180.0
+
+// A tank's water is drawn a little past 180°, when it slops.
+test "a turn keeps a point's distance from the keel, at every hundredth of a degree" {
+  for hundredths in -20_000..=20_000 {
+    expect Point { x: 3.0, y: 4.0 }.turned(F64(hundredths) / 100.0).length().is_near(5.0, 1e-13)
+  }
+}

@@ -37,12 +37,17 @@ pub fn Hull.bilge(self) -> Point {
 pub fn Hull.floor(self) -> F64 { 0.7 + in_meters(@rise) / 2.0 }
 
 pub fn Hull.section(self) -> Polygon {
+  claim result.corners.size <= 21 and result.is_within(10.0)
+  claim never panics
+
   right = @right_side()
   Polygon { corners: right + right[1..].reversed().map(corner => corner.mirrored()) }
 }
 
 // The corners from the keel up to the deck.
 fn Hull.right_side(self) -> List<Point> {
+  claim 3 <= result.size <= 11 and every corner in result { corner.is_within(10.0) }
+
   keel = Point {}
   if @rounding == 0 { return [keel, @bilge(), @deck_edge()] }
 
@@ -58,6 +63,9 @@ fn Hull.right_side(self) -> List<Point> {
 }
 
 fn Hull.curve_end_toward(self, corner: Point) -> Point {
+  proved require corner == Point {} or corner == @deck_edge()
+  claim result.is_within(9.5)
+
   @bilge().toward(corner, in_meters(@rounding) / (corner - @bilge()).length())
 }
 

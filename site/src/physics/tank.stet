@@ -29,6 +29,11 @@ pub fn Tank.tonnes(self, hull: Hull) -> Int {
 
 // The spaces between the dividers, from left to right.
 pub fn Tank.compartments(self, hull: Hull) -> List<Polygon> {
+  claim result.size == @dividers + 1
+  claim every compartment in result {
+    compartment.corners.size == 4 and compartment.is_within(10.0)
+  }
+
   width = in_meters(width_in(hull))
   each_width = width / F64(@dividers + 1)
   List.filled_by(@dividers + 1, i => {
@@ -51,6 +56,8 @@ pub fn Tank.pools(self, hull: Hull, heel: F64) -> List<Polygon> {
 }
 
 fn poured(compartment: Polygon, area: Int, heel: F64) -> Polygon {
+  proved require compartment.corners.size == 4, compartment.is_within(10.0)
+
   heeled = compartment.turned(heel)
   level = Outline(heeled).level_holding(area) else panic("a tank that isn't full has room")
   heeled.below(waterline.meters(level)).turned(-heel)

@@ -28,11 +28,17 @@ pub type Outline { edges: List<Edge> } where edges.size <= most_edges
 pub fn meters(length: Microns) -> F64 { F64(length) / F64(microns_per_meter) }
 
 fn microns(length: F64) -> Microns {
+  proved require length.abs() <= 20.0
+  claim never panics
+
   scaled = (length * F64(microns_per_meter)).round()
   scaled.to_int(low: -reach, high: reach) else panic("the outline is too large")
 }
 
 fn edge_between(from: Point, to: Point) -> Edge? {
+  proved require from.is_within(20.0), to.is_within(20.0)
+  claim never panics
+
   is_rising = from.y < to.y
   (low, high) = if is_rising { (from, to) } else { (to, from) }
   (low_y, high_y) = (microns(low.y), microns(high.y))
@@ -40,7 +46,14 @@ fn edge_between(from: Point, to: Point) -> Edge? {
   Edge { low_x: microns(low.x), low_y, high_x: microns(high.x), high_y, is_rising }
 }
 
+pub spec fn fits(polygon: Polygon) -> Bool {
+  polygon.corners.size <= most_edges and polygon.is_within(20.0)
+}
+
 pub fn Outline.new(polygon: Polygon) -> Outline {
+  proved require fits(polygon)
+  claim never panics
+
   Outline { edges: polygon.sides().filter_map(((from, to)) => edge_between(from, to)) }
 }
 

@@ -1,4 +1,5 @@
 // Points and polygons in the plane of the cross section.
+import ./strips { area_inside, area_under }
 
 // Both are in meters. x grows to the right, and y grows upward.
 pub data Point { x: F64 = 0.0, y: F64 = 0.0 }
@@ -70,7 +71,11 @@ pub fn Polygon.sides(self) -> List<(Point, Point)> {
 
 fn cross(a: Point, b: Point) -> F64 { a.x * b.y - a.y * b.x }
 
-pub fn Polygon.area(self) -> F64 { @sides().sum(((from, to)) => cross(from, to)) / 2.0 }
+// The area between the y axis and a side. A polygon rises on its right and falls on its left, so
+// these add up to the area inside it.
+pub fn strip(from: Point, to: Point) -> F64 { (from.x + to.x) * (to.y - from.y) / 2.0 }
+
+pub fn Polygon.area(self) -> F64 { @sides().sum(((from, to)) => strip(from, to)) }
 
 // The center of the area, which a polygon with no area hasn't got.
 pub fn Polygon.centroid(self) -> Point? {
@@ -82,13 +87,55 @@ pub fn Polygon.centroid(self) -> Point? {
   sum / (6.0 * area)
 }
 
+// Where a side crosses a level.
+pub fn crossing(low: Point, high: Point, level: F64) -> Point {
+  claim identical(result.y, level)
+  claim if low.is_within(20.0) and high.is_within(20.0) and low.y <= level < high.y {
+    result.is_within(20.001)
+      and ((result.x - low.x) * (high.y - low.y) - (high.x - low.x) * (level - low.y)).abs() <= 1e-9
+  }
+
+  share = (level - low.y) / (high.y - low.y)
+  prove if low.is_within(20.0) and high.is_within(20.0) and low.y <= level < high.y {
+    0.0 <= share <= 1.0 and (share * (high.y - low.y) - (level - low.y)).abs() <= 1e-12
+  }
+
+  Point { x: low.x + (high.x - low.x) * share, y: level }
+}
+
 // The part of the polygon that's at or under a height.
 pub fn Polygon.below(self, level: F64) -> Polygon {
+  proved require @is_within(20.0), level.abs() <= 20.0
+  claim result.corners.size <= 2 * @corners.size and result.is_within(21.0)
+  claim every corner in result.corners {
+    corner.y == level or (corner.y < level and @corners.has(corner))
+  }
+
+  claim every corner in @corners {
+    if corner.y <= level { result.corners.has(corner) }
+  }
+
+  claim area_inside(result.corners) == area_under(@sides(), level)
+
   var corners = List<Point>()
-  for (from, to) in @sides() {
-    if from.y <= level { corners.push(from) }
-    if (from.y <= level) != (to.y <= level) {
-      corners.push(from.toward(to, (level - from.y) / (to.y - from.y)))
+  sides = @sides()
+  for at, (from, to) in sides {
+    invariant corners.size <= 2 * at and every corner in corners { corner.is_within(21.0) }
+    invariant if sides.size > 0 {
+      strips.is_cut_so_far(
+        corners,
+        @corners[0],
+        @corners[at % sides.size],
+        level,
+        area_under(sides[..at], level),
+      )
+    }
+
+    if from.y <= level {
+      corners.push(from)
+      if to.y > level { corners.push(crossing(from, to, level)) }
+    } else if to.y <= level {
+      corners.push(crossing(to, from, level))
     }
   }
 

@@ -2,6 +2,7 @@
 import ./geometry { Point, Polygon }
 import ./hull { Hull, ship_length }
 import ./ship { Ship }
+import ./strips
 import ./verdict { Heel, Verdict, toward_upright, verdict_for }
 import ./waterline { Microns, Outline }
 
@@ -48,6 +49,22 @@ pub fn float(ship: Ship, heel: Heel) -> Stance? {
     (heeled.area_below(stance.level) - ship.weight() * area_per_tonne).abs() * 10 < area_per_tonne
   }
 
+  // What's hatched is the part of the hull under that same line, and buoyancy acts at its center.
+  claim if result is some(stance) {
+    identical(stance.submerged, ship.hull.section().turned(heel).below(stance.sea_level()))
+      and identical(stance.submerged.centroid(), some(stance.buoyancy))
+  }
+
+  // 40 m of seawater weighs 41 t for each square meter of the section.
+  claim if result is some(stance) {
+    (stance.submerged.area() * 41.0 - F64(ship.weight())).abs() <= 0.3
+  }
+
+  claim if result is some(stance) {
+    identical(stance.gravity, ship.center_of_gravity(heel).turned(heel))
+      and stance.weight == ship.weight()
+  }
+
   weight = ship.weight()
   if weight >= capacity_of(ship.hull) { return none }
 
@@ -56,10 +73,19 @@ pub fn float(ship: Ship, heel: Heel) -> Stance? {
   level = outline.level_holding(weight * area_per_tonne) else panic("heeling keeps a hull's area")
   displaced = tonnes_displaced_by(outline.area_below(level))
   submerged = section.below(waterline.meters(level))
+  proof waterline.cut_has_the_area(section, level)
+  proof strips.area_is_inside(submerged)
+  proof weighs(submerged.area(), strips.area_inside(submerged.corners), weight)
   buoyancy = submerged.centroid() else panic("a ship that has weight is partly under water")
   gravity = ship.center_of_gravity(heel).turned(heel)
   gap = gap_between(gravity.x, buoyancy.x)
   Stance { heel, weight, displaced, level, submerged, gravity, buoyancy, gap }
+}
+
+proof fn weighs(square_meters: F64, area: Int, tonnes: Int) {
+  require 0 < tonnes <= 10_000, (area - tonnes * area_per_tonne).abs() <= 7_000_000_000
+  require (square_meters * 1e12 - F64(area)).abs() <= 1e5
+  claim (square_meters * 41.0 - F64(tonnes)).abs() <= 0.3
 }
 
 fn gap_between(gravity_x: F64, buoyancy_x: F64) -> Gap {

@@ -3,6 +3,8 @@
 //
 // The search counts in whole microns, so that its error can be proved to be small for any outline.
 import ./geometry { Point, Polygon }
+import ./rounding { Side, rounds_to, side_error }
+import ./strips { area_inside, area_under, wet_strip }
 
 const microns_per_meter = 1_000_000
 pub const square_meter = microns_per_meter * microns_per_meter
@@ -25,10 +27,15 @@ type Edge { low_x: Microns, low_y: Microns, high_x: Microns, high_y: Microns, is
 
 pub type Outline { edges: List<Edge> } where edges.size <= most_edges
 
-pub fn meters(length: Microns) -> F64 { F64(length) / F64(microns_per_meter) }
+pub fn meters(length: Microns) -> F64 {
+  claim rounds_to(result, length)
+
+  F64(length) / F64(microns_per_meter)
+}
 
 fn microns(length: F64) -> Microns {
   proved require length.abs() <= 20.0
+  claim rounds_to(length, result)
   claim never panics
 
   scaled = (length * F64(microns_per_meter)).round()
@@ -52,6 +59,7 @@ pub spec fn fits(polygon: Polygon) -> Bool {
 
 pub fn Outline.new(polygon: Polygon) -> Outline {
   proved require fits(polygon)
+  claim result.edges == polygon.sides().filter_map(((from, to)) => edge_between(from, to))
   claim never panics
 
   Outline { edges: polygon.sides().filter_map(((from, to)) => edge_between(from, to)) }
@@ -133,5 +141,53 @@ proof fn edge_has_no_jumps(edge: Edge, level: Microns, next: Microns) {
     // A shallow edge moves far sideways in one micron, but then it has little height to widen.
     prove (next_x - x).abs() * height <= (edge.high_x - edge.low_x).abs() + height
     prove ((next_x - x) * wet_height).abs() <= 4 * reach
+  }
+}
+
+// The search rounds each corner to a micron, but the part that's drawn is cut from the polygon
+// itself. The rest of this file shows that the two have nearly the same area.
+pub const cut_error = most_edges * side_error
+
+pub proof fn cut_has_the_area(polygon: Polygon, level: Microns) {
+  require fits(polygon)
+
+  spec cut = polygon.below(meters(level))
+  claim (area_inside(cut.corners) - Outline(polygon).area_below(level)).abs() <= cut_error
+
+  sides_agree(polygon.sides(), level)
+}
+
+proof fn sides_agree(sides: [(Point, Point)], level: Microns) {
+  require every side in sides { side.0.is_within(20.0) and side.1.is_within(20.0) }
+
+  spec edges = sides.filter_map(((from, to)) => edge_between(from, to))
+  claim (area_under(sides, meters(level)) - edges.sum(edge => edge.area_below(level))).abs()
+    <= sides.size * side_error
+
+  if sides.last() is some((from, to)) {
+    sides_agree(sides[..sides.size - 1], level)
+    side_agrees(from, to, level)
+  }
+}
+
+proof fn side_agrees(from: Point, to: Point, level: Microns) {
+  require from.is_within(20.0), to.is_within(20.0)
+  claim (
+    wet_strip(from, to, meters(level)) - (edge_between(from, to)?.area_below(level) else 0)
+  ).abs() <= side_error
+
+  (low, high) = if from.y < to.y { (from, to) } else { (to, from) }
+  rounded = Side {
+    low_x: microns(low.x),
+    low_y: microns(low.y),
+    high_x: microns(high.x),
+    high_y: microns(high.y),
+  }
+
+  if edge_between(from, to) is some(edge) {
+    top = level.clamp(edge.low_y, edge.high_y)
+    rounding.wet_strip_rounds(low, high, meters(level), rounded, level, edge.x_at(top) - edge.low_x)
+  } else {
+    rounding.wet_strip_rounds(low, high, meters(level), rounded, level, 0)
   }
 }

@@ -1,0 +1,117 @@
+// What the proofs mean by a polygon's area, and the facts about it that they use. None of this
+// runs.
+//
+// Areas here are in whole square microns, since those add up exactly, in any order.
+import ./geometry { Point, Polygon, crossing, strip }
+
+pub spec fn whole_strip(from: Point, to: Point) -> Int {
+  claim result.abs() <= 1_000_000_000_000_000
+  claim if from.is_within(21.0) and to.is_within(21.0) {
+    (F64(result) - strip(from, to) * 1e12).abs() <= 2.0 and if from.y == to.y { result == 0 }
+  }
+
+  (strip(from, to) * 1e12).to_int(low: -1_000_000_000_000_000, high: 1_000_000_000_000_000) else 0
+}
+
+// The strips between each of these points and the next.
+pub spec fn area_along(path: [Point]) -> Int {
+  claim result.abs() <= path.size * 1_000_000_000_000_000
+
+  last = path.size - 1
+  if last < 1 {
+    0
+  } else {
+    area_along(path[..last]) + whole_strip(path[last - 1], path[last])
+  }
+}
+
+pub spec fn area_inside(corners: [Point]) -> Int {
+  last = corners.last() else return 0
+  area_along(corners) + whole_strip(last, corners[0])
+}
+
+// The strip of just the part of a side that's at or under a level.
+pub spec fn wet_strip(from: Point, to: Point, level: F64) -> Int {
+  if from.y <= level {
+    whole_strip(from, if to.y <= level { to } else { crossing(from, to, level) })
+  } else if to.y <= level {
+    whole_strip(crossing(to, from, level), to)
+  } else {
+    0
+  }
+}
+
+pub spec fn area_under(sides: [(Point, Point)], level: F64) -> Int {
+  sides.sum(((from, to)) => wet_strip(from, to, level))
+}
+
+// Whether `cut` is the polygon's wet corners up to but not including `next`, as far as area goes.
+pub spec fn is_cut_so_far(cut: [Point], first: Point, next: Point, level: F64, area: Int) -> Bool {
+  last = cut.last()
+    else return area == 0 and (identical(next, first) or (first.y > level and next.y > level))
+  (if first.y <= level { identical(cut[0], first) } else { cut[0].y == level })
+    and if next.y <= level {
+      area == area_along(cut) + whole_strip(last, next)
+    } else {
+      area == area_along(cut) and last.y == level
+    }
+}
+
+pub proof fn area_is_inside(polygon: Polygon) {
+  require polygon.corners.size <= 64, polygon.is_within(21.0)
+  claim area_inside(polygon.corners).abs() <= 65_000_000_000_000_000
+  claim (polygon.area() * 1e12 - F64(area_inside(polygon.corners))).abs() <= 1e5
+
+  sides = polygon.sides()
+  sides_go_around(polygon, polygon.corners.size)
+  floats_add_up(sides)
+  prove sides.sum(((from, to)) => whole_strip(from, to)) == area_inside(polygon.corners)
+  prove identical(polygon.area(), sides.sum(((from, to)) => strip(from, to)))
+  prove (polygon.area() * 1e12 - F64(area_inside(polygon.corners))).abs() <= F64(sides.size) * 1e3
+  prove F64(sides.size) * 1e3 <= 1e5
+}
+
+proof fn sides_go_around(polygon: Polygon, count: Int) {
+  require 0 <= count <= polygon.corners.size, polygon.sides() returns _
+  claim polygon.sides()[..count].sum(((from, to)) => whole_strip(from, to))
+    == if count < polygon.corners.size {
+      area_along(polygon.corners[..=count])
+    } else {
+      area_inside(polygon.corners)
+    }
+
+  if count > 0 { sides_go_around(polygon, count - 1) }
+}
+
+proof fn floats_add_up(sides: [(Point, Point)]) {
+  require sides.size <= 64,
+    every side in sides { side.0.is_within(21.0) and side.1.is_within(21.0) }
+
+  spec total = sides.sum(((from, to)) => strip(from, to))
+  spec whole = sides.sum(((from, to)) => whole_strip(from, to))
+  claim whole.abs() <= sides.size * 1_000_000_000_000_000
+  claim (total * 1e12 - F64(whole)).abs() <= F64(sides.size) * 1e3
+
+  if sides.last() is some((from, to)) {
+    earlier = sides[..sides.size - 1]
+    floats_add_up(earlier)
+    prove identical(total, earlier.sum(((a, b)) => strip(a, b)) + strip(from, to))
+    one_more_adds_up(
+      earlier.size,
+      earlier.sum(((a, b)) => strip(a, b)),
+      earlier.sum(((a, b)) => whole_strip(a, b)),
+      strip(from, to),
+      whole_strip(from, to),
+    )
+  }
+}
+
+proof fn one_more_adds_up(count: Int, total: F64, whole: Int, next: F64, whole_next: Int) {
+  require 0 <= count < 64,
+    whole.abs() <= 64_000_000_000_000_000,
+    whole_next.abs() <= 1_000_000_000_000_000
+  require total.abs() <= 1e5, next.abs() <= 1e3
+  require (total * 1e12 - F64(whole)).abs() <= F64(count) * 1e3,
+    (F64(whole_next) - next * 1e12).abs() <= 2.0
+  claim ((total + next) * 1e12 - F64(whole + whole_next)).abs() <= F64(count + 1) * 1e3
+}

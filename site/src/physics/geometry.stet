@@ -10,7 +10,7 @@ pub data Polygon { corners: List<Point> }
 
 // The prover can't follow `sin` and `cos`, so the one fact about them that the proofs rely on is
 // checked each time that they're called.
-pub type Rotation { sine: F64, cosine: F64 }
+pub type Rotation { pub readonly sine: F64, pub readonly cosine: F64 }
   where sine.abs() <= 1.0
     and cosine.abs() <= 1.0
     and (sine * sine + cosine * cosine - 1.0).abs() <= 1e-14
@@ -32,7 +32,7 @@ pub fn rotation_by(degrees: F64) -> Rotation {
   Rotation { sine: degrees.to_radians().sin(), cosine: degrees.to_radians().cos() }
 }
 
-fn Rotation.of(self, point: Point) -> Point {
+pub fn Rotation.of(self, point: Point) -> Point {
   claim if point.is_within(10.0) { result.is_within(20.0) }
 
   Point { x: point.x * @cosine + point.y * @sine, y: point.y * @cosine - point.x * @sine }
@@ -51,6 +51,11 @@ pub fn rectangle(lower_left: Point, width: F64, height: F64) -> Polygon {
 pub fn Polygon.turned(self, degrees: F64) -> Polygon {
   claim result.corners.size == @corners.size
   claim if @is_within(10.0) { result.is_within(20.0) }
+  claim if @is_within(10.0) and @corners.size <= 32 {
+    (area_inside(result.corners) - area_inside(@corners)).abs() <= 1_000_000
+  } by {
+    strips.turning_keeps_area(@corners, result.corners, rotation_by(degrees))
+  }
 
   rotation = rotation_by(degrees)
   Polygon { corners: @corners.map(corner => rotation.of(corner)) }
@@ -69,7 +74,7 @@ pub fn Polygon.sides(self) -> List<(Point, Point)> {
   List.filled_by(@corners.size, i => (@corners[i], @corners[(i + 1) % @corners.size]))
 }
 
-fn cross(a: Point, b: Point) -> F64 { a.x * b.y - a.y * b.x }
+pub fn cross(a: Point, b: Point) -> F64 { a.x * b.y - a.y * b.x }
 
 // The area between the y axis and a side. A polygon rises on its right and falls on its left, so
 // these add up to the area inside it.

@@ -1,7 +1,7 @@
 // The search rounds each corner to a micron, but what's drawn is cut from the polygon itself. These
 // lemmas show that a side's wet strip has nearly the same area either way. None of this runs.
 import ./geometry { Point, crossing, strip }
-import ./strips { wet_strip }
+import ./strips { Area, wet_strip }
 import ./waterline { Microns }
 
 // In square microns.
@@ -49,8 +49,6 @@ pub proof fn wet_strip_rounds(
   strips_agree(low, top, side.low_x, wet_run, wet_rise)
   errors_add_up(strip(low, top), area, wet_strip(low, high, sea), wet_strip(high, low, sea))
 }
-
-type Area = Int where -2_000_000_000_000_000 <= it <= 2_000_000_000_000_000
 
 proof fn errors_add_up(exact: F64, rounded: Area, up: Area, down: Area) {
   require exact.abs() <= 1e3, (exact * 1e12 - F64(rounded)).abs() <= 1.49e8

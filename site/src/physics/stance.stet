@@ -32,10 +32,31 @@ pub type Stance {
   claim if @gap < 0 { @gravity.x < @buoyancy.x }
 
 // To the nearest tonne, which is how the page shows it.
-fn tonnes_displaced_by(area: Int) -> Int { (area + area_per_tonne / 2) / area_per_tonne }
+fn tonnes_displaced_by(area: Int) -> Int { (area + area_per_tonne / 2).floor_div(area_per_tonne) }
 
 // What the hull displaces when all of it is under water.
-pub fn capacity_of(hull: Hull) -> Int { tonnes_displaced_by(Outline(hull.section()).area()) }
+pub fn capacity_of(hull: Hull) -> Int {
+  claim (Outline(hull.section()).area() - result * area_per_tonne).abs() * 2 <= area_per_tonne
+  claim never panics
+
+  tonnes_displaced_by(Outline(hull.section()).area())
+}
+
+// However a hull is heeled, its area is the one that its capacity says. That goes for the polygon
+// that's drawn, and for the outline that's searched. 40 m of seawater weighs 41 t for each square
+// meter.
+pub proof fn heeling_keeps_capacity(hull: Hull, heel: Heel) {
+  require hull.section().turned(heel) returns _
+
+  spec heeled = hull.section().turned(heel)
+  claim (heeled.area() * 41.0 - F64(capacity_of(hull))).abs() <= 0.7
+  claim (Outline(heeled).area() - capacity_of(hull) * area_per_tonne).abs() < area_per_tonne
+
+  waterline.outline_has_the_area(hull.section())
+  waterline.outline_has_the_area(heeled)
+  strips.area_is_inside(heeled)
+  weighs(heeled.area(), strips.area_inside(heeled.corners), capacity_of(hull))
+}
 
 // Returns none if the ship sinks. One with nothing to spare has its deck awash, and counts as sunk.
 pub fn float(ship: Ship, heel: Heel) -> Stance? {
@@ -55,7 +76,6 @@ pub fn float(ship: Ship, heel: Heel) -> Stance? {
       and identical(stance.submerged.centroid(), some(stance.buoyancy))
   }
 
-  // 40 m of seawater weighs 41 t for each square meter of the section.
   claim if result is some(stance) {
     (stance.submerged.area() * 41.0 - F64(ship.weight())).abs() <= 0.3
   }
@@ -63,6 +83,13 @@ pub fn float(ship: Ship, heel: Heel) -> Stance? {
   claim if result is some(stance) {
     identical(stance.gravity, ship.center_of_gravity(heel).turned(heel))
       and stance.weight == ship.weight()
+  }
+
+  // A ship is never said to sink if a waterline could hold it up with a tonne to spare.
+  claim if result is none and ship.hull.section().turned(heel) returns heeled {
+    Outline(heeled).level_holding((ship.weight() + 1) * area_per_tonne) is none
+  } by {
+    heeling_keeps_capacity(ship.hull, heel)
   }
 
   weight = ship.weight()
@@ -82,10 +109,13 @@ pub fn float(ship: Ship, heel: Heel) -> Stance? {
   Stance { heel, weight, displaced, level, submerged, gravity, buoyancy, gap }
 }
 
-proof fn weighs(square_meters: F64, area: Int, tonnes: Int) {
-  require 0 < tonnes <= 10_000, (area - tonnes * area_per_tonne).abs() <= 7_000_000_000
+proof fn weighs(square_meters: F64, area: strips.Area, tonnes: Int) {
+  require -3_000_000 <= tonnes <= 3_000_000
   require (square_meters * 1e12 - F64(area)).abs() <= 1e5
-  claim (square_meters * 41.0 - F64(tonnes)).abs() <= 0.3
+
+  spec miss = (area - tonnes * area_per_tonne).abs()
+  claim if miss <= 7_000_000_000 { (square_meters * 41.0 - F64(tonnes)).abs() <= 0.3 }
+  claim if miss <= 17_000_000_000 { (square_meters * 41.0 - F64(tonnes)).abs() <= 0.7 }
 }
 
 fn gap_between(gravity_x: F64, buoyancy_x: F64) -> Gap {

@@ -51,6 +51,23 @@ test "a barge floats with a tonne to spare at every angle, and sinks without it"
   }
 }
 
+// This goes by the sliders alone. The hull is a trapezoid on a triangle, less a corner at each
+// bilge.
+fn area_by_formula(hull: Hull) -> F64 {
+  (deck, bottom) = (F64(hull.deck_width) / 20.0, F64(hull.bottom_width) / 20.0)
+  (rise, side) = (F64(hull.rise) / 10.0, F64(hull.depth - hull.rise) / 10.0)
+  bend = side.atan2(deck - bottom) - rise.atan2(bottom)
+  corner = (F64(hull.rounding) / 10.0).powi(2) * bend.sin() / 2.0
+
+  // A parabola keeps two thirds of its corner, and 8 chords of it lose a 64th of that.
+  (deck + bottom) * side + bottom * rise - 2.0 * corner * (1.0 - 2.0 / 3.0 * 63.0 / 64.0)
+}
+
+test "a hull's capacity is what its measurements say, to the nearest tonne" (hull: Hull) {
+  expect hull.section().area().is_near(area_by_formula(hull), 1e-9)
+  expect F64(capacity_of(hull)).is_near(area_by_formula(hull) * 40.0 * 1.025, 0.502)
+}
+
 test "any hull floats with its last tonne to spare" (hull: Hull, heel: Heel) {
   cargo = min(capacity_of(hull) - 801, 3000)
   expect float(Ship { hull, cargo }, heel) is not none

@@ -2,10 +2,12 @@
 // runs.
 //
 // Areas here are in whole square microns, since those add up exactly, in any order.
-import ./geometry { Point, Polygon, crossing, strip }
+import ./geometry { Point, Polygon, Rotation, crossing, cross, strip }
+
+pub type Area = Int where -100_000_000_000_000_000 <= it <= 100_000_000_000_000_000
 
 pub spec fn whole_strip(from: Point, to: Point) -> Int {
-  claim result.abs() <= 1_000_000_000_000_000
+  claim -1_000_000_000_000_000 <= result <= 1_000_000_000_000_000
   claim if from.is_within(21.0) and to.is_within(21.0) {
     (F64(result) - strip(from, to) * 1e12).abs() <= 2.0 and if from.y == to.y { result == 0 }
   }
@@ -71,7 +73,7 @@ pub proof fn area_is_inside(polygon: Polygon) {
   prove F64(sides.size) * 1e3 <= 1e5
 }
 
-proof fn sides_go_around(polygon: Polygon, count: Int) {
+pub proof fn sides_go_around(polygon: Polygon, count: Int) {
   require 0 <= count <= polygon.corners.size, polygon.sides() returns _
   claim polygon.sides()[..count].sum(((from, to)) => whole_strip(from, to))
     == if count < polygon.corners.size {
@@ -90,7 +92,7 @@ proof fn floats_add_up(sides: [(Point, Point)]) {
   spec total = sides.sum(((from, to)) => strip(from, to))
   spec whole = sides.sum(((from, to)) => whole_strip(from, to))
   claim whole.abs() <= sides.size * 1_000_000_000_000_000
-  claim (total * 1e12 - F64(whole)).abs() <= F64(sides.size) * 1e3
+  claim total.abs() <= 1e5 and (total * 1e12 - F64(whole)).abs() <= F64(sides.size) * 1e3
 
   if sides.last() is some((from, to)) {
     earlier = sides[..sides.size - 1]
@@ -108,10 +110,106 @@ proof fn floats_add_up(sides: [(Point, Point)]) {
 
 proof fn one_more_adds_up(count: Int, total: F64, whole: Int, next: F64, whole_next: Int) {
   require 0 <= count < 64,
-    whole.abs() <= 64_000_000_000_000_000,
-    whole_next.abs() <= 1_000_000_000_000_000
+    -64_000_000_000_000_000 <= whole <= 64_000_000_000_000_000,
+    -1_000_000_000_000_000 <= whole_next <= 1_000_000_000_000_000
   require total.abs() <= 1e5, next.abs() <= 1e3
   require (total * 1e12 - F64(whole)).abs() <= F64(count) * 1e3,
     (F64(whole_next) - next * 1e12).abs() <= 2.0
+  claim (total + next).abs() <= 1e5
   claim ((total + next) * 1e12 - F64(whole + whole_next)).abs() <= F64(count + 1) * 1e3
+}
+
+pub proof fn turning_keeps_area(corners: [Point], turned: [Point], rotation: Rotation) {
+  require corners.size == turned.size <= 32
+  require every i, corner in corners {
+    corner.is_within(10.0) and identical(turned[i], rotation.of(corner))
+  }
+
+  claim (area_inside(turned) - area_inside(corners)).abs() <= 1_000_000
+
+  if corners.last() is some(last) {
+    turning_a_path(corners, turned, rotation)
+    turning_a_side(last, corners[0], rotation)
+  }
+}
+
+// Turning a side does change its strip, but by an amount that depends only on its two ends. Around
+// a polygon, those cancel.
+spec fn gain_at(point: Point, rotation: Rotation) -> Int {
+  whole_strip(Point {}, rotation.of(point)) - whole_strip(Point {}, point)
+}
+
+proof fn turning_a_path(path: [Point], turned: [Point], rotation: Rotation) {
+  require path.size == turned.size > 0
+  require every i, point in path {
+    point.is_within(10.0) and identical(turned[i], rotation.of(point))
+  }
+
+  spec last = path.size - 1
+  spec gain = gain_at(path[last], rotation) - gain_at(path[0], rotation)
+  claim (area_along(turned) - area_along(path) - gain).abs() <= last * 10_000
+
+  if last > 0 {
+    turning_a_path(path[..last], turned[..last], rotation)
+    turning_a_side(path[last - 1], path[last], rotation)
+  }
+}
+
+proof fn turning_a_side(from: Point, to: Point, rotation: Rotation) {
+  require from.is_within(10.0), to.is_within(10.0)
+
+  spec gain = gain_at(to, rotation) - gain_at(from, rotation)
+  claim (whole_strip(rotation.of(from), rotation.of(to)) - whole_strip(from, to) - gain).abs()
+    <= 10_000
+
+  (new_from, new_to) = (rotation.of(from), rotation.of(to))
+  strip_has_a_triangle(from, to)
+  strip_has_a_triangle(new_from, new_to)
+  turning_keeps_triangle(from, to, rotation)
+  rounded_alike(
+    cross(from, to),
+    triangle(from, to),
+    cross(new_from, new_to),
+    triangle(new_from, new_to),
+  )
+}
+
+proof fn rounded_alike(one: F64, one_whole: Area, other: F64, other_whole: Area) {
+  require one.abs() <= 1e3, other.abs() <= 1e3, (other - one).abs() <= 1e-9
+  require (F64(one_whole) - one * 5e11).abs() <= 100.0,
+    (F64(other_whole) - other * 5e11).abs() <= 100.0
+  claim (other_whole - one_whole).abs() <= 10_000
+
+  prove F64(other_whole - one_whole).abs() <= 5e3
+}
+
+// The area of the triangle between the origin and a side.
+spec fn triangle(from: Point, to: Point) -> Int {
+  whole_strip(Point {}, from) + whole_strip(from, to) - whole_strip(Point {}, to)
+}
+
+proof fn strip_has_a_triangle(from: Point, to: Point) {
+  require from.is_within(20.0), to.is_within(20.0)
+  claim (F64(triangle(from, to)) - cross(from, to) * 5e11).abs() <= 100.0
+
+  origin = Point {}
+  three_add_up(
+    (strip(origin, from), strip(from, to), strip(origin, to)),
+    (whole_strip(origin, from), whole_strip(from, to), whole_strip(origin, to)),
+    cross(from, to),
+  )
+}
+
+proof fn three_add_up(exact: (F64, F64, F64), whole: (Area, Area, Area), twice: F64) {
+  require exact.0.abs() <= 1e3, exact.1.abs() <= 1e3, exact.2.abs() <= 1e3, twice.abs() <= 1e3
+  require (exact.0 + exact.1 - exact.2 - twice / 2.0).abs() <= 1e-11
+  require (F64(whole.0) - exact.0 * 1e12).abs() <= 2.0,
+    (F64(whole.1) - exact.1 * 1e12).abs() <= 2.0,
+    (F64(whole.2) - exact.2 * 1e12).abs() <= 2.0
+  claim (F64(whole.0 + whole.1 - whole.2) - twice * 5e11).abs() <= 100.0
+}
+
+proof fn turning_keeps_triangle(from: Point, to: Point, rotation: Rotation) {
+  require from.is_within(10.0), to.is_within(10.0)
+  claim (cross(rotation.of(from), rotation.of(to)) - cross(from, to)).abs() <= 1e-9
 }

@@ -157,6 +157,17 @@ pub proof fn cut_has_the_area(polygon: Polygon, level: Microns) {
   sides_agree(polygon.sides(), level)
 }
 
+pub proof fn outline_has_the_area(polygon: Polygon) {
+  require fits(polygon)
+  claim (area_inside(polygon.corners) - Outline(polygon).area()).abs() <= cut_error
+
+  sides = polygon.sides()
+  sides_agree(sides, reach)
+  strips.sides_go_around(polygon, sides.size)
+  prove meters(reach) == 20.0
+  prove area_under(sides, meters(reach)) == sides.sum(((from, to)) => strips.whole_strip(from, to))
+}
+
 proof fn sides_agree(sides: [(Point, Point)], level: Microns) {
   require every side in sides { side.0.is_within(20.0) and side.1.is_within(20.0) }
 

@@ -1,4 +1,5 @@
 // Points and polygons in the plane of the cross section.
+import ./assumptions
 import ./strips { area_inside, area_under }
 
 // Both are in meters. x grows to the right, and y grows upward.
@@ -11,9 +12,11 @@ pub data Polygon { corners: List<Point> }
 // The prover can't follow `sin` and `cos`, so the one fact about them that the proofs rely on is
 // checked each time that they're called.
 pub type Rotation { pub readonly sine: F64, pub readonly cosine: F64 }
-  where sine.abs() <= 1.0
-    and cosine.abs() <= 1.0
-    and (sine * sine + cosine * cosine - 1.0).abs() <= 1e-14
+  claim is_on_unit_circle(@sine, @cosine)
+
+fn is_on_unit_circle(sine: F64, cosine: F64) -> Bool {
+  sine.abs() <= 1.0 and cosine.abs() <= 1.0 and (sine * sine + cosine * cosine - 1.0).abs() <= 1e-14
+}
 
 pub spec fn Point.is_within(self, meters: F64) -> Bool { @x.abs() <= meters and @y.abs() <= meters }
 
@@ -29,7 +32,9 @@ pub fn Point.toward(self, other: Point, share: F64) -> Point { self + (other - s
 pub fn Point.turned(self, degrees: F64) -> Point { rotation_by(degrees).of(self) }
 
 pub fn rotation_by(degrees: F64) -> Rotation {
-  Rotation { sine: degrees.to_radians().sin(), cosine: degrees.to_radians().cos() }
+  (sine, cosine) = (degrees.to_radians().sin(), degrees.to_radians().cos())
+  if not is_on_unit_circle(sine, cosine) { assumptions.sine_and_cosine_disagree() }
+  Rotation { sine, cosine }
 }
 
 pub fn Rotation.of(self, point: Point) -> Point {
@@ -44,8 +49,18 @@ pub fn wrapped(degrees: F64) -> F64 {
 }
 
 pub fn rectangle(lower_left: Point, width: F64, height: F64) -> Polygon {
-  offsets = [Point {}, Point { x: width }, Point { x: width, y: height }, Point { y: height }]
-  Polygon { corners: offsets.map(offset => lower_left + offset) }
+  claim result.corners.size == 4
+
+  (left, bottom) = (lower_left.x, lower_left.y)
+  (right, top) = (left + width, bottom + height)
+  Polygon {
+    corners: [
+      lower_left,
+      Point { x: right, y: bottom },
+      Point { x: right, y: top },
+      Point { x: left, y: top },
+    ],
+  }
 }
 
 pub fn Polygon.turned(self, degrees: F64) -> Polygon {
@@ -84,6 +99,8 @@ pub fn Polygon.area(self) -> F64 { @sides().sum(((from, to)) => strip(from, to))
 
 // The center of the area, which a polygon with no area hasn't got.
 pub fn Polygon.centroid(self) -> Point? {
+  claim (result is none) == (@area() <= 0.0)
+
   area = @area()
   if area <= 0.0 { return none }
 

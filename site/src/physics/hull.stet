@@ -47,6 +47,10 @@ pub fn Hull.section(self) -> Polygon {
 // The corners from the keel up to the deck.
 fn Hull.right_side(self) -> List<Point> {
   claim 3 <= result.size <= 11 and every corner in result { corner.is_within(10.0) }
+  claim result[0] == Point {}
+    and result[1].y <= in_meters(@rise) + 0.01
+    and result[result.size - 1] == @deck_edge()
+  claim every corner in result[1..] { 1.4 <= corner.x <= 8.1 }
 
   keel = Point {}
   if @rounding == 0 { return [keel, @bilge(), @deck_edge()] }
@@ -64,20 +68,38 @@ fn Hull.right_side(self) -> List<Point> {
 
 fn Hull.curve_end_toward(self, corner: Point) -> Point {
   proved require corner == Point {} or corner == @deck_edge()
-  claim result.is_within(9.5)
+  claim 1.45 <= result.x <= 8.05 and -0.1 <= result.y <= 9.1
+  claim if corner == Point {} { result.y <= in_meters(@rise) + 0.001 }
 
   @bilge().toward(corner, in_meters(@rounding) / (corner - @bilge()).length())
 }
 
 // Returns 0 for a height that's above the deck or below the keel.
 pub fn Hull.width_at(self, height: F64) -> F64 {
+  claim if @floor() <= height <= in_meters(@depth) { 2.0 <= result <= 16.3 }
+
   side = @right_side()
   for i in 1..side.size {
+    invariant if height > 0.0 { side[i - 1].y < height }
+
     (low, high) = (side[i - 1], side[i])
     if low.y < height <= high.y {
+      proof is_wide_between(low, high, height)
       return 2.0 * low.toward(high, (height - low.y) / (high.y - low.y)).x
     }
   }
 
   0.0
+}
+
+proof fn is_wide_between(low: Point, high: Point, height: F64) {
+  require low.is_within(10.0), high.is_within(10.0), low.y < height <= high.y, 1.4 <= high.x <= 8.1
+
+  spec share = (height - low.y) / (high.y - low.y)
+  claim if 1.4 <= low.x <= 8.1 or (low == Point {} and height >= 0.75 * high.y and height >= 0.5) {
+    1.0 <= low.toward(high, share).x <= 8.15
+  }
+
+  prove 0.0 <= share <= 1.0
+  prove if low == Point {} and height >= 0.75 * high.y and height >= 0.5 { share >= 0.74 }
 }

@@ -1,4 +1,5 @@
 // What a ship carries, what that weighs, and where the weight is.
+import ./assumptions
 import ./geometry { Point, Polygon, rectangle }
 import ./hull { Hull, in_meters, ship_length }
 import ./tank { Tank }
@@ -80,7 +81,7 @@ pub fn Ship.ballast_section(self) -> Polygon {
 
   section = @hull.section()
   area = @ballast * waterline.square_meter / (ship_length * iron_tonnes_per_cubic_meter)
-  level = Outline(section).level_holding(area) else panic("every hull has room for its ballast")
+  level = Outline(section).level_holding(area) else assumptions.ballast_overflows()
   section.below(waterline.meters(level))
 }
 
@@ -97,7 +98,7 @@ fn Ship.center_of(self, part: Part, heel: F64) -> Point? {
 pub fn Ship.center_of_gravity(self, heel: F64) -> Point {
   var sum = Point {}
   for item in @items() {
-    center = @center_of(item.part, heel) else panic("whatever has weight has a center")
+    center = @center_of(item.part, heel) else assumptions.weight_has_no_center()
     sum += center * F64(item.tonnes)
   }
 

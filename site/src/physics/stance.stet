@@ -1,4 +1,5 @@
 // How a ship floats at one angle of heel: its waterline, and the two forces on it.
+import ./assumptions
 import ./geometry { Point, Polygon }
 import ./hull { Hull, ship_length }
 import ./ship { Ship }
@@ -92,18 +93,28 @@ pub fn float(ship: Ship, heel: Heel) -> Stance? {
     heeling_keeps_capacity(ship.hull, heel)
   }
 
+  claim terminates
+  claim never panics except [
+    assumptions.sine_and_cosine_disagree,
+    assumptions.ballast_overflows,
+    assumptions.weight_has_no_center,
+    assumptions.center_is_out_of_reach,
+  ]
+
   weight = ship.weight()
   if weight >= capacity_of(ship.hull) { return none }
 
   section = ship.hull.section().turned(heel)
   outline = Outline(section)
-  level = outline.level_holding(weight * area_per_tonne) else panic("heeling keeps a hull's area")
+  proof heeling_keeps_capacity(ship.hull, heel)
+  level = outline.level_holding(weight * area_per_tonne) else never
   displaced = tonnes_displaced_by(outline.area_below(level))
   submerged = section.below(waterline.meters(level))
   proof waterline.cut_has_the_area(section, level)
   proof strips.area_is_inside(submerged)
   proof weighs(submerged.area(), strips.area_inside(submerged.corners), weight)
-  buoyancy = submerged.centroid() else panic("a ship that has weight is partly under water")
+  prove submerged.area() > 0.0
+  buoyancy = submerged.centroid() else never
   gravity = ship.center_of_gravity(heel).turned(heel)
   gap = gap_between(gravity.x, buoyancy.x)
   Stance { heel, weight, displaced, level, submerged, gravity, buoyancy, gap }
@@ -114,17 +125,21 @@ proof fn weighs(square_meters: F64, area: strips.Area, tonnes: Int) {
   require (square_meters * 1e12 - F64(area)).abs() <= 1e5
 
   spec miss = (area - tonnes * area_per_tonne).abs()
+  claim if area > 1_000_000 { square_meters > 0.0 }
   claim if miss <= 7_000_000_000 { (square_meters * 41.0 - F64(tonnes)).abs() <= 0.3 }
   claim if miss <= 17_000_000_000 { (square_meters * 41.0 - F64(tonnes)).abs() <= 0.7 }
 }
 
 fn gap_between(gravity_x: F64, buoyancy_x: F64) -> Gap {
-  require gravity_x.abs() <= 20.0, buoyancy_x.abs() <= 20.0
   claim if result > 0 { gravity_x > buoyancy_x }
   claim if result < 0 { gravity_x < buoyancy_x }
   claim (F64(result) - (gravity_x - buoyancy_x) * 1000.0).abs() <= 0.501
 
-  ((gravity_x - buoyancy_x) * 1000.0).round().to_int() else panic("both are finite")
+  if not (gravity_x.abs() <= 20.0 and buoyancy_x.abs() <= 20.0) {
+    assumptions.center_is_out_of_reach()
+  }
+
+  ((gravity_x - buoyancy_x) * 1000.0).round().to_int() else never
 }
 
 pub fn Stance.sea_level(self) -> F64 { waterline.meters(@level) }

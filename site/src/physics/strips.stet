@@ -213,3 +213,27 @@ proof fn turning_keeps_triangle(from: Point, to: Point, rotation: Rotation) {
   require from.is_within(10.0), to.is_within(10.0)
   claim (cross(rotation.of(from), rotation.of(to)) - cross(from, to)).abs() <= 1e-9
 }
+
+pub proof fn rectangle_has_its_area(lower_left: Point, width: F64, height: F64) {
+  require lower_left.is_within(10.0), 0.0 <= width <= 11.0 - lower_left.x, 0.0 <= height <= 10.0
+
+  spec corners = geometry.rectangle(lower_left, width, height).corners
+  claim (F64(area_inside(corners)) - width * height * 1e12).abs() <= 200.0
+
+  (right, left) = (whole_strip(corners[1], corners[2]), whole_strip(corners[3], corners[0]))
+  prove area_inside(corners) == right + left
+  strips_make_a_rectangle(lower_left.x, lower_left.y, width, height)
+  three_add_up(
+    (strip(corners[1], corners[2]), strip(corners[3], corners[0]), 0.0),
+    (right, left, 0),
+    2.0 * width * height,
+  )
+}
+
+proof fn strips_make_a_rectangle(x: F64, y: F64, width: F64, height: F64) {
+  require x.abs() <= 10.0, y.abs() <= 10.0, 0.0 <= width <= 22.0, 0.0 <= height <= 10.0
+
+  spec right = strip(Point { x: x + width, y }, Point { x: x + width, y: y + height })
+  spec left = strip(Point { x, y: y + height }, Point { x, y })
+  claim (right + left - width * height).abs() <= 5e-12
+}

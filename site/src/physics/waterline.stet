@@ -146,20 +146,21 @@ proof fn edge_has_no_jumps(edge: Edge, level: Microns, next: Microns) {
 
 // The search rounds each corner to a micron, but the part that's drawn is cut from the polygon
 // itself. The rest of this file shows that the two have nearly the same area.
-pub const cut_error = most_edges * side_error
 
 pub proof fn cut_has_the_area(polygon: Polygon, level: Microns) {
   require fits(polygon)
 
   spec cut = polygon.below(meters(level))
-  claim (area_inside(cut.corners) - Outline(polygon).area_below(level)).abs() <= cut_error
+  claim (area_inside(cut.corners) - Outline(polygon).area_below(level)).abs()
+    <= polygon.corners.size * side_error
 
   sides_agree(polygon.sides(), level)
 }
 
 pub proof fn outline_has_the_area(polygon: Polygon) {
   require fits(polygon)
-  claim (area_inside(polygon.corners) - Outline(polygon).area()).abs() <= cut_error
+  claim (area_inside(polygon.corners) - Outline(polygon).area()).abs()
+    <= polygon.corners.size * side_error
 
   sides = polygon.sides()
   sides_agree(sides, reach)

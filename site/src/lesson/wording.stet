@@ -40,6 +40,11 @@ pub fn heel(degrees: F64) -> Text {
 }
 
 pub fn verdict(afloat: Stance?) -> Str {
+  claim (result == "Sinking") == (afloat is none)
+  claim (result == "Righting") == (afloat?.verdict() == :righting)
+  claim (result == "Capsizing") == (afloat?.verdict() == :capsizing)
+  claim (result == "Balanced") == (afloat?.verdict() == :balanced)
+
   stance = afloat else return "Sinking"
   match stance.verdict() {
     :righting => "Righting"

@@ -1,4 +1,6 @@
 // The curve of righting arms, and what it says about where a ship stops recovering.
+must only panic explicitly
+
 import ./geometry { Point }
 import ./ship { Ship }
 import ./stance { Stance, capacity_of, float }

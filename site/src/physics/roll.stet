@@ -55,6 +55,17 @@ pub fn Roll.disturb(edit self) {
 }
 
 pub fn Roll.advance(edit self, ship: Ship, seconds: Seconds) {
+  // A ship that has just been let go starts to turn the way that the force on it does.
+  claim if old @motion == :rolling(0.0)
+      and seconds >= 0.001
+      and float(ship, old @heel) returns some(stance)
+      and stance.gap != 0 {
+    @motion is :rolling(speed)
+      and speed != 0.0
+      and (speed > 0.0) == (stance.turning_force() > 0)
+      and identical(@heel, wrapped(old @heel + speed * seconds))
+  }
+
   match @motion {
     :resting | :held => {}
     :rolling(speed) => @swing(ship, speed, seconds)
@@ -70,6 +81,13 @@ fn Roll.turn_to(edit self, degrees: F64) {
 }
 
 fn Roll.swing(edit self, ship: Ship, speed: F64, seconds: Seconds) {
+  claim if speed == 0.0 and seconds >= 0.001 and gap_at(ship, old @heel) != 0 {
+    @motion is :rolling(now)
+      and now != 0.0
+      and (now > 0.0) == (gap_at(ship, old @heel) > 0)
+      and identical(@heel, wrapped(old @heel + now * seconds))
+  }
+
   gap = gap_at(ship, @heel)
   if gap == 0 and speed.abs() < resting_speed {
     @motion = motion_from_balance(ship, @heel)
@@ -77,6 +95,8 @@ fn Roll.swing(edit self, ship: Ship, speed: F64, seconds: Seconds) {
   }
 
   new_speed = speed + (acceleration_per_millimeter * F64(gap) - damping * speed) * seconds
+  prove if speed == 0.0 and seconds >= 0.001 and gap > 0 { new_speed >= 1e-4 }
+  prove if speed == 0.0 and seconds >= 0.001 and gap < 0 { new_speed <= -1e-4 }
   @turn_to(@heel + new_speed * seconds)
   @motion = :rolling(new_speed)
 }

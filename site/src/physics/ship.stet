@@ -38,10 +38,26 @@ pub data Item { key part: Part, tonnes: Int }
 
 pub fn Ship.water_tonnes(self) -> Int { @tank?.tonnes(@hull) else 0 }
 
+spec fn Ship.tonnes_of(self, part: Part) -> Int {
+  match part {
+    :hull => 800
+    :ballast => @ballast
+    :water => if @tank is some(fitted) { fitted.tonnes(@hull) } else { 0 }
+    :cargo => @cargo
+  }
+}
+
 // Everything aboard that weighs anything.
 pub fn Ship.items(self) -> List<Item> {
   claim result.sum(item => item.tonnes) == @weight()
   claim every item in result { item.tonnes > 0 }
+
+  // So no item is left out, listed twice, or given another's weight.
+  claim every part: Part {
+    result.count(item => item.part == part) == if @tonnes_of(part) > 0 { 1 } else { 0 }
+  }
+
+  claim every item in result { item.tonnes == @tonnes_of(item.part) }
 
   var items: List<Item> = [Item { part: :hull, tonnes: hull_tonnes }]
   water = @water_tonnes()

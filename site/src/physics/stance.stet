@@ -1,4 +1,6 @@
 // How a ship floats at one angle of heel: its waterline, and the two forces on it.
+must only panic explicitly
+
 import ./assumptions
 import ./geometry { Point, Polygon }
 import ./hull { Hull, ship_length }
@@ -145,10 +147,18 @@ fn gap_between(gravity_x: F64, buoyancy_x: F64) -> Gap {
 pub fn Stance.sea_level(self) -> F64 { waterline.meters(@level) }
 
 // In tonne-millimeters. It's positive when it turns the ship clockwise.
-pub fn Stance.turning_force(self) -> Int { @weight * @gap }
+pub fn Stance.turning_force(self) -> Int {
+  claim result == @displaced * @gap
+
+  @weight * @gap
+}
 
 // The lever that naval architects call GZ, in millimeters. It's negative when it capsizes the ship.
-pub fn Stance.righting_arm(self) -> Int { toward_upright(@heel, @gap) }
+pub fn Stance.righting_arm(self) -> Int {
+  claim result.abs() == @gap.abs()
+
+  toward_upright(@heel, @gap)
+}
 
 pub fn Stance.verdict(self) -> Verdict {
   claim (result == :righting)
@@ -160,6 +170,13 @@ pub fn Stance.verdict(self) -> Verdict {
   // A ship is never said to be righting while its weight hangs on the low side of its buoyancy.
   claim if result == :righting and @heel >= 0.0 { @gravity.x < @buoyancy.x }
   claim if result == :righting and @heel <= 0.0 { @gravity.x > @buoyancy.x }
+
+  // Nor is it called capsizing while its weight is on the high side, or balanced while there's a
+  // gap that the page could show.
+  claim if result == :capsizing and @heel > 0.0 { @gravity.x > @buoyancy.x }
+  claim if result == :capsizing and @heel < 0.0 { @gravity.x < @buoyancy.x }
+  claim if result == :balanced { (@gravity.x - @buoyancy.x).abs() < 0.001 }
+  claim never panics
 
   verdict_for(@heel, @turning_force())
 }

@@ -1,5 +1,6 @@
 // The physics panics if a ship breaks one of its assumptions, such as that a tank fits in its hull.
 // A ship is likeliest to do that with its sliders at their ends, or when it's barely afloat.
+import ../physics/curve { curve_of }
 import ../physics/hull { Hull }
 import ../physics/stance { capacity_of, float }
 import ../physics/tank { Tank }
@@ -87,4 +88,22 @@ test "a single tonne of cargo or ballast has a center, in every extreme hull" {
   for ship in at_ends_of(hull_settings + [:lift], [Ship { ..lightest, ballast: 1, tank }]) {
     expect_afloat(ship)
   }
+}
+
+// The curve is traced only to starboard, and its outlook is given for both sides.
+test "an extreme ship that's barely afloat has the same curve to port" {
+  var tried = 0
+  for i, empty in extreme_ships() {
+    cargo = capacity_of(empty.hull) - empty.weight() - 1
+    if i % 7 != 0 or not (0 <= cargo <= Setting.cargo.most) { continue }
+
+    ship = with_setting(empty, :cargo, cargo)
+    for degrees, arm in curve_of(ship)?.arms() else panic("it sank") {
+      expect (float(ship, -F64(degrees))?.righting_arm() else panic("it sank")) - arm is -1..=1
+    }
+
+    tried += 1
+  }
+
+  expect tried > 70
 }

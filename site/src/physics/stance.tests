@@ -112,3 +112,22 @@ test "buoyancy agrees with the sea's pressure on the plating" (ship: Ship, degre
   expect lift.is_near(F64(ship.weight()), 0.1)
   expect x.is_near(stance.buoyancy.x, 0.001)
 }
+
+// The work of heeling a ship all goes into lifting G away from B. That's so only if each is truly
+// the center of its area, and if the sea and any loose water have both found their level.
+test "the work done against the righting arm is stored as height" (ship: Ship, from: Degrees) {
+  (first, step) = (F64(from.abs() % 170), 0.02)
+  if float(ship, first) is none { return }
+
+  var work = 0.0
+  for i in 0..500 {
+    arm = afloat(ship, first + (F64(i) + 0.5) * step).righting_arm()
+    work += F64(arm) / 1000.0 * step.to_radians()
+  }
+
+  (before, after) = (afloat(ship, first), afloat(ship, first + 10.0))
+  expect work.is_near(
+    (after.gravity - after.buoyancy).y - (before.gravity - before.buoyancy).y,
+    1e-4,
+  )
+}

@@ -29,3 +29,34 @@ test "pressing the chart holds the ship at that angle" {
   wait(2s)
   expect tab.texts(css("#verdict, #heel-reading")) == ["Capsizing", "90° starboard"]
 }
+
+fn verdicts_at(tab: BrowserTab, heels: [Int]) -> List<Text> {
+  var verdicts = List<Text>()
+  for heel in heels {
+    tab.type(css("#heel"), "{heel}")
+    verdicts.append(tab.texts(css("#verdict")))
+  }
+
+  verdicts
+}
+
+test "each outlook is borne out by heeling the ship that's on the page, to either side" {
+  side = each(-1, 1)
+  tab = open_tab("/?passage=yard")
+  tab.type("Cargo lifted", "50")
+  expect tab.texts(css("#outlook")) == ["This ship recovers from any heel short of 54°."]
+  expect verdicts_at(tab, [side, 53 * side, 54 * side]) == ["Righting", "Righting", "Capsizing"]
+
+  tab.type("Cargo lifted", "65")
+  expect tab.has_text(css("#outlook"), "It lolls at about 17°, and turns over from 38°.")
+  expect verdicts_at(tab, [16, 18, 37, 38].map(heel => heel * side))
+    == ["Capsizing", "Righting", "Righting", "Capsizing"]
+
+  tab.click("Fit a tank")
+  expect tab.texts(css("#outlook")) == ["This ship can’t stay upright at all."]
+  expect tab.texts(css(".figures dd"))[1..3] == ["—", "at once"]
+  expect verdicts_at(tab, [1, 30, 90, 179].map(heel => heel * side)).all(it => it == "Capsizing")
+
+  tab.type(css("#set-cargo"), "3000")
+  expect tab.texts(css("#outlook, #verdict")) == ["This ship sinks.", "Sinking"]
+}

@@ -1,5 +1,5 @@
 // One passage's experiment: its ship, and what the reader has done with it.
-import ../physics/curve { Degrees }
+import ../physics/curve { Degrees, curve_of, outlook_of }
 import ../physics/geometry { Point }
 import ../physics/roll { Roll, Seconds }
 import ../physics/ship { Ship }
@@ -19,6 +19,9 @@ pub type Bench {
   pub readonly guess: Degrees,
   pub readonly answer: Answer? = none,
 }
+  // Until a question is answered, the ship on the page is the one that it asks about.
+  claim if @answer is none and @passage.question() is some(question) { @ship == question.before }
+  claim if @answer is some(given) { given.guess == @guess }
 
 pub fn Bench.new(passage: Passage) -> Bench {
   traced = if passage == :heel { 0 } else { 180 }
@@ -42,6 +45,12 @@ pub fn Bench.set_guess(edit self, degrees: Int) {
 }
 
 pub fn Bench.try_guess(edit self) {
+  // The answer is the limit of the ship that the reader then sees.
+  claim if old @open_question() is some(question) {
+    @ship == question.after
+      and @answer == Answer { guess: old @guess, limit: outlook_of(curve_of(@ship)).limit() }
+  }
+
   question = @open_question() else return
   @answer = Answer { guess: @guess, limit: limit_of(question.after) }
   @ship = question.after

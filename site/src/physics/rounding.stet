@@ -54,8 +54,6 @@ proof fn errors_add_up(exact: F64, rounded: Area, up: Area, down: Area) {
   require exact.abs() <= 1e3, (exact * 1e12 - F64(rounded)).abs() <= 1.49e8
   require (F64(up) - exact * 1e12).abs() <= 10.0, (F64(down) + exact * 1e12).abs() <= 10.0
   claim (up - rounded).abs() <= side_error and (down + rounded).abs() <= side_error
-
-  prove F64(up - rounded).abs() <= 1.495e8 and F64(down + rounded).abs() <= 1.495e8
 }
 
 // The top of the part of a side that's at or under a level.

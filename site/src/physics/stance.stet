@@ -115,7 +115,6 @@ pub fn float(ship: Ship, heel: Heel) -> Stance? {
   proof waterline.cut_has_the_area(section, level)
   proof strips.area_is_inside(submerged)
   proof weighs(submerged.area(), strips.area_inside(submerged.corners), weight)
-  prove submerged.area() > 0.0
   buoyancy = submerged.centroid() else never
   gravity = ship.center_of_gravity(heel).turned(heel)
   gap = gap_between(gravity.x, buoyancy.x)

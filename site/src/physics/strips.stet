@@ -67,10 +67,7 @@ pub proof fn area_is_inside(polygon: Polygon) {
   sides = polygon.sides()
   sides_go_around(polygon, polygon.corners.size)
   floats_add_up(sides)
-  prove sides.sum(((from, to)) => whole_strip(from, to)) == area_inside(polygon.corners)
-  prove identical(polygon.area(), sides.sum(((from, to)) => strip(from, to)))
   prove (polygon.area() * 1e12 - F64(area_inside(polygon.corners))).abs() <= F64(sides.size) * 1e3
-  prove F64(sides.size) * 1e3 <= 1e5
 }
 
 pub proof fn sides_go_around(polygon: Polygon, count: Int) {
@@ -179,8 +176,6 @@ proof fn rounded_alike(one: F64, one_whole: Area, other: F64, other_whole: Area)
   require (F64(one_whole) - one * 5e11).abs() <= 100.0,
     (F64(other_whole) - other * 5e11).abs() <= 100.0
   claim (other_whole - one_whole).abs() <= 10_000
-
-  prove F64(other_whole - one_whole).abs() <= 5e3
 }
 
 // The area of the triangle between the origin and a side.

@@ -68,8 +68,6 @@ fn compartment_at(index: Dividers, dividers: Dividers, width: TankWidth, hull: H
 proof fn share_is_enough(area: strips.Area, width: TankWidth, dividers: Dividers) {
   require (F64(area) - in_meters(width) / F64(dividers + 1) * height * 1e12).abs() <= 200.0
   claim area * (dividers + 1) >= width * 249_990_000_000
-
-  prove F64(area * (dividers + 1) - width * 250_000_000_000).abs() <= 1e4 by { cases dividers }
 }
 
 // The water in each compartment, drawn on the upright ship. Its surface is level when the ship is

@@ -13,19 +13,44 @@ It's written in Stet, whose pages are experimental, and it has been tried only i
 
 ## Its rules
 
-Each proof is about calls that return. That the physics never panics, for any ship that the controls can make, is only tested.
+The proofs cover every ship that the controls can make. Most are about calls that return, and the last rule here says when floating a ship might not.
 
-**Displaced water matches the weight.** It's proved that at every angle, the area under the waterline that's found displaces the ship's weight to within 0.1 t, so the two agree in the whole tonnes that are shown. The search counts in microns, and the proof shows that one micron can't change the area by much. That the formula it uses really is the hull's area, and that the centers of buoyancy and gravity are right, is only tested: against textbook formulas, and against the sea's pressure added up over the plating.
+**Displaced water matches the weight.** It's proved that at every angle, the area under the waterline that's found displaces the ship's weight to within 0.1 t, so the two agree in the whole tonnes that are shown. That search rounds the hull to microns. It's also proved that the shape to be hatched is the hull cut at that same line, and that by its own area it displaces the weight to within 0.3 t. Tests find that it's within 0.01 t.
 
-**An overloaded hull sinks.** It's proved that a ship is found to be sinking, at every angle, exactly when its weight is at least what its whole hull displaces, to the nearest tonne. Working out that capacity is only tested.
+**An overloaded hull sinks.** It's proved that a ship is found to be sinking, at every angle, exactly when its weight is at least its capacity. At every heel, that capacity is within 0.7 t of what the whole section displaces. So a ship that's said to sink has less than a tonne to spare with all of its hull under water, and for any other ship a waterline is found. That the section has the measurements on the sliders is only tested, against a formula.
 
-**Weights add up.** Every item is a whole number of tonnes. It's proved that the listed items add up to the ship's weight, and that lifting the cargo, freezing the tank or dividing it never changes that weight.
+**Weights add up.** Every item is a whole number of tonnes. It's proved that whatever has weight is listed once, with its own weight, and that the items add up to the ship's weight. Lifting the cargo, freezing the tank or dividing it never changes that weight. How much a tank holds is only tested.
 
-**The verdict follows the turning force.** It's proved that the verdict is Righting exactly when the force turns the ship toward upright, Balanced exactly when the force is zero, and Capsizing otherwise. It's also proved that the force's lever is the gap between the two centers to the nearest millimeter, and that a ship is never called Righting while its weight is on the low side of its buoyancy. That a released ship moves the way its verdict says is only tested.
+**The verdict follows the turning force.** It's proved that the word for the verdict is Righting exactly when the force turns the ship toward upright, Balanced exactly when the force is zero, and Capsizing otherwise. The force is the weight times the gap between G and B, to the nearest millimeter. A ship is never called Righting while G is on the low side of B, Capsizing while it's on the high side, or Balanced while they're a millimeter apart sideways. A ship that's let go starts to turn the way that the force does, and the rest of its roll is only tested.
 
-**The limit agrees with the curve.** It's proved that when a ship is said to recover up to an angle, its curve has no capsizing arm at any whole degree before that one, and no righting arm at it. Angles between whole degrees aren't covered.
+B is proved to be worked out from the hatched shape, and G from the ship at that heel. The formulas for those two centers, and GM, are only tested: against textbook formulas, the sea's pressure added up over the plating, and the energy that heeling stores.
 
-No proof covers what's drawn or written on the page. Page tests read back the figures, the weights, the curve, the hatched area, both centers and the tank's water. They also check that each guess ends as the page says, and that each goal can be met.
+**The limit agrees with the curve.** It's proved that the curve holds this ship's own righting arm at each whole degree, and that only one outlook, with one set of angles, fits it. At those degrees:
+
+| The ship is said to | Exactly when |
+|-|-|
+| sink | it's found to be sinking |
+| recover until a limit | it's never Capsizing before the limit. Once it's Righting, it stays so until the limit, where it isn't |
+| right itself from any angle | the same is true all the way to 179° |
+| loll | it's Capsizing before it's first Righting. The lean is the degree nearest to where it starts Righting, and the limit is where it stops |
+| be unable to stay upright | it's never Righting short of 180° |
+
+Angles between whole degrees aren't covered, and a ship that recovers may read Balanced for its first degrees, if its arm there rounds to 0 mm. The curve is traced to starboard, and that port is the same is only tested. It's also proved that a question's ship can't be changed before it's answered, and that the answer is the limit of the ship that's then on the bench.
+
+**Every ship floats or sinks.** It's proved that floating a ship always ends, and can panic only if one of four things is false:
+
+- A sine and cosine lie on the unit circle.
+- The ballast fits in the hull.
+- Whatever has weight has a center.
+- G and B are within 20 m of the keel, sideways.
+
+Those are checked at run time. That they always hold is only tested, on generated ships and with every slider at its ends, down to a tonne or two in reserve. That rolling, dragging and drawing never panic is only tested.
+
+### Where the proofs stop
+
+They take "area" to mean the trapezoid formula over a polygon's sides, and prove that heeling doesn't change it. The prover can't follow `sin` and `cos`, so that a ship is turned by the right angle is only tested.
+
+No proof covers what's drawn or written on the page, or which ship lab.stet hands to the physics. Page tests read back the figures, the weights, the curve, the hatched area, both centers and the tank's water, and heel a ship to see its outlook borne out. Tests also check that each guess ends as the page says, and that each goal can be met.
 
 ## What it assumes
 
@@ -38,7 +63,7 @@ No proof covers what's drawn or written on the page. Page tests read back the fi
 
 ## The code
 
-- site/src/physics/ has the rules and their proofs. Start with stance.stet and waterline.stet.
+- site/src/physics/ has the rules and their proofs. Start with stance.stet and waterline.stet. strips.stet and rounding.stet hold only proofs about areas, and assumptions.stet lists what's checked at run time.
 - site/src/lesson/ has the passages, questions, goals and gestures, also as plain values.
 - site/src/lab.stet has the state, and site/src/views/ draws it.
 

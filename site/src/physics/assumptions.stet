@@ -1,4 +1,4 @@
-// All that the physics takes on trust. Each is checked whenever it matters, and calls one of these
+// All that `float` takes on trust. Each is checked whenever it matters, and calls one of these
 // if it's false. lesson/setting.tests tries them on the most extreme ships.
 
 pub fn sine_and_cosine_disagree() -> never {

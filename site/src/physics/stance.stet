@@ -79,6 +79,7 @@ pub fn float(ship: Ship, heel: Heel) -> Stance? {
       and identical(stance.submerged.centroid(), some(stance.buoyancy))
   }
 
+  // Measured as it's drawn, that part displaces the weight too.
   claim if result is some(stance) {
     (stance.submerged.area() * 41.0 - F64(ship.weight())).abs() <= 0.3
   }
@@ -88,7 +89,8 @@ pub fn float(ship: Ship, heel: Heel) -> Stance? {
       and stance.weight == ship.weight()
   }
 
-  // A ship is never said to sink if a waterline could hold it up with a tonne to spare.
+  // A ship is never said to sink if its heeled hull has room to displace a tonne more than it
+  // weighs.
   claim if result is none and ship.hull.section().turned(heel) returns heeled {
     Outline(heeled).level_holding((ship.weight() + 1) * area_per_tonne) is none
   } by {

@@ -30,8 +30,8 @@ B is proved to be worked out from the hatched shape, and G from the ship at that
 | The ship is said to | Exactly when |
 |-|-|
 | sink | it's found to be sinking |
-| recover until a limit | it's never Capsizing before the limit. Once it's Righting, it stays so until the limit, where it isn't |
-| right itself from any angle | the same is true all the way to 179° |
+| recover until a limit | it starts Righting with no Capsizing before that, and the limit is the first degree at which it stops |
+| right itself from any angle | it starts in the same way, and is Righting all the way to 179° |
 | loll | it's Capsizing before it's first Righting. The lean is the degree nearest to where it starts Righting, and the limit is where it stops |
 | be unable to stay upright | it's never Righting short of 180° |
 

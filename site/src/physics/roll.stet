@@ -45,7 +45,11 @@ pub fn Roll.hold_at(edit self, degrees: F64) {
   @motion = :held
 }
 
-pub fn Roll.let_go(edit self) { @motion = :rolling(0.0) }
+pub fn Roll.let_go(edit self) {
+  claim @motion == :rolling(0.0) and identical(@heel, old @heel)
+
+  @motion = :rolling(0.0)
+}
 
 pub fn Roll.haul_to(edit self, heel: Heel) { @motion = :hauled(heel, winch_pause) }
 

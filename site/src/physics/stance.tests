@@ -35,6 +35,14 @@ test "GM is KB + BM - KG" {
   expect (metacentric_height(barge) else 0.0).is_near(expected, 1e-4)
 }
 
+// Its deck is 2.4 mm above the sea.
+test "a barge with a tonne in reserve has the GM of the upright ship" {
+  draft = 3279.0 / 41.0 / 10.0
+  gravity = (800.0 * 4.4 + 2479.0 * (0.7 + 2479.0 / 1200.0)) / 3279.0
+  expected = draft / 2.0 + 100.0 / (12.0 * draft) - gravity
+  expect (metacentric_height(Ship { ..barge, cargo: 2479 }) else 0.0).is_near(expected, 1e-4)
+}
+
 test "loose water takes the free surface correction off GM" (dividers: tank.Dividers) {
   ice = Ship { ..barge, tank: Tank { is_frozen: true } }
   water = Ship { ..barge, tank: Tank { dividers } }

@@ -43,6 +43,31 @@ test "a barge with a tonne in reserve has the GM of the upright ship" {
   expect (metacentric_height(Ship { ..barge, cargo: 2479 }) else 0.0).is_near(expected, 1e-4)
 }
 
+// KB + BM - KG, less the free surface correction. It never heels the ship.
+fn stiffness_by_formula(ship: Ship) -> F64 {
+  (upright, weight) = (afloat(ship, 0.0), F64(ship.weight()))
+  radius = ship.hull.width_at(upright.sea_level()).powi(3) / 12.0 / (weight / 41.0)
+  var correction = 0.0
+  if ship.tank is some(tank) and not tank.is_frozen and 0 < tank.percent_full < 100 {
+    for compartment in tank.compartments(ship.hull) {
+      correction += 40.0 * (compartment.area() / 2.5).powi(3) / 12.0 / weight
+    }
+  }
+
+  upright.buoyancy.y + radius - upright.gravity.y - correction
+}
+
+test "any ship's GM is the textbook's, down to its last tonne in reserve" (ship: Ship) {
+  room = capacity_of(ship.hull) - Ship { ..ship, cargo: 0 }.weight()
+  for cargo in [ship.cargo, room - 10, room - 3, room - 1] {
+    if not (0 <= cargo <= 3000 and cargo < room) { continue }
+
+    laden = Ship { ..ship, cargo }
+    stiffness = metacentric_height(laden) else panic("it sank")
+    expect stiffness.is_near(stiffness_by_formula(laden), 1e-3)
+  }
+}
+
 test "loose water takes the free surface correction off GM" (dividers: tank.Dividers) {
   ice = Ship { ..barge, tank: Tank { is_frozen: true } }
   water = Ship { ..barge, tank: Tank { dividers } }

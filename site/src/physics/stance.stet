@@ -185,7 +185,9 @@ pub fn Stance.verdict(self) -> Verdict {
 // The height of the metacenter above the center of gravity, in meters, which is GM in the books. It
 // comes from the slope of the righting arm at upright, so it allows for loose water.
 pub fn metacentric_height(ship: Ship) -> F64? {
-  small_heel = 0.1
+  // The slope changes once the deck's edge is wet. A ship's last tonne can leave it 0.7 mm above
+  // the sea, and this heel lowers it by no more than 0.14 mm.
+  small_heel = 0.001
   stance = try float(ship, small_heel)
   (stance.buoyancy.x - stance.gravity.x) / small_heel.to_radians().sin()
 }

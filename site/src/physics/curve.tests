@@ -1,4 +1,5 @@
 import ./hull { Hull }
+import ./tank { Tank }
 
 const barge = Ship { hull: Hull { deck_width: 100, bottom_width: 100, depth: 80 }, cargo: 840 }
 
@@ -38,6 +39,14 @@ test "a box with its weight at half of its depth stops recovering on its side" {
   hull = Hull { deck_width: 140, bottom_width: 140, depth: 80 }
   expect outlook_of(curve_of(Ship { hull, cargo: 800, lift: 22 })) == :recovers_until(91)
   expect outlook_of(curve_of(Ship { hull, cargo: 800, lift: 23 })) == :recovers_until(90)
+}
+
+test "a ship that comes to rest nearly bottom up has overturned, and doesn't loll" {
+  hull = Hull { deck_width: 112, bottom_width: 104, depth: 88, rise: 13, rounding: 1 }
+  ship = Ship { hull, cargo: 1290, lift: 20, ballast: 200, tank: Tank { percent_full: 30 } }
+  arms = curve_of(ship)?.arms() else panic("it sank")
+  expect arms[1..160].all(arm => arm < 0) and arms[170] > 0
+  expect outlook_of(curve_of(ship)) == :overturns
 }
 
 test "an overloaded ship has no curve" {

@@ -146,6 +146,9 @@ fn outlook_for(arms: [Int]) -> Outlook {
     every degrees in 0..180 { arms[degrees] >= 0 }
   }
 
+  // Nor that it only leans, when it has gone over as far as its side.
+  claim if result is :lolls(lean, _) { lean < 90 }
+
   range = range_of(arms) else return :overturns
   if arms[..range.first].any(arm => arm < 0) {
     return :lolls(lean_before(range, arms), range.limit)

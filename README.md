@@ -30,10 +30,10 @@ B is proved to be worked out from the hatched shape, and G from the ship at that
 | The ship is said to | Exactly when |
 |-|-|
 | sink | it's found to be sinking |
-| recover until a limit | it starts Righting with no Capsizing before that, and the limit is the first degree at which it stops |
+| recover until a limit | it starts Righting short of 90° with no Capsizing before that, and the limit is the first degree at which it stops |
 | right itself from any angle | it starts in the same way, and is Righting all the way to 179° |
-| loll | it's Capsizing before it's first Righting. The lean is the degree nearest to where it starts Righting, and the limit is where it stops |
-| be unable to stay upright | it's never Righting short of 180° |
+| loll | it's Capsizing at first, and starts Righting short of 90°. The lean is the degree nearest to where it starts Righting, and the limit is where it stops |
+| be unable to stay upright | it's never Righting short of 90° |
 
 Angles between whole degrees aren't covered, and a ship that recovers may read Balanced for its first degrees, if its arm there rounds to 0 mm. The curve is traced to starboard, and that port is the same is only tested. It's also proved that a question's ship can't be changed before it's answered, and that the answer is the limit of the ship that's then on the bench.
 

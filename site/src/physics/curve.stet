@@ -7,6 +7,10 @@ import ./stance { Stance, capacity_of, float }
 
 pub type Degrees = Int where 0 <= it <= 180
 
+// A ship that hasn't begun to right itself before it lies on its side has overturned. Loose water
+// may still hold it a little short of bottom up.
+const on_its_side = 90
+
 // A stance for each whole degree from upright to upside down.
 pub type Curve { pub readonly stances: List<Stance> } where stances.size == 181
 
@@ -66,7 +70,7 @@ pub fn peak_of(arms: [Int]) -> Int? {
 
 fn range_of(arms: [Int]) -> Range? {
   require arms.size == 181
-  claim (result is none) == (every degrees in 0..180 { arms[degrees] <= 0 })
+  claim (result is none) == (every degrees in 0..on_its_side { arms[degrees] <= 0 })
   claim if result is some(range) {
     range.first < range.limit
       and (every degrees in 0..range.first { arms[degrees] <= 0 })
@@ -74,7 +78,7 @@ fn range_of(arms: [Int]) -> Range? {
       and (range.limit == 180 or arms[range.limit] <= 0)
   }
 
-  first = try arms[..180].find_where(arm => arm > 0)
+  first = try arms[..on_its_side].find_where(arm => arm > 0)
   var limit = first + 1
   while limit < 180 and arms[limit] > 0 { limit += 1 }
   Range { first, limit }
@@ -84,9 +88,10 @@ fn range_of(arms: [Int]) -> Range? {
 pub spec fn Outlook.describes(self, arms: [Int]) -> Bool {
   require arms.size == 181
 
+  if every degrees in 0..90 { arms[degrees] <= 0 } { return self is :overturns }
+
   match self {
-    :sinks => false
-    :overturns => every degrees in 0..180 { arms[degrees] <= 0 }
+    :sinks | :overturns => false
     :lolls(lean, limit) => lean < limit and comes_to_rest_at(lean, arms) and ends_at(limit, arms)
     :recovers_until(limit) => limit < 180 and stands_up_to(limit, arms) and ends_at(limit, arms)
     :always_recovers => stands_up_to(180, arms) and ends_at(180, arms)
@@ -177,7 +182,7 @@ pub proof fn outlook_agrees_with_verdict(ship: Ship, degrees: Degrees) {
   spec outlook = outlook_of(curve_of(ship))
   spec verdict = float(ship, F64(degrees))?.verdict()
   claim (outlook is :sinks) == (verdict is none)
-  claim if outlook is :overturns and degrees < 180 { verdict != :righting }
+  claim if outlook is :overturns and degrees < 90 { verdict != :righting }
   claim if outlook is :recovers_until(_) | :always_recovers and degrees < outlook.limit() {
     verdict != :capsizing
   }

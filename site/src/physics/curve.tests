@@ -18,6 +18,11 @@ test "each shape of curve has its outlook" {
   expect outlook_for(arms_righting_in([])) == :overturns
 }
 
+test "a loll has to begin before the ship is on its side" {
+  expect outlook_for(arms_righting_in([(89, 180)])) == :lolls(89, 180)
+  expect outlook_for(arms_righting_in([(90, 180)])) == :overturns
+}
+
 test "a loll is given to the nearer degree" {
   var arms = arms_righting_in([(12, 50)])
   arms[11] = -1

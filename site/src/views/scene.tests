@@ -21,6 +21,21 @@ test "the ship follows a hand, and rolls back when the hand lets go" {
   expect reading(tab) == ["Balanced", "0°"]
 }
 
+// This ship's arm changes sides at 53.3°, and the hand goes to 53.4°.
+test "a ship that's dragged to just short of its limit comes back, as its outlook says" {
+  tab = open_tab("/?passage=yard")
+  tab.type("Cargo lifted", "50")
+  expect tab.texts(css("#outlook")) == ["This ship recovers from any heel short of 54°."]
+  tab.point_at(css("#scene"), 0.0, pivot_y - 150.0)
+  tab.pointer_down()
+  tab.point_at(css("#scene"), 120.4, pivot_y - 89.4)
+  expect reading(tab) == ["Righting", "53° starboard"]
+  tab.pointer_up()
+  tab.set_frame_rate(20)
+  wait(25s)
+  expect reading(tab) == ["Balanced", "0°"]
+}
+
 test "a touch that's interrupted lets go of the ship" {
   tab = open_tab("/")
   tab.finger_down(css("#scene"), 0.0, pivot_y - 120.0)

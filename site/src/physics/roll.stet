@@ -35,6 +35,9 @@ pub type Roll {
   pub readonly slop: F64 = 0.0,
   slop_speed: F64 = 0.0,
 }
+  // The heel is shown in whole degrees, and an outlook speaks only for those. So a reader can't
+  // hold a ship at one angle while being told about another.
+  claim if @motion is :held { @heel == @heel.round() }
 
 pub fn Roll.new() -> Roll { Roll { motion: :rolling(0.0) } }
 

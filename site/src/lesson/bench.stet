@@ -1,6 +1,6 @@
 // One passage's experiment: its ship, and what the reader has done with it.
 import ../physics/curve { Degrees, curve_of, outlook_of }
-import ../physics/geometry { Point }
+import ../physics/geometry { Point, wrapped }
 import ../physics/roll { Roll, Seconds }
 import ../physics/ship { Ship }
 import ../physics/tank { Tank }
@@ -113,8 +113,10 @@ pub fn Bench.drag_to(edit self, pointer: Int, point: Point) {
 
   match drag.grip {
     :turning(turn) => {
-      @hold_at(@roll.heel + turn.angle_to(point))
-      @drag = Drag { pointer, grip: :turning(Turn { ..turn, last: point }) }
+      wanted = @roll.heel + turn.spare + turn.angle_to(point)
+      @hold_at(wanted)
+      spare = wrapped(wanted - @roll.heel)
+      @drag = Drag { pointer, grip: :turning(Turn { ..turn, last: point, spare }) }
     }
     :pulling(pull) => for (setting, value) in pull.settings_at(point) { @adjust(setting, value) }
   }

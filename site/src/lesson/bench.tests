@@ -79,6 +79,17 @@ test "a finger that takes a knob frees the ship from the finger that was holding
   expect bench.roll.motion is :rolling(_)
 }
 
+test "a slow hand turns the ship as far as a quick one, and on past its keel" {
+  var bench = Bench(:heel)
+  bench.take_step(:turn(0))
+  for tenths in 1..=2000 {
+    bench.drag_to(0, Point { y: 5.0 }.turned(F64(tenths) / 10.0))
+    expect wrapped(bench.roll.heel - F64(tenths) / 10.0).abs() < 0.501
+  }
+
+  expect bench.roll.heel == -160.0
+}
+
 test "every guess ends the way that its report says" {
   for passage in [Passage.cargo, Passage.tank, Passage.dividers] {
     for degrees in 0..=180 {

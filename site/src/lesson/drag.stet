@@ -15,7 +15,9 @@ pub table Handle  | side: F64 | outward: Setting? | upward: Setting {
   cargo           | 1.0       | none              | :lift
 }
 
-pub data Turn { pivot: Point, last: Point }
+// A ship is held at whole degrees, and `spare` is the part of a degree that the hand is ahead of
+// it.
+pub data Turn { pivot: Point, last: Point, spare: F64 = 0.0 }
 
 // A pull is measured from how things were when it began. Reshaping a hull changes how it floats, so
 // following the knob itself would make it run away from the hand.

@@ -43,10 +43,7 @@ pub fn Roll.new() -> Roll { Roll { motion: :rolling(0.0) } }
 
 pub fn Roll.is_still(self) -> Bool { @motion is :resting | :held and @slop == 0.0 }
 
-pub fn Roll.hold_at(edit self, degrees: F64) {
-  @turn_to(degrees)
-  @motion = :held
-}
+pub fn Roll.hold_at(edit self, degrees: F64) { @turn_to(wrapped(degrees).round(), :held) }
 
 pub fn Roll.let_go(edit self) {
   claim @motion == :rolling(0.0) and identical(@heel, old @heel)
@@ -82,9 +79,12 @@ pub fn Roll.advance(edit self, ship: Ship, seconds: Seconds) {
   @settle_slop(seconds)
 }
 
-fn Roll.turn_to(edit self, degrees: F64) {
-  @slop = (@slop - slop_drag * wrapped(degrees - @heel)).clamp(-most_slop, most_slop)
-  @heel = wrapped(degrees)
+fn Roll.turn_to(edit self, heel: Heel, take motion: Motion) {
+  proved require if motion is :held { heel == heel.round() }
+
+  @slop = (@slop - slop_drag * wrapped(heel - @heel)).clamp(-most_slop, most_slop)
+  @heel = heel
+  @motion = motion
 }
 
 fn Roll.swing(edit self, ship: Ship, speed: F64, seconds: Seconds) {
@@ -104,8 +104,7 @@ fn Roll.swing(edit self, ship: Ship, speed: F64, seconds: Seconds) {
   new_speed = speed + (acceleration_per_millimeter * F64(gap) - damping * speed) * seconds
   prove if speed == 0.0 and seconds >= 0.001 and gap > 0 { new_speed >= 1e-4 }
   prove if speed == 0.0 and seconds >= 0.001 and gap < 0 { new_speed <= -1e-4 }
-  @turn_to(@heel + new_speed * seconds)
-  @motion = :rolling(new_speed)
+  @turn_to(wrapped(@heel + new_speed * seconds), :rolling(new_speed))
 }
 
 // Nothing turns a ship that's sinking.
@@ -125,7 +124,7 @@ fn motion_from_balance(ship: Ship, heel: Heel) -> Motion {
 fn Roll.winch(edit self, to: Heel, pause: F64, seconds: Seconds) {
   step = winch_speed * seconds
   if @heel != to {
-    @turn_to(to.clamp(@heel - step, @heel + step))
+    @turn_to(to.clamp(@heel - step, @heel + step), :hauled(to, pause))
   } else if pause > seconds {
     @motion = :hauled(to, pause - seconds)
   } else {

@@ -33,6 +33,28 @@ test "a top-heavy ship falls from upright by itself, and lolls" {
   expect roll.is_still() and roll.heel.is_near(F64(lean), 0.6)
 }
 
+// This is the cargo passage's ship. Its arm rounds to 0 mm at 1°.
+test "a ship that only just lolls doesn't stay upright" {
+  ship = Ship { hull: coaster, cargo: 900, lift: 62 }
+  expect outlook_of(curve_of(ship)) == :lolls(6, 42)
+  expect released(ship, 0.0).heel.is_near(6.0, 1.5)
+}
+
+test "a ship that recovers from only one degree comes back from there" {
+  hull = Hull { deck_width: 121, bottom_width: 142, depth: 61, rise: 8, rounding: 21 }
+  ship = Ship { hull, cargo: 1720, lift: 47, ballast: 460 }
+  expect outlook_of(curve_of(ship)) == :recovers_until(2)
+  expect released(ship, 1.0).heel.abs() < 1.0
+}
+
+test "a ship that rights itself for less than a degree turns over, and doesn't rock forever" {
+  hull = Hull { deck_width: 155, bottom_width: 95, depth: 74, rise: 25, rounding: 15 }
+  ship = Ship { hull, cargo: 1740, lift: 61, ballast: 420 }
+  expect outlook_of(curve_of(ship)) == :overturns
+  roll = released(ship, 0.0)
+  expect roll.is_still() and roll.heel.abs() > 179.0
+}
+
 test "a held ship stays where it's put, even when it changes" {
   var roll = Roll()
   roll.hold_at(200.0)

@@ -1,5 +1,6 @@
 import ./curve { curve_of, outlook_of }
 import ./hull { Hull }
+import ./stance { capacity_of, metacentric_height }
 
 const coaster = Hull { deck_width: 130, bottom_width: 120, depth: 70, rise: 5, rounding: 20 }
 
@@ -91,5 +92,53 @@ test "a ship that's let go inside its limit never passes it" (ship: Ship) {
   for _ in 0..200 {
     roll.advance(ship, 0.05)
     expect roll.heel.abs() < F64(limit)
+  }
+}
+
+// Few ships have a curve that's faint near upright. These are the ones most like this ship that do:
+// with hardly any stiffness either way, or with hardly any reserve.
+fn on_the_edge(ship: Ship) -> List<Ship> {
+  room = capacity_of(ship.hull) - Ship { ..ship, cargo: 0 }.weight()
+  var ships = List<Ship>()
+  for cargo in [ship.cargo, room - 45, room - 20] {
+    if not (0 <= cargo <= 3000 and cargo < room) { continue }
+
+    lifts = List.filled_by(71, lift => Ship { ..ship, cargo, lift })
+    by_stiffness =
+      lifts.sorted_by(lifted => (metacentric_height(lifted) else panic("it sank")).abs())
+    ships.extend(by_stiffness[..2])
+    ships.push(lifts[ship.lift])
+  }
+
+  ships
+}
+
+// How far from upright the ship comes to rest. An arm of a millimeter can take many minutes.
+fn rest_from(ship: Ship, degrees: Int) -> F64 {
+  var roll = Roll { heel: F64(degrees) }
+  roll.let_go()
+  for _ in 0..1800 {
+    run(edit roll, ship, 1)
+    if roll.is_still() { return roll.heel.abs() }
+  }
+
+  panic("it's still moving after half an hour")
+}
+
+test "a ship that's left alone does what its outlook says, however faint its curve" (ship: Ship) {
+  set_time_limit(120s)
+  for faint in on_the_edge(ship) {
+    curve = curve_of(faint) else panic("it sank")
+    arms = curve.arms()
+    first_righting = arms.find_where(arm => arm > 0) else 180
+    match outlook_of(curve) {
+      :sinks => panic("it has a curve")
+      :overturns | :lolls(_, _) => {
+        last_capsizing = arms[..first_righting].find_last_where(arm => arm < 0) else continue
+        expect rest_from(faint, 0) > F64(last_capsizing)
+      }
+      :recovers_until(limit) => expect rest_from(faint, limit - 1) < F64(first_righting)
+      :always_recovers => expect rest_from(faint, 180) < F64(first_righting)
+    }
   }
 }

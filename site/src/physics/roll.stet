@@ -25,6 +25,8 @@ pub type Motion =
   | resting
   | rolling(speed: F64)
   | held
+  // It was in balance, and a ripple is carrying it to an angle from which it will fall.
+  | drifting(to: Heel)
   // It's being pulled over to an angle, where it will be let go after a pause.
   | hauled(to: Heel, pause: F64)
 
@@ -55,7 +57,7 @@ pub fn Roll.haul_to(edit self, heel: Heel) { @motion = :hauled(heel, winch_pause
 
 // Call this when the ship has changed, since it may no longer be in balance.
 pub fn Roll.disturb(edit self) {
-  if @motion is :resting { @let_go() }
+  if @motion is :resting | :drifting(_) { @let_go() }
 }
 
 pub fn Roll.advance(edit self, ship: Ship, seconds: Seconds) {
@@ -73,6 +75,7 @@ pub fn Roll.advance(edit self, ship: Ship, seconds: Seconds) {
   match @motion {
     :resting | :held => {}
     :rolling(speed) => @swing(ship, speed, seconds)
+    :drifting(to) => @drift(to, seconds)
     :hauled(to, pause) => @winch(to, pause, seconds)
   }
 
@@ -115,10 +118,32 @@ fn gap_at(ship: Ship, degrees: F64) -> Gap { float(ship, wrapped(degrees))?.gap 
 fn motion_from_balance(ship: Ship, heel: Heel) -> Motion {
   outward = if heel < 0.0 { -1.0 } else { 1.0 }
   for way in [outward, -outward] {
-    if F64(gap_at(ship, heel + way)) * way > 0.0 { return :rolling(way * ripple_speed) }
+    if tipping_point(ship, heel, way) is some(to) { return :drifting(to) }
   }
 
   :resting
+}
+
+// The next whole degree this way at which there's any force, unless that force turns the ship back.
+// The outlook is read from those same degrees, so the ship does what it says.
+fn tipping_point(ship: Ship, heel: Heel, way: F64) -> Heel? {
+  for step in 1..=180 {
+    degrees = wrapped(((heel * way).floor() + F64(step)) * way)
+    push = F64(gap_at(ship, degrees)) * way
+    if push > 0.0 { return degrees }
+    if push < 0.0 { return none }
+  }
+
+  none
+}
+
+fn Roll.drift(edit self, to: Heel, seconds: Seconds) {
+  (left, step) = (wrapped(to - @heel), ripple_speed * seconds)
+  if left.abs() <= step {
+    @turn_to(to, :rolling(0.0))
+  } else {
+    @turn_to(wrapped(@heel + left.clamp(-step, step)), :drifting(to))
+  }
 }
 
 fn Roll.winch(edit self, to: Heel, pause: F64, seconds: Seconds) {

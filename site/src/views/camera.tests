@@ -1,4 +1,5 @@
 import ../physics/stance { float }
+import ../physics/tank { Tank }
 import ../physics/verdict { Heel }
 
 test "the whole hull is in view, however it floats" (ship: Ship, heel: Heel) {
@@ -8,4 +9,17 @@ test "the whole hull is in view, however it floats" (ship: Ship, heel: Heel) {
     drawn = shift + in_units(corner)
     expect drawn.x.abs() <= width / 2.0 and -sky_height <= drawn.y <= height - sky_height
   }
+}
+
+fn is_in_view(point: Point, ship: Ship, stance: Stance) -> Bool {
+  keel = keel_position(ship, stance.heel, stance)
+  drawn = keel - Point { y: pan(ship, stance.heel, keel) } + in_units(point)
+  drawn.x.abs() <= width / 2.0 and -sky_height <= drawn.y <= height - sky_height
+}
+
+test "G stays in view when a tall stack of cargo hangs under a capsized ship" {
+  hull = Hull { deck_width: 160, bottom_width: 160, depth: 80, rise: 5, rounding: 20 }
+  ship = Ship { hull, cargo: 3000, lift: 70, tank: Tank { percent_full: 0 } }
+  stance = float(ship, 180.0) else panic("it sank")
+  expect is_in_view(stance.gravity, ship, stance)
 }

@@ -23,3 +23,8 @@ test "G stays in view when a tall stack of cargo hangs under a capsized ship" {
   stance = float(ship, 180.0) else panic("it sank")
   expect is_in_view(stance.gravity, ship, stance)
 }
+
+test "both centers are in view, however a ship floats" (ship: Ship, heel: Heel) {
+  stance = float(ship, heel) else return
+  expect is_in_view(stance.gravity, ship, stance) and is_in_view(stance.buoyancy, ship, stance)
+}

@@ -41,12 +41,13 @@ pub fn keel_position(ship: Ship, heel: F64, afloat: Stance?) -> Point {
   -in_units(Point { x: middle_of(ship).turned(heel).x, y: sea_level })
 }
 
-// How far down the camera looks, to keep the hull clear of the labels. It looks up at a light ship
-// that's on its side, and shares the overlap if a hull is too tall for both.
+// How far down the camera looks, to keep the hull and G clear of the labels. It looks up at a light
+// ship that's on its side, and shares the overlap if a hull is too tall for both.
 pub fn pan(ship: Ship, heel: F64, keel: Point) -> F64 {
   // The knobs are at the corners that the hull has before it's rounded.
   sharp = Hull { ..ship.hull, rounding: 0 }
-  heights = sharp.section().turned(heel).corners.map(corner => keel.y + in_units(corner).y)
+  shown = sharp.section().corners + [ship.center_of_gravity(heel)]
+  heights = shown.map(point => keel.y + in_units(point.turned(heel)).y)
   too_low = (heights.max() else 0.0) + label_room - (height - sky_height)
   too_high = label_room - sky_height - (heights.min() else 0.0)
   if too_low + too_high > 0.0 { (too_low - too_high) / 2.0 } else { 0.0.clamp(too_low, -too_high) }

@@ -11,6 +11,13 @@ It's written in Stet, whose pages are experimental, and it has been tried only i
     stet test --thorough --scripts    # runs the tests, some of them in Chromium
     stet release                      # writes the site to site/dist
 
+## Questions for the owner
+
+- **Should an arm under half a millimeter count?** Today it's 0, so the ship is Balanced. With its thawed tank 10% full, the Tank passage's ship is said to recover, though its GM is −0.01 m and it rests at 3°. With 2,540 t of cargo, the Load passage's ship "stops recovering at 179°", and yet comes back from there. Counting such arms would mean showing Righting or Capsizing beside an arm of 0.000 m.
+- **Is less than a degree of stability worth reporting?** A ship that's almost awash can have a positive GM and still be Capsizing at 1°. Today it's said not to stand upright, and it falls. The page could instead explain why its GM misleads.
+- **Should a loll allow for momentum?** The outlook describes only the curve's first hump. About one lolling ship in a hundred swings past its lean as it falls, and turns over. Far more rarely, one that "turns over" is caught by a second hump. The page could roll each ship first, and say so.
+- **Should the reader's work be kept?** A reload loses every ship, guess and goal. "Start over" doesn't ask first, and a tank that's taken out and fitted again is half full, thawed and undivided. The page could keep all of these in the browser.
+
 ## Its rules
 
 The proofs cover every ship that the controls can make. Most are about calls that return, and the last rule here says when floating a ship might not.
@@ -21,7 +28,7 @@ The proofs cover every ship that the controls can make. Most are about calls tha
 
 **Weights add up.** Every item is a whole number of tonnes. It's proved that whatever has weight is listed once, with its own weight, and that the items add up to the ship's weight. Lifting the cargo, freezing the tank or dividing it never changes that weight. How much a tank holds is only tested.
 
-**The verdict follows the turning force.** It's proved that the word for the verdict is Righting exactly when the force turns the ship toward upright, Balanced exactly when the force is zero, and Capsizing otherwise. The force is the weight times the gap between G and B, to the nearest millimeter. A ship is never called Righting while G is on the low side of B, Capsizing while it's on the high side, or Balanced while they're a millimeter apart sideways. A ship that's let go starts to turn the way that the force does, and the rest of its roll is only tested.
+**The verdict follows the turning force.** It's proved that the word for the verdict is Righting exactly when the force turns the ship toward upright, Balanced exactly when the force is zero, and Capsizing otherwise. The force is the weight times the gap between G and B, to the nearest millimeter. A ship is never called Righting while G is on the low side of B, Capsizing while it's on the high side, or Balanced while they're a millimeter apart sideways. A ship that's let go starts to turn the way that the force does. The rest of its roll is only tested.
 
 B is proved to be worked out from the hatched shape, and G from the ship at that heel. The formulas for those two centers, and GM, are only tested: against textbook formulas, the sea's pressure added up over the plating, and the energy that heeling stores.
 
@@ -35,7 +42,7 @@ B is proved to be worked out from the hatched shape, and G from the ship at that
 | loll | it's Capsizing at first, and starts Righting short of 90°. The lean is the degree nearest to where it starts Righting, and the limit is where it stops |
 | be unable to stay upright | it's never Righting short of 90° |
 
-Angles between whole degrees aren't covered, and a ship that recovers may read Balanced for its first degrees, if its arm there rounds to 0 mm. The curve is traced to starboard, and that port is the same is only tested. It's also proved that a question's ship can't be changed before it's answered, and that the answer is the limit of the ship that's then on the bench.
+Angles between whole degrees aren't covered. It's proved that a reader can hold a ship only at a whole degree, but a rolling ship passes between them. A ship that recovers may read Balanced for its first degrees, if its arm there rounds to 0 mm. The curve is traced to starboard, and that port is the same is only tested. It's also proved that a question's ship can't be changed before it's answered, and that the answer is the limit of the ship that's then on the bench.
 
 **Every ship floats or sinks.** It's proved that floating a ship always ends, and can panic only if one of four things is false:
 
@@ -59,6 +66,8 @@ No proof covers what's drawn or written on the page, or which ship lab.stet hand
 - A ship with nothing in reserve counts as sinking.
 - "Stops recovering" is the first whole degree at which the ship no longer rights itself.
 - A top-heavy ship that's falling toward its angle of loll is called Capsizing, since the force turns it away from upright.
+- A ship that would fall as far as 90° before it starts to right itself has overturned, and isn't said to loll.
+- No sea is perfectly calm, so a ship that's balanced drifts to the next whole degree at which there's a force, if that force would carry it on.
 - The rolling is sped up, and its inertia and damping are made up. A tank's water is drawn slopping about, but the forces take its surface to be level.
 
 ## The code

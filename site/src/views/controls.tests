@@ -1,0 +1,75 @@
+// These build a ship with the page's controls, and read back what's said about it.
+import test_tabs { BrowserTab, css, open_tab, wait }
+
+with test_tabs
+
+// The hull is its deck width, bottom width, depth, vee and round. Those and the lift are in
+// decimeters.
+fn in_yard(hull: [Int], cargo: Int, lift: Int) -> BrowserTab {
+  tab = open_tab("/?passage=yard")
+  for i, label in ["Deck width", "Bottom width", "Depth", "Vee of bottom", "Round of bilge"] {
+    tab.type(label, "{hull[i]}")
+  }
+
+  tab.type(css("#set-cargo"), "{cargo}")
+  tab.type("Cargo lifted", "{lift}")
+  tab
+}
+
+fn loaded_with(cargo: Int) -> BrowserTab {
+  tab = open_tab("/?passage=load")
+  tab.type(css("#set-cargo"), "{cargo}")
+  tab
+}
+
+fn outlook(tab: BrowserTab) -> Text { tab.texts(css("#outlook")).join("") }
+fn stops_recovering(tab: BrowserTab) -> Text { tab.texts(css(".figures dd"))[2] }
+
+fn verdict_at(tab: BrowserTab, heel: Int) -> Text {
+  tab.type(css("#heel"), "{heel}")
+  tab.texts(css("#verdict")).join("")
+}
+
+fn rest_from(tab: BrowserTab, heel: Int) -> Text {
+  tab.type(css("#heel"), "{heel}")
+  tab.click("Let go")
+  tab.set_frame_rate(20)
+  wait(2m)
+  tab.texts(css("#heel-reading")).join("")
+}
+
+test "a ship that's only Balanced at 179° never stops recovering" {
+  tab = loaded_with(2540)
+  expect stops_recovering(tab) == "never" and tab.count(css("#limit-line")) == 0
+  expect verdict_at(tab, 179) == "Balanced" and rest_from(tab, 179) == "0°"
+}
+
+test "a Balanced degree is the limit if the ship is Capsizing next" {
+  expect stops_recovering(loaded_with(2530)) == "at 177°"
+  tab = loaded_with(2000)
+  expect stops_recovering(tab) == "at 145°"
+  expect verdict_at(tab, 145) == "Balanced" and verdict_at(tab, 146) == "Capsizing"
+}
+
+test "a ship that's Balanced on its way back is still a lifeboat" {
+  tab = in_yard([160, 129, 50, 2, 19], 350, 8)
+  tab.click("Fit a tank")
+  tab.type("Tank filled", "80")
+  expect tab.count(css(".done")) == 0
+  tab.type("Ballast", "660")
+  expect verdict_at(tab, 10) == "Balanced"
+  expect outlook(tab) == "This ship rights itself from any angle."
+  expect tab.has_text(css(".done"), "lifeboat")
+  expect rest_from(tab, 90) == "0°"
+}
+
+test "a ship that's Balanced and then Righting again recovers until it's Capsizing" {
+  tab = in_yard([134, 80, 61, 9, 20], 1220, 7)
+  for heel in 133..=165 {
+    expect verdict_at(tab, heel) == if heel < 135 { "Balanced" } else { "Righting" }
+  }
+
+  expect stops_recovering(tab) == "at 166°" and tab.texts(css(".flag.limit")) == ["166°"]
+  expect outlook(tab) == "This ship recovers from any heel short of 166°."
+  expect rest_from(tab, 165) == "0°" and rest_from(tab, 166) == "180°"
+}

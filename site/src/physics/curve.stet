@@ -111,6 +111,15 @@ spec fn ends_at(limit: Degrees, arms: [Int]) -> Bool {
     and (limit == 180 or arms[limit] <= 0)
 }
 
+// From this angle on, the ship is Capsizing before it's ever Righting.
+spec fn capsizes_next(from: Degrees, arms: [Int]) -> Bool {
+  require arms.size == 181
+
+  any falling in from..180 {
+    arms[falling] < 0 and every degrees in from..falling { arms[degrees] <= 0 }
+  }
+}
+
 spec fn stands_up_to(limit: Degrees, arms: [Int]) -> Bool {
   require arms.size == 181
 
@@ -153,6 +162,9 @@ fn outlook_for(arms: [Int]) -> Outlook {
 
   // Nor that it only leans, when it has gone over as far as its side.
   claim if result is :lolls(lean, _) { lean < 90 }
+
+  // Nor that it stops recovering, unless the next force on it from there turns it over.
+  claim if 0 < result.limit() < 180 { capsizes_next(result.limit(), arms) }
 
   range = range_of(arms) else return :overturns
   if arms[..range.first].any(arm => arm < 0) {

@@ -37,12 +37,14 @@ B is proved to be worked out from the hatched shape, and G from the ship at that
 | The ship is said to | Exactly when |
 |-|-|
 | sink | it's found to be sinking |
-| recover until a limit | it starts Righting short of 90° with no Capsizing before that, and the limit is the first degree at which it stops |
-| right itself from any angle | it starts in the same way, and is Righting all the way to 179° |
-| loll | it's Capsizing at first, and starts Righting short of 90°. The lean is the degree nearest to where it starts Righting, and the limit is where it stops |
+| recover until a limit | it starts Righting short of 90° with no Capsizing before that, and is Capsizing at some later degree up to 179°. The limit is just after the last Righting degree before the first of those |
+| right itself from any angle | it starts in the same way, and is never Capsizing up to 179° |
+| loll | it's Capsizing at first, and starts Righting short of 90°. The lean is the degree nearest to where it starts Righting. Its limit, if it has one, is found in the same way |
 | be unable to stay upright | it's never Righting short of 90° |
 
-Angles between whole degrees aren't covered. It's proved that a reader can hold a ship only at a whole degree, but a rolling ship passes between them. A ship that recovers may read Balanced for its first degrees, if its arm there rounds to 0 mm. The curve is traced to starboard, and that port is the same is only tested. It's also proved that a question's ship can't be changed before it's answered, and that the answer is the limit of the ship that's then on the bench.
+So a ship that has started Righting is never Capsizing short of its limit, and from its limit on it's Capsizing before it's ever Righting again.
+
+Angles between whole degrees aren't covered. It's proved that a reader can hold a ship only at a whole degree, but a rolling ship passes between them. The curve is traced to starboard, and that port is the same is only tested. It's also proved that a question's ship can't be changed before it's answered, and that the answer is the limit of the ship that's then on the bench.
 
 **Every ship floats or sinks.** It's proved that floating a ship always ends, and can panic only if one of four things is false:
 
@@ -64,7 +66,7 @@ No proof covers what's drawn or written on the page, or which ship lab.stet hand
 - The ship has one section for all of its 40 m, in calm seawater of 1.025 t/m³. The deck is watertight, the cargo is lashed, and only the hull floats. It's a lesson, and not a tool for judging a real ship.
 - The hull weighs 800 t whatever its shape, with its center at 55% of its depth. The lift and the dividers weigh nothing. The tank is as wide as the hull allows, so reshaping the hull changes how much it holds.
 - A ship with nothing in reserve counts as sinking.
-- "Stops recovering" is the first whole degree at which the ship no longer rights itself.
+- An arm under half a millimeter counts as 0, and reads Balanced. Balanced degrees alone don't end a recovery, so a ship may read Balanced short of its limit.
 - A top-heavy ship that's falling toward its angle of loll is called Capsizing, since the force turns it away from upright.
 - A ship that would fall as far as 90° before it starts to right itself has overturned, and isn't said to loll.
 - No sea is perfectly calm, so a ship that's balanced drifts to the next whole degree at which there's a force, if that force would carry it on.

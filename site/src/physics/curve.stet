@@ -14,8 +14,9 @@ const on_its_side = 90
 // A stance for each whole degree from upright to upside down.
 pub type Curve { pub readonly stances: List<Stance> } where stances.size == 181
 
-// The first run of whole degrees at which the ship rights itself. `limit` is just past its end, and
-// is what naval architects call the angle of vanishing stability.
+// The whole degrees from which the ship rights itself. `limit` is just past their end, and is what
+// naval architects call the angle of vanishing stability. Balanced degrees alone don't end a range,
+// so `limit` is 180 if the ship is never Capsizing after `first`.
 data Range { first: Degrees, limit: Degrees }
 
 pub type Outlook =
@@ -74,14 +75,22 @@ fn range_of(arms: [Int]) -> Range? {
   claim if result is some(range) {
     range.first < range.limit
       and (every degrees in 0..range.first { arms[degrees] <= 0 })
-      and (every degrees in range.first..range.limit { arms[degrees] > 0 })
-      and (range.limit == 180 or arms[range.limit] <= 0)
+      and arms[range.first] > 0
+      and ends_at(range.limit, arms)
   }
 
   first = try arms[..on_its_side].find_where(arm => arm > 0)
   var limit = first + 1
-  while limit < 180 and arms[limit] > 0 { limit += 1 }
-  Range { first, limit }
+  for degrees in first..180 {
+    invariant first < limit <= max(degrees, first + 1) and arms[limit - 1] > 0
+    invariant every passed in first..degrees { arms[passed] >= 0 }
+    invariant every passed in limit..degrees { arms[passed] == 0 }
+
+    if arms[degrees] < 0 { return Range { first, limit } }
+    if arms[degrees] > 0 { limit = degrees + 1 }
+  }
+
+  Range { first, limit: 180 }
 }
 
 // What each outlook tells the reader about the arms.
@@ -98,17 +107,18 @@ pub spec fn Outlook.describes(self, arms: [Int]) -> Bool {
   }
 }
 
-// Once the ship has begun to right itself, it does so at every degree before the limit, and not at
-// the limit itself.
+// Once the ship has begun to right itself, it's never Capsizing short of the limit. If there is a
+// limit, it's Righting just before it, and Capsizing next.
 spec fn ends_at(limit: Degrees, arms: [Int]) -> Bool {
   require arms.size == 181
 
   limit > 0
-    and arms[limit - 1] > 0
-    and (every degrees in 1..limit {
-      if arms[degrees - 1] > 0 { arms[degrees] > 0 }
+    and (every earlier in 0..limit {
+      if arms[earlier] > 0 {
+        every later in earlier..limit { arms[later] >= 0 }
+      }
     })
-    and (limit == 180 or arms[limit] <= 0)
+    and (limit == 180 or (arms[limit - 1] > 0 and capsizes_next(limit, arms)))
 }
 
 // From this angle on, the ship is Capsizing before it's ever Righting.
@@ -201,11 +211,23 @@ pub proof fn outlook_agrees_with_verdict(ship: Ship, degrees: Degrees) {
 
   claim if outlook is :lolls(lean, limit) {
     (if degrees < lean { verdict != :righting })
-      and (if lean < degrees < limit { verdict == :righting })
+      and (if lean < degrees < limit { verdict != :capsizing })
   }
 
-  claim if degrees == outlook.limit() - 1 { verdict == :righting }
+  claim if degrees == outlook.limit() - 1 and outlook.limit() < 180 { verdict == :righting }
   claim if degrees == outlook.limit() and degrees < 180 { verdict != :righting }
+}
+
+// A ship that has started Righting is never Capsizing short of its limit. From its limit on, it's
+// Capsizing before it's ever Righting again.
+pub proof fn limit_divides_the_verdicts(curve: Curve, righting: Degrees) {
+  require curve.stances[righting].verdict() == :righting
+
+  spec limit = outlook_of(some(curve)).limit()
+  claim every degrees in righting..limit { curve.stances[degrees].verdict() != :capsizing }
+  claim if 0 < limit <= righting and limit < 180 {
+    any degrees in limit..righting { curve.stances[degrees].verdict() == :capsizing }
+  }
 }
 
 // The angle at which the ship stops recovering. It's 0 for one that doesn't recover at all.

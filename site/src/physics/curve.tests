@@ -39,6 +39,19 @@ test "an arm that's too short to measure near upright isn't a loll" {
   expect outlook_for(arms) == :recovers_until(64)
 }
 
+test "Balanced degrees end a recovery only if the ship is Capsizing next" {
+  var arms = arms_righting_in([(1, 64)])
+  for degrees in [20, 21, 62, 63] { arms[degrees] = 0 }
+  expect outlook_for(arms) == :recovers_until(62)
+  expect outlook_for(arms.map(arm => max(arm, 0))) == :always_recovers
+}
+
+test "a lolling ship that's never Capsizing again has no limit" {
+  var arms = arms_righting_in([(12, 180)])
+  for degrees in [40, 178, 179] { arms[degrees] = 0 }
+  expect outlook_for(arms) == :lolls(12, 180)
+}
+
 test "a box with its weight at half of its depth stops recovering on its side" {
   // The hull's center is at 4.4 m, so cargo of the same weight at 3.6 m brings the whole to 4 m.
   hull = Hull { deck_width: 140, bottom_width: 140, depth: 80 }

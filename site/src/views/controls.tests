@@ -71,5 +71,8 @@ test "a ship that's Balanced and then Righting again recovers until it's Capsizi
 
   expect stops_recovering(tab) == "at 166°" and tab.texts(css(".flag.limit")) == ["166°"]
   expect outlook(tab) == "This ship recovers from any heel short of 166°."
-  expect rest_from(tab, 165) == "0°" and rest_from(tab, 166) == "180°"
+  expect rest_from(tab, 165) == "0°"
+
+  // It's Balanced from 179° on, so it stops a degree short of bottom up.
+  expect rest_from(tab, 166) == "179° starboard"
 }

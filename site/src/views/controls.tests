@@ -76,3 +76,27 @@ test "a ship that's Balanced and then Righting again recovers until it's Capsizi
   // It's Balanced from 179° on, so it stops a degree short of bottom up.
   expect rest_from(tab, 166) == "179° starboard"
 }
+
+fn reason_at(tab: BrowserTab, heel: Int) -> Text {
+  tab.type(css("#heel"), "{heel}")
+  tab.texts(css("#reason")).join("")
+}
+
+test "a ship that's upside down isn't told that nothing turns it back, if it recovers" {
+  side = each(-1, 1)
+  tab = loaded_with(2540)
+  expect reason_at(tab, 179 * side) == "Weight and buoyancy are in line."
+  expect reason_at(tab, 180 * side) == "Weight and buoyancy are in line."
+  tab.type(css("#set-cargo"), "2530")
+  expect reason_at(tab, 177 * side) == "It’s upside down, and nothing turns it back."
+  expect reason_at(tab, 180 * side) == "It’s upside down, and nothing turns it back."
+}
+
+test "nor is a ship that a second hump brings back" {
+  tab = in_yard([112, 158, 54, 21, 14], 120, 68)
+  tab.type("Ballast", "670")
+  tab.click("Fit a tank")
+  tab.type("Tank filled", "45")
+  expect tab.has_text(css("#outlook"), "12°") and rest_from(tab, 180) == "0°"
+  expect reason_at(tab, 180) == "Weight and buoyancy are in line."
+}

@@ -114,7 +114,7 @@ fn on_the_edge(ship: Ship) -> List<Ship> {
 }
 
 // How far from upright the ship comes to rest. An arm of a millimeter can take many minutes.
-fn rest_from(ship: Ship, degrees: Int) -> F64 {
+pub fn rest_from(ship: Ship, degrees: Int) -> F64 {
   var roll = Roll { heel: F64(degrees) }
   roll.let_go()
   for _ in 0..1800 {

@@ -1,5 +1,5 @@
 // How figures and verdicts are put into words.
-import ../physics/curve { Outlook, peak_of }
+import ../physics/curve { Curve, Outlook, peak_of }
 import ../physics/stance { Stance }
 import ./setting { Unit }
 
@@ -53,15 +53,21 @@ pub fn verdict(afloat: Stance?) -> Str {
   }
 }
 
-pub fn reason(afloat: Stance?) -> Text {
-  stance = afloat else return "Even its whole hull can’t hold it up."
+pub fn reason(afloat: Stance?, afloat_curve: Curve?) -> Text {
+  (some(stance), some(curve)) =
+    (afloat, afloat_curve) else return "Even its whole hull can’t hold it up."
   force = ((stance.turning_force().abs() + 500) / 1000).with_commas()
   match stance.verdict() {
     :righting => "{force} t·m turns it toward upright."
     :capsizing => "{force} t·m turns it away from upright."
-    :balanced if stance.heel.abs() > 170.0 => "It’s upside down, and nothing turns it back."
+    :balanced if stays_upside_down(stance, curve) => "It’s upside down, and nothing turns it back."
     :balanced => "Weight and buoyancy are in line."
   }
+}
+
+fn stays_upside_down(stance: Stance, curve: Curve) -> Bool {
+  heel = stance.heel.abs()
+  heel > 170.0 and not curve.turns_back_from(heel.round().to_int_clamped(0, 180))
 }
 
 pub fn overload(excess: Int) -> Text {

@@ -13,6 +13,6 @@ test "an upturned ship is told that nothing turns it back exactly when it doesn'
     if stance.verdict() != :balanced { continue }
 
     comes_back = rest_from(ship, degrees) < F64(degrees)
-    expect reason(stance).contains("nothing turns it back") == not comes_back
+    expect reason(stance, curve).contains("nothing turns it back") == not comes_back
   }
 }

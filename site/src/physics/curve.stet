@@ -58,6 +58,20 @@ pub fn Curve.buoyancy_trail(self, heel: F64) -> List<Point> {
   })
 }
 
+// Whether a ship that's let go at this heel starts back toward upright. If it's Balanced there, a
+// ripple takes it outward when the next force that way is Capsizing, and otherwise inward when the
+// next force that way is Righting.
+pub fn Curve.turns_back_from(self, degrees: Degrees) -> Bool {
+  // A ship on its side or beyond always does, if it's said to recover from there.
+  spec limit = outlook_of(some(self)).limit()
+  claim if on_its_side <= degrees and (degrees < limit or limit == 180) { result }
+
+  arms = @arms()
+  inward = arms[..degrees].last_where(arm => arm != 0) else 0
+  outward = arms[degrees..180].first_where(arm => arm != 0) else 0
+  inward > 0 and outward >= 0
+}
+
 // The angle of the longest righting arm, or none if the ship never rights itself.
 pub fn peak_of(arms: [Int]) -> Int? {
   claim (result is none) == (every arm in arms { arm <= 0 })

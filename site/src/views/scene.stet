@@ -102,6 +102,6 @@ view Verdict() {
       if @force > 0 { <Icon name={icons.rotate_cw} class="clockwise"/> }
       if @force < 0 { <Icon name={icons.rotate_ccw} class="counterclockwise"/> }
     </strong>
-    <span id="reason">{wording.reason(lab.stance)}</span>
+    <span id="reason">{wording.reason(lab.stance, lab.curve)}</span>
   </div>
 }

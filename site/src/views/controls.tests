@@ -30,12 +30,16 @@ fn verdict_at(tab: BrowserTab, heel: Int) -> Text {
   tab.texts(css("#verdict")).join("")
 }
 
-fn rest_from(tab: BrowserTab, heel: Int) -> Text {
-  tab.type(css("#heel"), "{heel}")
-  tab.click("Let go")
+fn rest(tab: BrowserTab) -> Text {
   tab.set_frame_rate(20)
   wait(2m)
   tab.texts(css("#heel-reading")).join("")
+}
+
+fn rest_from(tab: BrowserTab, heel: Int) -> Text {
+  tab.type(css("#heel"), "{heel}")
+  tab.click("Let go")
+  rest(tab)
 }
 
 test "a ship that's only Balanced at 179° never stops recovering" {
@@ -99,4 +103,26 @@ test "nor is a ship that a second hump brings back" {
   tab.type("Tank filled", "45")
   expect tab.has_text(css("#outlook"), "12°") and rest_from(tab, 180) == "0°"
   expect reason_at(tab, 180) == "Weight and buoyancy are in line."
+}
+
+test "a lolling ship that falls past its lean, and turns over, is said to be at risk of that" {
+  tab = in_yard([118, 80, 80, 7, 18], 370, 66)
+  expect rest(tab) == "180°"
+  expect outlook(tab)
+    == "This ship won’t stand upright. It lolls at about 43°, and turns over from 52°. "
+      + "Its fall from upright may carry it too far."
+}
+
+test "the caution begins where the lifted cargo's arms add up to less than nothing" {
+  tab = open_tab("/?passage=cargo")
+  tab.click("Lift the cargo 5 m")
+  tab.type("Cargo lifted", "66")
+  expect outlook(tab)
+    == "This ship won’t stand upright. It lolls at about 20°, and turns over from 37°."
+  tab.type("Cargo lifted", "67")
+  expect outlook(tab)
+    == "This ship won’t stand upright. It lolls at about 22°, and turns over from 36°. "
+      + "Its fall from upright may carry it too far."
+  tab.type("Cargo lifted", "70")
+  expect outlook(tab) == "This ship can’t stay upright at all."
 }

@@ -1,6 +1,6 @@
 // These check what's said of a ship against what it then does.
-import ../physics/curve { curve_of }
-import ../physics/roll { rest_from }
+import ../physics/curve { curve_of, outlook_of }
+import ../physics/roll { Roll, rest_from }
 import ../physics/ship { Ship }
 
 test "an upturned ship is told that nothing turns it back exactly when it doesn't come back" (
@@ -14,5 +14,27 @@ test "an upturned ship is told that nothing turns it back exactly when it doesn'
 
     comes_back = rest_from(ship, degrees) < F64(degrees)
     expect reason(stance, curve).contains("nothing turns it back") == not comes_back
+  }
+}
+
+fn is_warned_of(ship: Ship) -> Bool {
+  known = outlook_of(curve_of(ship))
+  known is :sinks | :overturns or outlook(known).contains("may carry it too far")
+}
+
+// The closest calls are the highest lifts that draw no warning.
+test "a ship that lolls with no caution never falls as far as its limit" (ship: Ship) {
+  set_time_limit(120s)
+  lifts = List.filled_by(71, lift => Ship { ..ship, lift })
+  unwarned = lifts.partition_point(lifted => not is_warned_of(lifted))
+  for lifted in lifts[max(unwarned - 2, 0)..unwarned] {
+    known = outlook_of(curve_of(lifted))
+    if known is not :lolls(_, _) or known.limit() == 180 or is_warned_of(lifted) { continue }
+
+    var roll = Roll()
+    while not roll.is_still() {
+      roll.advance(lifted, 0.05)
+      expect roll.heel.abs() < F64(known.limit())
+    }
   }
 }

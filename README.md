@@ -40,9 +40,10 @@ B is proved to be worked out from the hatched shape, and G from the ship at that
 | recover until a limit | it starts Righting short of 90° with no Capsizing before that, and is Capsizing at some later degree up to 179°. The limit is just after the last Righting degree before the first of those |
 | right itself from any angle | it starts in the same way, and is never Capsizing up to 179° |
 | loll | it's Capsizing at first, and starts Righting short of 90°. The lean is the degree nearest to where it starts Righting. Its limit, if it has one, is found in the same way |
+| risk falling too far | it lolls and has a limit, and its arms short of that limit add up to zero or less |
 | be unable to stay upright | it's never Righting short of 90° |
 
-So a ship that has started Righting is never Capsizing short of its limit, and from its limit on it's Capsizing before it's ever Righting again.
+So a ship that has started Righting is never Capsizing short of its limit, and from its limit on it's Capsizing before it's ever Righting again. That a ship that lolls with no caution never falls from upright as far as its limit is only tested, on generated ships with their cargo as high as it goes without a warning.
 
 Angles between whole degrees aren't covered. It's proved that a reader can hold a ship only at a whole degree, but a rolling ship passes between them. The curve is traced to starboard, and that port is the same is only tested. It's also proved that a question's ship can't be changed before it's answered, and that the answer is the limit of the ship that's then on the bench.
 

@@ -30,7 +30,7 @@ pub fn Goal.is_met(self, ship: Ship, known: Outlook?) -> Bool {
 
 // A ship that lolls comes back only as far as its lean, which doesn't count.
 fn recovers_from(outlook: Outlook, degrees: Int) -> Bool {
-  outlook is not :lolls(_, _) and outlook.limit() > degrees
+  outlook is not :lolls(_, _, _) and outlook.limit() > degrees
 }
 
 // The millimeter allows for rounding, when the cargo is exactly level with the deck.

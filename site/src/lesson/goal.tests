@@ -41,5 +41,5 @@ test "deck cargo has to be on deck, over water that's loose, in a ship that stan
   expect not meets(:deck_cargo, Ship { ..deck_carrier, cargo: 990 })
   expect not meets(:deck_cargo, Ship { ..deck_carrier, tank: Tank { is_frozen: true } })
   expect not meets(:deck_cargo, Ship { ..deck_carrier, tank: Tank { percent_full: 100 } })
-  expect not Goal.deck_cargo.is_met(deck_carrier, :lolls(9, 90))
+  expect not Goal.deck_cargo.is_met(deck_carrier, :lolls(9, 90, :stops_short))
 }

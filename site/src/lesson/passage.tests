@@ -21,7 +21,7 @@ test "with its cargo on the floor, the coaster comes back from its side" {
 }
 
 test "the coaster lolls before its lift reaches the top" {
-  expect outlook_of(curve_of(Ship { ..Passage.cargo.first_ship(), lift: 65 })) is :lolls(_, _)
+  expect outlook_of(curve_of(Ship { ..Passage.cargo.first_ship(), lift: 65 })) is :lolls(_, _, _)
 }
 
 test "three compartments lose a ninth of the stiffness, and four lose a sixteenth" {

@@ -84,7 +84,7 @@ pub fn limit(known: Outlook?) -> Text {
   match (known else return untraced) {
     :sinks => blank
     :overturns => "at once"
-    :lolls(lean, _) => "lolls at {lean}°"
+    :lolls(lean, _, _) => "lolls at {lean}°"
     :recovers_until(degrees) => "at {degrees}°"
     :always_recovers => "never"
   }
@@ -94,9 +94,15 @@ pub fn outlook(known: Outlook?) -> Text {
   match (known else return "Heel the ship to trace its curve.") {
     :sinks => "This ship sinks."
     :overturns => "This ship can’t stay upright at all."
-    :lolls(lean, last) => {
+    :lolls(lean, last, fall) => {
       beyond = if last < 180 { ", and turns over from {last}°" } else { "" }
-      "This ship won’t stand upright. It lolls at about {lean}°{beyond}."
+      caution = if fall == :may_go_too_far {
+        " Its fall from upright may carry it too far."
+      } else {
+        ""
+      }
+
+      "This ship won’t stand upright. It lolls at about {lean}°{beyond}.{caution}"
     }
     :recovers_until(degrees) => "This ship recovers from any heel short of {degrees}°."
     :always_recovers => "This ship rights itself from any angle."

@@ -29,7 +29,7 @@ test "a ship that lolls with no caution never falls as far as its limit" (ship: 
   unwarned = lifts.partition_point(lifted => not is_warned_of(lifted))
   for lifted in lifts[max(unwarned - 2, 0)..unwarned] {
     known = outlook_of(curve_of(lifted))
-    if known is not :lolls(_, _) or known.limit() == 180 or is_warned_of(lifted) { continue }
+    if known is not :lolls(_, _, _) or known.limit() == 180 or is_warned_of(lifted) { continue }
 
     var roll = Roll()
     while not roll.is_still() {

@@ -19,11 +19,14 @@ pub type Curve { pub readonly stances: List<Stance> } where stances.size == 181
 // so `limit` is 180 if the ship is never Capsizing after `first`.
 data Range { first: Degrees, limit: Degrees }
 
+// A lolling ship gathers speed as it falls from upright, and so swings past its lean.
+pub type Fall = stops_short | may_go_too_far
+
 pub type Outlook =
   | sinks
   | overturns
-  // It won't stand upright, but comes to rest at the lean.
-  | lolls(lean: Degrees, limit: Degrees)
+  // It won't stand upright, but can rest at the lean.
+  | lolls(lean: Degrees, limit: Degrees, fall: Fall)
   | recovers_until(Degrees)
   | always_recovers
 
@@ -115,7 +118,12 @@ pub spec fn Outlook.describes(self, arms: [Int]) -> Bool {
 
   match self {
     :sinks | :overturns => false
-    :lolls(lean, limit) => lean < limit and comes_to_rest_at(lean, arms) and ends_at(limit, arms)
+    :lolls(lean, limit, fall) => {
+      lean < limit
+        and comes_to_rest_at(lean, arms)
+        and ends_at(limit, arms)
+        and (fall == :may_go_too_far) == (limit < 180 and arms[..limit].sum() <= 0)
+    }
     :recovers_until(limit) => limit < 180 and stands_up_to(limit, arms) and ends_at(limit, arms)
     :always_recovers => stands_up_to(180, arms) and ends_at(180, arms)
   }
@@ -171,7 +179,7 @@ pub proof fn only_one_outlook_fits(arms: [Int], one: Outlook, other: Outlook) {
 }
 
 fn outlook_for(arms: [Int]) -> Outlook {
-  require arms.size == 181
+  require arms.size == 181, every arm in arms { -40_000 <= arm <= 40_000 }
   claim result.describes(arms)
   claim never panics
 
@@ -185,14 +193,14 @@ fn outlook_for(arms: [Int]) -> Outlook {
   }
 
   // Nor that it only leans, when it has gone over as far as its side.
-  claim if result is :lolls(lean, _) { lean < 90 }
+  claim if result is :lolls(lean, _, _) { lean < 90 }
 
   // Nor that it stops recovering, unless the next force on it from there turns it over.
   claim if 0 < result.limit() < 180 { capsizes_next(result.limit(), arms) }
 
   range = range_of(arms) else return :overturns
   if arms[..range.first].any(arm => arm < 0) {
-    return :lolls(lean_before(range, arms), range.limit)
+    return :lolls(lean_before(range, arms), range.limit, fall_toward(range.limit, arms))
   }
 
   if range.limit == 180 { :always_recovers } else { :recovers_until(range.limit) }
@@ -202,6 +210,12 @@ fn outlook_for(arms: [Int]) -> Outlook {
 fn lean_before(range: Range, arms: [Int]) -> Degrees {
   before = range.first - 1
   if arms[before] + arms[range.first] > 0 { before } else { range.first }
+}
+
+// The arms add up to the work that it takes to heel the ship that far. If that's nothing, the fall
+// alone could take it there, and only the sea's drag holds it back.
+fn fall_toward(limit: Degrees, arms: [Int]) -> Fall {
+  if limit < 180 and arms[..limit].sum() <= 0 { :may_go_too_far } else { :stops_short }
 }
 
 pub fn outlook_of(curve: Curve?) -> Outlook {
@@ -223,7 +237,7 @@ pub proof fn outlook_agrees_with_verdict(ship: Ship, degrees: Degrees) {
     verdict != :capsizing
   }
 
-  claim if outlook is :lolls(lean, limit) {
+  claim if outlook is :lolls(lean, limit, _) {
     (if degrees < lean { verdict != :righting })
       and (if lean < degrees < limit { verdict != :capsizing })
   }
@@ -248,7 +262,7 @@ pub proof fn limit_divides_the_verdicts(curve: Curve, righting: Degrees) {
 pub fn Outlook.limit(self) -> Degrees {
   match self {
     :sinks | :overturns => 0
-    :lolls(_, limit) => limit
+    :lolls(_, limit, _) => limit
     :recovers_until(limit) => limit
     :always_recovers => 180
   }

@@ -14,19 +14,33 @@ fn arms_righting_in(spans: [(Int, Int)]) -> List<Int> {
 test "each shape of curve has its outlook" {
   expect outlook_for(arms_righting_in([(1, 64)])) == :recovers_until(64)
   expect outlook_for(arms_righting_in([(1, 180)])) == :always_recovers
-  expect outlook_for(arms_righting_in([(12, 50)])) == :lolls(12, 50)
+  expect outlook_for(arms_righting_in([(12, 50)])) == :lolls(12, 50, :stops_short)
   expect outlook_for(arms_righting_in([])) == :overturns
 }
 
 test "a loll has to begin before the ship is on its side" {
-  expect outlook_for(arms_righting_in([(89, 180)])) == :lolls(89, 180)
+  expect outlook_for(arms_righting_in([(89, 180)])) == :lolls(89, 180, :stops_short)
   expect outlook_for(arms_righting_in([(90, 180)])) == :overturns
 }
 
 test "a loll is given to the nearer degree" {
   var arms = arms_righting_in([(12, 50)])
   arms[11] = -1
-  expect outlook_for(arms) == :lolls(11, 50)
+  expect outlook_for(arms) == :lolls(11, 50, :stops_short)
+}
+
+test "a fall may go too far if the arms short of the limit add up to zero or less" {
+  expect outlook_for(arms_righting_in([(12, 22)])) == :lolls(12, 22, :may_go_too_far)
+  expect outlook_for(arms_righting_in([(12, 23)])) == :lolls(12, 23, :may_go_too_far)
+
+  var arms = arms_righting_in([(12, 23)])
+  arms[22] += 1
+  expect outlook_for(arms) == :lolls(12, 23, :stops_short)
+}
+
+test "a fall can't go too far if there's no limit" {
+  arms = arms_righting_in([(89, 180)]).map(arm => min(arm, 1))
+  expect arms.sum() < 0 and outlook_for(arms) == :lolls(89, 180, :stops_short)
 }
 
 test "a second hump doesn't count, since the ship can't get back from it" {
@@ -49,7 +63,7 @@ test "Balanced degrees end a recovery only if the ship is Capsizing next" {
 test "a lolling ship that's never Capsizing again has no limit" {
   var arms = arms_righting_in([(12, 180)])
   for degrees in [40, 178, 179] { arms[degrees] = 0 }
-  expect outlook_for(arms) == :lolls(12, 180)
+  expect outlook_for(arms) == :lolls(12, 180, :stops_short)
 }
 
 test "a box with its weight at half of its depth stops recovering on its side" {

@@ -29,7 +29,7 @@ test "a ship comes back from just inside its limit, and turns over from just out
 
 test "a top-heavy ship falls from upright by itself, and lolls" {
   top_heavy = Ship { hull: coaster, cargo: 900, lift: 64 }
-  :lolls(lean, _) = outlook_of(curve_of(top_heavy)) else panic("it should loll")
+  :lolls(lean, _, _) = outlook_of(curve_of(top_heavy)) else panic("it should loll")
   roll = released(top_heavy, 0.0)
   expect roll.is_still() and roll.heel.is_near(F64(lean), 0.6)
 }
@@ -37,7 +37,7 @@ test "a top-heavy ship falls from upright by itself, and lolls" {
 // This is the cargo passage's ship. Its arm rounds to 0 mm at 1°.
 test "a ship that only just lolls doesn't stay upright" {
   ship = Ship { hull: coaster, cargo: 900, lift: 62 }
-  expect outlook_of(curve_of(ship)) == :lolls(6, 42)
+  expect outlook_of(curve_of(ship)) == :lolls(6, 42, :stops_short)
   expect released(ship, 0.0).heel.is_near(6.0, 1.5)
 }
 
@@ -133,7 +133,7 @@ test "a ship that's left alone does what its outlook says, however faint its cur
     first_righting = arms.find_where(arm => arm > 0) else 180
     match outlook_of(curve) {
       :sinks => panic("it has a curve")
-      :overturns | :lolls(_, _) => {
+      :overturns | :lolls(_, _, _) => {
         last_capsizing = arms[..first_righting].find_last_where(arm => arm < 0) else continue
         expect rest_from(faint, 0) > F64(last_capsizing)
       }

@@ -126,3 +126,23 @@ test "the caution begins where the lifted cargo's arms add up to less than nothi
   tab.type("Cargo lifted", "70")
   expect outlook(tab) == "This ship can’t stay upright at all."
 }
+
+fn stiffness(tab: BrowserTab) -> Text { tab.texts(css(".figures dd"))[3] }
+
+test "a ship that can't stay upright says why its positive GM is no comfort" {
+  tab = in_yard([144, 124, 59, 1, 3], 2400, 19)
+  expect stiffness(tab) == "1.93 m"
+  expect outlook(tab)
+    == "This ship can’t stay upright at all. Its GM is positive, but GM speaks only for the smallest heels."
+  expect tab.name_of(css("#chart")) == "Righting arm against heel. {outlook(tab)}"
+}
+
+test "so does a ship that lolls, though its GM is only a centimeter" {
+  tab = in_yard([86, 126, 68, 18, 19], 860, 5)
+  tab.type("Ballast", "630")
+  tab.click("Fit a tank")
+  tab.type("Tank filled", "30")
+  expect stiffness(tab) == "0.01 m"
+  expect outlook(tab)
+    == "This ship won’t stand upright. It lolls at about 52°. Its GM is positive, but GM speaks only for the smallest heels."
+}

@@ -146,3 +146,18 @@ test "so does a ship that lolls, though its GM is only a centimeter" {
   expect outlook(tab)
     == "This ship won’t stand upright. It lolls at about 52°. Its GM is positive, but GM speaks only for the smallest heels."
 }
+
+// The first ship is almost awash, and the second is the yard's own. As the cargo rises, each goes
+// from standing to falling, and its GM from positive to negative, but only the second does both at
+// once.
+test "at every lift, GM is explained exactly when it reads as positive on a ship that falls" {
+  set_time_limit(120s)
+  (hull, cargo) = each(([144, 124, 59, 1, 3], 2400), ([130, 120, 70, 5, 20], 900))
+  tab = in_yard(hull, cargo, 0)
+  for lift in 0..=70 {
+    tab.type("Cargo lifted", "{lift}")
+    reads_positive = not stiffness(tab).starts_with("−") and stiffness(tab) != "0.00 m"
+    falls = stops_recovering(tab) == "at once" or stops_recovering(tab).starts_with("lolls")
+    expect outlook(tab).ends_with("for the smallest heels.") == (reads_positive and falls)
+  }
+}

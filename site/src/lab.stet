@@ -8,7 +8,7 @@ import ./lesson/question { Answer }
 import ./lesson/setting { Setting }
 import ./physics/curve { curve_of, outlook_of }
 import ./physics/geometry { Point }
-import ./physics/stance { capacity_of, float }
+import ./physics/stance { capacity_of, float, metacentric_height }
 
 // Each passage keeps its own experiment, so the reader can look back without losing anything.
 var benches: List<Bench> = Passage.all.map(each_passage => Bench(each_passage))
@@ -23,6 +23,7 @@ pub live open_question = @bench.open_question()
 pub live guess = @bench.guess
 pub live answer = @bench.answer
 pub live capacity = capacity_of(@ship.hull)
+pub live stiffness = metacentric_height(@ship)
 pub live roll = @bench.roll
 pub live heel = @roll.heel
 pub live is_dragging = @bench.drag is not none

@@ -23,7 +23,12 @@ fn minus_if(is_negative: Bool) -> Str {
 
 pub fn whole(number: Int) -> Text { "{minus_if(number < 0)}{number.abs()}" }
 
-pub fn meters(length: F64) -> Text { "{minus_if(length <= -0.005)}{length.abs().to_fixed(2)} m" }
+// Anything shorter reads as 0.00 m.
+const half_centimeter = 0.005
+
+pub fn meters(length: F64) -> Text {
+  "{minus_if(length <= -half_centimeter)}{length.abs().to_fixed(2)} m"
+}
 
 pub fn arm(millimeters: Int) -> Text {
   "{minus_if(millimeters < 0)}{millimeters.abs() / 1000}.{(millimeters.abs() % 1000).zero_pad(3)} m"
@@ -90,8 +95,19 @@ pub fn limit(known: Outlook?) -> Text {
   }
 }
 
-pub fn outlook(known: Outlook?) -> Text {
-  match (known else return "Heel the ship to trace its curve.") {
+// `stiffness` is GM, which a ship that sinks hasn't got.
+pub fn outlook(known: Outlook?, stiffness: F64?) -> Text {
+  seen = known else return "Heel the ship to trace its curve."
+  looks_safe = stiffness is some(height) and height >= half_centimeter
+  if looks_safe and seen is :overturns | :lolls(_, _, _) {
+    "{fate(seen)} Its GM is positive, but GM speaks only for the smallest heels."
+  } else {
+    fate(seen)
+  }
+}
+
+fn fate(seen: Outlook) -> Text {
+  match seen {
     :sinks => "This ship sinks."
     :overturns => "This ship can’t stay upright at all."
     :lolls(lean, last, fall) => {

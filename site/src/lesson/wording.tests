@@ -19,7 +19,7 @@ test "an upturned ship is told that nothing turns it back exactly when it doesn'
 
 fn is_warned_of(ship: Ship) -> Bool {
   known = outlook_of(curve_of(ship))
-  known is :sinks | :overturns or outlook(known).contains("may carry it too far")
+  known is :sinks | :overturns or outlook(known, none).contains("may carry it too far")
 }
 
 // The closest calls are the highest lifts that draw no warning.
@@ -36,5 +36,16 @@ test "a ship that lolls with no caution never falls as far as its limit" (ship: 
       roll.advance(lifted, 0.05)
       expect roll.heel.abs() < F64(known.limit())
     }
+  }
+}
+
+test "GM is explained last, from the first value that reads as 0.01 m" {
+  falling = Outlook.lolls(43, 52, :may_go_too_far)
+  expect meters(0.005) == "0.01 m" and meters(0.004999) == "0.00 m"
+  expect outlook(falling, 0.005).ends_with(
+    "may carry it too far. Its GM is positive, but GM speaks only for the smallest heels."
+  )
+  for gm in [0.004999, 0.0, -0.005] {
+    expect outlook(falling, gm).ends_with("may carry it too far.")
   }
 }

@@ -12,7 +12,7 @@ pub view Sliders() {
 }
 
 pub view Summary() {
-  <p id="outlook" role="status">{wording.outlook(lab.known_outlook)}</p>
+  <p id="outlook" role="status">{wording.outlook(lab.known_outlook, lab.stiffness)}</p>
 }
 
 view Slider(setting: Setting, amount: Int) {

@@ -1,11 +1,10 @@
 // The numbers that sum up the curve.
 import ../lab
 import ../lesson/wording
-import ../physics/stance { metacentric_height }
 
 pub view Figures() {
   live arm = lab.stance.map(stance => wording.arm(stance.righting_arm())) else wording.blank
-  live stiffness = metacentric_height(lab.ship).map(wording.meters) else wording.blank
+  live stiffness = lab.stiffness.map(wording.meters) else wording.blank
 
   <dl class="figures">
     <Figure name="Righting arm" term="GZ">{@arm}</Figure>

@@ -26,3 +26,38 @@ test "the keyboard keeps its place when the ship stands upright by itself" {
   wait(20s)
   expect tab.is_disabled("Stand upright") and tab.is_focused(css("#heel"))
 }
+
+type Control = slider | let_go | stand_upright
+type Step = hold | sink | refloat | reach(Control) | use(Control) | pause | turn_page
+
+fn Control.target(self) -> Text {
+  match self {
+    :slider => css("#heel")
+    :let_go => "Let go"
+    :stand_upright => "Stand upright"
+  }
+}
+
+test "whatever is done at the helm, something has the focus" (steps: List<Step>) {
+  set_time_limit(120s)
+  tab = open_tab("/?passage=load")
+  tab.set_frame_rate(20)
+  tab.type(css("#set-cargo"), "2600")
+  tab.click("Yard")
+  tab.type(css("#heel"), "30")
+  for step in steps {
+    match step {
+      :hold => if tab.is_enabled(css("#heel")) { tab.type(css("#heel"), "30") }
+      :sink => tab.type(css("#set-cargo"), "2600")
+      :refloat => tab.type(css("#set-cargo"), "900")
+      :reach(control) => if tab.is_enabled(control.target()) { tab.focus(control.target()) }
+      :use(control) => if tab.is_enabled(control.target()) {
+        tab.press_in(control.target(), "enter")
+      }
+      :pause => wait(1s)
+      :turn_page => if tab.address() == "/?passage=yard" { tab.back() } else { tab.forward() }
+    }
+
+    expect has_focus(tab)
+  }
+}

@@ -6,6 +6,8 @@
   border-bottom: 1px solid var(--border);
 }
 
+.helm:focus-visible { outline: 2px solid var(--ring); outline-offset: -3px }
+
 input { flex: 1; min-width: 0 }
 button { white-space: nowrap }
 span { width: 7.5em; font-size: 0.875rem; font-variant-numeric: tabular-nums }

@@ -2,12 +2,33 @@
 import ../lab
 import ../lesson/wording
 
+live is_sinking = lab.stance is none
+
+// A disabled control can't hold the keyboard's focus. It goes to the slider, or if that's disabled
+// too, to the helm itself.
+fn hand_on_focus() {
+  Window.focus(if @is_sinking { "helm" } else { "heel" })
+}
+
+fn is_focused(id: Str) -> Bool { not Window.find("#{id}:focus", "").is_empty() }
+
 pub view Helm() {
-  live is_sinking = lab.stance is none
   live is_held = lab.roll.motion is :held
+  live is_heeled = lab.heel.abs() >= 0.5
   live has_capsized = not @is_held and lab.heel.abs() > 140.0
 
-  <div class="helm">
+  // A control can be disabled without being pressed, as when the ship rolls upright by itself. This
+  // runs before that's drawn, while the control still has the focus.
+  task keep_focus {
+    restart on @is_sinking, @is_held, @is_heeled
+
+    is_losing_focus = (@is_sinking and is_focused("heel"))
+      or (not @is_held and is_focused("let-go"))
+      or (not @is_heeled and is_focused("stand-upright"))
+    if is_losing_focus { hand_on_focus() }
+  }
+
+  <div id="helm" class="helm" role="group" aria-label="Helm" tabindex="-1">
     <label for="heel">"Heel"</label>
     <input
       id="heel"
@@ -21,6 +42,7 @@ pub view Helm() {
     />
     <span id="heel-reading">{wording.heel(lab.heel)}</span>
     <Button
+      id="let-go"
       is_enabled={@is_held}
       is_suggested={@is_held and not lab.is_dragging}
       on.press={lab.let_go()}
@@ -28,7 +50,8 @@ pub view Helm() {
       "Let go"
     </Button>
     <Button
-      is_enabled={lab.heel.abs() >= 0.5}
+      id="stand-upright"
+      is_enabled={@is_heeled}
       is_suggested={@has_capsized}
       on.press={lab.stand_upright()}
     >
@@ -37,15 +60,16 @@ pub view Helm() {
   </div>
 }
 
-// Pressing either button disables it, so it hands the keyboard's focus to the slider.
-view Button(is_enabled: Bool, is_suggested: Bool, children: view(), on.press) {
+// Pressing either button disables it, so it hands on the focus.
+view Button(id: HtmlName, is_enabled: Bool, is_suggested: Bool, children: view(), on.press) {
   <button
+    id={id}
     class="small"
     class.primary={is_suggested}
     disabled={not is_enabled}
     on.click={
       on.press()
-      Window.focus("heel")
+      hand_on_focus()
     }
   >
     children()

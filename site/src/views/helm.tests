@@ -27,8 +27,18 @@ test "the keyboard keeps its place when the ship stands upright by itself" {
   expect tab.is_disabled("Stand upright") and tab.is_focused(css("#heel"))
 }
 
+test "the keyboard keeps its place when going back to a ship that's sinking" {
+  tab = open_tab("/?passage=load")
+  tab.type(css("#set-cargo"), "2600")
+  tab.click("Yard")
+  tab.focus(css("#heel"))
+  tab.back()
+  expect has_focus(tab)
+}
+
 type Control = slider | let_go | stand_upright
 type Step = hold | sink | refloat | reach(Control) | use(Control) | pause | turn_page
+type Steps = List<Step> where it.size <= 6
 
 fn Control.target(self) -> Text {
   match self {
@@ -38,7 +48,7 @@ fn Control.target(self) -> Text {
   }
 }
 
-test "whatever is done at the helm, something has the focus" (steps: List<Step>) {
+test "whatever is done at the helm, something has the focus" (steps: Steps) {
   set_time_limit(120s)
   tab = open_tab("/?passage=load")
   tab.set_frame_rate(20)

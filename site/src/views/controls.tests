@@ -161,3 +161,28 @@ test "at every lift, GM is explained exactly when it reads as positive on a ship
     expect outlook(tab).ends_with("for the smallest heels.") == (reads_positive and falls)
   }
 }
+
+// The weight, and then the tank's fill and dividers.
+fn tank_readings(tab: BrowserTab) -> List<Text> {
+  weight = tab.texts(css("#items dd")).last() else panic("no weight is shown")
+  [weight] + tab.texts(css(".sliders .reading"))[8..]
+}
+
+test "a tank that's taken out comes back as it was, until the yard is started over" {
+  tab = open_tab("/?passage=yard")
+  tab.click("Fit a tank")
+  tab.type("Tank filled", "80")
+  tab.type(css("#set-dividers"), "3")
+  tab.click("Frozen")
+  expect tank_readings(tab) == ["2,540 t", "80%", "3"]
+
+  tab.click("Fit a tank")
+  expect tank_readings(tab) == ["1,700 t"] and tab.count(css("#earlier-curve, .pool")) == 0
+  tab.click("Fit a tank")
+  expect tank_readings(tab) == ["2,540 t", "80%", "3"] and tab.is_checked("Frozen")
+
+  tab.click("Fit a tank")
+  tab.click("Start over")
+  tab.click("Fit a tank")
+  expect tank_readings(tab) == ["2,225 t", "50%", "0"] and not tab.is_checked("Frozen")
+}

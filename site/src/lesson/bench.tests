@@ -72,6 +72,25 @@ test "whatever is done, a ship that's left alone comes to rest in balance" (step
   expect (float(bench.ship, bench.roll.heel)?.gap else 0) == 0
 }
 
+test "whatever is done while a tank is out, it comes back as it was" (
+  tank: Tank,
+  steps: List<Step>,
+) {
+  var bench = Bench(:yard)
+  bench.set_has_tank(true)
+  bench.adjust(:fill, tank.percent_full)
+  bench.adjust(:dividers, tank.dividers)
+  bench.set_frozen(tank.is_frozen)
+  bench.set_has_tank(false)
+  for step in steps {
+    if step != :fit_tank(true) { bench.take_step(step) }
+    expect bench.ship.tank is none
+  }
+
+  bench.set_has_tank(true)
+  expect bench.ship.tank == tank
+}
+
 test "a finger that takes a knob frees the ship from the finger that was holding it" {
   var bench = Bench(:shape)
   steps: List<Step> = [:turn(0), :move(0, 5, 5), :pull(1, :port_deck), :release(0), :release(1)]

@@ -66,6 +66,7 @@ No proof covers what's drawn or written on the page, or which ship lab.stet hand
 
 - The ship has one section for all of its 40 m, in calm seawater of 1.025 t/m³. The deck is watertight, the cargo is lashed, and only the hull floats. It's a lesson, and not a tool for judging a real ship.
 - The hull weighs 800 t whatever its shape, with its center at 55% of its depth. The lift and the dividers weigh nothing. The tank is as wide as the hull allows, so reshaping the hull changes how much it holds.
+- A tank that's switched off counts for nothing, and comes back as it was. "Start over" forgets it.
 - A ship with nothing in reserve counts as sinking.
 - An arm under half a millimeter counts as 0, and reads Balanced. Balanced degrees alone don't end a recovery, so a ship may read Balanced short of its limit.
 - A top-heavy ship that's falling toward its angle of loll is called Capsizing, since the force turns it away from upright.

@@ -12,6 +12,8 @@ import ./setting { Setting }
 pub type Bench {
   pub readonly passage: Passage,
   pub readonly ship: Ship,
+  // The tank that will be fitted next. It's no part of the ship, so it counts for nothing.
+  tank_ashore: Tank = Tank {},
   pub readonly roll: Roll,
   pub readonly drag: Drag? = none,
   // The curve is drawn only as far as the ship has been heeled.
@@ -75,7 +77,8 @@ pub fn Bench.set_frozen(edit self, is_frozen: Bool) {
 pub fn Bench.set_has_tank(edit self, has_tank: Bool) {
   if @passage != :yard { return }
 
-  @ship.tank = if has_tank { Tank {} } else { none }
+  if @ship.tank is some(fitted) { @tank_ashore = fitted }
+  @ship.tank = if has_tank { @tank_ashore } else { none }
   @roll.disturb()
 }
 

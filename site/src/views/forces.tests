@@ -1,6 +1,6 @@
 // These read the drawings back. The expected figures were worked out by a separate program, which
 // added up thin horizontal strips of the heeled hull.
-import test_tabs { BrowserTab, css, open_tab, wait }
+import test_tabs { BoundingBox, BrowserTab, css, open_tab, wait }
 import ./camera { in_world }
 
 with test_tabs
@@ -108,4 +108,35 @@ test "the cargo is drawn at its size, on its lift" {
   tab = open_tab("/")
   expect position(tab, ".cargo").y.is_near(3.95, 0.001)
   expect (attribute(tab, ".crate", "y").to_float() else 0.0).is_near(-30.0, 0.001)
+}
+
+fn overlap(a: BoundingBox, b: BoundingBox) -> Bool {
+  a.x < b.x + b.width and b.x < a.x + a.width and a.y < b.y + b.height and b.y < a.y + a.height
+}
+
+// Whatever comes later in a drawing is painted over what came before.
+fn readable_letters(tab: BrowserTab) -> List<Text> {
+  shapes = css("#scene :is(.letter, .arrow, circle:not(.reach))")
+  (texts, boxes) = (tab.texts(shapes), tab.bounding_boxes(shapes))
+  expect texts.size == boxes.size
+
+  var letters = List<Text>()
+  for i, text in texts {
+    if text != "" and not boxes[i + 1..].any(later => overlap(boxes[i], later)) {
+      letters.push(text)
+    }
+  }
+
+  letters
+}
+
+test "both letters can be read on the heaviest ship that floats, and their centers stay put" {
+  tab = open_tab("/?passage=load")
+  tab.type(css("#set-cargo"), "2590")
+  expect readable_letters(tab) == ["B", "G"]
+
+  // G is at (800 × 3.85 + 2,590 × 3.108) / 3,390 m.
+  expect (position(tab, "#center-of-gravity") - Point { y: 3.283 }).length() < 0.002
+  buoyancy = drawn_shape(tab, "#submerged").centroid() else panic("nothing is hatched")
+  expect (position(tab, "#center-of-buoyancy") - buoyancy).length() < 0.002
 }

@@ -140,3 +140,18 @@ test "both letters can be read on the heaviest ship that floats, and their cente
   buoyancy = drawn_shape(tab, "#submerged").centroid() else panic("nothing is hatched")
   expect (position(tab, "#center-of-buoyancy") - buoyancy).length() < 0.002
 }
+
+// Lifting the heavy cargo takes G from under B, through it, and out above. With the light one, B
+// travels far, and passes the cargo's knob.
+test "both letters can be read, wherever the centers are" {
+  set_time_limit(120s)
+  tab = open_tab("/?passage=yard")
+  tab.type(css("#set-cargo"), each("900", "2500"))
+  for lift in [0, 2, 4, 6, 9, 12, 16, 24] {
+    tab.type("Cargo lifted", "{lift}")
+    for heel in [0, 3, -10, 20, 45, -90, 90, 180] {
+      tab.type(css("#heel"), "{heel}")
+      expect readable_letters(tab) == ["B", "G"]
+    }
+  }
+}

@@ -73,6 +73,7 @@ No proof covers what's drawn or written on the page, or which ship lab.stet hand
 - GM is the slope of the curve at upright, so it can be positive on a ship that's Capsizing a degree later. If a ship lolls or can't stay upright, and its GM shows as 0.01 m or more, its outlook says why.
 - A ship that would fall as far as 90° before it starts to right itself has overturned, and isn't said to loll.
 - No sea is perfectly calm, so a ship that's balanced drifts to the next whole degree at which there's a force, if that force would carry it on.
+- When G and B are within 0.9 m of each other, their letters stand aside, and dots mark their true places.
 - The rolling is sped up, and its inertia and damping are made up. A tank's water is drawn slopping about, but the forces take its surface to be level.
 
 ## The code

@@ -6,6 +6,11 @@
 .arrow, .center, .tag { fill: var(--force); stroke: var(--halo); stroke-width: 1.6; paint-order: stroke }
 text { fill: var(--halo); font-weight: 700; text-anchor: middle; dominant-baseline: central }
 .letter { font-size: 9.5px }
+.tie { stroke: var(--force); stroke-width: 1.5 }
+
+/* A center can pass over a knob, which still has to be grabbed. */
+.center, .letter, .tie { pointer-events: none }
+
 .label { font-size: 11.5px }
 
 .plumb-line { stroke: var(--force); stroke-width: 1.2; stroke-dasharray: 3 2.5 }

@@ -54,12 +54,44 @@ pub view Forces(stance: Stance, top: F64, bottom: F64) {
     x2={@buoyancy.x}
     y2={@between}
   />
-  <g id="center-of-buoyancy" class="buoyancy" transform="translate({pair(@buoyancy)})">
-    <Arrow letter="B" tail_side={1.0}/>
+  <g class="buoyancy"><Arrow to={@buoyancy} tail_side={1.0}/></g>
+  <g class="weight"><Arrow to={@gravity} tail_side={-1.0}/></g>
+}
+
+// Letters that are this far apart are clear of each other, and a letter that's this far to the side
+// of its center is clear of its arrow.
+const letter_room = 18.0
+
+// How far to the right of its center G's letter stands. B's stands as far to the left of its own.
+fn letter_shift(stance: Stance) -> F64 {
+  if in_units(stance.gravity - stance.buoyancy).length() >= letter_room { return 0.0 }
+  if stance.gap > 0 { letter_room } else { -letter_room }
+}
+
+// These are drawn last, so that nothing hides them. B's dot is the larger, and shows around G's.
+pub view Centers(stance: Stance) {
+  live shift = letter_shift(stance)
+
+  <g
+    id="center-of-buoyancy"
+    class="buoyancy"
+    transform="translate({pair(in_units(stance.buoyancy))})"
+  >
+    <Center letter="B" shift={-@shift} dot_radius={5.0}/>
   </g>
-  <g id="center-of-gravity" class="weight" transform="translate({pair(@gravity)})">
-    <Arrow letter="G" tail_side={-1.0}/>
+  <g id="center-of-gravity" class="weight" transform="translate({pair(in_units(stance.gravity))})">
+    <Center letter="G" shift={@shift} dot_radius={2.5}/>
   </g>
+}
+
+// A letter marks the origin. If it has to stand aside, it's tied to a dot there.
+view Center(letter: Str, shift: F64, dot_radius: F64) {
+  if shift != 0.0 {
+    <path class="tie" d="M 0 0 H {shift}"/>
+    <circle class="center" r={dot_radius}/>
+  }
+  <circle class="center" cx={shift} r="7"/>
+  <text class="letter" x={shift} aria-hidden="true">{letter}</text>
 }
 
 // The line along which a force acts, with its label at one end.
@@ -71,9 +103,11 @@ view Line(through: Point, from: F64, to: F64, children: view()) {
   </g>
 }
 
-// It pushes on the origin, from below if `tail_side` is 1 and from above if it's -1.
-view Arrow(letter: Str, tail_side: F64) {
-  <path class="arrow" transform="scale(1 {tail_side})" d="M 0 8 l 7 14 h -5 V 64 h -4 V 22 h -5 Z"/>
-  <circle class="center" r="7"/>
-  <text class="letter" aria-hidden="true">{letter}</text>
+// It pushes on a point, from below if `tail_side` is 1 and from above if it's -1.
+view Arrow(to: Point, tail_side: F64) {
+  <path
+    class="arrow"
+    transform="translate({pair(to)}) scale(1 {tail_side})"
+    d="M 0 8 l 7 14 h -5 V 64 h -4 V 22 h -5 Z"
+  />
 }

@@ -1,6 +1,9 @@
 // These read the drawings back. The expected figures were worked out by a separate program, which
 // added up thin horizontal strips of the heeled hull.
 import test_tabs { BoundingBox, BrowserTab, css, open_tab, wait }
+import ../physics/ship { Ship }
+import ../physics/stance { float }
+import ../physics/verdict { Heel }
 import ./camera { in_world }
 
 with test_tabs
@@ -139,6 +142,7 @@ test "both letters can be read on the heaviest ship that floats, and their cente
   expect (position(tab, "#center-of-gravity") - Point { y: 3.283 }).length() < 0.002
   buoyancy = drawn_shape(tab, "#submerged").centroid() else panic("nothing is hatched")
   expect (position(tab, "#center-of-buoyancy") - buoyancy).length() < 0.002
+  expect tab.count(css(".center:not([cx])")) == 2
 }
 
 // Lifting the heavy cargo takes G from under B, through it, and out above. With the light one, B
@@ -152,6 +156,20 @@ test "both letters can be read, wherever the centers are" {
     for heel in [0, 3, -10, 20, 45, -90, 90, 180] {
       tab.type(css("#heel"), "{heel}")
       expect readable_letters(tab) == ["B", "G"]
+    }
+  }
+}
+
+test "the letters never touch each other, or the other's center" (ship: Ship, heel: Heel) {
+  for lift in 0..=70 by 5 {
+    stance = float(Ship { ..ship, lift }, heel) else return
+    (gravity, buoyancy) = (in_units(stance.gravity), in_units(stance.buoyancy))
+    shift = Point { x: letter_shift(stance) }
+    (letter_g, letter_b) = (gravity + shift, buoyancy - shift)
+
+    // With its halo, a letter's disc is 15.6 units across.
+    for apart in [letter_g - letter_b, letter_g - buoyancy, letter_b - gravity] {
+      expect apart.length() > 15.6
     }
   }
 }

@@ -6,7 +6,7 @@ import ../lesson/wording
 import ../physics/geometry { Point }
 import ./backdrop { Bubbles, Sea, Sky }
 import ./camera { pair }
-import ./forces { Forces, Submerged, Trail }
+import ./forces { Centers, Forces, Submerged, Trail }
 import ./handles { Handles }
 import ./hint { Hint }
 import ./vessel { Ballast, Cargo, Interior, Plan, Plating, Water, Wheelhouse }
@@ -73,6 +73,7 @@ view World() {
     <Bubbles/>
   }
   <Aboard><Handles on.press={@pressed_handle = value}/></Aboard>
+  if lab.stance is some(stance) { <AtKeel><Centers stance={stance}/></AtKeel> }
 }
 
 view Contents() {

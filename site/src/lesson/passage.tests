@@ -5,6 +5,8 @@ import ./question { limit_of }
 
 fn stiffness(ship: Ship) -> F64 { metacentric_height(ship) else panic("it sank") }
 
+fn draft(ship: Ship) -> F64 { float(ship, 0.0)?.sea_level() else panic("it sank") }
+
 fn divided(dividers: tank.Dividers) -> Ship { Ship { ..tanker, tank: Tank { dividers } } }
 
 test "every question changes the limit, keeps the weight, and has a ship that stands upright" {
@@ -42,4 +44,11 @@ test "a tank that's filled to the brim is as good as ice" {
   ice = Ship { ..tanker, tank: Tank { percent_full: 100, is_frozen: true } }
   expect curve_of(water)?.arms() == curve_of(ice)?.arms()
   expect stiffness(water) > stiffness(divided(0))
+}
+
+test "filling the tank costs range, and sets the deck nearer the sea" {
+  half = Passage.tank.first_ship()
+  full = Ship { ..half, tank: Tank { percent_full: 100 } }
+  expect (limit_of(half), limit_of(full)) == (62, 48)
+  expect draft(full) > draft(half) + 0.8
 }

@@ -116,6 +116,11 @@ view Tank() {
       ". That’s the free surface effect. " <strong>"Rock the ship,"</strong>
       " and then fill the tank to the brim: with nowhere to run, water is as good as ice."
     </p>
+    <p>
+      "The curve still falls short of the dashed one, because the added water sets the "
+      "deck nearer the sea. " <strong>"Freeze the full tank,"</strong>
+      " and see the curve stay put."
+    </p>
     <Sliders/>
     <FreezeSwitch/>
   </Quiz>

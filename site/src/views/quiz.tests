@@ -68,6 +68,20 @@ test "thawing the tank costs range, and changes no weight" {
   expect tab.texts(css(".figures dd")) == frozen_figures
 }
 
+test "a full tank falls short of the dashed curve, says why, and is no different frozen" {
+  tab = open_tab("/?passage=tank")
+  expect not tab.has_text(css("article"), "nearer the sea")
+  tab.click("Thaw the tank")
+  expect tab.has_text(css("article"), "the added water sets the deck nearer the sea")
+  expect tab.is_visible("Freeze the full tank,")
+
+  tab.type("Tank filled", "100")
+  thawed = tab.attribute(css("#curve"), "points")
+  expect tab.texts(css(".figures dd"))[2] == "at 48°"
+  tab.click("Frozen")
+  expect tab.count(css(".ice")) == 1 and tab.attribute(css("#curve"), "points") == thawed
+}
+
 test "two dividers make three pools, and win back some of the range" {
   tab = open_tab("/?passage=dividers")
   expect tab.count(css(".pool")) == 1 and tab.count(css(".plan")) == 2

@@ -60,3 +60,15 @@ test "each outlook is borne out by heeling the ship that's on the page, to eithe
   tab.type(css("#set-cargo"), "3000")
   expect tab.texts(css("#outlook, #verdict")) == ["This ship sinks.", "Sinking"]
 }
+
+test "the limit's flag is clear of the chart's key, wherever the limit is" {
+  set_time_limit(120s)
+  tab = open_tab("/?passage=yard")
+  tab.resize(each(360, 1280), 800)
+  tab.type(css("#set-cargo"), "2500")
+  for lift in [1, 3, 4, 5, 6, 7, 8, 12, 20] {
+    tab.type("Cargo lifted", "{lift}")
+    (flag, key) = (tab.bounding_box(css(".flag.limit")), tab.bounding_box(css(".key")))
+    expect flag.x + flag.width < key.x or key.x + key.width < flag.x
+  }
+}

@@ -9,6 +9,7 @@ text { fill: var(--muted-foreground); font-size: 0.72rem; font-variant-numeric: 
 .length { text-anchor: end; dominant-baseline: central }
 .side { fill: var(--verdict) }
 .side.righting, .key { text-anchor: end }
+.key.left { text-anchor: start }
 .notice { font-size: 0.9rem; stroke: var(--card); stroke-width: 8; paint-order: stroke }
 .flag { font-size: 0.8rem; font-weight: 700 }
 

@@ -58,7 +58,11 @@ view Axes() {
   <text class="side righting" x="100%" dx="-6" y="14">"↑ rights it"</text>
   <text class="side capsizing" x="6" y="100%" dy="-6">"↓ capsizes it"</text>
   if not lab.earlier_arms.is_empty() {
-    <text class="key" x="100%" y="-6">"- - - as it began"</text>
+    // It shares its line with the limit's flag, so it keeps to the other half.
+    is_left = lab.outlook.limit() is 91..=179
+    <text class="key" class.left={is_left} x={if is_left { "0" } else { "100%" }} y="-6">
+      "- - - as it began"
+    </text>
   }
 }
 

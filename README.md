@@ -4,19 +4,12 @@ A page for seeing a ship's stability before calculating it. Drag a cross section
 
 Its seven passages heel the ship, load it until it sinks, reshape its hull, lift its cargo, thaw a half-full tank, divide that tank, and end in a yard with three ships to design. The cargo, tank and divider passages ask where the ship will stop recovering, and then pull it over to your guess and let go. Whatever can be dragged has a slider too.
 
-It's written in Stet, whose pages are experimental, and it has been tried only in Chromium. It has no server and saves nothing, so a reload keeps just the passage. Running it needs Node 22.15 or later.
+It's written in Stet, whose pages are experimental, and it has been tried only in Chromium. It has no server. Running it needs Node 22.15 or later.
 
     stet run --watch                  # serves it at http://127.0.0.1:8080
     stet prove --thorough             # proves the claims
     stet test --thorough --scripts    # runs the tests, some of them in Chromium
     stet release                      # writes the site to site/dist
-
-## Questions for the owner
-
-- **Should an arm under half a millimeter count?** Today it's 0, so the ship is Balanced. With its thawed tank 10% full, the Tank passage's ship is said to recover, though its GM is −0.01 m and it rests at 3°. With 2,540 t of cargo, the Load passage's ship "stops recovering at 179°", and yet comes back from there. Counting such arms would mean showing Righting or Capsizing beside an arm of 0.000 m.
-- **Is less than a degree of stability worth reporting?** A ship that's almost awash can have a positive GM and still be Capsizing at 1°. Today it's said not to stand upright, and it falls. The page could instead explain why its GM misleads.
-- **Should a loll allow for momentum?** The outlook describes only the curve's first hump. About one lolling ship in a hundred swings past its lean as it falls, and turns over. Far more rarely, one that "turns over" is caught by a second hump. The page could roll each ship first, and say so.
-- **Should the reader's work be kept?** A reload loses every ship, guess and goal. "Start over" doesn't ask first, and a tank that's taken out and fitted again is half full, thawed and undivided. The page could keep all of these in the browser.
 
 ## Its rules
 
@@ -45,6 +38,8 @@ B is proved to be worked out from the hatched shape, and G from the ship at that
 
 So a ship that has started Righting is never Capsizing short of its limit, and from its limit on it's Capsizing before it's ever Righting again. That a ship that lolls with no caution never falls from upright as far as its limit is only tested, on generated ships with their cargo as high as it goes without a warning.
 
+An upturned ship that's Balanced is told that nothing turns it back only if its curve wouldn't start it back. It's proved that the curve is read as starting it back from any heel past 90° that it's said to recover from. That the sentence follows that reading, and that the ship does, are only tested.
+
 Angles between whole degrees aren't covered. It's proved that a reader can hold a ship only at a whole degree, but a rolling ship passes between them. The curve is traced to starboard, and that port is the same is only tested. It's also proved that a question's ship can't be changed before it's answered, and that the answer is the limit of the ship that's then on the bench.
 
 **Every ship floats or sinks.** It's proved that floating a ship always ends, and can panic only if one of four things is false:
@@ -60,7 +55,7 @@ Those are checked at run time. That they always hold is only tested, on generate
 
 They take "area" to mean the trapezoid formula over a polygon's sides, and prove that heeling doesn't change it. The prover can't follow `sin` and `cos`, so that a ship is turned by the right angle is only tested.
 
-No proof covers what's drawn or written on the page, or which ship lab.stet hands to the physics. Page tests read back the figures, the weights, the curve, the hatched area, both centers and the tank's water, and heel a ship to see its outlook borne out. Tests also check that each guess ends as the page says, and that each goal can be met.
+No proof covers what's drawn or written on the page, or which ship lab.stet hands to the physics. Page tests read back the figures, the weights, the curve, the hatched area, both centers and the tank's water, and heel a ship to see its outlook borne out. Tests also check that each guess ends as the page says, that each goal can be met, that a positive GM is explained when it should be, that a refitted tank is the same tank, that nothing hides G's or B's letter, and that the keyboard keeps its focus at the helm.
 
 ## What it assumes
 
@@ -71,10 +66,16 @@ No proof covers what's drawn or written on the page, or which ship lab.stet hand
 - An arm under half a millimeter counts as 0, and reads Balanced. Balanced degrees alone don't end a recovery, so a ship may read Balanced short of its limit.
 - A top-heavy ship that's falling toward its angle of loll is called Capsizing, since the force turns it away from upright.
 - GM is the slope of the curve at upright, so it can be positive on a ship that's Capsizing a degree later. If a ship lolls or can't stay upright, and its GM shows as 0.01 m or more, its outlook says why.
-- A ship that would fall as far as 90° before it starts to right itself has overturned, and isn't said to loll.
 - No sea is perfectly calm, so a ship that's balanced drifts to the next whole degree at which there's a force, if that force would carry it on.
 - When G and B are within 0.9 m of each other, their letters stand aside, and dots mark their true places.
 - The rolling is sped up, and its inertia and damping are made up. A tank's water is drawn slopping about, but the forces take its surface to be level.
+
+## Its limits
+
+- A loll begins short of 90°. A ship that would fall that far before it starts to right itself has overturned, and isn't said to loll.
+- The outlook is read from the curve alone, and a second hump stays out of it. So a ship that "turns over" may be caught by one, and a few come all the way back. The caution about a fall ignores the sea's drag, so a ship that gets it may still stop at its lean.
+- A ship whose first degrees are Balanced still "recovers", though it may rest a few degrees over. The Tank passage's ship does, with its thawed tank 10% full.
+- The page saves nothing, so a reload keeps just the passage. "Start over" doesn't ask first.
 
 ## The code
 

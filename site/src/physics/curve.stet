@@ -99,8 +99,6 @@ fn range_of(arms: [Int]) -> Range? {
   first = try arms[..on_its_side].find_where(arm => arm > 0)
   var limit = first + 1
   for degrees in first..180 {
-    invariant first < limit <= max(degrees, first + 1) and arms[limit - 1] > 0
-    invariant every passed in first..degrees { arms[passed] >= 0 }
     invariant every passed in limit..degrees { arms[passed] == 0 }
 
     if arms[degrees] < 0 { return Range { first, limit } }

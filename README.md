@@ -2,7 +2,7 @@
 
 A page for seeing a ship's stability before calculating it. Drag a cross section over and let go. The page finds the waterline and the center of the submerged area, and the sideways gap between weight and buoyancy traces the curve of righting arms.
 
-Its seven passages heel the ship, load it until it sinks, reshape its hull, lift its cargo, thaw a half-full tank, divide that tank, and end in a yard with three ships to design. The cargo, tank and divider passages ask where the ship will stop recovering, and then pull it over to your guess and let go. Whatever can be dragged has a slider too.
+Its eight passages heel the ship, load it until it sinks, reshape its hull, lift its cargo, thaw a half-full tank, divide that tank, survey a ship whose vents can flood, and end in a yard with three ships to design. The cargo, tank and divider passages ask where the ship will stop recovering, and then pull it over to your guess and let go. Whatever can be dragged has a slider too.
 
 It's written in Stet, whose pages are experimental, and it has been tried only in Chromium. It has no server. Running it needs Node 22.15 or later.
 
@@ -10,6 +10,21 @@ It's written in Stet, whose pages are experimental, and it has been tried only i
     stet prove --thorough             # proves the claims
     stet test --thorough --scripts    # runs the tests, some of them in Chromium
     stet release                      # writes the site to site/dist
+
+## Vents and the survey
+
+In Survey and the Yard, a ship has a vent on each side of its deck. Its flooding angle is the first whole degree at which a vent's mouth is at or under the waterline. It passes the survey if it floats, and each of six figures, rounded as it's shown, reaches its least:
+
+| Check | Least |
+|-|-|
+| Area from 0° to 30° | 0.055 m·rad |
+| Area from 0° to 40° | 0.090 m·rad |
+| Area from 30° to 40° | 0.030 m·rad |
+| Longest arm from 30° on | 0.200 m |
+| Angle of the longest arm | 25° |
+| GM | 0.15 m |
+
+Only the arms at whole degrees up to and including the flooding angle count. Areas join them by straight lines, negative arms subtract, and an area with no span left is 0.000. The fourth check has a dash if the ship floods short of 30°. The fifth takes the first of equal arms, and has a dash if none is positive. A dash fails. The Yard's deck cargo and lifeboat have to pass, and its river barge is exempt.
 
 ## Its rules
 
@@ -72,6 +87,8 @@ No proof covers what's drawn or written on the page, or which ship lab.stet hand
 
 ## Its limits
 
+- No water comes aboard through a vent. The page warns that a real ship would be flooding, but this one weighs the same and rolls as before.
+- A sinking ship has no waterline, so it gets no warning about its vents.
 - A loll begins short of 90°. A ship that would fall that far before it starts to right itself has overturned, and isn't said to loll.
 - The outlook is read from the curve alone, and a second hump stays out of it. So a ship that "turns over" may be caught by one, and a few come all the way back. The caution about a fall ignores the sea's drag, so a ship that gets it may still stop at its lean.
 - A ship whose first degrees are Balanced still "recovers", though it may rest a few degrees over. The Tank passage's ship does, with its thawed tank 10% full.

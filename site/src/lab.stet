@@ -5,7 +5,7 @@ import ./lesson/drag { Drag }
 import ./lesson/goal { Goal }
 import ./lesson/passage { Passage }
 import ./lesson/question { Answer }
-import ./lesson/setting { Setting }
+import ./lesson/setting { Setting, VentSetting }
 import ./physics/curve { curve_of, outlook_of }
 import ./physics/geometry { Point }
 import ./physics/stance { capacity_of, float, metacentric_height }
@@ -18,6 +18,7 @@ live index = Int(@passage)
 live bench = @benches[@index]
 
 pub live ship = @bench.ship
+pub live vents = @bench.vents
 pub live settings = @bench.settings()
 pub live open_question = @bench.open_question()
 pub live guess = @bench.guess
@@ -70,6 +71,7 @@ pub fn start_over() {
 }
 
 pub fn adjust(setting: Setting, value: Int) { @benches[@index].adjust(setting, value) }
+pub fn adjust_vents(setting: VentSetting, value: Int) { @benches[@index].adjust_vents(setting, value) }
 pub fn set_frozen(is_frozen: Bool) { @benches[@index].set_frozen(is_frozen) }
 pub fn set_has_tank(has_tank: Bool) { @benches[@index].set_has_tank(has_tank) }
 pub fn set_guess(degrees: Int) { @benches[@index].set_guess(degrees) }

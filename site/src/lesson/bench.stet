@@ -4,14 +4,16 @@ import ../physics/geometry { Point, wrapped }
 import ../physics/roll { Roll, Seconds }
 import ../physics/ship { Ship }
 import ../physics/tank { Tank }
+import ../physics/vents { Vents }
 import ./drag { Drag, Turn }
 import ./passage { Passage }
 import ./question { Answer, Question, limit_of }
-import ./setting { Setting }
+import ./setting { Setting, VentSetting }
 
 pub type Bench {
   pub readonly passage: Passage,
   pub readonly ship: Ship,
+  pub readonly vents: Vents?,
   // The tank that will be fitted next. It's no part of the ship, so it counts for nothing.
   tank_ashore: Tank = Tank {},
   pub readonly roll: Roll,
@@ -30,7 +32,14 @@ pub fn Bench.new(passage: Passage) -> Bench {
 
   // The guess starts at "no change".
   guess = passage.question().map(question => limit_of(question.before)) else 0
-  Bench { passage, ship: passage.first_ship(), roll: Roll(), traced, guess }
+  Bench {
+    passage,
+    ship: passage.first_ship(),
+    vents: passage.first_vents(),
+    roll: Roll(),
+    traced,
+    guess,
+  }
 }
 
 pub fn Bench.open_question(self) -> Question? {
@@ -65,6 +74,13 @@ pub fn Bench.adjust(edit self, setting: Setting, value: Int) {
 
   setting.adjust(edit @ship, value)
   @roll.disturb()
+}
+
+pub fn Bench.adjust_vents(edit self, setting: VentSetting, value: Int) {
+  // The ship and its roll are left as they were, and so is all that's worked out from them.
+  claim identical(self, Bench { ..old self, vents: @vents })
+
+  if edit @vents is some(vents) { setting.adjust(edit vents, value) }
 }
 
 pub fn Bench.set_frozen(edit self, is_frozen: Bool) {

@@ -2,6 +2,7 @@
 import ../physics/hull { Hull }
 import ../physics/ship { Ship }
 import ../physics/tank { Tank }
+import ../physics/vents { Vents }
 import ./question { Question }
 import ./setting { Setting }
 
@@ -27,6 +28,10 @@ pub fn Passage.first_ship(self) -> Ship {
     :tank => Ship { ..tanker, tank: Tank { is_frozen: true } }
     :dividers => Ship { ..tanker, tank: Tank {} }
   }
+}
+
+pub fn Passage.first_vents(self) -> Vents? {
+  if self == :yard { Vents {} } else { none }
 }
 
 pub fn Passage.settings(self) -> List<Setting> {

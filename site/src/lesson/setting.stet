@@ -1,5 +1,6 @@
 // The things about a ship that the reader can adjust.
 import ../physics/ship { Ship }
+import ../physics/vents { Vents }
 
 pub type Unit = decimeters | tonnes | percent | count
 
@@ -50,5 +51,30 @@ pub fn Setting.adjust(self, edit ship: Ship, wanted: Int) {
     :ballast => ship.ballast = value
     :fill => if edit ship.tank is some(tank) { tank.percent_full = value }
     :dividers => if edit ship.tank is some(tank) { tank.dividers = value }
+  }
+}
+
+// These are in decimeters.
+pub table VentSetting | label: Str | least: Int | most: Int {
+  vent_height | "Vent height" | 3 | 25
+  vent_inset | "Vents set in" | 5 | 35
+}
+
+pub fn VentSetting.on(self, vents: Vents) -> Int {
+  match self {
+    :vent_height => vents.height
+    :vent_inset => vents.inset
+  }
+}
+
+pub fn VentSetting.adjust(self, edit vents: Vents, wanted: Int) {
+  claim never panics
+  claim @on(vents) == wanted.clamp(@least, @most)
+  claim every other: VentSetting { other == self or other.on(vents) == other.on(old vents) }
+
+  value = wanted.clamp(@least, @most)
+  match self {
+    :vent_height => vents.height = value
+    :vent_inset => vents.inset = value
   }
 }

@@ -1,12 +1,36 @@
 // The controls that change the ship.
 import ../lab
-import ../lesson/setting { Setting }
+import ../lesson/setting { Setting, Unit, VentSetting }
 import ../lesson/wording
 
 pub view Sliders() {
   <div class="sliders">
     for setting in lab.settings key setting {
-      if setting.on(lab.ship) is some(amount) { <Slider setting={setting} amount={amount}/> }
+      if setting.on(lab.ship) is some(amount) {
+        <Slider
+          id="set-{setting.name}"
+          label={setting.label}
+          amount={amount}
+          unit={setting.unit}
+          min={setting.least}
+          max={setting.most}
+          step={setting.step}
+          on.adjust={lab.adjust(setting, value)}
+        />
+      }
+    }
+    if lab.vents is some(vents) {
+      for setting in VentSetting.all key setting {
+        <Slider
+          id="set-{setting.name}"
+          label={setting.label}
+          amount={setting.on(vents)}
+          unit={:decimeters}
+          min={setting.least}
+          max={setting.most}
+          on.adjust={lab.adjust_vents(setting, value)}
+        />
+      }
     }
   </div>
 }
@@ -15,19 +39,28 @@ pub view Summary() {
   <p id="outlook" role="status">{wording.outlook(lab.known_outlook, lab.stiffness)}</p>
 }
 
-view Slider(setting: Setting, amount: Int) {
-  live reading = wording.amount(amount, setting.unit)
+view Slider(
+  id: HtmlName,
+  label: Str,
+  amount: Int,
+  unit: Unit,
+  min: Int,
+  max: Int,
+  step: Int = 1,
+  on.adjust: Int,
+) {
+  live reading = wording.amount(amount, unit)
 
-  <label for="set-{setting.name}">{setting.label}</label>
+  <label for={id}>{label}</label>
   <input
-    id="set-{setting.name}"
+    id={id}
     type="range"
-    min={setting.least}
-    max={setting.most}
-    step={setting.step}
+    min={min}
+    max={max}
+    step={step}
     aria-valuetext={@reading}
     value={amount}
-    on.input={lab.adjust(setting, value)}
+    on.input={on.adjust(value)}
   />
   <span class="reading">{@reading}</span>
 }

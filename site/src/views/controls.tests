@@ -165,7 +165,7 @@ test "at every lift, GM is explained exactly when it reads as positive on a ship
 // The weight, and then the tank's fill and dividers.
 fn tank_readings(tab: BrowserTab) -> List<Text> {
   weight = tab.texts(css("#items dd")).last() else panic("no weight is shown")
-  [weight] + tab.texts(css(".sliders .reading"))[8..]
+  [weight] + tab.texts(css("#set-fill + .reading, #set-dividers + .reading"))
 }
 
 test "a tank that's taken out comes back as it was, until the yard is started over" {

@@ -4,12 +4,13 @@ import ../lab
 import ../lesson/drag { Drag, Handle, Pull, Turn }
 import ../lesson/wording
 import ../physics/geometry { Point }
+import ../physics/vents { Side }
 import ./backdrop { Bubbles, Sea, Sky }
 import ./camera { pair }
 import ./forces { Centers, Forces, Submerged, Trail }
 import ./handles { Handles }
 import ./hint { Hint }
-import ./vessel { Ballast, Cargo, Interior, Plan, Plating, Water, Wheelhouse }
+import ./vessel { Ballast, Cargo, Interior, Plan, Plating, Vent, Water, Wheelhouse }
 
 live keel = camera.keel_position(lab.ship, lab.heel, lab.stance)
 live pan = camera.pan(lab.ship, lab.heel, @keel)
@@ -83,6 +84,9 @@ view Contents() {
   <Ballast ship={lab.ship}/>
   <Plating hull={lab.ship.hull}/>
   <Cargo ship={lab.ship}/>
+  if lab.vents is some(vents) {
+    for side in Side.all key side { <Vent vents={vents} hull={lab.ship.hull} side={side}/> }
+  }
   if lab.open_question is some(question) { <Plan question={question}/> }
 }
 

@@ -9,6 +9,9 @@
 .plating { fill: none; stroke: var(--steel); stroke-width: 3.5; stroke-linejoin: round }
 .floor { stroke: var(--steel); stroke-width: 1; opacity: 0.5 }
 
+.pipe { stroke: var(--steel); stroke-width: 4 }
+.mouth { fill: var(--halo); stroke: var(--steel); stroke-width: 2 }
+
 .ballast { fill: var(--ballast) }
 
 .pool { fill: var(--tank); opacity: 0.9 }

@@ -4,6 +4,7 @@ import ../physics/geometry { Point }
 import ../physics/hull { Hull }
 import ../physics/ship { Ship }
 import ../physics/tank { Tank }
+import ../physics/vents { Side, Vents }
 import ./camera { in_units, pair, points }
 
 // The wheelhouse is farther along the ship. It shows which way is up, but it doesn't float.
@@ -33,6 +34,15 @@ pub view Plating(hull: Hull) {
 
   <path class="floor" d="M {pair(@floor)} H {-@floor.x}"/>
   <polygon class="plating" points={points(hull.section())}/>
+}
+
+pub view Vent(vents: Vents, hull: Hull, side: Side) {
+  live mouth = in_units(vents.mouth(hull, side))
+
+  <g id="vent-{side.name}" class="vent" transform="translate({pair(@mouth)})">
+    <path class="pipe" d="M 0 0 V {in_units(hull.deck_edge()).y - @mouth.y}"/>
+    <circle class="mouth" r="3.5"/>
+  </g>
 }
 
 // The water's surface is level when the ship is at `heel`.

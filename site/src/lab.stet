@@ -29,6 +29,7 @@ pub live roll = @bench.roll
 pub live heel = @roll.heel
 pub live is_dragging = @bench.drag is not none
 pub live stance = float(@ship, @heel)
+pub live is_flooding = @vents is some(fitted) and @stance is some(afloat) and fitted.are_flooding(@ship.hull, afloat)
 
 pub live curve = curve_of(@ship)
 pub live arms = @curve?.arms() else []

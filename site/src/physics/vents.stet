@@ -2,6 +2,7 @@
 // a ship can depend on them.
 import ./geometry { Point }
 import ./hull { Hull, in_meters }
+import ./stance { Stance }
 
 // These are in decimeters, up from the deck and in from its edges.
 pub type Height = Int where 3 <= it <= 25
@@ -15,4 +16,17 @@ pub type Side = port | starboard
 pub fn Vents.mouth(self, hull: Hull, side: Side) -> Point {
   point = hull.deck_edge() + Point { x: -in_meters(@inset), y: in_meters(@height) }
   if side == :port { point.mirrored() } else { point }
+}
+
+// The waterline is found only to a micron or so, and a point that's exactly at it mustn't be
+// missed.
+const waterline_error = 5e-6
+
+// The point is on the upright ship. One that's at the waterline counts too.
+pub fn is_under_water(point: Point, stance: Stance) -> Bool {
+  point.turned(stance.heel).y <= stance.sea_level() + waterline_error
+}
+
+pub fn Vents.are_flooding(self, hull: Hull, stance: Stance) -> Bool {
+  is_under_water(@mouth(hull, :port), stance) or is_under_water(@mouth(hull, :starboard), stance)
 }

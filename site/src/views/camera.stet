@@ -3,6 +3,7 @@ import ../physics/geometry { Point, Polygon }
 import ../physics/hull { Hull, in_meters }
 import ../physics/ship { Ship }
 import ../physics/stance { Stance }
+import ../physics/vents { Side, Vents }
 
 pub const units_per_meter = 20.0
 
@@ -41,12 +42,13 @@ pub fn keel_position(ship: Ship, heel: F64, afloat: Stance?) -> Point {
   -in_units(Point { x: middle_of(ship).turned(heel).x, y: sea_level })
 }
 
-// How far down the camera looks, to keep the hull and G clear of the labels. It looks up at a light
-// ship that's on its side, and shares the overlap if a hull is too tall for both.
-pub fn pan(ship: Ship, heel: F64, keel: Point) -> F64 {
+// How far down the camera looks, to keep the hull, G and any vents clear of the labels. It looks up
+// at a light ship that's on its side, and shares the overlap if a hull is too tall for both.
+pub fn pan(ship: Ship, heel: F64, keel: Point, vents: Vents? = none) -> F64 {
   // The knobs are at the corners that the hull has before it's rounded.
   sharp = Hull { ..ship.hull, rounding: 0 }
-  shown = sharp.section().corners + [ship.center_of_gravity(heel)]
+  mouths = Side.all.filter_map(side => vents?.mouth(ship.hull, side))
+  shown = sharp.section().corners + [ship.center_of_gravity(heel)] + mouths
   heights = shown.map(point => keel.y + in_units(point.turned(heel)).y)
   too_low = (heights.max() else 0.0) + label_room - (height - sky_height)
   too_high = label_room - sky_height - (heights.min() else 0.0)

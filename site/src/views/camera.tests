@@ -28,3 +28,18 @@ test "both centers are in view, however a ship floats" (ship: Ship, heel: Heel) 
   stance = float(ship, heel) else return
   expect is_in_view(stance.gravity, ship, stance) and is_in_view(stance.buoyancy, ship, stance)
 }
+
+// From a vent to the far bilge, the largest ship is a unit longer than the view is high.
+test "the vents are in view with the hull, however it floats" (
+  ship: Ship,
+  heel: Heel,
+  vents: Vents,
+) {
+  keel = keel_position(ship, heel, float(ship, heel))
+  shift = keel - Point { y: pan(ship, heel, keel, vents: vents) }
+  for point in ship.hull.section().corners + Side.all.map(side => vents.mouth(ship.hull, side)) {
+    drawn = shift + in_units(point.turned(heel))
+    expect drawn.x.abs() <= width / 2.0
+      and -sky_height - 1.0 <= drawn.y <= height - sky_height + 1.0
+  }
+}

@@ -33,14 +33,20 @@
   font: 700 1.9em/1.2 var(--font-heading);
 }
 
+#warning { margin-top: 0.3em; color: var(--capsizing) }
+
 #scene.sunk { --interior: light-dark(#cfe0ea, #1c3650); cursor: default }
 .sunk .aboard { translate: 0 22px; transition: translate 2.5s ease-in-out }
 
 @media (max-width: 56rem) {
-  .scene { height: var(--scene-height); background: var(--card) }
+  .scene { --strip: 2rem; height: var(--scene-height); background: var(--card) }
 
   /* There's no room for the verdict in the sky, so it has a strip of its own. */
-  #scene { top: 2rem; height: calc(100% - 2rem) }
+  #scene { top: var(--strip); height: calc(100% - var(--strip)) }
+
+  /* The warning's line is kept for it, so that the ship doesn't jump under the hand. */
+  .scene.vented { --strip: 3rem }
+  #warning { position: absolute; inset: 100% 0 auto; margin: 0; text-align: center }
 
   .verdict {
     inset: 0 0 auto;

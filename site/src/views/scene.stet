@@ -13,7 +13,7 @@ import ./hint { Hint }
 import ./vessel { Ballast, Cargo, Interior, Plan, Plating, Vent, Water, Wheelhouse }
 
 live keel = camera.keel_position(lab.ship, lab.heel, lab.stance)
-live pan = camera.pan(lab.ship, lab.heel, @keel)
+live pan = camera.pan(lab.ship, lab.heel, @keel, vents: lab.vents)
 
 // A knob hears a press just before the scene does, but only the scene knows where it was.
 var pressed_handle: Handle? = none
@@ -33,7 +33,7 @@ fn press(event: PointerEvent) {
 }
 
 pub view Scene() {
-  <div class="scene">
+  <div class="scene" class.vented={lab.vents is not none}>
     <svg
       id="scene"
       viewBox="{-camera.width / 2.0} {-camera.sky_height} {camera.width} {camera.height}"
@@ -85,7 +85,9 @@ view Contents() {
   <Plating hull={lab.ship.hull}/>
   <Cargo ship={lab.ship}/>
   if lab.vents is some(vents) {
-    for side in Side.all key side { <Vent vents={vents} hull={lab.ship.hull} side={side}/> }
+    for side in Side.all key side {
+      <Vent vents={vents} hull={lab.ship.hull} side={side} afloat={lab.stance}/>
+    }
   }
   if lab.open_question is some(question) { <Plan question={question}/> }
 }
@@ -108,5 +110,8 @@ view Verdict() {
       if @force < 0 { <Icon name={icons.rotate_ccw} class="counterclockwise"/> }
     </strong>
     <span id="reason">{wording.reason(lab.stance, lab.curve)}</span>
+    if lab.is_flooding {
+      <b id="warning">"A vent is under water. A real ship would be flooding."</b>
+    }
   </div>
 }

@@ -3,8 +3,9 @@ import ../lesson/question { Question }
 import ../physics/geometry { Point }
 import ../physics/hull { Hull }
 import ../physics/ship { Ship }
+import ../physics/stance { Stance }
 import ../physics/tank { Tank }
-import ../physics/vents { Side, Vents }
+import ../physics/vents { Side, Vents, is_under_water }
 import ./camera { in_units, pair, points }
 
 // The wheelhouse is farther along the ship. It shows which way is up, but it doesn't float.
@@ -36,10 +37,17 @@ pub view Plating(hull: Hull) {
   <polygon class="plating" points={points(hull.section())}/>
 }
 
-pub view Vent(vents: Vents, hull: Hull, side: Side) {
+pub view Vent(vents: Vents, hull: Hull, side: Side, afloat: Stance?) {
   live mouth = in_units(vents.mouth(hull, side))
+  live is_flooding = afloat is some(stance) and is_under_water(vents.mouth(hull, side), stance)
 
-  <g id="vent-{side.name}" class="vent" transform="translate({pair(@mouth)})">
+  <g
+    id="vent-{side.name}"
+    class="vent"
+    class.flooding={@is_flooding}
+    transform="translate({pair(@mouth)})"
+  >
+    if @is_flooding { <circle class="alarm" r="11"/> }
     <path class="pipe" d="M 0 0 V {in_units(hull.deck_edge()).y - @mouth.y}"/>
     <circle class="mouth" r="3.5"/>
   </g>

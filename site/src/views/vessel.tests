@@ -1,4 +1,4 @@
-import test_tabs { BrowserTab, css, open_tab, role }
+import test_tabs { BrowserTab, css, open_tab, role, wait }
 import ../lesson/passage { Passage }
 
 with test_tabs
@@ -46,4 +46,38 @@ test "vents change no weight, waterline, arm, verdict, limit or GM" {
   tab.type("Vent height", "25")
   tab.type("Vents set in", "35")
   expect physics(tab) == before and tab.count(css("#earlier-curve")) == 0
+}
+
+const warning = "A vent is under water. A real ship would be flooding."
+
+test "a vent that's under water is marked and warned of, but no water comes aboard" {
+  (side, low_vent) = each((-1, "vent-port"), (1, "vent-starboard"))
+  tab = open_tab("/?passage=yard")
+  tab.type("Cargo lifted", "0")
+  tab.type(css("#heel"), "{37 * side}")
+  expect not tab.is_visible(warning) and tab.count(css(".flooding, .alarm")) == 0
+  tab.type(css("#heel"), "{38 * side}")
+  expect tab.texts(css("#verdict, #warning")) == ["Righting", warning]
+  expect tab.attribute(css(".flooding"), "id") == low_vent and tab.count(css(".alarm")) == 1
+
+  tab.click("Let go")
+  tab.set_frame_rate(20)
+  wait(30s)
+  expect tab.texts(css("#verdict, #heel-reading")) == ["Balanced", "0°"]
+  expect tab.texts(css("#items .total dd")) == ["1,700 t"]
+  expect not tab.is_visible(warning) and tab.count(css(".flooding, .alarm")) == 0
+}
+
+test "both vents of an upturned ship are marked, and a sinking ship has no waterline to mark" {
+  tab = open_tab("/?passage=yard")
+  tab.type(css("#heel"), "180")
+  expect tab.is_visible(warning) and tab.count(css(".flooding")) == 2
+  tab.type(css("#set-cargo"), "2600")
+  expect not tab.is_visible(warning) and tab.count(css(".flooding")) == 0
+}
+
+test "a ship without vents is never warned" {
+  tab = open_tab("/?passage=load")
+  tab.type(css("#heel"), "90")
+  expect not tab.is_visible(warning)
 }

@@ -9,6 +9,7 @@ import ./lesson/setting { Setting, VentSetting }
 import ./physics/curve { curve_of, outlook_of }
 import ./physics/geometry { Point }
 import ./physics/stance { capacity_of, float, metacentric_height }
+import ./physics/survey { survey_of }
 
 // Each passage keeps its own experiment, so the reader can look back without losing anything.
 var benches: List<Bench> = Passage.all.map(each_passage => Bench(each_passage))
@@ -29,7 +30,9 @@ pub live roll = @bench.roll
 pub live heel = @roll.heel
 pub live is_dragging = @bench.drag is not none
 pub live stance = float(@ship, @heel)
-pub live is_flooding = @vents is some(fitted) and @stance is some(afloat) and fitted.are_flooding(@ship.hull, afloat)
+
+pub live is_flooding =
+  @vents is some(fitted) and @stance is some(afloat) and fitted.are_flooding(@ship.hull, afloat)
 
 pub live curve = curve_of(@ship)
 pub live arms = @curve?.arms() else []
@@ -38,6 +41,10 @@ pub live outlook = outlook_of(@curve)
 
 // This is none until the reader has traced the curve as far as the limit.
 pub live known_outlook = if @traced >= @outlook.limit() { some(@outlook) } else { none }
+
+// This is none if the ship sinks, or has no vents.
+pub live survey = if @vents is some(fitted) { survey_of(@ship, fitted, @curve) } else { none }
+pub live flooding_angle = @survey?.flooding_angle
 
 // The curve that the passage began with, to compare with once the ship has changed.
 live first_ship = @passage.first_ship()
@@ -72,7 +79,11 @@ pub fn start_over() {
 }
 
 pub fn adjust(setting: Setting, value: Int) { @benches[@index].adjust(setting, value) }
-pub fn adjust_vents(setting: VentSetting, value: Int) { @benches[@index].adjust_vents(setting, value) }
+
+pub fn adjust_vents(setting: VentSetting, value: Int) {
+  @benches[@index].adjust_vents(setting, value)
+}
+
 pub fn set_frozen(is_frozen: Bool) { @benches[@index].set_frozen(is_frozen) }
 pub fn set_has_tank(has_tank: Bool) { @benches[@index].set_has_tank(has_tank) }
 pub fn set_guess(degrees: Int) { @benches[@index].set_guess(degrees) }

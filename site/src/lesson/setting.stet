@@ -55,9 +55,9 @@ pub fn Setting.adjust(self, edit ship: Ship, wanted: Int) {
 }
 
 // These are in decimeters.
-pub table VentSetting | label: Str | least: Int | most: Int {
-  vent_height | "Vent height" | 3 | 25
-  vent_inset | "Vents set in" | 5 | 35
+pub table VentSetting | label: Str     | least: Int | most: Int {
+  vent_height         | "Vent height"  | 3          | 25
+  vent_inset          | "Vents set in" | 5          | 35
 }
 
 pub fn VentSetting.on(self, vents: Vents) -> Int {

@@ -1,5 +1,5 @@
 // How figures and verdicts are put into words.
-import ../physics/curve { Curve, Outlook, peak_of }
+import ../physics/curve { Curve, Degrees, Outlook, peak_of }
 import ../physics/stance { Stance }
 import ./setting { Unit }
 
@@ -30,9 +30,13 @@ pub fn meters(length: F64) -> Text {
   "{minus_if(length <= -half_centimeter)}{length.abs().to_fixed(2)} m"
 }
 
-pub fn arm(millimeters: Int) -> Text {
-  "{minus_if(millimeters < 0)}{millimeters.abs() / 1000}.{(millimeters.abs() % 1000).zero_pad(3)} m"
+fn decimal(units: Int, places: Int) -> Text {
+  one = 10.pow(places)
+  "{minus_if(units < 0)}{units.abs() / one}.{(units.abs() % one).zero_pad(places)}"
 }
+
+pub fn arm(millimeters: Int) -> Text { "{decimal(millimeters, 3)} m" }
+pub fn centimeters(length: Int) -> Text { "{decimal(length, 2)} m" }
 
 // The ship is seen from astern, so starboard is on the right.
 pub fn heel(degrees: F64) -> Text {
@@ -95,15 +99,20 @@ pub fn limit(known: Outlook?) -> Text {
   }
 }
 
-// `stiffness` is GM, which a ship that sinks hasn't got.
-pub fn outlook(known: Outlook?, stiffness: F64?) -> Text {
+// `stiffness` is GM, which a ship that sinks hasn't got. Nor has it a flooding angle.
+pub fn outlook(known: Outlook?, stiffness: F64?, flooding: Degrees? = none) -> Text {
   seen = known else return "Heel the ship to trace its curve."
   looks_safe = stiffness is some(height) and height >= half_centimeter
+  var text = fate(seen)
   if looks_safe and seen is :overturns | :lolls(_, _, _) {
-    "{fate(seen)} Its GM is positive, but GM speaks only for the smallest heels."
-  } else {
-    fate(seen)
+    text.add(" Its GM is positive, but GM speaks only for the smallest heels.")
   }
+
+  if flooding is some(degrees) and (degrees < seen.limit() or seen.limit() == 180) {
+    text.add(" Its vents flood at {degrees}°.")
+  }
+
+  text
 }
 
 fn fate(seen: Outlook) -> Text {

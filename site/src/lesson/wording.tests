@@ -49,3 +49,11 @@ test "GM is explained last, from the first value that reads as 0.01 m" {
     expect outlook(falling, gm).ends_with("may carry it too far.")
   }
 }
+
+test "the vents come last, unless the ship stops recovering by the time that they flood" {
+  expect outlook(:recovers_until(39), 1.0, flooding: 38).ends_with("39°. Its vents flood at 38°.")
+  expect outlook(:recovers_until(38), 1.0, flooding: 38).ends_with("short of 38°.")
+  expect outlook(:lolls(20, 180, :stops_short), 0.01, flooding: 9)
+    .ends_with("smallest heels. Its vents flood at 9°.")
+  expect outlook(:overturns, -1.0, flooding: 1) == "This ship can’t stay upright at all."
+}

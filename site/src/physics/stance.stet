@@ -22,7 +22,7 @@ pub type Stance {
   pub readonly heel: Heel,
   pub readonly weight: Int,
   pub readonly displaced: Int,
-  level: Microns,
+  pub readonly level: Microns,
   pub readonly submerged: Polygon,
   pub readonly gravity: Point,
   pub readonly buoyancy: Point,

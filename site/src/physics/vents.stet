@@ -1,5 +1,8 @@
 // The two vents on deck. They're kept apart from the Ship, so nothing that weighs, floats or rolls
 // a ship can depend on them.
+must only panic explicitly
+
+import ./curve { Curve, Degrees }
 import ./geometry { Point }
 import ./hull { Hull, in_meters }
 import ./stance { Stance }
@@ -29,4 +32,15 @@ pub fn is_under_water(point: Point, stance: Stance) -> Bool {
 
 pub fn Vents.are_flooding(self, hull: Hull, stance: Stance) -> Bool {
   is_under_water(@mouth(hull, :port), stance) or is_under_water(@mouth(hull, :starboard), stance)
+}
+
+pub fn Vents.flooding_angle(self, hull: Hull, curve: Curve) -> Degrees {
+  curve.stances.find_where(stance => @are_flooding(hull, stance))
+    else panic("an upturned ship's vents are under water")
+}
+
+// The curve is traced to starboard, so that's the edge that goes under.
+pub fn deck_edge_angle(hull: Hull, curve: Curve) -> Degrees {
+  curve.stances.find_where(stance => is_under_water(hull.deck_edge(), stance))
+    else panic("an upturned ship's deck is under water")
 }

@@ -1,3 +1,4 @@
+import ./curve { curve_of }
 import ./ship { Ship }
 import ./stance { float }
 
@@ -15,4 +16,17 @@ test "a mouth that's exactly at the waterline is flooding, to either side" {
   inset = each(5, 6, 7)
   vents = Vents { height: 10 - inset, inset }
   expect not is_flooding_at(44 * side, box, vents) and is_flooding_at(45 * side, box, vents)
+}
+
+test "to either side, a ship floods at its flooding angle and not before" (
+  ship: Ship,
+  vents: Vents,
+) {
+  curve = curve_of(ship) else return
+  flooding = vents.flooding_angle(ship.hull, curve)
+  for degrees in -flooding..=flooding {
+    expect is_flooding_at(degrees, ship, vents) == (degrees.abs() == flooding)
+  }
+
+  expect 0 < deck_edge_angle(ship.hull, curve) <= flooding
 }

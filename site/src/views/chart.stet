@@ -22,7 +22,7 @@ pub view Chart() {
     <svg
       id="chart"
       role="img"
-      aria-label="Righting arm against heel. {wording.outlook(lab.known_outlook, lab.stiffness)}"
+      aria-label="Righting arm against heel. {wording.outlook(lab.known_outlook, lab.stiffness, flooding: lab.flooding_angle)}"
       on.pointerdown={
         if event.button == 0 { @pointer = event.id }
         point(event)

@@ -44,7 +44,8 @@ test "each outlook is borne out by heeling the ship that's on the page, to eithe
   side = each(-1, 1)
   tab = open_tab("/?passage=yard")
   tab.type("Cargo lifted", "50")
-  expect tab.texts(css("#outlook")) == ["This ship recovers from any heel short of 54°."]
+  expect tab.texts(css("#outlook"))
+    == ["This ship recovers from any heel short of 54°. Its vents flood at 38°."]
   expect verdicts_at(tab, [side, 53 * side, 54 * side]) == ["Righting", "Righting", "Capsizing"]
 
   tab.type("Cargo lifted", "65")

@@ -36,7 +36,9 @@ pub view Sliders() {
 }
 
 pub view Summary() {
-  <p id="outlook" role="status">{wording.outlook(lab.known_outlook, lab.stiffness)}</p>
+  <p id="outlook" role="status">
+    {wording.outlook(lab.known_outlook, lab.stiffness, flooding: lab.flooding_angle)}
+  </p>
 }
 
 view Slider(

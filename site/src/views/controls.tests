@@ -62,7 +62,7 @@ test "a ship that's Balanced on its way back is still a lifeboat" {
   expect tab.count(css(".done")) == 0
   tab.type("Ballast", "660")
   expect verdict_at(tab, 10) == "Balanced"
-  expect outlook(tab) == "This ship rights itself from any angle."
+  expect outlook(tab) == "This ship rights itself from any angle. Its vents flood at 6°."
   expect tab.has_text(css(".done"), "lifeboat")
   expect rest_from(tab, 90) == "0°"
 }
@@ -74,7 +74,7 @@ test "a ship that's Balanced and then Righting again recovers until it's Capsizi
   }
 
   expect stops_recovering(tab) == "at 166°" and tab.texts(css(".flag.limit")) == ["166°"]
-  expect outlook(tab) == "This ship recovers from any heel short of 166°."
+  expect outlook(tab) == "This ship recovers from any heel short of 166°. Its vents flood at 14°."
   expect rest_from(tab, 165) == "0°"
 
   // It's Balanced from 179° on, so it stops a degree short of bottom up.
@@ -145,6 +145,7 @@ test "so does a ship that lolls, though its GM is only a centimeter" {
   expect stiffness(tab) == "0.01 m"
   expect outlook(tab)
     == "This ship won’t stand upright. It lolls at about 52°. Its GM is positive, but GM speaks only for the smallest heels."
+      + " Its vents flood at 8°."
 }
 
 // The first ship is almost awash, and the second is the yard's own. As the cargo rises, each goes

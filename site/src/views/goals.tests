@@ -15,13 +15,15 @@ test "a goal is ticked when it's met, and stays so until the passage is started 
 
 test "a lifeboat fills one of the yard's three orders" {
   tab = open_tab("/?passage=yard")
-  expect tab.texts(css("#outlook")) == ["This ship recovers from any heel short of 76°."]
+  expect tab.texts(css("#outlook"))
+    == ["This ship recovers from any heel short of 76°. Its vents flood at 38°."]
   for (label, value) in [("Depth", "90"), ("Bottom width", "80"), ("Ballast", "800")] {
     tab.type(label, value)
   }
 
   tab.type("Cargo lifted", "0")
-  expect tab.texts(css("#outlook")) == ["This ship rights itself from any angle."]
+  expect tab.texts(css("#outlook"))
+    == ["This ship rights itself from any angle. Its vents flood at 31°."]
   expect tab.texts(css(".figures dd"))[2] == "never" and tab.count(css("#limit-line")) == 0
   expect tab.count(css(".done")) == 1 and tab.has_text(css(".done"), "lifeboat")
   expect tab.count(css(".finished")) == 0

@@ -25,7 +25,8 @@ test "the ship follows a hand, and rolls back when the hand lets go" {
 test "a ship that's dragged to just short of its limit comes back, as its outlook says" {
   tab = open_tab("/?passage=yard")
   tab.type("Cargo lifted", "50")
-  expect tab.texts(css("#outlook")) == ["This ship recovers from any heel short of 54°."]
+  expect tab.texts(css("#outlook"))
+    == ["This ship recovers from any heel short of 54°. Its vents flood at 38°."]
   tab.point_at(css("#scene"), 0.0, pivot_y - 150.0)
   tab.pointer_down()
   tab.point_at(css("#scene"), 120.4, pivot_y - 89.4)

@@ -11,6 +11,10 @@ It's written in Stet, whose pages are experimental, and it has been tried only i
     stet test --thorough --scripts    # runs the tests, some of them in Chromium
     stet release                      # writes the site to site/dist
 
+## An open question
+
+The survey's ticket says that its seventh case has a GM of 1.79 m with one divider. The page shows 1.39 m, as it did before there were vents, and the ship passes either way. That ship's GM is 1.82 m frozen and 0.09 m thawed, and one divider leaves a quarter of that loss. Even five give only 1.78 m. Vents mustn't change GM, so 1.79 is taken to be a slip for 1.39. Is it?
+
 ## Vents and the survey
 
 In Survey and the Yard, a ship has a vent on each side of its deck. Its flooding angle is the first whole degree at which a vent's mouth is at or under the waterline. It passes the survey if it floats, and each of six figures, rounded as it's shown, reaches its least:

@@ -1,6 +1,7 @@
 // How figures and verdicts are put into words.
 import ../physics/curve { Curve, Degrees, Outlook, peak_of }
 import ../physics/stance { Stance }
+import ../physics/survey { Check, Measure, Survey, failures }
 import ./setting { Unit }
 
 pub const blank = "—"
@@ -132,6 +133,22 @@ fn fate(seen: Outlook) -> Text {
     :recovers_until(degrees) => "This ship recovers from any heel short of {degrees}°."
     :always_recovers => "This ship rights itself from any angle."
   }
+}
+
+pub fn figure(found: Int?, measure: Measure) -> Text {
+  units = found else return blank
+  match measure {
+    :millimeter_radians => "{decimal(units, 3)} m·rad"
+    :millimeters => arm(units)
+    :centimeters => centimeters(units)
+    :degrees => "{units}°"
+  }
+}
+
+pub fn summing_up(afloat: Survey?) -> Text {
+  if afloat is none { return "Fails the survey: it sinks." }
+  failed = failures(afloat)
+  if failed == 0 { "Passes the survey." } else { "Fails {failed} of {Check.all.size} checks." }
 }
 
 expect [meters(-0.004), meters(-0.26), meters(1.5)] == ["0.00 m", "−0.26 m", "1.50 m"]

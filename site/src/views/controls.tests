@@ -5,7 +5,7 @@ with test_tabs
 
 // The hull is its deck width, bottom width, depth, vee and round. Those and the lift are in
 // decimeters.
-fn in_yard(hull: [Int], cargo: Int, lift: Int) -> BrowserTab {
+pub fn in_yard(hull: [Int], cargo: Int, lift: Int) -> BrowserTab {
   tab = open_tab("/?passage=yard")
   for i, label in ["Deck width", "Bottom width", "Depth", "Vee of bottom", "Round of bilge"] {
     tab.type(label, "{hull[i]}")
@@ -22,7 +22,7 @@ fn loaded_with(cargo: Int) -> BrowserTab {
   tab
 }
 
-fn outlook(tab: BrowserTab) -> Text { tab.texts(css("#outlook")).join("") }
+pub fn outlook(tab: BrowserTab) -> Text { tab.texts(css("#outlook")).join("") }
 fn stops_recovering(tab: BrowserTab) -> Text { tab.texts(css(".figures dd"))[2] }
 
 fn verdict_at(tab: BrowserTab, heel: Int) -> Text {

@@ -1,5 +1,6 @@
 // What each passage says, with its controls in their places.
 import ../lesson/passage { Passage }
+import ./checks { Checks }
 import ./controls { FreezeSwitch, Sliders, Summary, TankSwitch }
 import ./goals { Goals }
 import ./logbook { Logbook }
@@ -152,5 +153,6 @@ view Yard() {
   </div>
   <Sliders/>
   <Summary/>
+  <Checks/>
   <Weights/>
 }

@@ -54,7 +54,7 @@ pub live earlier_arms = if @ship == @first_ship { [] } else { @first_arms }
 // A goal stays achieved after the ship has changed again.
 pub var achieved = Set<Goal>()
 pub live goals = Goal.all.filter(goal => goal.passage == @passage)
-live goals_met_now = @goals.filter(goal => goal.is_met(@ship, @known_outlook))
+live goals_met_now = @goals.filter(goal => goal.is_met(@ship, @known_outlook, @survey))
 
 task note_goals {
   restart on @goals_met_now

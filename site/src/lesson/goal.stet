@@ -3,6 +3,7 @@ import ../physics/curve { Outlook }
 import ../physics/hull { in_meters }
 import ../physics/ship { Ship }
 import ../physics/stance { capacity_of }
+import ../physics/survey { Survey, passes }
 import ./passage { Passage }
 import ./setting { Setting }
 
@@ -10,21 +11,22 @@ pub table Goal | passage: Passage | text: Str {
   find_limit   | :heel            | "Find the angle where it stops recovering."
   load_fully   | :load            | "Find the heaviest cargo that it can float."
   pass_95      | :shape           | "Draw a hull that recovers from 95°."
-  river_barge  | :yard            | "Carry 3,000 t in a hull no deeper than 6.5 m, and recover from 60°."
-  deck_cargo   | :yard            | "Carry 1,000 t on deck over a half-full tank of water, and recover from 70°."
-  lifeboat     | :yard            | "Build a lifeboat, which rights itself from any angle."
+  river_barge  | :yard            | "Carry 3,000 t in a hull no deeper than 6.5 m, and recover from 60°. It’s a river barge, exempt from the survey."
+  deck_cargo   | :yard            | "Carry 1,000 t on deck over a half-full tank of water, recover from 70°, and pass the survey."
+  lifeboat     | :yard            | "Build a lifeboat, which rights itself from any angle and passes the survey."
 }
 
 // `known` is the ship's outlook, or none if the reader hasn't traced the curve that far.
-pub fn Goal.is_met(self, ship: Ship, known: Outlook?) -> Bool {
+pub fn Goal.is_met(self, ship: Ship, known: Outlook?, found: Survey?) -> Bool {
   outlook = known else return false
   match self {
     :find_limit => true
     :load_fully => 0 < capacity_of(ship.hull) - ship.weight() <= Setting.cargo.step
     :pass_95 => recovers_from(outlook, 95)
     :river_barge => ship.cargo >= 3000 and ship.hull.depth <= 65 and recovers_from(outlook, 60)
-    :deck_cargo => has_deck_cargo(ship) and has_half_tank(ship) and recovers_from(outlook, 70)
-    :lifeboat => outlook is :always_recovers
+    :deck_cargo =>
+      has_deck_cargo(ship) and has_half_tank(ship) and recovers_from(outlook, 70) and passes(found)
+    :lifeboat => outlook is :always_recovers and passes(found)
   }
 }
 

@@ -1,6 +1,8 @@
 import ../physics/curve { curve_of, outlook_of }
 import ../physics/hull { Hull }
+import ../physics/survey { survey_of }
 import ../physics/tank { Tank }
+import ../physics/vents { Vents }
 
 const deck_carrier = Ship {
   hull: Hull { deck_width: 160, bottom_width: 160, depth: 75 },
@@ -10,10 +12,15 @@ const deck_carrier = Ship {
   tank: Tank { dividers: 4 },
 }
 
-fn meets(goal: Goal, ship: Ship) -> Bool { goal.is_met(ship, outlook_of(curve_of(ship))) }
+const high_vents = Vents { height: 20, inset: 30 }
+
+fn meets(goal: Goal, ship: Ship, vents: Vents = Vents {}) -> Bool {
+  curve = curve_of(ship)
+  goal.is_met(ship, outlook_of(curve), survey_of(ship, vents, curve))
+}
 
 test "no goal is met before the reader has done anything" {
-  expect not Goal.find_limit.is_met(Passage.heel.first_ship(), none)
+  expect not Goal.find_limit.is_met(Passage.heel.first_ship(), none, none)
   for goal in Goal.all {
     if goal != :find_limit { expect not meets(goal, goal.passage.first_ship()) }
   }
@@ -32,14 +39,23 @@ test "each design can be built" {
   expect meets(:pass_95, Ship { ..Passage.shape.first_ship(), hull: flared })
   expect meets(:river_barge, Ship { hull: barge, cargo: 3000 })
   expect not meets(:river_barge, Ship { hull: Hull { ..barge, depth: 66 }, cargo: 3000 })
-  expect meets(:deck_cargo, deck_carrier)
+  expect meets(:deck_cargo, deck_carrier, vents: high_vents)
   expect meets(:lifeboat, Ship { hull: flared, cargo: 0, ballast: 800 })
 }
 
 test "deck cargo has to be on deck, over water that's loose, in a ship that stands upright" {
-  expect not meets(:deck_cargo, Ship { ..deck_carrier, lift: 42 })
-  expect not meets(:deck_cargo, Ship { ..deck_carrier, cargo: 990 })
-  expect not meets(:deck_cargo, Ship { ..deck_carrier, tank: Tank { is_frozen: true } })
-  expect not meets(:deck_cargo, Ship { ..deck_carrier, tank: Tank { percent_full: 100 } })
-  expect not Goal.deck_cargo.is_met(deck_carrier, :lolls(9, 90, :stops_short))
+  expect not meets(:deck_cargo, Ship { ..deck_carrier, lift: 42 }, vents: high_vents)
+  expect not meets(:deck_cargo, Ship { ..deck_carrier, cargo: 990 }, vents: high_vents)
+  expect not meets(
+    :deck_cargo,
+    Ship { ..deck_carrier, tank: Tank { is_frozen: true } },
+    vents: high_vents,
+  )
+  expect not meets(
+    :deck_cargo,
+    Ship { ..deck_carrier, tank: Tank { percent_full: 100 } },
+    vents: high_vents,
+  )
+  found = survey_of(deck_carrier, high_vents, curve_of(deck_carrier))
+  expect not Goal.deck_cargo.is_met(deck_carrier, :lolls(9, 90, :stops_short), found)
 }

@@ -19,6 +19,10 @@ fn summing_up(tab: BrowserTab) -> Text { tab.texts(css("#summing-up")).join("") 
 fn freeboard(tab: BrowserTab) -> Text { tab.texts(css(".figures dd"))[5] }
 fn flooding_angle(tab: BrowserTab) -> Text { tab.texts(css(".figures dd"))[7] }
 
+fn has_met(tab: BrowserTab, goal: Str) -> Bool {
+  tab.texts(css(".done")).any(done => done.contains(goal))
+}
+
 fn move_vents(tab: BrowserTab, height: Int, inset: Int) {
   tab.type("Vent height", "{height}")
   tab.type("Vents set in", "{inset}")
@@ -28,7 +32,32 @@ test "a ship with its deck almost awash rights itself from any angle, and passes
   tab = in_yard(first_hull, 2590, 0)
   expect freeboard(tab) == "0.02 m"
   expect outlook(tab) == "This ship rights itself from any angle. Its vents flood at 5°."
-  expect results(tab) == "Fail Fail Fail Fail Fail Pass"
+  expect results(tab) == "Fail Fail Fail Fail Fail Pass" and not has_met(tab, "lifeboat")
+}
+
+test "a lifeboat that passes fills its order" {
+  tab = in_yard([150, 80, 90, 0, 0], 0, 0)
+  tab.type("Ballast", "800")
+  expect flooding_angle(tab) == "47°" and summing_up(tab) == "Passes the survey."
+  expect has_met(tab, "lifeboat")
+}
+
+test "the river barge is exempt" {
+  tab = in_yard([160, 160, 65, 0, 0], 3000, 0)
+  expect flooding_angle(tab) == "11°" and summing_up(tab) == "Fails 5 of 6 checks."
+  expect has_met(tab, "river barge, exempt")
+}
+
+test "the deck cargo's order waits until its vents are moved, and it passes" {
+  tab = in_yard([160, 160, 75, 0, 0], 1000, 43)
+  tab.type("Ballast", "400")
+  tab.click("Fit a tank")
+  tab.type(css("#set-dividers"), "4")
+  expect flooding_angle(tab) == "28°" and results(tab) == "Pass Pass Fail Fail Pass Pass"
+  expect not has_met(tab, "on deck")
+  move_vents(tab, 20, 30)
+  expect flooding_angle(tab) == "41°" and summing_up(tab) == "Passes the survey."
+  expect has_met(tab, "on deck")
 }
 
 test "an area of about 0.0549 reads as 0.055, and passes" {

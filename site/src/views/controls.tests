@@ -55,7 +55,7 @@ test "a Balanced degree is the limit if the ship is Capsizing next" {
   expect verdict_at(tab, 145) == "Balanced" and verdict_at(tab, 146) == "Capsizing"
 }
 
-test "a ship that's Balanced on its way back is still a lifeboat" {
+test "a ship that's Balanced on its way back still rights itself from any angle" {
   tab = in_yard([160, 129, 50, 2, 19], 350, 8)
   tab.click("Fit a tank")
   tab.type("Tank filled", "80")
@@ -63,7 +63,7 @@ test "a ship that's Balanced on its way back is still a lifeboat" {
   tab.type("Ballast", "660")
   expect verdict_at(tab, 10) == "Balanced"
   expect outlook(tab) == "This ship rights itself from any angle. Its vents flood at 6°."
-  expect tab.has_text(css(".done"), "lifeboat")
+  expect tab.texts(css("#summing-up")) == ["Fails 5 of 6 checks."] and tab.count(css(".done")) == 0
   expect rest_from(tab, 90) == "0°"
 }
 

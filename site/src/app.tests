@@ -63,7 +63,7 @@ test "on a phone, the ship and its curve stay in view while a slider is used" {
 
 test "nothing that's done at random breaks the page" {
   set_time_limit(120s)
-  tab = open_tab("/?passage={each("heel", "tank", "yard")}")
+  tab = open_tab("/?passage={each("heel", "tank", "survey", "yard")}")
   tab.set_frame_rate(10)
   tab.run_random_steps(40)
 }

@@ -1,8 +1,6 @@
-import ../physics/curve { curve_of, outlook_of }
+import ../physics/curve { outlook_of }
 import ../physics/hull { Hull }
-import ../physics/survey { survey_of }
 import ../physics/tank { Tank }
-import ../physics/vents { Vents }
 
 const deck_carrier = Ship {
   hull: Hull { deck_width: 160, bottom_width: 160, depth: 75 },
@@ -31,6 +29,21 @@ test "only the last cargo that floats is the heaviest" {
   expect not meets(:load_fully, Ship { ..ship, cargo: 2580 })
   expect meets(:load_fully, Ship { ..ship, cargo: 2590 })
   expect not meets(:load_fully, Ship { ..ship, cargo: 2600 })
+}
+
+test "just one cargo is the heaviest that passes, and only with the vents as they began" {
+  ship = Passage.survey.first_ship()
+  for cargo in 0..=3000 by 10 {
+    expect meets(:pass_fully, Ship { ..ship, cargo }) == (cargo == 1260)
+  }
+
+  expect not meets(:pass_fully, Ship { ..ship, cargo: 1260 }, vents: Vents { height: 9 })
+}
+
+test "passing with 2,000 t means that much cargo" {
+  ship = Passage.survey.first_ship()
+  expect not meets(:pass_2000, Ship { ..ship, cargo: 1990 }, vents: high_vents)
+  expect meets(:pass_2000, Ship { ..ship, cargo: 2000 }, vents: high_vents)
 }
 
 test "each design can be built" {

@@ -13,6 +13,7 @@ pub table Passage | tab: Str   | title: Str {
   cargo           | "Cargo"    | "Raise the cargo"
   tank            | "Tank"     | "Let it slosh"
   dividers        | "Dividers" | "Fence it in"
+  survey          | "Survey"   | "Keep the sea out"
   yard            | "Yard"     | "The yard is yours"
 }
 
@@ -24,20 +25,20 @@ const tanker = Ship { hull: Hull { ..coaster, deck_width: 150, depth: 60 }, carg
 pub fn Passage.first_ship(self) -> Ship {
   match self {
     :heel | :shape | :yard => Ship { hull: coaster, cargo: 900, lift: 30 }
-    :load | :cargo => Ship { hull: coaster, cargo: 900 }
+    :load | :cargo | :survey => Ship { hull: coaster, cargo: 900 }
     :tank => Ship { ..tanker, tank: Tank { is_frozen: true } }
     :dividers => Ship { ..tanker, tank: Tank {} }
   }
 }
 
 pub fn Passage.first_vents(self) -> Vents? {
-  if self == :yard { Vents {} } else { none }
+  if self is :survey | :yard { Vents {} } else { none }
 }
 
 pub fn Passage.settings(self) -> List<Setting> {
   match self {
     :heel => []
-    :load => [:cargo]
+    :load | :survey => [:cargo]
     :shape => [:deck_width, :bottom_width, :depth, :rise, :rounding]
     :cargo => [:lift]
     :tank => [:fill]
@@ -49,7 +50,7 @@ pub fn Passage.settings(self) -> List<Setting> {
 pub fn Passage.question(self) -> Question? {
   before = @first_ship()
   match self {
-    :heel | :load | :shape | :yard => none
+    :heel | :load | :shape | :survey | :yard => none
     :cargo => Question { action: "Lift the cargo 5 m", before, after: Ship { ..before, lift: 50 } }
     :tank => Question { action: "Thaw the tank", before, after: Ship { ..before, tank: Tank {} } }
     :dividers => {

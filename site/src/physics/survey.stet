@@ -22,6 +22,7 @@ pub table Check | label: Str                 | least: Int | measure: Measure {
 
 // The draft and the freeboard are the upright ship's, in centimeters.
 pub type Survey {
+  pub readonly vents: Vents,
   pub readonly draft: Int,
   pub readonly freeboard: Int,
   pub readonly deck_edge_angle: Degrees,
@@ -39,6 +40,7 @@ pub fn survey_of(ship: Ship, vents: Vents, afloat: Curve?) -> Survey? {
   flooding_angle = vents.flooding_angle(ship.hull, curve)
   stiffness = try metacentric_height(ship)
   Survey {
+    vents,
     draft,
     freeboard: ship.hull.depth * 10 - draft,
     deck_edge_angle: deck_edge_angle(ship.hull, curve),

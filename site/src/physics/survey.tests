@@ -19,6 +19,7 @@ test "a square that's half under has its deck's edge exactly at the waterline at
 // A ship that floods at the last of these arms.
 fn with_arms(arms: [Int], stiffness: Int = 100) -> Survey {
   Survey {
+    vents: Vents {},
     draft: 0,
     freeboard: 0,
     deck_edge_angle: 0,

@@ -28,6 +28,75 @@ fn move_vents(tab: BrowserTab, height: Int, inset: Int) {
   tab.type("Vents set in", "{inset}")
 }
 
+fn in_survey(cargo: Int) -> BrowserTab {
+  tab = open_tab("/?passage=survey")
+  tab.type(css("#set-cargo"), "{cargo}")
+  tab
+}
+
+test "Survey comes between Dividers and the Yard, and opens on a ship that passes" {
+  tab = open_tab("/?passage=dividers")
+  tab.click("Next: Survey")
+  expect tab.is_visible("Passage 7 of 8") and tab.is_visible("Next: Yard")
+  expect tab.texts(css(".sliders .reading")) == ["900 t", "0.8 m", "1.0 m"]
+  expect tab.texts(css(".figures dd"))[4..] == ["3.75 m", "3.25 m", "at 28°", "38°"]
+  expect tab.texts(css(".checks tbody tr")) == [
+    "Area from 0° to 30° 0.470 m·rad 0.055 m·rad Pass",
+    "Area from 0° to 40° 0.748 m·rad 0.090 m·rad Pass",
+    "Area from 30° to 40° 0.279 m·rad 0.030 m·rad Pass",
+    "Longest arm from 30° on 2.112 m 0.200 m Pass",
+    "Angle of the longest arm 38° 25° Pass",
+    "GM 3.26 m 0.15 m Pass",
+  ]
+  expect summing_up(tab) == "Passes the survey." and tab.count(css(".done")) == 0
+  expect outlook(tab) == "This ship recovers from any heel short of 114°. Its vents flood at 38°."
+}
+
+test "1,260 t is the heaviest cargo that passes" {
+  tab = in_survey(1250)
+  expect summing_up(tab) == "Passes the survey."
+  tab.type(css("#set-cargo"), "1270")
+  expect flooding_angle(tab) == "31°" and column(tab, 2)[2] == "0.028 m·rad"
+  expect summing_up(tab) == "Fails 1 of 6 checks." and tab.count(css(".done")) == 0
+  tab.type(css("#set-cargo"), "1260")
+  expect flooding_angle(tab) == "32°" and figures(tab) == "0.429 0.485 0.057 1.656 32° 3.01"
+  expect summing_up(tab) == "Passes the survey."
+  expect has_met(tab, "heaviest") and not has_met(tab, "2,000 t")
+}
+
+fn expect_deep_laden(tab: BrowserTab) {
+  shown = tab.texts(css(".figures dd"))
+  expect [shown[2], shown[5], shown[6]] == ["at 145°", "1.13 m", "at 10°"]
+}
+
+test "2,000 t passes once the vents are moved, whatever the heel" {
+  tab = in_survey(2000)
+  tab.type(css("#heel"), each("0", "-120"))
+  expect flooding_angle(tab) == "19°" and figures(tab) == "0.142 0.142 0.000 — 19° 2.74"
+  expect summing_up(tab) == "Fails 3 of 6 checks." and tab.count(css(".done")) == 0
+  expect_deep_laden(tab)
+  move_vents(tab, 20, 30)
+  expect flooding_angle(tab) == "33°" and figures(tab) == "0.303 0.351 0.048 0.925 33° 2.74"
+  expect summing_up(tab) == "Passes the survey."
+  expect has_met(tab, "2,000 t") and not has_met(tab, "heaviest")
+  expect_deep_laden(tab)
+}
+
+test "a ship that floods at exactly 30° has an arm there, but no area beyond" {
+  tab = in_survey(2300)
+  move_vents(tab, 25, 35)
+  expect flooding_angle(tab) == "30°" and figures(tab) == "0.213 0.213 0.000 0.579 30° 2.68"
+  expect results(tab) == "Pass Pass Fail Pass Pass Pass"
+}
+
+test "a ship that sinks has only dashes, and fails" {
+  tab = in_survey(2600)
+  move_vents(tab, 25, 35)
+  expect tab.texts(css(".figures dd"))[4..] == ["—", "—", "—", "—"]
+  expect figures(tab) == "— — — — — —" and results(tab) == "Fail Fail Fail Fail Fail Fail"
+  expect outlook(tab) == "This ship sinks." and summing_up(tab) == "Fails the survey: it sinks."
+}
+
 test "a ship with its deck almost awash rights itself from any angle, and passes only on GM" {
   tab = in_yard(first_hull, 2590, 0)
   expect freeboard(tab) == "0.02 m"

@@ -15,6 +15,7 @@ pub view Prose(passage: Passage) {
     :cargo => <Cargo/>
     :tank => <Tank/>
     :dividers => <Dividers/>
+    :survey => <Survey/>
     :yard => <Yard/>
   }
 }
@@ -64,7 +65,8 @@ view Load() {
   </p>
   <p>
     "The dry part of the hull is all that it has in reserve. " <strong>"Add cargo"</strong>
-    ", and watch the curve flatten: with the deck close to the sea, " <B/> " has nowhere to go."
+    ", and watch the curve flatten: with the deck close to the sea, " <B/> " has nowhere to go. "
+    "This deck is sealed, but a real one isn’t, and the Survey passage shows what that costs."
   </p>
   <Sliders/>
   <Weights/>
@@ -142,6 +144,29 @@ view Dividers() {
     <Sliders/>
     <Logbook/>
   </Quiz>
+}
+
+view Survey() {
+  <p>
+    "A real deck has vents. Its height above the sea is the " <b>"freeboard"</b>
+    ", and the less there is, the sooner a vent dips under and the ship starts " <b>"flooding"</b>
+    ". " <strong>"Add cargo, and move the vents."</strong>
+  </p>
+  <Sliders/>
+  <Summary/>
+  <Checks/>
+  <Goals/>
+  <p>
+    "The "
+    <b>"area under the curve"</b>
+    " is the work that’s needed to heel the ship, which a gust "
+    "or a wave would have to do. A surveyor asks for enough of it before the vents go under."
+  </p>
+  <p>
+    <b>"GM"</b> " is how steeply the curve starts. At a small heel, the sea pushes up through a "
+    "point called the metacenter, M, and GM is its height above " <G/> "."
+  </p>
+  <Weights/>
 }
 
 view Yard() {

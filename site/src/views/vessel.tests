@@ -8,12 +8,12 @@ fn mouths(tab: BrowserTab) -> List<Text> {
   ["#vent-port", "#vent-starboard"].filter_map(vent => tab.attribute(css(vent), "transform"))
 }
 
-test "only the Yard has vents" {
+test "only Survey and the Yard have vents" {
   tab = open_tab("/")
   for passage in Passage.all {
     tab.click(role(:tab, passage.tab))
-    expect tab.count(css(".vent")) == if passage == :yard { 2 } else { 0 }
-    expect tab.is_visible("Vent height") == (passage == :yard)
+    expect tab.count(css(".vent")) == if passage is :survey | :yard { 2 } else { 0 }
+    expect tab.is_visible("Vent height") == (passage is :survey | :yard)
   }
 }
 
@@ -40,7 +40,7 @@ fn physics(tab: BrowserTab) -> List<Text> {
 }
 
 test "vents change no weight, waterline, arm, verdict, limit or GM" {
-  tab = open_tab("/?passage=yard")
+  tab = open_tab("/?passage={each("survey", "yard")}")
   tab.type(css("#heel"), "45")
   before = physics(tab)
   tab.type("Vent height", "25")
@@ -52,8 +52,7 @@ const warning = "A vent is under water. A real ship would be flooding."
 
 test "a vent that's under water is marked and warned of, but no water comes aboard" {
   (side, low_vent) = each((-1, "vent-port"), (1, "vent-starboard"))
-  tab = open_tab("/?passage=yard")
-  tab.type("Cargo lifted", "0")
+  tab = open_tab("/?passage=survey")
   tab.type(css("#heel"), "{37 * side}")
   expect not tab.is_visible(warning) and tab.count(css(".flooding, .alarm")) == 0
   tab.type(css("#heel"), "{38 * side}")

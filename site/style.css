@@ -14,6 +14,7 @@
   --righting: light-dark(#0b7d4b, #52d69a);
   --capsizing: light-dark(#c72f2a, #ff8a7d);
   --guess: light-dark(#a35a00, #ffbf5e);
+  --flooding: light-dark(#b0257c, #ff8fd0);
   --steel: light-dark(#22384a, #c7d4e0);
   --cargo: light-dark(#f2bd5a, #d9a340);
   --tank: light-dark(#19b5ab, #22c4b9);

@@ -8,8 +8,8 @@ text { fill: var(--muted-foreground); font-size: 0.72rem; font-variant-numeric: 
 .angle, .flag, .notice { text-anchor: middle }
 .length { text-anchor: end; dominant-baseline: central }
 .side { fill: var(--verdict) }
-.side.righting, .key { text-anchor: end }
-.key.left { text-anchor: start }
+.side.righting, .key, .flag.right { text-anchor: end }
+.key.left, .flag.left { text-anchor: start }
 .notice { font-size: 0.9rem; stroke: var(--card); stroke-width: 8; paint-order: stroke }
 .flag { font-size: 0.8rem; font-weight: 700 }
 
@@ -19,16 +19,21 @@ text { fill: var(--muted-foreground); font-size: 0.72rem; font-variant-numeric: 
 .area { fill: var(--verdict); opacity: 0.18 }
 polyline { fill: none; stroke-linejoin: round; vector-effect: non-scaling-stroke }
 #earlier-curve { stroke: var(--muted-foreground); stroke-width: 1.5; stroke-dasharray: 5 4 }
-#curve { stroke: var(--steel); stroke-width: 2.25 }
+.stretch { stroke: var(--steel); stroke-width: 2.25 }
+.faded { opacity: 0.35 }
 
 #limit-line { stroke: var(--capsizing); stroke-width: 1.5 }
 .limit { fill: var(--capsizing) }
+
+#flooding-line { stroke: var(--flooding); stroke-width: 1.5; stroke-dasharray: 6 3 }
+.flooding { fill: var(--flooding); text-anchor: start }
 
 .arm { stroke: var(--verdict); stroke-width: 6 }
 #dot { fill: var(--verdict); stroke: var(--halo); stroke-width: 2 }
 
 #guess-line { stroke: var(--guess); stroke-width: 2.5; stroke-dasharray: 2 3 }
-.guess { fill: var(--guess); stroke: var(--card); stroke-width: 4; paint-order: stroke }
+.guess { fill: var(--guess) }
+.guess, .flooding { stroke: var(--card); stroke-width: 4; paint-order: stroke }
 
 @media (max-width: 56rem) {
   .chart {

@@ -34,11 +34,12 @@ pub view Chart() {
       <Axes/>
       <Curve/>
       if lab.known_outlook?.limit() is some(limit) and 0 < limit < 180 { <Limit degrees={limit}/> }
+      if lab.flooding_angle is some(degrees) { <Flooding degrees={degrees}/> }
       if lab.passage.question() is not none { <GuessLine/> }
       if lab.stance is some(stance) {
         <Dot stance={stance}/>
       } else {
-        <text class="notice" x="50%" y="28%">"A ship that sinks has no curve."</text>
+        <text class="notice" x="50%" y="40%">"A ship that sinks has no curve."</text>
       }
     </svg>
   </div>
@@ -71,12 +72,27 @@ view Curve() {
     if not lab.earlier_arms.is_empty() {
       <polyline id="earlier-curve" points={plot.line(lab.earlier_arms)}/>
     }
-    if not @traced_arms.is_empty() {
-      <polygon class="area righting" points={plot.area(@traced_arms.map(arm => max(arm, 0)))}/>
-      <polygon class="area capsizing" points={plot.area(@traced_arms.map(arm => min(arm, 0)))}/>
-      <polyline id="curve" points={plot.line(@traced_arms)}/>
+    if lab.flooding_angle is some(flooding) {
+      <Stretch id="curve" arms={lab.arms[..=flooding]} from={0}/>
+      <g class="faded"><Stretch id="flooded-curve" arms={lab.arms[flooding..]} from={flooding}/></g>
+    } else if not @traced_arms.is_empty() {
+      <Stretch id="curve" arms={@traced_arms} from={0}/>
     }
   </svg>
+}
+
+view Stretch(id: HtmlName, arms: [Int], from: Int) {
+  <polygon class="area righting" points={plot.area(arms.map(arm => max(arm, 0)), from)}/>
+  <polygon class="area capsizing" points={plot.area(arms.map(arm => min(arm, 0)), from)}/>
+  <polyline id={id} class="stretch" points={plot.line(arms, from: from)}/>
+}
+
+// Its flag has the guess's line of the chart, which no passage with vents uses.
+view Flooding(degrees: Int) {
+  live x = across(F64(degrees))
+
+  <line id="flooding-line" x1={@x} x2={@x} y1="0" y2="100%"/>
+  <text class="flag flooding" x={@x} dx="4" y="100%" dy="-22">"floods at {degrees}°"</text>
 }
 
 view Limit(degrees: Int) {
@@ -90,7 +106,16 @@ view GuessLine() {
   live x = across(F64(lab.guess))
 
   <line id="guess-line" x1={@x} x2={@x} y1="0" y2="100%"/>
-  <text class="flag guess" x={@x} y="100%" dy="-22">"your guess"</text>
+  <text
+    class="flag guess"
+    class.left={lab.guess < 30}
+    class.right={lab.guess > 150}
+    x={@x}
+    y="100%"
+    dy="-22"
+  >
+    "your guess"
+  </text>
 }
 
 view Dot(stance: Stance) {

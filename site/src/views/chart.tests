@@ -1,4 +1,5 @@
 import test_tabs { BrowserTab, css, open_tab, wait }
+import ./controls { in_yard }
 
 with test_tabs
 
@@ -71,5 +72,63 @@ test "the limit's flag is clear of the chart's key, wherever the limit is" {
     tab.type("Cargo lifted", "{lift}")
     (flag, key) = (tab.bounding_box(css(".flag.limit")), tab.bounding_box(css(".key")))
     expect flag.x + flag.width < key.x or key.x + key.width < flag.x
+  }
+}
+
+test "the chart marks the flooding angle, and fades the curve beyond it" {
+  tab = open_tab("/?passage=survey")
+  expect tab.texts(css(".flag")) == ["114°", "floods at 38°"]
+  expect tab.attribute(css("#flooding-line"), "x1") == "21.11%"
+  expect curve_points(tab).size == 39 and curve_points(tab)[38] == "38,-2112"
+  faded = tab.attribute(css(".faded polyline"), "points") else panic("nothing is faded")
+  expect faded.starts_with("38,-2112 39,") and faded.ends_with(" 180,0")
+  expect tab.name_of(css("#chart")).ends_with("Its vents flood at 38°.")
+
+  tab.type(css("#set-cargo"), "2600")
+  expect tab.count(css("#flooding-line, .flag, .faded")) == 0
+  tab.click("Load")
+  expect tab.count(css("#flooding-line, .faded")) == 0 and curve_points(tab).size == 181
+}
+
+fn expect_labels_apart(tab: BrowserTab) {
+  (labels, boxes) = (tab.texts(css("#chart text")), tab.bounding_boxes(css("#chart text")))
+  for i, box in boxes {
+    for j in 0..i {
+      if box.overlaps(boxes[j]) { panic("{labels[i]} overlaps {labels[j]}") }
+    }
+  }
+
+  expect not tab.overflows_horizontally(css("html"))
+}
+
+// This hull floods latest of all when it's empty, and at once when it's barely afloat.
+test "no labels overlap, wherever the flooding angle and the limit are" {
+  set_time_limit(120s)
+  tab = in_yard([80, 160, 90, 0, 0], 0, 0)
+  tab.resize(each(320, 1366), 768)
+  for (height, inset) in [(25, 35), (3, 5)] {
+    tab.type("Vent height", "{height}")
+    tab.type("Vents set in", "{inset}")
+    for (cargo, lift) in [(0, 0), (900, 0), (900, 70), (3000, 0), (3000, 30), (3000, 70)] {
+      tab.type(css("#set-cargo"), "{cargo}")
+      tab.type("Cargo lifted", "{lift}")
+      expect_labels_apart(tab)
+    }
+  }
+
+  tab.type("Ballast", "620")
+  expect tab.is_visible("floods at 4°")
+  expect_labels_apart(tab)
+  tab.type("Ballast", "800")
+  expect tab.is_visible("A ship that sinks has no curve.")
+  expect_labels_apart(tab)
+}
+
+test "nor do they wherever a guess is" {
+  tab = open_tab("/?passage=cargo")
+  tab.resize(each(320, 1366), 768)
+  for guess in [0, 29, 30, 150, 180] {
+    tab.type(css("#guess"), "{guess}")
+    expect_labels_apart(tab)
   }
 }

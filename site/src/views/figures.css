@@ -17,6 +17,7 @@ dd { margin: 0; font-size: 1.05rem; font-weight: 600; font-variant-numeric: tabu
 @media (max-width: 34rem) {
   .figures { grid-template-columns: repeat(4, auto); justify-content: space-between; gap: 0 0.4rem; padding-inline: 1rem }
   dt span { display: none }
-  dt { font-size: 0.7rem }
+  .figures div { display: grid; align-content: end }
+  dt { font-size: 0.7rem; white-space: normal }
   dd { font-size: 0.8rem }
 }

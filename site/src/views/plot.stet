@@ -27,12 +27,13 @@ pub fn Scale.ticks(self) -> List<Int> {
   List.filled_by(@top - @bottom + 1, i => @bottom + i).filter(meters => meters % step == 0)
 }
 
-pub fn line(arms: [Int]) -> Text {
-  List.filled_by(arms.size, degrees => "{degrees},{-arms[degrees]}").join(" ")
+// The first of the arms is at `from` degrees.
+pub fn line(arms: [Int], from: Int = 0) -> Text {
+  List.filled_by(arms.size, i => "{from + i},{-arms[i]}").join(" ")
 }
 
 // The region between the axis and the line.
-pub fn area(arms: [Int]) -> Text { "{line(arms)} {arms.size - 1},0 0,0" }
+pub fn area(arms: [Int], from: Int) -> Text { "{line(arms, from: from)} {from + arms.size - 1},0 {from},0" }
 
 pub fn angle_under(event: PointerEvent) -> Degrees {
   (event.x / max(event.width, 1.0) * 180.0).round().to_int_clamped(0, 180)

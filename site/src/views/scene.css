@@ -33,7 +33,7 @@
   font: 700 1.9em/1.2 var(--font-heading);
 }
 
-#warning { margin-top: 0.3em; color: var(--capsizing) }
+#warning { margin-top: 0.3em; color: var(--flooding) }
 
 #scene.sunk { --interior: light-dark(#cfe0ea, #1c3650); cursor: default }
 .sunk .aboard { translate: 0 22px; transition: translate 2.5s ease-in-out }

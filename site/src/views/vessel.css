@@ -11,8 +11,8 @@
 
 .pipe { stroke: var(--steel); stroke-width: 4 }
 .mouth { fill: var(--halo); stroke: var(--steel); stroke-width: 2 }
-.flooding .mouth { fill: var(--capsizing); stroke: var(--halo) }
-.alarm { fill: var(--halo); fill-opacity: 0.6; stroke: var(--capsizing); stroke-width: 2.5 }
+.flooding .mouth { fill: var(--flooding); stroke: var(--halo) }
+.alarm { fill: var(--halo); fill-opacity: 0.6; stroke: var(--flooding); stroke-width: 2.5 }
 
 .ballast { fill: var(--ballast) }
 

@@ -34,6 +34,9 @@ article {
   overflow-y: auto;
 }
 
+/* Whatever gets the focus has to be scrolled clear of the survey's summing-up. */
+article:has(:global(#summing-up)) { scroll-padding-block: 3.5rem }
+
 hgroup p { margin: 0; color: var(--muted-foreground); font-size: 0.72rem; letter-spacing: 0.08em; text-transform: uppercase }
 
 h2 { margin: 0; font: 700 1.85rem/1.15 var(--font-heading); outline: none }
@@ -53,4 +56,10 @@ footer { display: flex; justify-content: space-between; margin-top: auto; paddin
   .stage { display: contents }
   .reading { order: 2; margin-top: 0.5rem; border-top: 1px solid var(--border) }
   article { height: auto; padding: 1rem; overflow: visible }
+}
+
+/* Eight tabs don't fit across a phone. */
+@media (max-width: 36rem) {
+  .passages { display: grid; grid-template-columns: repeat(4, 1fr); gap: 0 }
+  .passages :global([role=tab]) { justify-content: center }
 }

@@ -1,4 +1,4 @@
-import test_tabs { css, open_tab, role, wait }
+import test_tabs { BrowserTab, css, open_tab, role, wait }
 
 with test_tabs
 
@@ -66,4 +66,36 @@ test "nothing that's done at random breaks the page" {
   tab = open_tab("/?passage={each("heel", "tank", "survey", "yard")}")
   tab.set_frame_rate(10)
   tab.run_random_steps(40)
+}
+
+test "on a phone, all eight passages' tabs are in sight" {
+  tab = open_tab("/?passage=survey")
+  width = each(320, 390, 600)
+  tab.resize(width, 740)
+  boxes = tab.bounding_boxes(css("[role=tab]"))
+  expect boxes.size == 8 and not tab.overflows_horizontally(css(".passages"))
+  expect boxes.all(box => box.x >= 0.0 and box.x + box.width <= F64(width))
+}
+
+fn expect_summing_up_clear_of(slider: Str, tab: BrowserTab) {
+  (summing_up, column) = (tab.bounding_box(css("#summing-up")), tab.bounding_box(css("article")))
+  expect column.y <= summing_up.y and summing_up.y + summing_up.height <= 768.0
+  expect not summing_up.overlaps(tab.bounding_box(css(slider)))
+}
+
+test "at 1366 by 768, the survey's summing-up stays in sight while any slider is used" {
+  set_time_limit(120s)
+  passage = each(Passage.survey, Passage.yard)
+  tab = open_tab("/?passage={passage.name}")
+  tab.resize(1366, 768)
+  if passage == :yard { tab.click("Fit a tank") }
+  sliders = passage.settings().map(setting => "#set-{setting.name}")
+    + ["#set-vent_height", "#set-vent_inset", "#heel"]
+  for scroll in [-2000.0, 2000.0] {
+    for slider in sliders {
+      tab.scroll_by(css("article"), 0.0, scroll)
+      tab.press_in(css(slider), "right")
+      expect_summing_up_clear_of(slider, tab)
+    }
+  }
 }

@@ -91,7 +91,8 @@ view Stretch(id: HtmlName, arms: [Int], from: Int) {
 view Flooding(degrees: Int) {
   live x = across(F64(degrees))
 
-  <line id="flooding-line" x1={@x} x2={@x} y1="0" y2="100%"/>
+  // It stops short of the bottom, where it would often cross the words there.
+  <line id="flooding-line" x1={@x} x2={@x} y1="19" y2="100%" transform="translate(0 -19)"/>
   <text class="flag flooding" x={@x} dx="4" y="100%" dy="-22">"floods at {degrees}°"</text>
 }
 

@@ -15,3 +15,9 @@ b.passed, #summing-up.passed { color: var(--righting) }
 }
 
 small { color: var(--muted-foreground) }
+
+/* The Yard's sliders fill the column, so the summing-up stays at its edge when the list is out of
+   sight. The insets take in the article's padding. */
+@media not (max-width: 56rem) {
+  #summing-up { position: sticky; top: -1.4rem; bottom: -1rem; z-index: 2; box-shadow: 0 0 0.6rem #0003 }
+}

@@ -152,15 +152,15 @@ view Survey() {
     ", and the less there is, the sooner a vent dips under and the ship starts " <b>"flooding"</b>
     ". " <strong>"Add cargo, and move the vents."</strong>
   </p>
+  <Goals/>
   <Sliders/>
   <Summary/>
   <Checks/>
-  <Goals/>
   <p>
     "The "
     <b>"area under the curve"</b>
     " is the work that’s needed to heel the ship, which a gust "
-    "or a wave would have to do. A surveyor asks for enough of it before the vents go under."
+    "or a wave would have to do. A surveyor asks for enough of it short of the flooding angle, where the first vent goes under."
   </p>
   <p>
     <b>"GM"</b> " is how steeply the curve starts. At a small heel, the sea pushes up through a "

@@ -21,6 +21,9 @@ pub table Goal | passage: Passage | text: Str {
 
 // `known` is the ship's outlook, or none if the reader hasn't traced the curve that far.
 pub fn Goal.is_met(self, ship: Ship, known: Outlook?, found: Survey?) -> Bool {
+  // Of the goals that come with vents, only the river barge's can be met by a ship that fails.
+  claim if result and @passage is :survey | :yard and self != :river_barge { passes(found) }
+
   outlook = known else return false
   match self {
     :find_limit => true

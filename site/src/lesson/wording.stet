@@ -1,7 +1,7 @@
 // How figures and verdicts are put into words.
 import ../physics/curve { Curve, Degrees, Outlook, peak_of }
 import ../physics/stance { Stance }
-import ../physics/survey { Check, Measure, Survey, failures }
+import ../physics/survey { Check, Measure, Survey, failures, passes }
 import ./setting { Unit }
 
 pub const blank = "—"
@@ -146,6 +146,8 @@ pub fn figure(found: Int?, measure: Measure) -> Text {
 }
 
 pub fn summing_up(afloat: Survey?) -> Text {
+  claim (result == "Passes the survey.") == passes(afloat)
+
   if afloat is none { return "Fails the survey: it sinks." }
   failed = failures(afloat)
   if failed == 0 { "Passes the survey." } else { "Fails {failed} of {Check.all.size} checks." }

@@ -75,11 +75,15 @@ pub fn Curve.turns_back_from(self, degrees: Degrees) -> Bool {
   inward > 0 and outward >= 0
 }
 
-// The angle of the longest righting arm, or none if the ship never rights itself.
+// The first angle with the longest righting arm, or none if the ship never rights itself.
 pub fn peak_of(arms: [Int]) -> Int? {
   claim (result is none) == (every arm in arms { arm <= 0 })
   claim if result is some(peak) {
     every arm in arms { arm <= arms[peak] }
+  }
+
+  claim if result is some(peak) {
+    every earlier in 0..peak { arms[earlier] < arms[peak] }
   }
 
   longest = try arms.max()

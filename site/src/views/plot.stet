@@ -33,7 +33,9 @@ pub fn line(arms: [Int], from: Int = 0) -> Text {
 }
 
 // The region between the axis and the line.
-pub fn area(arms: [Int], from: Int) -> Text { "{line(arms, from: from)} {from + arms.size - 1},0 {from},0" }
+pub fn area(arms: [Int], from: Int) -> Text {
+  "{line(arms, from: from)} {from + arms.size - 1},0 {from},0"
+}
 
 pub fn angle_under(event: PointerEvent) -> Degrees {
   (event.x / max(event.width, 1.0) * 180.0).round().to_int_clamped(0, 180)

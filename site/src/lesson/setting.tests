@@ -3,6 +3,7 @@
 import ../physics/curve { curve_of }
 import ../physics/hull { Hull }
 import ../physics/stance { capacity_of, float }
+import ../physics/survey { passes, survey_of }
 import ../physics/tank { Tank }
 
 const hull_settings: List<Setting> = [:deck_width, :bottom_width, :depth, :rise, :rounding]
@@ -106,4 +107,25 @@ test "an extreme ship that's barely afloat has the same curve to port" {
   }
 
   expect tried > 70
+}
+
+test "an extreme ship can be surveyed with its vents at their ends, empty or barely afloat" {
+  set_time_limit(120s)
+  ends = [(3, 5), (3, 35), (25, 5), (25, 35)].map(((height, inset)) => Vents { height, inset })
+  var passed = 0, failed = 0
+  for i, empty in extreme_ships() {
+    room = capacity_of(empty.hull) - empty.weight()
+    if i % 7 != 0 or room < 1 { continue }
+
+    for ship in [empty, with_setting(empty, :cargo, room - 1)] {
+      curve = curve_of(ship)
+      for vents in ends {
+        found = survey_of(ship, vents, curve) else panic("it sank")
+        expect found.freeboard >= 0 and 0 < found.deck_edge_angle <= found.flooding_angle < 180
+        if passes(found) { passed += 1 } else { failed += 1 }
+      }
+    }
+  }
+
+  expect passed > 100 and failed > 100
 }

@@ -101,12 +101,13 @@ fn expect_labels_apart(tab: BrowserTab) {
   expect not tab.overflows_horizontally(css("html"))
 }
 
-// This hull floods latest of all when it's empty, and at once when it's barely afloat.
+// This hull floods latest of all when it's empty, with low vents set far in, and at once when
+// it's barely afloat.
 test "no labels overlap, wherever the flooding angle and the limit are" {
   set_time_limit(120s)
   tab = in_yard([80, 160, 90, 0, 0], 0, 0)
   tab.resize(each(320, 1366), 768)
-  for (height, inset) in [(25, 35), (3, 5)] {
+  for (height, inset) in [(3, 35), (3, 5)] {
     tab.type("Vent height", "{height}")
     tab.type("Vents set in", "{inset}")
     for (cargo, lift) in [(0, 0), (900, 0), (900, 70), (3000, 0), (3000, 30), (3000, 70)] {

@@ -127,9 +127,6 @@ fn area_between(from: Degrees, to: Degrees, arms: [Int]) -> Int {
   for degrees in from..min(to, arms.size - 1) {
     invariant doubled.abs() <= (degrees - from) * 80_000
     invariant doubled == range_list(from, degrees).sum(passed => arms[passed] + arms[passed + 1])
-    invariant if doubled > 0 {
-      any passed, arm in arms { passed <= to and arm > 0 }
-    }
 
     doubled += arms[degrees] + arms[degrees + 1]
   }

@@ -61,6 +61,12 @@ An upturned ship that's Balanced is told that nothing turns it back only if its 
 
 Angles between whole degrees aren't covered. It's proved that a reader can hold a ship only at a whole degree, but a rolling ship passes between them. The curve is traced to starboard, and that port is the same is only tested. It's also proved that a question's ship can't be changed before it's answered, and that the answer is the limit of the ship that's then on the bench.
 
+**A ship floods at its flooding angle, and not before.** It's proved that at whole degrees to starboard, neither mouth is at or under the waterline short of that angle, and one is at it. The deck's edge is proved in the same way, and so is that the mouths are where the sliders say. That port is the same is only tested. So is that there's always such an angle, which is also checked at run time.
+
+**A ship passes exactly when it floats and all six figures reach their least.** That's proved of the rounded figures, and so is that the summing-up says "Passes the survey." just then. It's proved that the survey keeps the curve's arms up to the flooding angle and no others, and that each figure and dash follows from those, or from GM, as the rules above say. A ship that passes never has a vent under water by 30° to starboard, and is never one that can't stay upright. No goal in Survey or the Yard is met by a ship that fails, but for the river barge's. The draft is proved to be the upright waterline to the nearest centimeter, and the freeboard to be the rest of the depth. Printing the figures, the outlook's sentence about the vents, and that the heaviest cargo that passes is 1,260 t are only tested.
+
+**Vents change nothing else.** They're no part of the ship that's weighed and floated, and it's proved that moving them leaves that ship and its roll as they were.
+
 **Every ship floats or sinks.** It's proved that floating a ship always ends, and can panic only if one of four things is false:
 
 - A sine and cosine lie on the unit circle.
@@ -74,15 +80,16 @@ Those are checked at run time. That they always hold is only tested, on generate
 
 They take "area" to mean the trapezoid formula over a polygon's sides, and prove that heeling doesn't change it. The prover can't follow `sin` and `cos`, so that a ship is turned by the right angle is only tested.
 
-No proof covers what's drawn or written on the page, or which ship lab.stet hands to the physics. Page tests read back the figures, the weights, the curve, the hatched area, both centers and the tank's water, and heel a ship to see its outlook borne out. Tests also check that each guess ends as the page says, that each goal can be met, that a positive GM is explained when it should be, that a refitted tank is the same tank, that nothing hides G's or B's letter, and that the keyboard keeps its focus at the helm.
+No proof covers what's drawn or written on the page, or which ship lab.stet hands to the physics. Page tests read back the figures, the weights, the curve, the hatched area, both centers and the tank's water, and heel a ship to see its outlook borne out. Tests also check that each guess ends as the page says, that each goal can be met, that a positive GM is explained when it should be, that a refitted tank is the same tank, that nothing hides G's or B's letter, and that the keyboard keeps its focus at the helm. Others read back the survey and the vents' warning, and check that no chart labels overlap, that a phone shows all eight tabs, and that the summing-up stays in sight at 1366 by 768.
 
 ## What it assumes
 
-- The ship has one section for all of its 40 m, in calm seawater of 1.025 t/m³. The deck is watertight, the cargo is lashed, and only the hull floats. It's a lesson, and not a tool for judging a real ship.
+- The ship has one section for all of its 40 m, in calm seawater of 1.025 t/m³. The deck is watertight, even with vents, the cargo is lashed, and only the hull floats. It's a lesson, and not a tool for judging a real ship.
 - The hull weighs 800 t whatever its shape, with its center at 55% of its depth. The lift and the dividers weigh nothing. The tank is as wide as the hull allows, so reshaping the hull changes how much it holds.
 - A tank that's switched off counts for nothing, and comes back as it was. "Start over" forgets it.
 - A ship with nothing in reserve counts as sinking.
 - An arm under half a millimeter counts as 0, and reads Balanced. Balanced degrees alone don't end a recovery, so a ship may read Balanced short of its limit.
+- The waterline is found to about a micron, so a mouth or a deck's edge that's within 5 microns of it is at it.
 - A top-heavy ship that's falling toward its angle of loll is called Capsizing, since the force turns it away from upright.
 - GM is the slope of the curve at upright, so it can be positive on a ship that's Capsizing a degree later. If a ship lolls or can't stay upright, and its GM shows as 0.01 m or more, its outlook says why.
 - No sea is perfectly calm, so a ship that's balanced drifts to the next whole degree at which there's a force, if that force would carry it on.
@@ -100,7 +107,7 @@ No proof covers what's drawn or written on the page, or which ship lab.stet hand
 
 ## The code
 
-- site/src/physics/ has the rules and their proofs. Start with stance.stet and waterline.stet. strips.stet and rounding.stet hold only proofs about areas, and assumptions.stet lists what's checked at run time.
+- site/src/physics/ has the rules and their proofs. Start with stance.stet and waterline.stet. vents.stet and survey.stet build on those. strips.stet and rounding.stet hold only proofs about areas, and assumptions.stet lists what floating a ship checks at run time.
 - site/src/lesson/ has the passages, questions, goals and gestures, also as plain values.
 - site/src/lab.stet has the state, and site/src/views/ draws it.
 

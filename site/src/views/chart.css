@@ -26,14 +26,14 @@ polyline { fill: none; stroke-linejoin: round; vector-effect: non-scaling-stroke
 .limit { fill: var(--capsizing) }
 
 #flooding-line { stroke: var(--flooding); stroke-width: 1.5; stroke-dasharray: 6 3 }
-.flooding { fill: var(--flooding); text-anchor: start }
+.flood { fill: var(--flooding); text-anchor: start }
 
 .arm { stroke: var(--verdict); stroke-width: 6 }
 #dot { fill: var(--verdict); stroke: var(--halo); stroke-width: 2 }
 
 #guess-line { stroke: var(--guess); stroke-width: 2.5; stroke-dasharray: 2 3 }
 .guess { fill: var(--guess) }
-.guess, .flooding { stroke: var(--card); stroke-width: 4; paint-order: stroke }
+.guess, .flood { stroke: var(--card); stroke-width: 4; paint-order: stroke }
 
 @media (max-width: 56rem) {
   .chart {

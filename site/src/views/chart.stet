@@ -93,7 +93,7 @@ view Flooding(degrees: Int) {
 
   // It stops short of the bottom, where it would often cross the words there.
   <line id="flooding-line" x1={@x} x2={@x} y1="19" y2="100%" transform="translate(0 -19)"/>
-  <text class="flag flooding" x={@x} dx="4" y="100%" dy="-22">"floods at {degrees}°"</text>
+  <text class="flag flood" x={@x} dx="4" y="100%" dy="-22">"floods at {degrees}°"</text>
 }
 
 view Limit(degrees: Int) {

@@ -33,7 +33,8 @@
   font: 700 1.9em/1.2 var(--font-heading);
 }
 
-#warning { margin-top: 0.3em; color: var(--flooding) }
+/* It has a backing, since the sea can rise behind it when the camera looks down. */
+#warning { margin-top: 0.3em; padding: 0.25em 0.5em; border-radius: 6px; background: var(--card); color: var(--flooding) }
 
 #scene.sunk { --interior: light-dark(#cfe0ea, #1c3650); cursor: default }
 .sunk .aboard { translate: 0 22px; transition: translate 2.5s ease-in-out }
@@ -46,7 +47,7 @@
 
   /* The warning's line is kept for it, so that the ship doesn't jump under the hand. */
   .scene.vented { --strip: 3rem }
-  #warning { position: absolute; inset: 100% 0 auto; margin: 0; text-align: center }
+  #warning { position: absolute; inset: 100% 0 auto; margin: 0; padding: 0; text-align: center }
 
   .verdict {
     inset: 0 0 auto;

@@ -63,7 +63,7 @@ Angles between whole degrees aren't covered. It's proved that a reader can hold 
 
 **A ship floods at its flooding angle, and not before.** It's proved that at whole degrees to starboard, neither mouth is at or under the waterline short of that angle, and one is at it. The deck's edge is proved in the same way, and so is that the mouths are where the sliders say. That port is the same is only tested. So is that there's always such an angle, which is also checked at run time.
 
-**A ship passes exactly when it floats and all six figures reach their least.** That's proved of the rounded figures, and so is that the summing-up says "Passes the survey." just then. It's proved that the survey keeps the curve's arms up to the flooding angle and no others, and that each figure and dash follows from those, or from GM, as the rules above say. A ship that passes never has a vent under water by 30° to starboard, and is never one that can't stay upright. No goal in Survey or the Yard is met by a ship that fails, but for the river barge's. The draft is proved to be the upright waterline to the nearest centimeter, and the freeboard to be the rest of the depth. Printing the figures, the outlook's sentence about the vents, and that the heaviest cargo that passes is 1,260 t are only tested.
+**A ship passes exactly when it floats and all six figures reach their least.** That's proved of the rounded figures, and so is that the summing-up says "Passes the survey." just then. It's proved that the survey keeps the curve's arms up to the flooding angle and no others, and that each figure and dash follows from those, or from GM, as the rules above say. A ship that passes never has a vent under water by 30° to starboard, and is never one that can't stay upright. No goal in Survey or the Yard is met by a ship that fails, but for the river barge's. The draft is proved to be the upright waterline to the nearest centimeter, and the freeboard to be the rest of the depth. Printing the figures and each check's result, the count of failures, the outlook's sentence about the vents, and that the heaviest cargo that passes is 1,260 t are only tested.
 
 **Vents change nothing else.** They're no part of the ship that's weighed and floated, and it's proved that moving them leaves that ship and its roll as they were.
 

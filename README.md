@@ -11,9 +11,11 @@ It's written in Stet, whose pages are experimental, and it has been tried only i
     stet test --thorough --scripts    # runs the tests, some of them in Chromium
     stet release                      # writes the site to site/dist
 
-## An open question
+## The list of weights
 
-The survey's ticket says that its seventh case has a GM of 1.79 m with one divider. The page shows 1.39 m, as it did before there were vents, and the ship passes either way. That ship's GM is 1.82 m frozen and 0.09 m thawed, and one divider leaves a quarter of that loss. Even five give only 1.78 m. Vents mustn't change GM, so 1.79 is taken to be a slip for 1.39. Is it?
+Load, Tank, Dividers, Survey and the Yard list the ship's weights, under a bar that has a piece for each line. A divided tank has a line for each compartment in place of its own: "Tank 1", "Tank 2" and so on, from port to starboard. A tank that's empty or switched off has none. The lines are the same frozen or thawed, at any heel, afloat or sinking.
+
+The compartments share the water evenly, but the lines are whole tonnes and have to add up exactly. So any tonnes that are left over go one each to the first lines, and 535 t in three compartments reads 179 t, 178 t and 178 t. That's only how they're listed: the ship is floated with the same water in each.
 
 ## Vents and the survey
 

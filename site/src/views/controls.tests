@@ -127,7 +127,7 @@ test "the caution begins where the lifted cargo's arms add up to less than nothi
   expect outlook(tab) == "This ship can’t stay upright at all."
 }
 
-fn stiffness(tab: BrowserTab) -> Text { tab.texts(css(".figures dd"))[3] }
+pub fn stiffness(tab: BrowserTab) -> Text { tab.texts(css(".figures dd"))[3] }
 
 test "a ship that can't stay upright says why its positive GM is no comfort" {
   tab = in_yard([144, 124, 59, 1, 3], 2400, 19)

@@ -1,22 +1,24 @@
 // The ship's weights, set against the most that its hull can displace.
 import ../lab
 import ../lesson/wording { tonnes }
+import ../physics/sheet { lines_of }
 
 pub view Weights() {
   live weight = lab.ship.weight()
+  live lines = lines_of(lab.ship)
 
   <div class="weights">
     <div class="bar" aria-hidden="true">
-      for item in lab.ship.items() {
-        <span class="part-{item.part.name}" style.width="{share_of_bar(item.tonnes)}%"></span>
+      for line in @lines key line.label() {
+        <span class="part-{line.part.name}" style.width="{share_of_bar(line.tonnes)}%"></span>
       }
       <span class="capacity" style.width="{share_of_bar(lab.capacity)}%"></span>
     </div>
     <dl id="items">
-      for item in lab.ship.items() {
+      for line in @lines key line.label() {
         <div>
-          <dt><span class="swatch part-{item.part.name}"></span>{item.part.label}</dt>
-          <dd>{tonnes(item.tonnes)}</dd>
+          <dt><span class="swatch part-{line.part.name}"></span>{line.label()}</dt>
+          <dd>{tonnes(line.tonnes)}</dd>
         </div>
       }
       <div class="total"><dt>"Weight"</dt><dd>{tonnes(@weight)}</dd></div>

@@ -1,4 +1,5 @@
-import test_tabs { css, open_tab }
+import test_tabs { BrowserTab, css, open_tab }
+import ./controls { stiffness }
 
 with test_tabs
 
@@ -46,4 +47,85 @@ test "the bar shows each item as its share of what the whole hull displaces" {
   whole = tab.bounding_box(css(".bar .capacity")).width
   expect (tab.bounding_box(css(".bar .part-hull")).width / whole).is_near(800.0 / 3399.0, 0.005)
   expect (tab.bounding_box(css(".bar .part-cargo")).width / whole).is_near(900.0 / 3399.0, 0.005)
+}
+
+fn listed(tab: BrowserTab) -> List<Text> { tab.texts(css("#items div")) }
+
+fn tank_lines(count: Int, each_holds: Int) -> List<Text> {
+  List.filled_by(count, i => "Tank {i + 1} {each_holds} t")
+}
+
+// The Yard's first hull, with its cargo lifted 1.0 m.
+fn with_tank(cargo: Int, percent_full: Int, dividers: Int) -> BrowserTab {
+  tab = open_tab("/?passage=yard")
+  tab.type(css("#set-cargo"), "{cargo}")
+  tab.type("Cargo lifted", "10")
+  tab.click("Fit a tank")
+  tab.type("Tank filled", "{percent_full}")
+  tab.type(css("#set-dividers"), "{dividers}")
+  tab
+}
+
+test "each compartment has a line, which is the same at any heel, frozen or thawed" {
+  tab = with_tank(900, 50, 2)
+  lines: List<Text> = [
+    "Hull 800 t", "Tank 1 175 t", "Tank 2 175 t", "Tank 3 175 t", "Cargo 900 t", "Weight 2,225 t",
+  ]
+  expect listed(tab) == lines and stiffness(tab) == "1.63 m"
+  tab.type(css("#heel"), "-40")
+  expect listed(tab) == lines
+  tab.click("Frozen")
+  expect listed(tab) == lines and stiffness(tab) == "1.82 m"
+}
+
+test "the compartments' lines go when the tank is switched off or emptied" {
+  tab = with_tank(900, 40, 3)
+  tab.type("Ballast", "200")
+  wet = ["Hull 800 t", "Ballast 200 t"] + tank_lines(4, 105) + ["Cargo 900 t", "Weight 2,320 t"]
+  dry: List<Text> = ["Hull 800 t", "Ballast 200 t", "Cargo 900 t", "Weight 1,900 t"]
+  expect listed(tab) == wet
+  tab.click("Fit a tank")
+  expect listed(tab) == dry
+  tab.click("Fit a tank")
+  expect listed(tab) == wet
+  tab.type("Tank filled", "0")
+  expect listed(tab) == dry and tab.count(css(".bar .part-water")) == 0
+}
+
+test "a sinking ship lists its compartments too" {
+  tab = with_tank(2000, 100, 1)
+  expect listed(tab) == ["Hull 800 t"] + tank_lines(2, 525) + ["Cargo 2,000 t", "Weight 3,850 t"]
+  expect tab.texts(css("#verdict, .over")) == ["Sinks 451 t over", "Sinking"]
+}
+
+test "the lines follow the hull's shape, and add up when the water doesn't divide evenly" {
+  tab = with_tank(900, 35, 3)
+  tab.type("Round of bilge", "0")
+  tab.type("Deck width", "120")
+  expect listed(tab)[1..] == tank_lines(3, 100) + ["Tank 4 99 t", "Cargo 900 t", "Weight 2,099 t"]
+}
+
+test "there's a line, a swatch and a piece of the bar for each compartment that's drawn" {
+  tab = with_tank(900, 5, 0)
+  for dividers in 0..=5 {
+    tab.type(css("#set-dividers"), "{dividers}")
+    for drawn in [".compartment", "#items .part-water", ".bar .part-water"] {
+      expect tab.count(css(drawn)) == dividers + 1
+    }
+  }
+}
+
+test "on a phone, all six compartments' lines can be read" {
+  tab = with_tank(900, 100, 5)
+  width = each(320, 390)
+  tab.resize(width, 800)
+  expect listed(tab) == ["Hull 800 t"] + tank_lines(6, 175) + ["Cargo 900 t", "Weight 2,750 t"]
+  expect not tab.overflows_horizontally(
+    css("html, .weights, .weights dl, .weights dt, .weights dd")
+  )
+  boxes = tab.bounding_boxes(css(".weights dt, .weights dd"))
+  for i, box in boxes {
+    expect box.x >= 0.0 and box.x + box.width <= F64(width) and box.height == boxes[0].height
+    expect not boxes[..i].any(other => box.overlaps(other))
+  }
 }

@@ -144,6 +144,7 @@ view Dividers() {
     <Sliders/>
     <Logbook/>
   </Quiz>
+  <Weights/>
 }
 
 view Survey() {

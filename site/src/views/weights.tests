@@ -129,3 +129,28 @@ test "on a phone, all six compartments' lines can be read" {
     expect not boxes[..i].any(other => box.overlaps(other))
   }
 }
+
+const undivided: List<Text> = ["Hull 800 t", "Tank 535 t", "Cargo 800 t", "Weight 2,135 t"]
+
+test "Dividers opens with the same weights as Tank" {
+  tab = open_tab("/?passage={each("tank", "dividers")}")
+  expect listed(tab) == undivided
+  expect tab.texts(css("#displacement div"))
+    == ["Whole hull 3,114 t", "In reserve 979 t", "Displaced 2,135 t"]
+}
+
+test "once Dividers is answered, its weights follow the slider, below the rest of the passage" {
+  tab = open_tab("/?passage=dividers")
+  expect tab.count(css(".quiz + .weights + footer")) == 1
+  tab.click("Fit two dividers")
+  expect tab.count(css(".logbook + .weights + footer")) == 1
+  expect listed(tab)[1..]
+    == ["Tank 1 179 t", "Tank 2 178 t", "Tank 3 178 t", "Cargo 800 t", "Weight 2,135 t"]
+
+  tab.type(css("#set-dividers"), "4")
+  expect listed(tab) == ["Hull 800 t"] + tank_lines(5, 107) + ["Cargo 800 t", "Weight 2,135 t"]
+  expect tab.count(css(".bar [class*=part-]")) == 7
+  expect tab.texts(css(".figures dd"))[2..] == ["at 58°", "2.66 m"]
+  tab.type(css("#set-dividers"), "0")
+  expect listed(tab) == undivided
+}

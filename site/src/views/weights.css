@@ -3,6 +3,10 @@
 .bar { position: relative; display: flex; grid-column: 1 / -1; height: 1.1rem }
 .capacity { position: absolute; inset: 0 auto 0 0; border-radius: 2px; outline: 2px solid var(--buoyancy) }
 
+/* A seam parts each piece from the last. One that's too thin to see borrows room from the others. */
+.pieces { display: flex }
+.pieces span + span { min-width: 4px; border-left: 2px solid var(--card) }
+
 .part-hull { background: light-dark(#8ea2b1, #71849a) }
 .part-ballast { background: var(--ballast) }
 .part-water { background: var(--tank) }

@@ -9,9 +9,12 @@ pub view Weights() {
 
   <div class="weights">
     <div class="bar" aria-hidden="true">
-      for line in @lines key line.label() {
-        <span class="part-{line.part.name}" style.width="{share_of_bar(line.tonnes)}%"></span>
-      }
+      <div class="pieces" style.width="{share_of_bar(@weight)}%">
+        for line in @lines key line.label() {
+          share = 100.0 * F64(line.tonnes) / F64(@weight)
+          <span class="part-{line.part.name}" style.width="{share}%"></span>
+        }
+      </div>
       <span class="capacity" style.width="{share_of_bar(lab.capacity)}%"></span>
     </div>
     <dl id="items">

@@ -154,3 +154,14 @@ test "once Dividers is answered, its weights follow the slider, below the rest o
   tab.type(css("#set-dividers"), "0")
   expect listed(tab) == undivided
 }
+
+test "on a phone, the thinnest pieces are wider than their seams, and the bar still ends at the weight" {
+  tab = with_tank(2500, 5, 5)
+  tab.type("Ballast", "10")
+  tab.resize(320, 800)
+  expect listed(tab).last() == "Weight 3,362 t"
+  (pieces, whole) = (tab.bounding_boxes(css(".pieces span")), tab.bounding_box(css(".capacity")))
+  expect pieces.size == 9 and pieces.all(piece => piece.width >= 4.0)
+  end = pieces[8].x + pieces[8].width - whole.x
+  expect (end / whole.width).is_near(3362.0 / 3399.0, 0.001)
+}

@@ -4,13 +4,22 @@ svg { overflow: visible }
 
 #chart { display: block; width: 100%; height: 100%; cursor: ew-resize; touch-action: pan-y; user-select: none }
 
-text { fill: var(--muted-foreground); font-size: 0.72rem; font-variant-numeric: tabular-nums }
+/* Each label has a halo, so that it can be read against an arm of its own color. */
+text {
+  fill: var(--muted-foreground);
+  stroke: var(--card);
+  stroke-width: 4;
+  stroke-linejoin: round;
+  paint-order: stroke;
+  font-size: 0.72rem;
+  font-variant-numeric: tabular-nums;
+}
 .angle, .flag, .notice { text-anchor: middle }
 .length { text-anchor: end; dominant-baseline: central }
 .side { fill: var(--verdict) }
 .side.righting, .key, .flag.right { text-anchor: end }
 .key.left, .flag.left { text-anchor: start }
-.notice { font-size: 0.9rem; stroke: var(--card); stroke-width: 8; paint-order: stroke }
+.notice { font-size: 0.9rem; stroke-width: 8 }
 .flag { font-size: 0.8rem; font-weight: 700 }
 
 .grid { stroke: var(--border) }
@@ -33,7 +42,6 @@ polyline { fill: none; stroke-linejoin: round; vector-effect: non-scaling-stroke
 
 #guess-line { stroke: var(--guess); stroke-width: 2.5; stroke-dasharray: 2 3 }
 .guess { fill: var(--guess) }
-.guess, .flood { stroke: var(--card); stroke-width: 4; paint-order: stroke }
 
 @media (max-width: 56rem) {
   .chart {

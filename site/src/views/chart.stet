@@ -7,6 +7,12 @@ import ./plot { across }
 live scale = plot.scale_for(lab.arms + lab.earlier_arms)
 live traced_arms = List.filled_by(min(lab.arms.size, lab.traced + 1), degrees => lab.arms[degrees])
 
+live limit = if lab.known_outlook?.limit() is some(degrees) and 0 < degrees < 180 {
+  some(degrees)
+} else {
+  none
+}
+
 // The pointer that's pressed on the chart, if there is one.
 var pointer: Int? = none
 
@@ -31,30 +37,34 @@ pub view Chart() {
       on.pointerup={@pointer = none}
       on.pointercancel={@pointer = none}
     >
-      <Axes/>
+      <Grid/>
       <Curve/>
-      if lab.known_outlook?.limit() is some(limit) and 0 < limit < 180 { <Limit degrees={limit}/> }
-      if lab.flooding_angle is some(degrees) { <Flooding degrees={degrees}/> }
-      if lab.passage.question() is not none { <GuessLine/> }
-      if lab.stance is some(stance) {
-        <Dot stance={stance}/>
-      } else {
-        <text class="notice" x="50%" y="40%">"A ship that sinks has no curve."</text>
-      }
+      <Lines/>
+      if lab.stance is some(stance) { <Dot stance={stance}/> }
+      // The labels come last, so that nothing is drawn over them.
+      <Labels/>
+      <Flags/>
     </svg>
   </div>
 }
 
-view Axes() {
+view Grid() {
   for degrees in 0..=180 by 30 {
     x = across(F64(degrees))
     <line class="grid" x1={x} x2={x} y1="0" y2="100%"/>
-    <text class="angle" x={x} y="100%" dy="17">"{degrees}°"</text>
   }
   for meters in @scale.ticks() {
     y = @scale.down(meters * 1000)
     <line class="grid" class.axis={meters == 0} x1="0" x2="100%" y1={y} y2={y}/>
-    <text class="length" x="-7" y={y}>"{wording.whole(meters)} m"</text>
+  }
+}
+
+view Labels() {
+  for degrees in 0..=180 by 30 {
+    <text class="angle" x={across(F64(degrees))} y="100%" dy="17">"{degrees}°"</text>
+  }
+  for meters in @scale.ticks() {
+    <text class="length" x="-7" y={@scale.down(meters * 1000)}>"{wording.whole(meters)} m"</text>
   }
   <text class="side righting" x="100%" dx="-6" y="14">"↑ rights it"</text>
   <text class="side capsizing" x="6" y="100%" dy="-6">"↓ capsizes it"</text>
@@ -64,6 +74,9 @@ view Axes() {
     <text class="key" class.left={is_left} x={if is_left { "0" } else { "100%" }} y="-6">
       "- - - as it began"
     </text>
+  }
+  if lab.stance is none {
+    <text class="notice" x="50%" y="40%">"A ship that sinks has no curve."</text>
   }
 }
 
@@ -87,36 +100,44 @@ view Stretch(id: HtmlName, arms: [Int], from: Int) {
   <polyline id={id} class="stretch" points={plot.line(arms, from: from)}/>
 }
 
-// Its flag has the guess's line of the chart, which no passage with vents uses.
-view Flooding(degrees: Int) {
-  live x = across(F64(degrees))
-
-  // It stops short of the bottom, where it would often cross the words there.
-  <line id="flooding-line" x1={@x} x2={@x} y1="19" y2="100%" transform="translate(0 -19)"/>
-  <text class="flag flood" x={@x} dx="4" y="100%" dy="-22">"floods at {degrees}°"</text>
+view Lines() {
+  if @limit is some(degrees) {
+    x = across(F64(degrees))
+    <line id="limit-line" x1={x} x2={x} y1="0" y2="100%"/>
+  }
+  if lab.flooding_angle is some(degrees) {
+    // It stops short of the bottom, where it would often cross the words there.
+    x = across(F64(degrees))
+    <line id="flooding-line" x1={x} x2={x} y1="19" y2="100%" transform="translate(0 -19)"/>
+  }
+  if lab.passage.question() is not none {
+    x = across(F64(lab.guess))
+    <line id="guess-line" x1={x} x2={x} y1="0" y2="100%"/>
+  }
 }
 
-view Limit(degrees: Int) {
-  live x = across(F64(degrees))
-
-  <line id="limit-line" x1={@x} x2={@x} y1="0" y2="100%"/>
-  <text class="flag limit" x={@x} y="-5">"{degrees}°"</text>
-}
-
-view GuessLine() {
-  live x = across(F64(lab.guess))
-
-  <line id="guess-line" x1={@x} x2={@x} y1="0" y2="100%"/>
-  <text
-    class="flag guess"
-    class.left={lab.guess < 30}
-    class.right={lab.guess > 150}
-    x={@x}
-    y="100%"
-    dy="-22"
-  >
-    "your guess"
-  </text>
+view Flags() {
+  if @limit is some(degrees) {
+    <text class="flag limit" x={across(F64(degrees))} y="-5">"{degrees}°"</text>
+  }
+  if lab.flooding_angle is some(degrees) {
+    // It has the guess's line of the chart, which no passage with vents uses.
+    <text class="flag flood" x={across(F64(degrees))} dx="4" y="100%" dy="-22">
+      "floods at {degrees}°"
+    </text>
+  }
+  if lab.passage.question() is not none {
+    <text
+      class="flag guess"
+      class.left={lab.guess < 30}
+      class.right={lab.guess > 150}
+      x={across(F64(lab.guess))}
+      y="100%"
+      dy="-22"
+    >
+      "your guess"
+    </text>
+  }
 }
 
 view Dot(stance: Stance) {

@@ -1,4 +1,5 @@
 import test_tabs { BrowserTab, css, open_tab, wait }
+import ../lesson/passage { Passage }
 import ./controls { in_yard }
 
 with test_tabs
@@ -132,4 +133,26 @@ test "nor do they wherever a guess is" {
     tab.type(css("#guess"), "{guess}")
     expect_labels_apart(tab)
   }
+}
+
+// An SVG is painted in order, so a label is on top unless something else comes after it.
+fn expect_labels_on_top(tab: BrowserTab) {
+  expect tab.count(css("#chart > g:has(.arm, #dot) ~ text")) == tab.count(css("#chart text"))
+  expect tab.count(css("#chart > text ~ :not(text)")) == 0
+}
+
+test "on a phone, the flooding angle's flag is drawn over an arm that crosses it" {
+  tab = open_tab("/?passage=survey")
+  tab.resize(390, 800)
+  tab.type(css("#set-cargo"), "1270")
+  tab.type(css("#heel"), "40")
+  expect tab.texts(css(".flood")) == ["floods at 31°"]
+  expect tab.bounding_box(css("#chart g:has(.arm)")).overlaps(tab.bounding_box(css(".flood")))
+  expect_labels_on_top(tab)
+}
+
+test "in every passage, the labels are drawn over the arm, the curve and the lines" {
+  tab = open_tab("/?passage={Passage.all[each(0..Passage.all.size)].name}")
+  tab.type(css("#heel"), "150")
+  expect_labels_on_top(tab)
 }

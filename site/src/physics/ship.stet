@@ -38,7 +38,7 @@ pub data Item { key part: Part, tonnes: Int }
 
 pub fn Ship.water_tonnes(self) -> Int { @tank?.tonnes(@hull) else 0 }
 
-spec fn Ship.tonnes_of(self, part: Part) -> Int {
+pub spec fn Ship.tonnes_of(self, part: Part) -> Int {
   match part {
     :hull => 800
     :ballast => @ballast

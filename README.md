@@ -40,7 +40,9 @@ The proofs cover every ship that the controls can make. Most are about calls tha
 
 **An overloaded hull sinks.** It's proved that a ship is found to be sinking, at every angle, exactly when its weight is at least its capacity. At every heel, that capacity is within 0.7 t of what the whole section displaces. So a ship that's said to sink has less than a tonne to spare with all of its hull under water, and for any other ship a waterline is found. That the section has the measurements on the sliders is only tested, against a formula.
 
-**Weights add up.** Every item is a whole number of tonnes. It's proved that whatever has weight is listed once, with its own weight, and that the items add up to the ship's weight. Lifting the cargo, freezing the tank or dividing it never changes that weight. How much a tank holds is only tested.
+**Weights add up.** Every item is a whole number of tonnes. It's proved that whatever has weight is counted once, with its own weight, and that the items add up to the ship's weight, as do the lines that list them. Lifting the cargo, freezing the tank or dividing it never changes that weight. How much a tank holds is only tested.
+
+**Each compartment has a line.** It's proved that a tank with water in it has exactly as many lines as compartments, each less than a tonne from an even share, and that an empty or missing tank has none. The hull, and any ballast or cargo, have one line each, with their own weight. The lines' names and order, and which of them take the tonnes that are left over, are only tested.
 
 **The verdict follows the turning force.** It's proved that the word for the verdict is Righting exactly when the force turns the ship toward upright, Balanced exactly when the force is zero, and Capsizing otherwise. The force is the weight times the gap between G and B, to the nearest millimeter. A ship is never called Righting while G is on the low side of B, Capsizing while it's on the high side, or Balanced while they're a millimeter apart sideways. A ship that's let go starts to turn the way that the force does. The rest of its roll is only tested.
 
@@ -82,7 +84,7 @@ Those are checked at run time. That they always hold is only tested, on generate
 
 They take "area" to mean the trapezoid formula over a polygon's sides, and prove that heeling doesn't change it. The prover can't follow `sin` and `cos`, so that a ship is turned by the right angle is only tested.
 
-No proof covers what's drawn or written on the page, or which ship lab.stet hands to the physics. Page tests read back the figures, the weights, the curve, the hatched area, both centers and the tank's water, and heel a ship to see its outlook borne out. Tests also check that each guess ends as the page says, that each goal can be met, that a positive GM is explained when it should be, that a refitted tank is the same tank, that nothing hides G's or B's letter, and that the keyboard keeps its focus at the helm. Others read back the survey and the vents' warning, and check that no chart labels overlap, that a phone shows all eight tabs, and that the summing-up stays in sight at 1366 by 768.
+No proof covers what's drawn or written on the page, or which ship lab.stet hands to the physics. Page tests read back the figures, the weights, the curve, the hatched area, both centers and the tank's water, and heel a ship to see its outlook borne out. Tests also check that each guess ends as the page says, that each goal can be met, that a positive GM is explained when it should be, that a refitted tank is the same tank, that nothing hides G's or B's letter, and that the keyboard keeps its focus at the helm. Others read back the survey and the vents' warning, and check that no chart labels overlap or have anything drawn over them, that a phone shows all eight tabs and all six compartments' lines, and that the summing-up stays in sight at 1366 by 768.
 
 ## What it assumes
 
@@ -105,11 +107,13 @@ No proof covers what's drawn or written on the page, or which ship lab.stet hand
 - A loll begins short of 90°. A ship that would fall that far before it starts to right itself has overturned, and isn't said to loll.
 - The outlook is read from the curve alone, and a second hump stays out of it. So a ship that "turns over" may be caught by one, and a few come all the way back. The caution about a fall ignores the sea's drag, so a ship that gets it may still stop at its lean.
 - A ship whose first degrees are Balanced still "recovers", though it may rest a few degrees over. The Tank passage's ship does, with its thawed tank 10% full.
+- The bar draws no piece under 4 pixels wide with its seam, so a very light one looks heavier than it is. The bar as a whole still ends at the ship's weight.
+- The chart's labels are drawn on top, so one can hide the dot at the end of the arm.
 - The page saves nothing, so a reload keeps just the passage. "Start over" doesn't ask first.
 
 ## The code
 
-- site/src/physics/ has the rules and their proofs. Start with stance.stet and waterline.stet. vents.stet and survey.stet build on those. strips.stet and rounding.stet hold only proofs about areas, and assumptions.stet lists what floating a ship checks at run time.
+- site/src/physics/ has the rules and their proofs. Start with stance.stet and waterline.stet. vents.stet and survey.stet build on those, and sheet.stet makes the list of weights. strips.stet and rounding.stet hold only proofs about areas, and assumptions.stet lists what floating a ship checks at run time.
 - site/src/lesson/ has the passages, questions, goals and gestures, also as plain values.
 - site/src/lab.stet has the state, and site/src/views/ draws it.
 

@@ -34,57 +34,70 @@ Only the arms at whole degrees up to and including the flooding angle count. Are
 
 ## Its rules
 
-The proofs cover every ship that the controls can make. Most are about calls that return, and the last rule here says when floating a ship might not.
+The proofs cover every ship that the controls can make. They share some gaps, which are listed once, under "Where the proofs stop". Below, G is the center of the ship's weight, and B is the center of its buoyancy.
 
-**Displaced water matches the weight.** It's proved that at every angle, the area under the waterline that's found displaces the ship's weight to within 0.1 t, so the two agree in the whole tonnes that are shown. That search rounds the hull to microns. It's also proved that the shape to be hatched is the hull cut at that same line, and that by its own area it displaces the weight to within 0.3 t. Tests find that it's within 0.01 t.
+**Displaced water matches the weight.** It's proved that at every angle, the hull under the waterline displaces the ship's weight to within 0.1 t, so the two agree in the whole tonnes that are shown. The hatched shape is proved to be the hull cut at that waterline, and to displace the weight to within 0.3 t. Tests find that it's within 0.01 t.
 
-**An overloaded hull sinks.** It's proved that a ship is found to be sinking, at every angle, exactly when its weight is at least its capacity. At every heel, that capacity is within 0.7 t of what the whole section displaces. So a ship that's said to sink has less than a tonne to spare with all of its hull under water, and for any other ship a waterline is found. That the section has the measurements on the sliders is only tested, against a formula.
+**An overloaded hull sinks.** It's proved that at every angle, a ship sinks exactly when it weighs at least its capacity, and that any other ship has a waterline. The capacity is proved to be within 0.7 t of what the whole hull displaces. That the hull has the measurements on the sliders is only tested.
 
-**Weights add up.** Every item is a whole number of tonnes. It's proved that whatever has weight is counted once, with its own weight, and that the items add up to the ship's weight, as do the lines that list them. Lifting the cargo, freezing the tank or dividing it never changes that weight. How much a tank holds is only tested.
+**Weights add up.** It's proved that each item is counted once, in whole tonnes, and that the lines of the list add up to the ship's weight. Lifting the cargo, freezing the tank or dividing it never changes that weight. How much a tank holds is only tested.
 
-**Each compartment has a line.** It's proved that a tank with water in it has exactly as many lines as compartments, each less than a tonne from an even share, and that an empty or missing tank has none. The hull, and any ballast or cargo, have one line each, with their own weight. The lines' names and order, and which of them take the tonnes that are left over, are only tested.
+**Each compartment has a line.** It's proved that a tank with water in it has one line for each compartment, each less than a tonne from an even share, and that an empty or missing tank has none. The hull, and any ballast or cargo, have one line each, with their own weight. The lines' names and order, and which of them take the tonnes that are left over, are only tested.
 
-**The verdict follows the turning force.** It's proved that the word for the verdict is Righting exactly when the force turns the ship toward upright, Balanced exactly when the force is zero, and Capsizing otherwise. The force is the weight times the gap between G and B, to the nearest millimeter. A ship is never called Righting while G is on the low side of B, Capsizing while it's on the high side, or Balanced while they're a millimeter apart sideways. A ship that's let go starts to turn the way that the force does. The rest of its roll is only tested.
+**The verdict follows the turning force.** The force is the weight times the sideways gap between G and B, which is rounded to a millimeter. It's proved that the verdict is Righting when the force turns the ship toward upright, Balanced when it's zero, and Capsizing otherwise. So a ship is never called Righting while G is on the low side of B, or Capsizing while it's on the high side.
 
-B is proved to be worked out from the hatched shape, and G from the ship at that heel. The formulas for those two centers, and GM, are only tested: against textbook formulas, the sea's pressure added up over the plating, and the energy that heeling stores.
+It's proved that a ship that's let go starts to turn the way that the force does. The rest of its roll is only tested.
 
-**The limit agrees with the curve.** It's proved that the curve holds this ship's own righting arm at each whole degree, and that only one outlook, with one set of angles, fits it. At those degrees:
+**The limit agrees with the curve.** The limit is the angle where a ship stops recovering. It's proved that the curve holds the ship's own righting arms, and that the outlook is read from it like this:
 
 | The ship is said to | Exactly when |
 |-|-|
-| sink | it's found to be sinking |
-| recover until a limit | it starts Righting short of 90° with no Capsizing before that, and is Capsizing at some later degree up to 179°. The limit is just after the last Righting degree before the first of those |
-| right itself from any angle | it starts in the same way, and is never Capsizing up to 179° |
-| loll | it's Capsizing at first, and starts Righting short of 90°. The lean is the degree nearest to where it starts Righting. Its limit, if it has one, is found in the same way |
-| risk falling too far | it lolls and has a limit, and its arms short of that limit add up to zero or less |
+| sink | it weighs at least its capacity |
 | be unable to stay upright | it's never Righting short of 90° |
+| right itself from any angle | it starts Righting short of 90°, and is never Capsizing up to 179° |
+| recover until a limit | it starts Righting short of 90°, and is Capsizing later but not earlier. The limit is the degree after the last Righting one before that |
+| loll, or rest at a lean | it's Capsizing at first, and starts Righting short of 90°. The lean is the degree nearest to that change. Any limit is found as above |
+| risk falling too far as it lolls | it has a limit, and its arms short of the limit add up to zero or less |
 
-So a ship that has started Righting is never Capsizing short of its limit, and from its limit on it's Capsizing before it's ever Righting again. That a ship that lolls with no caution never falls from upright as far as its limit is only tested, on generated ships with their cargo as high as it goes without a warning.
+So once a ship has started Righting, it's never Capsizing short of its limit. From its limit on, it's Capsizing before it's ever Righting again. If it is Righting again, that's a second hump, which the outlook leaves out.
 
-An upturned ship that's Balanced is told that nothing turns it back only if its curve wouldn't start it back. It's proved that the curve is read as starting it back from any heel past 90° that it's said to recover from. That the sentence follows that reading, and that the ship does, are only tested.
+How a ship then rolls is only tested. Tests find that it comes back from short of its limit, that a lolling ship with no caution never falls as far as its limit, and that an upturned ship doesn't come back when the page says that nothing turns it back.
 
-Angles between whole degrees aren't covered. It's proved that a reader can hold a ship only at a whole degree, but a rolling ship passes between them. The curve is traced to starboard, and that port is the same is only tested. It's also proved that a question's ship can't be changed before it's answered, and that the answer is the limit of the ship that's then on the bench.
+**A question is fair.** It's proved that its ship can't be changed until it's answered, and that the answer is the limit of the ship that the reader then sees.
 
-**A ship floods at its flooding angle, and not before.** It's proved that at whole degrees to starboard, neither mouth is at or under the waterline short of that angle, and one is at it. The deck's edge is proved in the same way, and so is that the mouths are where the sliders say. That port is the same is only tested. So is that there's always such an angle, which is also checked at run time.
+**A ship floods at its flooding angle, and at no whole degree before.** It's proved that this is the first whole degree at which a vent's mouth is at or under the waterline, and that the mouths are where the sliders say. The angle at which the deck's edge goes under is proved in the same way. That every ship has both angles is tested, and checked on every call.
 
-**A ship passes exactly when it floats and all six figures reach their least.** That's proved of the rounded figures, and so is that the summing-up says "Passes the survey." just then. It's proved that the survey keeps the curve's arms up to the flooding angle and no others, and that each figure and dash follows from those, or from GM, as the rules above say. A ship that passes never has a vent under water by 30° to starboard, and is never one that can't stay upright. No goal in Survey or the Yard is met by a ship that fails, but for the river barge's. The draft is proved to be the upright waterline to the nearest centimeter, and the freeboard to be the rest of the depth. Printing the figures and each check's result, the count of failures, the outlook's sentence about the vents, and that the heaviest cargo that passes is 1,260 t are only tested.
+**A ship passes exactly when it floats and all six figures reach their least.** That's proved of the rounded figures, and the summing-up says "Passes the survey." just then. It's also proved that:
 
-**Vents change nothing else.** They're no part of the ship that's weighed and floated, and it's proved that moving them leaves that ship and its roll as they were.
+- Each figure or dash follows from GM, or from the arms up to the flooding angle, as "Vents and the survey" says.
+- A ship that passes has no vent under water by 30°, and is Righting somewhere short of 90°. It isn't proved that such a ship never lolls.
+- Only a ship that passes can meet a goal in Survey or the Yard, but for the river barge's. A goal stays ticked when the ship is changed afterward.
+- The draft is the upright waterline to the nearest centimeter, and the freeboard is the rest of the depth.
 
-**Every ship floats or sinks.** It's proved that floating a ship always ends, and can panic only if one of four things is false:
+Each check's Pass or Fail, the count of failures, and that the heaviest cargo that passes is 1,260 t are only tested.
+
+**Vents change nothing else.** It's proved that moving them leaves the ship that's weighed and floated, and its roll, as they were.
+
+**Every ship floats or sinks.** It's proved that floating a ship always ends, and stops with an error only if one of these is false:
 
 - A sine and cosine lie on the unit circle.
 - The ballast fits in the hull.
 - Whatever has weight has a center.
 - G and B are within 20 m of the keel, sideways.
 
-Those are checked at run time. That they always hold is only tested, on generated ships and with every slider at its ends, down to a tonne or two in reserve. That rolling, dragging and drawing never panic is only tested.
+Those are checked at run time. That they always hold is only tested, on generated ships and with every slider at its ends, down to a tonne or two in reserve. That surveying, rolling, dragging and drawing never stop with an error is only tested too.
 
 ### Where the proofs stop
 
-They take "area" to mean the trapezoid formula over a polygon's sides, and prove that heeling doesn't change it. The prover can't follow `sin` and `cos`, so that a ship is turned by the right angle is only tested.
+**Where G and B are is only tested, and so is GM.** That includes how far loose water moves G, and what dividers do about it. Every arm, verdict, limit and survey figure rests on those. It's proved just that B is worked out from the hatched shape, and G from the ship at that heel. Tests compare them with textbook formulas, the sea's pressure on the plating, and the energy that heeling stores.
 
-No proof covers what's drawn or written on the page, or which ship lab.stet hands to the physics. Page tests read back the figures, the weights, the curve, the hatched area, both centers and the tank's water, and heel a ship to see its outlook borne out. Tests also check that each guess ends as the page says, that each goal can be met, that a positive GM is explained when it should be, that a refitted tank is the same tank, that nothing hides G's or B's letter, and that the keyboard keeps its focus at the helm. Others read back the survey and the vents' warning, and check that no chart labels overlap or have anything drawn over them, that a phone shows all eight tabs and all six compartments' lines, and that the summing-up stays in sight at 1366 by 768.
+**The curve, the limit, the flooding angle and the survey are proved only at whole degrees to starboard.** That port is the same is only tested. It's proved that a reader can hold a ship only at a whole degree, but a rolling ship passes between them.
+
+**That a ship is turned by the right angle is only tested,** since the prover can't follow `sin` and `cos`. Turning it is proved to keep its area, which the proofs take to be the trapezoid formula over its sides.
+
+**No proof covers what the page shows, or how it reads a mouse or a finger.** The words for the verdict and for a pass are proved to be chosen rightly. That they reach the screen, for the ship that's on it, is only tested, as are all other sentences, printed figures and drawings.
+
+Page tests read back the figures, the weights, the curve, the hatched area, both centers and the tank's water, and heel a ship to see its outlook borne out. Tests also check that each guess ends as the page says, that each goal can be met, that a positive GM is explained when it should be, that a refitted tank is the same tank, that nothing hides G's or B's letter, and that the keyboard keeps its focus at the helm. Others read back the survey and the vents' warning, and check that no chart labels overlap or have anything drawn over them, that a phone shows all eight tabs and all six compartments' lines, and that the summing-up stays in sight at 1366 by 768.
 
 ## What it assumes
 

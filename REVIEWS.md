@@ -33,3 +33,30 @@ README.md names each of these. I saw them all.
 - **Should a ship with a negative GM be said to recover?** In Tank, thawed and 10% full, GM is −0.01 m and it stops recovering "at 55°". Let go at 20°, it rests at 3°. At 5% full it's said to loll, at a smaller lean of 2°.
 - **Should the page say why equal compartments read differently?** Dividers' own answer lists 179 t, 178 t and 178 t, and only README.md says why.
 - **Should work survive a slip?** A reload loses the Yard's design, and the page keeps no guesses or ticks either. "Start over" clears a passage without asking, and can't be undone.
+
+## 2027-01-09, at ce641c0
+
+The code is as it was in the review above, so its two bugs are still open. I looked at what it left: the released site, the roll, port heels, the sliders under a finger, and short screens.
+
+- I let go of 31,240 floating Yard ships at 60 frames a second: from upright, and to port from their limit and a degree short of it. All came to rest. None that was said to recover passed its limit from short of it, and no lolling ship without the caution did either. In 24 of them one arm to port differed from starboard's, by a millimeter. This and the next ran the project's own code, outside a browser.
+- Every guess from 0° to 180°, in all three questions, ended as its report says, at 20, 60, 144 and 240 frames a second.
+- In Chromium, on the site that `stet release` writes, I tried two fingers at once, a pinch, the helm while the ship rolls, leaving the site and coming Back, odd addresses, phones on their side, dark mode, the chart's labels for extreme ships at 320 wide, and what Shape says about width and depth. Nothing panicked.
+
+I found no wrong figure or verdict, and one more bug in the controls.
+
+### Bugs
+
+**3. On a phone, a scroll that starts on a slider changes the ship or the guess.** It's the harm of bug 1 by another way, so mending the chart alone won't end it. A bare slider does the same in this Chromium. I saw it with emulated touch, and not on a real phone.
+
+- Input: open the Yard on a touch screen of 390 by 800, and scroll down until the sliders fill the space under the chart. Put a finger on Cargo's track, nine tenths of the way along and far from its thumb, and swipe straight up to read on.
+- Right: the page scrolls, and the cargo stays at 900 t. A scroll shouldn't change a design, and there's no undo.
+- Seen: the page scrolls, the cargo becomes 2,830 t, and the ship sinks. From Depth's track, 7.0 m becomes 8.8 m. In Cargo, the same swipe on the guess's track turns 54° into 167°, which is reported as "113° too hopeful". In Heel, from the helm's track, it holds the ship at 152° and ticks the goal.
+
+### For the owner to decide
+
+I saw each of these.
+
+- **Should a short screen show the ship when a question is answered?** At 375 by 553, 360 by 600 and 844 by 340, the pictures aren't pinned. Tap "Lift the cargo 5 m", and the ship is pulled over and let go wholly above the top of the screen. It isn't played again without "Start over". README.md doesn't mention this.
+- **Should cargo that's drawn on deck count as on deck?** In the Yard, set both widths to 16.0 m, the depth to 7.5 m, the vee to 0.1 m and the round to 0, with 1,000 t lifted 4.2 m, 400 t of ballast, a half-full tank with 4 dividers, and vents 2.0 m high and set in 3.0 m. The cargo is drawn standing on the deck's line, and the ship passes and stops recovering at 76°, but the order isn't ticked. The cargo is 5 cm too low, which nothing says. At 4.3 m it's ticked.
+- **Should "Strongest" count arms past the limit?** It does, though the outlook leaves out a second hump. Set the deck to 15.1 m, the bottom to 16.0 m, the depth to 5.0 m, the vee to 2.4 m and the round to 1.5 m, with no cargo, 520 t of ballast and an undivided tank 85% full. "Strongest" is 0.619 m at 108°, beside "Stops recovering" at 6°. About one ship in a hundred has its strongest arm past its limit, counting those that "can't stay upright at all".
+- **Should passing over an answer count as finding it?** README.md says that a goal stays ticked. In Load and in Survey, at 1366 by 768, one slow drag of Cargo to 3,000 t ticks "Find the heaviest cargo…". The reader never stopped there, and is left with a tick beside a sinking ship.

@@ -1,6 +1,8 @@
 // Scrolling never changes a ship, a guess or a goal.
 import test_tabs { BrowserTab, css, wait }
-import ./hands { on_touch_screen, scrolled, swipe, tap_along }
+import ./hands { on_touch_screen, point_along, scrolled, swipe, tap_along }
+import ./lesson/passage { Passage }
+import ./lesson/setting { Setting, VentSetting }
 
 with test_tabs
 
@@ -56,4 +58,92 @@ test "a swipe from a slider leaves the ship, but a sideways drag of its thumb ch
   expect tab.has_text(css("#outlook"), "recovers from any heel short of 76°")
   swipe(tab, "#set-cargo", 0.32, right: 160.0)
   expect tab.texts(css("#set-cargo + .reading, #outlook")) == ["3,000 t", "This ship sinks."]
+}
+
+// The chart and every slider that's on the page. A slider that isn't named here fails the test.
+fn controls(tab: BrowserTab) -> List<Text> {
+  sliders = Setting.all.map(setting => "#set-{setting.name}")
+    + VentSetting.all.map(setting => "#set-{setting.name}")
+    + ["#heel", "#guess"]
+  shown = sliders.filter(slider => tab.count(css(slider)) == 1)
+  expect shown.size == tab.count(css("input[type=range]"))
+  shown + ["#chart"]
+}
+
+// Every word and figure, each slider's value, and the curve as far as it's traced.
+fn state(tab: BrowserTab) -> (Text, Text?) {
+  (tab.screen(), tab.attribute(css("#curve"), "points"))
+}
+
+// The finger wavers as it lands, and then goes up or down, with a slant of up to 45°.
+data Swipe {
+  percent_along: Int where 1 <= it <= 99,
+  waver: Int where -12 <= it <= 12 = 0,
+  is_upward: Bool,
+  length: Int where 20 <= it <= 150 = 80,
+  percent_slant: Int where -100 <= it <= 100 = 0,
+}
+
+fn expect_no_change(tab: BrowserTab, control: Str, made: Swipe) {
+  (before, length) = (state(tab), F64(made.length))
+  (x, y) = point_along(tab, control, F64(made.percent_along) / 100.0)
+  tab.finger_down(css(control), x, y)
+  tab.finger_move(css(control), x + F64(made.waver), y)
+  expect state(tab) == before
+  tab.finger_move(
+    css(control),
+    x + length * F64(made.percent_slant) / 100.0 * 0.95,
+    if made.is_upward { y - length } else { y + length },
+  )
+  expect state(tab) == before
+  tab.finger_up()
+  expect state(tab) == before
+}
+
+// At the greater size the page has nowhere to scroll.
+test "in every passage, a swipe from the chart or from any slider changes nothing" {
+  set_time_limit(120s)
+  passage = Passage.all[each(0..Passage.all.size)]
+  (width, height) = each((390, 800), (1366, 1024))
+  tab = on_touch_screen(passage.name, width: width, height: height)
+  if passage == :yard { tab.tap("Fit a tank") }
+  if passage.question() is some(question) {
+    expect_no_change(tab, "#guess", Swipe { percent_along: 90, is_upward: true })
+    expect_no_change(tab, "#chart", Swipe { percent_along: 90, is_upward: false })
+    tab.tap(question.action)
+    tab.type(css("#heel"), "20")
+  }
+
+  wait(3s)
+  for i, control in controls(tab) {
+    expect_no_change(tab, control, Swipe { percent_along: 90, is_upward: i % 2 == 0 })
+  }
+}
+
+type Start = chart | helm | cargo
+
+test "no swipe changes anything, wherever it starts and however it slants" (
+  start: Start,
+  made: Swipe,
+) {
+  set_time_limit(120s)
+  control = match start {
+    :chart => "#chart"
+    :helm => "#heel"
+    :cargo => "#set-cargo"
+  }
+
+  expect_no_change(on_touch_screen("load"), control, made)
+}
+
+test "a rolling ship rolls on through a swipe" {
+  tab = on_touch_screen("heel")
+  tab.set_frame_rate(20)
+  tab.type(css("#heel"), "40")
+  tab.tap("Let go")
+  wait(500ms)
+  swipe_up(tab, each("#chart", "#heel"), 0.9)
+  expect tab.is_disabled("Let go")
+  wait(20s)
+  expect tab.texts(css("#heel-reading")) == ["0°"] and tab.value(css("#heel")) == "0"
 }

@@ -1,5 +1,6 @@
 // The curve of righting arms, with a dot for the ship as it is now.
 import ../lab
+import ../lesson/touch { Touch }
 import ../lesson/wording
 import ../physics/stance { Stance }
 import ./plot { across }
@@ -15,11 +16,16 @@ live limit = if lab.known_outlook?.limit() is some(degrees) and 0 < degrees < 18
 
 // The pointer that's pressed on the chart, if there is one.
 var pointer: Int? = none
+var touch = Touch.free
 
 fn point(event: PointerEvent) {
-  if @pointer != event.id or lab.stance is none { return }
-
   degrees = plot.angle_under(event)
+  if @pointer == event.id and @touch.admit(degrees) { choose(degrees) }
+}
+
+fn choose(degrees: Int) {
+  if lab.stance is none { return }
+
   if lab.open_question is none { lab.hold_at(F64(degrees)) } else { lab.set_guess(degrees) }
 }
 
@@ -31,11 +37,21 @@ pub view Chart() {
       aria-label="Righting arm against heel. {wording.outlook(lab.known_outlook, lab.stiffness, flooding: lab.flooding_angle)}"
       on.pointerdown={
         if event.button == 0 { @pointer = event.id }
+        @touch.press(event)
         point(event)
       }
-      on.pointermove={point(event)}
-      on.pointerup={@pointer = none}
-      on.pointercancel={@pointer = none}
+      on.pointermove={
+        @touch.move(event)
+        point(event)
+      }
+      on.pointerup={
+        @pointer = none
+        if @touch.lift(event) is some(degrees) { choose(degrees) }
+      }
+      on.pointercancel={
+        @pointer = none
+        @touch = :scrolling
+      }
     >
       <Grid/>
       <Curve/>

@@ -29,5 +29,12 @@ pub fn tap_along(tab: BrowserTab, selector: Str, along: F64) {
   tab.finger_up()
 }
 
+pub fn click_along(tab: BrowserTab, selector: Str, along: F64) {
+  (x, y) = point_along(tab, selector, along)
+  tab.point_at(css(selector), x, y)
+  tab.pointer_down()
+  tab.pointer_up()
+}
+
 // In pixels from the page's top.
 pub fn scrolled(tab: BrowserTab) -> F64 { -tab.bounding_box(css(".page")).y }

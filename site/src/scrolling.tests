@@ -1,6 +1,7 @@
 // Scrolling never changes a ship, a guess or a goal.
+import random
 import test_tabs { BrowserTab, css, wait }
-import ./hands { on_touch_screen, point_along, scrolled, swipe, tap_along }
+import ./hands { click_along, on_touch_screen, point_along, scrolled, swipe, tap_along }
 import ./lesson/passage { Passage }
 import ./lesson/setting { Setting, VentSetting }
 
@@ -85,16 +86,20 @@ data Swipe {
 }
 
 fn expect_no_change(tab: BrowserTab, control: Str, made: Swipe) {
+  // The finger needs room below it.
+  tab.scroll_by(css("#chart"), 0.0, tab.bounding_box(css(control)).y - 600.0)
   (before, length) = (state(tab), F64(made.length))
   (x, y) = point_along(tab, control, F64(made.percent_along) / 100.0)
   tab.finger_down(css(control), x, y)
   tab.finger_move(css(control), x + F64(made.waver), y)
   expect state(tab) == before
-  tab.finger_move(
-    css(control),
-    x + length * F64(made.percent_slant) / 100.0 * 0.95,
-    if made.is_upward { y - length } else { y + length },
-  )
+
+  // A slant stops at the edge of the screen.
+  (left, right_edge) =
+    (tab.bounding_box(css(control)).x, tab.bounding_box(css(".page")).width - 1.0)
+  across =
+    (x + length * F64(made.percent_slant) / 100.0 * 0.95).clamp(1.0 - left, right_edge - left)
+  tab.finger_move(css(control), across, if made.is_upward { y - length } else { y + length })
   expect state(tab) == before
   tab.finger_up()
   expect state(tab) == before
@@ -120,20 +125,34 @@ test "in every passage, a swipe from the chart or from any slider changes nothin
   }
 }
 
-type Start = chart | helm | cargo
-
-test "no swipe changes anything, wherever it starts and however it slants" (
-  start: Start,
-  made: Swipe,
-) {
+// These are drawn from a seed, since a test with parameters would open hundreds of tabs.
+test "no swipe changes anything, wherever it starts and however it slants" {
   set_time_limit(120s)
-  control = match start {
-    :chart => "#chart"
-    :helm => "#heel"
-    :cargo => "#set-cargo"
+  (control, seed) = each(("#chart", 1), ("#heel", 2), ("#set-cargo", 3))
+  tab = on_touch_screen("load")
+  var dice = random.new(seed)
+  for _ in 0..12 {
+    made = Swipe {
+      percent_along: 1 + dice.below(99),
+      waver: dice.below(25) - 12,
+      is_upward: dice.below(2) == 0,
+      length: 20 + dice.below(131),
+      percent_slant: dice.below(201) - 100,
+    }
+
+    expect_no_change(tab, control, made)
   }
 
-  expect_no_change(on_touch_screen("load"), control, made)
+  // This one is mostly sideways for its first 16 pixels.
+  slanting = Swipe {
+    percent_along: 50,
+    waver: -8,
+    is_upward: false,
+    length: 20,
+    percent_slant: -100,
+  }
+
+  expect_no_change(tab, control, slanting)
 }
 
 test "a rolling ship rolls on through a swipe" {
@@ -146,4 +165,28 @@ test "a rolling ship rolls on through a swipe" {
   expect tab.is_disabled("Let go")
   wait(20s)
   expect tab.texts(css("#heel-reading")) == ["0°"] and tab.value(css("#heel")) == "0"
+}
+
+test "a tap or a sideways drag sets what a mouse does, on the chart and on each kind of slider" {
+  (passage, control, field) = each(
+    ("heel", "#chart", "#heel"),
+    ("heel", "#heel", "#heel"),
+    ("cargo", "#chart", "#guess"),
+    ("cargo", "#guess", "#guess"),
+    ("load", "#set-cargo", "#set-cargo"),
+  )
+  tab = on_touch_screen(passage)
+  tap_along(tab, control, 0.75)
+  tapped = tab.value(css(field))
+  swipe(tab, control, 0.75, right: -tab.bounding_box(css(control)).width / 2.0, down: 10.0)
+  dragged = tab.value(css(field))
+
+  // A swipe doesn't leave the control deaf to what comes after it.
+  swipe_up(tab, control, 0.9)
+  tab.press_in(css(field), "home")
+  expect tab.value(css(field)) == tab.attribute(css(field), "min")
+  click_along(tab, control, 0.75)
+  expect tab.value(css(field)) == tapped
+  click_along(tab, control, 0.25)
+  expect tab.value(css(field)) == dragged and dragged != tapped
 }

@@ -1,6 +1,6 @@
 .sliders { display: grid; grid-template-columns: auto minmax(0, 1fr) 3.8em; align-items: center; gap: 0.1rem 0.75rem }
 
-.sliders input { width: 100%; min-height: 1.75rem }
+.track { width: 100%; min-height: 1.75rem }
 
 .reading { font-weight: 600; font-variant-numeric: tabular-nums; text-align: end; white-space: nowrap }
 

@@ -2,6 +2,7 @@
 import ../lab
 import ../lesson/setting { Setting, Unit, VentSetting }
 import ../lesson/wording
+import ./track { Track }
 
 pub view Sliders() {
   <div class="sliders">
@@ -54,15 +55,15 @@ view Slider(
   live reading = wording.amount(amount, unit)
 
   <label for={id}>{label}</label>
-  <input
+  <Track
     id={id}
-    type="range"
+    class="track"
     min={min}
     max={max}
     step={step}
     aria-valuetext={@reading}
-    value={amount}
-    on.input={on.adjust(value)}
+    amount={amount}
+    on.adjust={on.adjust(value)}
   />
   <span class="reading">{@reading}</span>
 }

@@ -8,7 +8,7 @@
 
 .helm:focus-visible { outline: 2px solid var(--ring); outline-offset: -3px }
 
-input { flex: 1; min-width: 0 }
+.track { flex: 1; min-width: 0 }
 button { white-space: nowrap }
 span { width: 7.5em; font-size: 0.875rem; font-variant-numeric: tabular-nums }
 
@@ -18,6 +18,6 @@ span { width: 7.5em; font-size: 0.875rem; font-variant-numeric: tabular-nums }
 
 @media (max-width: 34rem) {
   .helm { flex-wrap: wrap; gap: 0 0.5rem; padding: 0.25rem 1rem 0.5rem }
-  input { flex-basis: calc(100% - 4rem) }
+  .track { flex-basis: calc(100% - 4rem) }
   span { flex: 1 0 auto }
 }

@@ -1,6 +1,7 @@
 // The controls that heel the ship without dragging it.
 import ../lab
 import ../lesson/wording
+import ./track { Track }
 
 live is_sinking = lab.stance is none
 
@@ -30,15 +31,15 @@ pub view Helm() {
 
   <div id="helm" class="helm" role="group" aria-label="Helm" tabindex="-1">
     <label for="heel">"Heel"</label>
-    <input
+    <Track
       id="heel"
-      type="range"
+      class="track"
       min="-180"
       max="180"
       aria-valuetext={wording.heel(lab.heel)}
       disabled={@is_sinking}
-      value={lab.heel.round().to_int_clamped(-180, 180)}
-      on.input={lab.hold_at(F64(value))}
+      amount={lab.heel.round().to_int_clamped(-180, 180)}
+      on.adjust={lab.hold_at(F64(value))}
     />
     <span id="heel-reading">{wording.heel(lab.heel)}</span>
     <Button

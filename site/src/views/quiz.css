@@ -17,5 +17,5 @@ small { color: var(--muted-foreground) }
 button { justify-self: start; margin-top: 0.3rem }
 
 .guess { display: flex; align-items: center; gap: 0.75rem }
-.guess input { flex: 1; min-width: 0; accent-color: var(--guess) }
+.track { flex: 1; min-width: 0; accent-color: var(--guess) }
 .guess strong { width: 2.4em; color: var(--guess); font-size: 1.25rem; text-align: end }

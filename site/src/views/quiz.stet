@@ -1,6 +1,7 @@
 // Asks for a guess, and then says how it turned out.
 import ../lab
 import ../lesson/question { Answer, Question }
+import ./track { Track }
 
 // The children explain the answer, so they're held back until the guess has been tried.
 pub view Quiz(children: view()) {
@@ -22,14 +23,14 @@ view Guess(question: Question) {
   >
     <label for="guess">"Where will it stop recovering then?"</label>
     <div class="guess">
-      <input
+      <Track
         id="guess"
-        type="range"
+        class="track"
         min="0"
         max="180"
         aria-valuetext="{lab.guess}°"
-        value={lab.guess}
-        on.input={lab.set_guess(value)}
+        amount={lab.guess}
+        on.adjust={lab.set_guess(value)}
       />
       <strong>"{lab.guess}°"</strong>
     </div>

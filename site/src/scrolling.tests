@@ -190,3 +190,27 @@ test "a tap or a sideways drag sets what a mouse does, on the chart and on each 
   click_along(tab, control, 0.25)
   expect tab.value(css(field)) == dragged and dragged != tapped
 }
+
+test "a second finger that lands on a control during a scroll changes nothing" {
+  control = each("#chart", "#heel")
+  tab = on_touch_screen("heel")
+  tab.finger_down(css("h2"), 20.0, 10.0)
+  tab.finger_move(css("h2"), 20.0, -30.0)
+  (x, y) = point_along(tab, control, 0.9)
+  tab.finger_down(css(control), x, y, finger: 2)
+  tab.finger_up(finger: 2)
+  tab.finger_up()
+  expect_nothing_found(tab)
+}
+
+// A test's page never glides on. What marks such a touch is a touchstart that can't be canceled,
+// and one that's fired by hand is like that.
+test "nor does a finger that stops the page as it glides on after a swipe" {
+  control = each("#chart", "#heel")
+  tab = on_touch_screen("heel")
+  (x, y) = point_along(tab, control, 0.9)
+  tab.finger_down(css(control), x, y)
+  tab.fire_event(css(control), "touchstart")
+  tab.finger_up()
+  expect_nothing_found(tab)
+}

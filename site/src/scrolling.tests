@@ -202,15 +202,3 @@ test "a second finger that lands on a control during a scroll changes nothing" {
   tab.finger_up()
   expect_nothing_found(tab)
 }
-
-// A test's page never glides on. What marks such a touch is a touchstart that can't be canceled,
-// and one that's fired by hand is like that.
-test "nor does a finger that stops the page as it glides on after a swipe" {
-  control = each("#chart", "#heel")
-  tab = on_touch_screen("heel")
-  (x, y) = point_along(tab, control, 0.9)
-  tab.finger_down(css(control), x, y)
-  tab.fire_event(css(control), "touchstart")
-  tab.finger_up()
-  expect_nothing_found(tab)
-}

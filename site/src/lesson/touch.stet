@@ -6,7 +6,7 @@
 const slack = 16.0
 
 // `held_back` is the last value that the finger has asked for.
-data Landing { pointer: Int, x: F64, y: F64, held_back: Int? = none }
+data Landing { pointer: Int, x: F64, y: F64, held_back: Int? = none, stops_glide: Bool = false }
 
 // A control is free for the keys, for a mouse, and for a finger that's being dragged sideways.
 pub type Touch = free | undecided(Landing) | scrolling
@@ -16,6 +16,17 @@ pub fn Touch.press(edit self, event: PointerEvent) {
 
   landing = Landing { pointer: event.id, x: event.client_x, y: event.client_y }
   self = if event.touch or event.pen { :undecided(landing) } else { :free }
+}
+
+// A finger's landing is reported just after its press. One that joins a scroll has no press.
+pub fn Touch.land(edit self, is_page_gliding: Bool) {
+  claim self is not :free
+
+  if edit self is :undecided(landing) {
+    landing.stops_glide = is_page_gliding
+  } else {
+    self = :scrolling
+  }
 }
 
 pub fn Touch.move(edit self, event: PointerEvent) {
@@ -46,5 +57,5 @@ pub fn Touch.lift(edit self, event: PointerEvent) -> Int? {
 
   if self is :undecided(landing) and landing.pointer != event.id { return none }
   :undecided(tap) = replace(edit self, :free) else return none
-  tap.held_back
+  if tap.stops_glide { none } else { tap.held_back }
 }

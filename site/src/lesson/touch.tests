@@ -41,6 +41,15 @@ test "nor does one that sets off at a slant, and straightens up" {
   expect touch.lift(finger_at(119.0, 80.0)) is none
 }
 
+test "a finger that stops a gliding page is no tap, but it can go on to drag" {
+  var stopping = landed(), dragging = landed()
+  stopping.land(true)
+  expect stopping.lift(finger_at(100.0, 100.0)) is none
+  dragging.land(true)
+  dragging.move(finger_at(130.0, 100.0))
+  expect dragging.admit(8)
+}
+
 test "another finger decides nothing" {
   var touch = landed()
   touch.move(finger_at(300.0, 100.0, id: 2))

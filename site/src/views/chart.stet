@@ -4,6 +4,7 @@ import ../lesson/touch { Touch }
 import ../lesson/wording
 import ../physics/stance { Stance }
 import ./plot { across }
+import ./track { is_page_gliding }
 
 live scale = plot.scale_for(lab.arms + lab.earlier_arms)
 live traced_arms = List.filled_by(min(lab.arms.size, lab.traced + 1), degrees => lab.arms[degrees])
@@ -40,6 +41,7 @@ pub view Chart() {
         @touch.press(event)
         point(event)
       }
+      on.touchstart={@touch.land(is_page_gliding(event.handle))}
       on.pointermove={
         @touch.move(event)
         point(event)

@@ -22,6 +22,9 @@
   --halo: light-dark(#fff, #101a26);
 }
 
+/* A swipe down from the top would otherwise reload the page on a phone, and lose every ship. */
+:root { overscroll-behavior-y: contain }
+
 body { margin: 0; background: light-dark(#faf6ee, #14181d) }
 
 .righting { --verdict: var(--righting) }

@@ -1,0 +1,30 @@
+// The ship is in sight while a guess is tried.
+import test_tabs { BrowserTab, css, wait }
+import ./hands { on_touch_screen }
+
+with test_tabs
+
+fn is_picture_in_sight(tab: BrowserTab, height: Int) -> Bool {
+  picture = tab.bounding_box(css(".scene"))
+  picture.y >= 0.0 and picture.y + picture.height <= F64(height)
+}
+
+test "on a short screen, the ship is seen to be pulled over, let go and come back" {
+  set_time_limit(120s)
+  (width, height) = each((375, 553), (844, 340))
+  tab = on_touch_screen("cargo", width: width, height: height)
+  tab.set_frame_rate(20)
+  tab.type(css("#guess"), "50")
+  tab.tap("Lift the cargo 5 m")
+  expect is_picture_in_sight(tab, height) and tab.is_focused(css("#result"))
+  expect tab.texts(css("#result span"))
+    == ["You said 50°, which is 4° too cautious. Released there, it comes back."]
+  wait(1.2s)
+  expect is_picture_in_sight(tab, height) and tab.texts(css("#heel-reading")) == ["50° starboard"]
+  for _ in 0..20 {
+    wait(1s)
+    expect is_picture_in_sight(tab, height)
+  }
+
+  expect tab.texts(css("#heel-reading")) == ["0°"]
+}

@@ -1,6 +1,7 @@
 // The ship is in sight while a guess is tried.
 import test_tabs { BrowserTab, css, wait }
-import ./hands { on_touch_screen }
+import ./hands { on_touch_screen, scrolled }
+import ./lesson/passage { Passage }
 
 with test_tabs
 
@@ -27,4 +28,28 @@ test "on a short screen, the ship is seen to be pulled over, let go and come bac
   }
 
   expect tab.texts(css("#heel-reading")) == ["0°"]
+}
+
+// These are on both sides of each width and height at which the layout changes.
+const widths = [320, 360, 896, 897, 1366]
+const heights = [340, 575, 600, 639, 640, 768]
+
+test "in each question, on every kind of screen, the picture is in sight and the report has the focus" {
+  set_time_limit(120s)
+  (passage, width) =
+    (each(Passage.cargo, Passage.tank, Passage.dividers), widths[each(0..widths.size)])
+  question = passage.question() else panic("this passage has no question")
+  tab = on_touch_screen(passage.name, width: width)
+  tab.set_frame_rate(5)
+  for height in heights {
+    tab.resize(width, height)
+    tab.focus(question.action)
+    (was_in_sight, place) = (is_picture_in_sight(tab, height), scrolled(tab))
+    tab.press("enter")
+    expect is_picture_in_sight(tab, height) and tab.is_focused(css("#result"))
+    if was_in_sight { expect scrolled(tab) == place }
+    wait(3s)
+    expect is_picture_in_sight(tab, height)
+    tab.click("Start over")
+  }
 }

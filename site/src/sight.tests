@@ -1,6 +1,6 @@
 // The ship is in sight while a guess is tried.
 import test_tabs { BrowserTab, css, wait }
-import ./hands { on_touch_screen, scrolled }
+import ./hands { on_touch_screen }
 import ./lesson/passage { Passage }
 
 with test_tabs
@@ -44,12 +44,26 @@ test "in each question, on every kind of screen, the picture is in sight and the
   for height in heights {
     tab.resize(width, height)
     tab.focus(question.action)
-    (was_in_sight, place) = (is_picture_in_sight(tab, height), scrolled(tab))
+    (was_in_sight, place) = (is_picture_in_sight(tab, height), tab.bounding_box(css(".scene")))
     tab.press("enter")
     expect is_picture_in_sight(tab, height) and tab.is_focused(css("#result"))
-    if was_in_sight { expect scrolled(tab) == place }
+    if was_in_sight {
+      report = tab.bounding_box(css("#result"))
+      expect tab.bounding_box(css(".scene")) == place
+      expect 0.0 <= report.y < F64(height) and not report.overlaps(tab.bounding_box(css(".chart")))
+    }
+
     wait(3s)
     expect is_picture_in_sight(tab, height)
     tab.click("Start over")
   }
+}
+
+test "a reader who scrolls away from the ship isn't brought back" {
+  tab = on_touch_screen("cargo", width: 375, height: 553)
+  tab.set_frame_rate(5)
+  tab.tap("Lift the cargo 5 m")
+  tab.scroll_by(css("#chart"), 0.0, 400.0)
+  wait(10s)
+  expect not is_picture_in_sight(tab, 553)
 }

@@ -1,6 +1,7 @@
 // Asks for a guess, and then says how it turned out.
 import ../lab
 import ../lesson/question { Answer, Question }
+import ./scene
 import ./track { Track }
 
 // The children explain the answer, so they're held back until the guess has been tried.
@@ -19,6 +20,7 @@ view Guess(question: Question) {
     on.submit={
       lab.try_guess()
       Window.focus("result")
+      scene.bring_into_sight()
     }
   >
     <label for="guess">"Where will it stop recovering then?"</label>

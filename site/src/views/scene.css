@@ -1,4 +1,4 @@
-.scene { position: relative; overflow: hidden; min-height: 0 }
+.scene { position: relative; overflow: hidden; min-height: 0; scroll-margin-block: 0.25rem }
 
 #scene {
   position: absolute;

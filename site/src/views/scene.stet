@@ -1,5 +1,6 @@
 // The ship in the sea, with the verdict on it.
 import icons { Icon }
+import page
 import ../lab
 import ../lesson/drag { Drag, Handle, Pull, Turn }
 import ../lesson/wording
@@ -32,8 +33,20 @@ fn press(event: PointerEvent) {
   }
 }
 
+// This waits for the page to be drawn, since a move of the focus may scroll it too.
+pub action bring_into_sight() {
+  restart if running
+
+  await next_draw()
+  picture = page.rect("#picture") else panic("the scene is always drawn")
+  (_, height) = Window.size()
+  if picture.y < 0.0 or picture.y + picture.height > F64(height) {
+    Window.scroll_into_view("picture")
+  }
+}
+
 pub view Scene() {
-  <div class="scene" class.vented={lab.vents is not none}>
+  <div id="picture" class="scene" class.vented={lab.vents is not none}>
     <svg
       id="scene"
       viewBox="{-camera.width / 2.0} {-camera.sky_height} {camera.width} {camera.height}"

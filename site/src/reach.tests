@@ -23,7 +23,7 @@ test "with a finger, a step down from 2,600 t floats the ship" {
   tab.type(css("#set-cargo"), "2600")
   expect tab.texts(css("#verdict")) == ["Sinking"]
   tab.tap("−10 t of cargo")
-  expect cargo(tab) == "2,590 t" and tab.has_text(css("article"), "In reserve 9 t")
+  expect cargo(tab) == "2,590 t" and tab.texts(css("article dl div")).has("In reserve 9 t")
 }
 
 type Hand = mouse | finger
@@ -97,4 +97,27 @@ test "every goal can be met with a mouse alone, and with a finger alone on the n
   for (name, wanted) in design_for(goal) { hand.set(tab, "#set-{name}", wanted) }
   wait(1.5s)
   expect tab.has_text(css(".done"), goal.text)
+}
+
+test "wherever Cargo has a slider, its steps stop at 0 t and 3,000 t, and keep the focus" {
+  tab = open_tab("/?passage={each("load", "survey", "yard")}")
+  (start, step, end) = each(("10", "−10 t of cargo", "0 t"), ("2990", "+10 t of cargo", "3,000 t"))
+  tab.type(css("#set-cargo"), start)
+  expect tab.attribute(step, "aria-disabled") != "true"
+  tab.press_in(step, "enter")
+  expect cargo(tab) == end and tab.attribute(step, "aria-disabled") == "true"
+  before = tab.screen()
+  tab.press("enter")
+  expect tab.screen() == before and tab.is_focused(step)
+}
+
+test "the steps fit the narrowest screen, and the narrowest column, clear of all else" {
+  (passage, width) = (each("load", "survey", "yard"), each(320, 897))
+  tab = on_touch_screen(passage, width: width, height: 640)
+  tab.type(css("#set-cargo"), "2590")
+  boxes = tab.bounding_boxes(css(".sliders :is(label, input, .reading, button)"))
+  for i, box in boxes { expect not boxes[..i].any(other => other.overlaps(box)) }
+  expect tab.bounding_boxes(css(".steps button"))
+    .all(box => box.width >= 24.0 and box.height >= 24.0)
+  expect not tab.overflows_horizontally(css("html, article, .sliders, .steps"))
 }

@@ -18,6 +18,10 @@ pub view Sliders() {
           step={setting.step}
           on.adjust={lab.adjust(setting, value)}
         />
+        // Cargo has more values than its track has pixels, and two goals need one exactly.
+        if setting == :cargo {
+          <div class="steps"><CargoStep tonnes={-setting.step}/><CargoStep tonnes={setting.step}/></div>
+        }
       }
     }
     if lab.vents is some(vents) {
@@ -66,6 +70,22 @@ view Slider(
     on.adjust={on.adjust(value)}
   />
   <span class="reading">{@reading}</span>
+}
+
+// At the end of the range it only looks disabled, so that it keeps the keyboard's focus.
+view CargoStep(tonnes: Int) {
+  live label = "{if tonnes < 0 { "−" } else { "+" }}{wording.amount(tonnes.abs(), :tonnes)}"
+  live wanted = (lab.ship.cargo + tonnes).clamp(Setting.cargo.least, Setting.cargo.most)
+  live is_at_end = @wanted == lab.ship.cargo
+
+  <button
+    class="small"
+    aria-label="{@label} of cargo"
+    aria-disabled={@is_at_end}
+    on.click={if not @is_at_end { lab.adjust(:cargo, @wanted) }}
+  >
+    {@label}
+  </button>
 }
 
 pub view TankSwitch() {

@@ -14,8 +14,11 @@ test "with a mouse, a step up from 1,250 t passes the survey, and one more fails
   expect cargo(tab) == "1,250 t"
   tab.click("+10 t of cargo")
   expect cargo(tab) == "1,260 t" and tab.texts(css("#summing-up")) == ["Passes the survey."]
+  wait(1s)
+  expect tab.has_text(css(".done"), "heaviest")
   tab.click("+10 t of cargo")
   expect cargo(tab) == "1,270 t" and tab.texts(css("#summing-up")) == ["Fails 1 of 6 checks."]
+  expect tab.has_text(css(".done"), "heaviest")
 }
 
 test "with a finger, a step down from 2,600 t floats the ship" {
@@ -24,6 +27,10 @@ test "with a finger, a step down from 2,600 t floats the ship" {
   expect tab.texts(css("#verdict")) == ["Sinking"]
   tab.tap("−10 t of cargo")
   expect cargo(tab) == "2,590 t" and tab.texts(css("article dl div")).has("In reserve 9 t")
+  wait(500ms)
+  expect tab.count(css(".done")) == 0
+  wait(1s)
+  expect tab.count(css(".done")) == 1
 }
 
 type Hand = mouse | finger

@@ -1,4 +1,4 @@
-import test_tabs { css, open_tab }
+import test_tabs { BrowserTab, css, open_tab, wait }
 
 with test_tabs
 
@@ -11,6 +11,43 @@ test "a goal is ticked when it's met, and stays so until the passage is started 
   expect tab.count(css(".done, .finished")) == 2
   tab.click("Start over")
   expect tab.count(css(".done, .finished")) == 0
+}
+
+fn has_found_heaviest(tab: BrowserTab) -> Bool { tab.has_text(css(".done"), "heaviest") }
+
+test "passing over the heaviest cargo doesn't find it" {
+  set_time_limit(120s)
+  tab = open_tab("/?passage={each("load", "survey")}")
+  tab.set_frame_rate(5)
+  for cargo in 900..=3000 by 10 {
+    tab.type(css("#set-cargo"), "{cargo}")
+    wait(100ms)
+  }
+
+  wait(5s)
+  expect tab.texts(css("#verdict")) == ["Sinking"] and tab.count(css(".done, .finished")) == 0
+}
+
+test "starting over within the second leaves nothing ticked" {
+  tab = open_tab("/?passage=load")
+  tab.type(css("#set-cargo"), "2590")
+  wait(500ms)
+  tab.click("Start over")
+  wait(5s)
+  expect tab.count(css(".done, .finished")) == 0
+}
+
+test "the heaviest cargo is found after a second, though the ship is heeled meanwhile" {
+  (passage, cargo) = each(("load", "2590"), ("survey", "1260"))
+  tab = open_tab("/?passage={passage}")
+  tab.type(css("#set-cargo"), cargo)
+  wait(500ms)
+  tab.type(css("#heel"), "40")
+  tab.click("Let go")
+  wait(450ms)
+  expect not has_found_heaviest(tab)
+  wait(100ms)
+  expect has_found_heaviest(tab)
 }
 
 test "a lifeboat fills one of the yard's three orders" {

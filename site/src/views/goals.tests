@@ -50,6 +50,66 @@ test "the heaviest cargo is found after a second, though the ship is heeled mean
   expect has_found_heaviest(tab)
 }
 
+type Step =
+  | load_heaviest
+  | load_more
+  | heel
+  | move_vents
+  | pause
+  | long_pause
+  | turn_page
+  | start_over
+
+type Steps = List<Step> where it.size <= 7
+
+// What the reader has done in Load or in Survey.
+data Progress { is_heaviest: Bool = true, has_moved_vents: Bool = false, is_ticked: Bool = false }
+
+test "whatever is done, the heaviest cargo is ticked just when it has stood for a second" (
+  steps: Steps,
+) {
+  set_time_limit(120s)
+  tab = open_tab("/?passage=survey")
+  tab.set_frame_rate(2)
+  tab.type(css("#set-cargo"), "1260")
+  tab.click("Load")
+  tab.type(css("#set-cargo"), "2590")
+  var here = Progress {}, other = Progress {}, is_in_load = true, stood = 0ms
+  for step in steps + [:long_pause] {
+    heaviest = if is_in_load { 2590 } else { 1260 }
+    match step {
+      :load_heaviest | :load_more => {
+        here.is_heaviest = step == :load_heaviest
+        tab.type(css("#set-cargo"), "{if here.is_heaviest { heaviest } else { heaviest + 10 }}")
+      }
+      :heel => if tab.is_enabled(css("#heel")) { tab.type(css("#heel"), "30") }
+      :move_vents => if not is_in_load {
+        here.has_moved_vents = not here.has_moved_vents
+        tab.type("Vent height", if here.has_moved_vents { "9" } else { "8" })
+      }
+      :pause | :long_pause => {
+        time = if step == :pause { 400ms } else { 800ms }
+        wait(time)
+        stood += time
+      }
+      :turn_page => {
+        is_in_load = not is_in_load
+        tab.click(if is_in_load { "Load" } else { "Survey" })
+        other = replace(edit here, copy other)
+        stood = 0ms
+      }
+      :start_over => {
+        tab.click("Start over")
+        here = Progress { is_heaviest: false }
+      }
+    }
+
+    if not here.is_heaviest or here.has_moved_vents { stood = 0ms }
+    if stood >= 1s { here.is_ticked = true }
+    expect has_found_heaviest(tab) == here.is_ticked
+  }
+}
+
 test "a lifeboat fills one of the yard's three orders" {
   tab = open_tab("/?passage=yard")
   expect tab.texts(css("#outlook"))

@@ -55,11 +55,23 @@ pub live earlier_arms = if @ship == @first_ship { [] } else { @first_arms }
 pub var achieved = Set<Goal>()
 pub live goals = Goal.all.filter(goal => goal.passage == @passage)
 live goals_met_now = @goals.filter(goal => goal.is_met(@ship, @known_outlook, @survey))
+live lasting_goals_met_now = @goals_met_now.filter(goal => goal.has_to_last())
 
 task note_goals {
   restart on @goals_met_now
 
-  for goal in @goals_met_now { @achieved.add(goal) }
+  for goal in @goals_met_now {
+    if not goal.has_to_last() { @achieved.add(goal) }
+  }
+}
+
+// Any break starts the second again, and so does leaving the passage.
+task note_lasting_goals {
+  run while not @lasting_goals_met_now.is_empty()
+  restart on @lasting_goals_met_now
+
+  await sleep(1s)
+  for goal in @lasting_goals_met_now { @achieved.add(goal) }
 }
 
 pub fn answer_in(asked: Passage) -> Answer? { @benches[Int(asked)].answer }

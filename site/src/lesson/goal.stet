@@ -19,6 +19,9 @@ pub table Goal | passage: Passage | text: Str {
   lifeboat     | :yard            | "Build a lifeboat, which rights itself from any angle and passes the survey."
 }
 
+// Any drag of Cargo to its end passes over these, so they count only if the reader stays there.
+pub fn Goal.has_to_last(self) -> Bool { self is :load_fully | :pass_fully }
+
 // `known` is the ship's outlook, or none if the reader hasn't traced the curve that far.
 pub fn Goal.is_met(self, ship: Ship, known: Outlook?, found: Survey?) -> Bool {
   // Of the goals that come with vents, only the river barge's can be met by a ship that fails.

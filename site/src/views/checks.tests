@@ -1,4 +1,4 @@
-import test_tabs { BrowserTab, css, open_tab }
+import test_tabs { BrowserTab, css, open_tab, wait }
 import ./controls { in_yard, outlook }
 
 with test_tabs
@@ -54,11 +54,14 @@ test "Survey comes between Dividers and the Yard, and opens on a ship that passe
 
 test "1,260 t is the heaviest cargo that passes" {
   tab = in_survey(1250)
+  wait(1s)
   expect summing_up(tab) == "Passes the survey."
   tab.type(css("#set-cargo"), "1270")
+  wait(1s)
   expect flooding_angle(tab) == "31°" and column(tab, 2)[2] == "0.028 m·rad"
   expect summing_up(tab) == "Fails 1 of 6 checks." and tab.count(css(".done")) == 0
   tab.type(css("#set-cargo"), "1260")
+  wait(1s)
   expect flooding_angle(tab) == "32°" and figures(tab) == "0.429 0.485 0.057 1.656 32° 3.01"
   expect summing_up(tab) == "Passes the survey."
   expect has_met(tab, "heaviest") and not has_met(tab, "2,000 t")
@@ -78,7 +81,9 @@ test "2,000 t passes once the vents are moved, whatever the heel" {
   move_vents(tab, 20, 30)
   expect flooding_angle(tab) == "33°" and figures(tab) == "0.303 0.351 0.048 0.925 33° 2.74"
   expect summing_up(tab) == "Passes the survey."
-  expect has_met(tab, "2,000 t") and not has_met(tab, "heaviest")
+  expect has_met(tab, "2,000 t")
+  wait(1s)
+  expect not has_met(tab, "heaviest")
   expect_deep_laden(tab)
 }
 

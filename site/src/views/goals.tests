@@ -5,15 +5,17 @@ with test_tabs
 test "a goal is ticked when it's met, and stays so until the passage is started over" {
   tab = open_tab("/?passage=load")
   tab.type(css("#set-cargo"), "2600")
+  wait(1s)
   expect tab.count(css(".done, .finished")) == 0
   tab.type(css("#set-cargo"), "2590")
+  wait(1s)
   tab.type(css("#set-cargo"), "100")
   expect tab.count(css(".done, .finished")) == 2
   tab.click("Start over")
   expect tab.count(css(".done, .finished")) == 0
 }
 
-fn has_found_heaviest(tab: BrowserTab) -> Bool { tab.has_text(css(".done"), "heaviest") }
+fn has_found_heaviest(tab: BrowserTab) -> Bool { tab.count(css(".done"), showing: "heaviest") == 1 }
 
 test "passing over the heaviest cargo doesn't find it" {
   set_time_limit(120s)

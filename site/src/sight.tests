@@ -1,6 +1,6 @@
 // The ship is in sight while a guess is tried.
 import test_tabs { BrowserTab, css, wait }
-import ./hands { on_touch_screen }
+import ./hands { on_touch_screen, tap_along }
 import ./lesson/passage { Passage }
 
 with test_tabs
@@ -66,4 +66,15 @@ test "a reader who scrolls away from the ship isn't brought back" {
   tab.scroll_by(css("#chart"), 0.0, 400.0)
   wait(10s)
   expect not is_picture_in_sight(tab, 553)
+}
+
+test "the second half of a double tap doesn't seize the ship that has come under it" {
+  tab = on_touch_screen("cargo", width: 844, height: 340)
+  tab.set_frame_rate(20)
+  tab.type(css("#guess"), "50")
+  tab.double_click("Lift the cargo 5 m")
+  wait(1.2s)
+  expect tab.texts(css("#heel-reading")) == ["50° starboard"] and tab.is_focused(css("#result"))
+  tap_along(tab, "#chart", 0.1)
+  expect tab.texts(css("#heel-reading")) == ["18° starboard"]
 }

@@ -1,6 +1,5 @@
 // The ship in the sea, with the verdict on it.
 import icons { Icon }
-import page
 import ../lab
 import ../lesson/drag { Drag, Handle, Pull, Turn }
 import ../lesson/wording
@@ -30,18 +29,6 @@ fn press(event: PointerEvent) {
   } else if lab.stance is not none {
     pivot = camera.in_world(@keel - Point { y: @pan }) + camera.middle_of(lab.ship).turned(lab.heel)
     lab.grab(Drag { pointer: event.id, grip: :turning(Turn { pivot, last: point }) })
-  }
-}
-
-// This waits for the page to be drawn, since a move of the focus may scroll it too.
-pub action bring_into_sight() {
-  restart if running
-
-  await next_draw()
-  picture = page.rect("#picture") else panic("the scene is always drawn")
-  (_, height) = Window.size()
-  if picture.y < 0.0 or picture.y + picture.height > F64(height) {
-    Window.scroll_into_view("picture")
   }
 }
 

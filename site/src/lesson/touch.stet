@@ -33,13 +33,22 @@ pub fn Touch.move(edit self, event: PointerEvent) {
   // A scroll stays a scroll, wherever the finger goes next.
   claim if old self is not :undecided(_) { identical(self, old self) }
 
+  // A finger that has gone at least as far up or down as sideways isn't taken for a drag.
+  claim if old self is :undecided(start)
+      and (event.client_y - start.y).abs() >= (event.client_x - start.x).abs() {
+    self is not :free
+  }
+
   :undecided(landing) = self else return
   if landing.pointer != event.id { return }
 
   // A slanting finger stays undecided until it's plainly going sideways.
   (across, down) = ((event.client_x - landing.x).abs(), (event.client_y - landing.y).abs())
-  if down >= max(across, slack) { self = :scrolling }
-  if across >= down + slack { self = :free }
+  if down >= max(across, slack) {
+    self = :scrolling
+  } else if across >= down + slack {
+    self = :free
+  }
 }
 
 // Returns whether the control may take this value now.

@@ -20,7 +20,9 @@ pub view Sliders() {
         />
         // Cargo has more values than its track has pixels, and two goals need one exactly.
         if setting == :cargo {
-          <div class="steps"><CargoStep tonnes={-setting.step}/><CargoStep tonnes={setting.step}/></div>
+          <div class="steps">
+            <CargoStep tonnes={-setting.step}/><CargoStep tonnes={setting.step}/>
+          </div>
         }
       }
     }

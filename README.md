@@ -11,6 +11,16 @@ It's written in Stet, whose pages are experimental, and it has been tried only i
     stet test --thorough --scripts    # runs the tests, some of them in Chromium
     stet release                      # writes the site to site/dist
 
+## The controls
+
+**Scrolling never changes a ship, a guess or a goal.** A swipe up or down from the chart or from any slider only scrolls, and does nothing if the page can go no farther. So a finger or a pen sets a value when it lifts from a tap, or once it has gone 16 pixels farther sideways than up or down. One that joins a scroll, or stops the page as it glides, isn't a tap. Pulling down doesn't reload the page. A drag in the ship's picture turns or reshapes the ship, and doesn't scroll.
+
+**A guess is tried in sight.** On a screen of at least 320 by 340, answering a question scrolls the ship's whole picture into sight, unless it's there already. The report takes the focus either way. For half a second after that scroll, a press where the button was does nothing, so that a double tap can't seize the ship.
+
+**Every goal can be met with a mouse alone, or a finger alone.** Cargo has more values than its track has pixels, so it also has buttons that add or remove 10 t, and stop at 0 t and 3,000 t.
+
+**The heaviest cargo has to stand for a second.** Load's goal and Survey's first are ticked only once they've been met for one second without a break, with their passage open, however the cargo was set. Heeling is no break. Other goals are ticked at once. Every tick stays until "Start over".
+
 ## The list of weights
 
 Load, Tank, Dividers, Survey and the Yard list the ship's weights, under a bar that has a piece for each line. A divided tank has a line for each compartment in place of its own: "Tank 1", "Tank 2" and so on, from port to starboard. A tank that's empty or switched off has none. The lines are the same frozen or thawed, at any heel, afloat or sinking.
@@ -78,6 +88,8 @@ Each check's Pass or Fail, the count of failures, and that the heaviest cargo th
 
 **Vents change nothing else.** It's proved that moving them leaves the ship that's weighed and floated, and its roll, as they were.
 
+**A finger waits to be told from a scroll.** It's proved that no value is let through while a finger is undecided or scrolling, that one that has gone at least as far up or down as sideways isn't then taken for a drag, and that lifting one that's scrolling gives no value. That the chart and the sliders go by this, and that a tap or a drag does set a value, are only tested. So are the other three rules under "The controls".
+
 **Every ship floats or sinks.** It's proved that floating a ship always ends, and stops with an error only if one of these is false:
 
 - A sine and cosine lie on the unit circle.
@@ -95,9 +107,11 @@ Those are checked at run time. That they always hold is only tested, on generate
 
 **That a ship is turned by the right angle is only tested,** since the prover can't follow `sin` and `cos`. Turning it is proved to keep its area, which the proofs take to be the trapezoid formula over its sides.
 
-**No proof covers what the page shows, or how it reads a mouse or a finger.** The words for the verdict and for a pass are proved to be chosen rightly. That they reach the screen, for the ship that's on it, is only tested, as are all other sentences, printed figures and drawings.
+**No proof covers what the page shows, or how a mouse or a finger reaches its rules.** The words for the verdict and for a pass are proved to be chosen rightly. That they reach the screen, for the ship that's on it, is only tested, as are all other sentences, printed figures and drawings.
 
 Page tests read back the figures, the weights, the curve, the hatched area, both centers and the tank's water, and heel a ship to see its outlook borne out. Tests also check that each guess ends as the page says, that each goal can be met, that a positive GM is explained when it should be, that a refitted tank is the same tank, that nothing hides G's or B's letter, and that the keyboard keeps its focus at the helm. Others read back the survey and the vents' warning, and check that no chart labels overlap or have anything drawn over them, that a phone shows all eight tabs and all six compartments' lines, and that the summing-up stays in sight at 1366 by 768.
+
+Tests of the controls swipe from the chart and every slider, answer each question at 30 sizes of screen, meet each goal with a mouse and with a finger, and compare the delayed ticks with a model. Their touch is emulated, and no real phone has been tried. Stopping a glide was checked in Chromium only by hand, and pulling down to reload not at all.
 
 ## What it assumes
 
@@ -120,6 +134,8 @@ Page tests read back the figures, the weights, the curve, the hatched area, both
 - A loll begins short of 90°. A ship that would fall that far before it starts to right itself has overturned, and isn't said to loll.
 - The outlook is read from the curve alone, and a second hump stays out of it. So a ship that "turns over" may be caught by one, and a few come all the way back. The caution about a fall ignores the sea's drag, so a ship that gets it may still stop at its lean.
 - A ship whose first degrees are Balanced still "recovers", though it may rest a few degrees over. The Tank passage's ship does, with its thawed tank 10% full.
+- "Strongest" is the peak of the whole curve, even past the limit.
+- Cargo is on deck only when its base is at or above the deck. Cargo that's a few centimeters lower looks as if it's on deck, but doesn't meet the Yard's order.
 - The bar draws no piece under 4 pixels wide with its seam, so a very light one looks heavier than it is. The bar as a whole still ends at the ship's weight.
 - The chart's labels are drawn on top, so one can hide the dot at the end of the arm.
 - The page saves nothing, so a reload keeps just the passage. "Start over" doesn't ask first.
@@ -128,6 +144,6 @@ Page tests read back the figures, the weights, the curve, the hatched area, both
 
 - site/src/physics/ has the rules and their proofs. Start with stance.stet and waterline.stet. vents.stet and survey.stet build on those, and sheet.stet makes the list of weights. strips.stet and rounding.stet hold only proofs about areas, and assumptions.stet lists what floating a ship checks at run time.
 - site/src/lesson/ has the passages, questions, goals and gestures, also as plain values.
-- site/src/lab.stet has the state, and site/src/views/ draws it.
+- site/src/lab.stet has the state, and site/src/views/ draws it. Draw any new slider with `Track`, in track.stet, since a bare one moves under a finger that's scrolling.
 
-The page uses Stet's look, tabs, icons and data table. It leaves extra/gestures and extra/zoomable, which pan and zoom a picture, since a drag here turns the ship or pulls a corner. It leaves widgets/range_slider, since each slider has one thumb, and widgets/tooltips, since the terms are explained in the text, where a finger can reach them. The weights are a key to a bar, so they're a list and not a table.
+The page uses Stet's look, tabs, icons and data table. It leaves extra/gestures and extra/zoomable, which pan and zoom a picture, since a drag here turns the ship or pulls a corner, and the chart and the sliders have to leave a swipe to the browser. It leaves widgets/range_slider, since each slider has one thumb, and widgets/tooltips, since the terms are explained in the text, where a finger can reach them. The weights are a key to a bar, so they're a list and not a table.

@@ -1,5 +1,11 @@
 // What a reader's hands do, for the tests of the controls.
-import test_tabs { BrowserTab, css, open_blank_tab }
+import test_tabs { BrowserTab, css, open_blank_tab, open_tab }
+
+pub fn on_laptop(passage: Str) -> BrowserTab {
+  tab = open_tab("/?passage={passage}")
+  tab.resize(1366, 768)
+  tab
+}
 
 pub fn on_touch_screen(passage: Str, width: Int = 390, height: Int = 800) -> BrowserTab {
   tab = open_blank_tab()
@@ -38,3 +44,5 @@ pub fn click_along(tab: BrowserTab, selector: Str, along: F64) {
 
 // In pixels from the page's top.
 pub fn scrolled(tab: BrowserTab) -> F64 { -tab.bounding_box(css(".page")).y }
+
+pub fn ticked_tabs(tab: BrowserTab) -> List<Text> { tab.texts(css("[role=tab]:has(.finished)")) }

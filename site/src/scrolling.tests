@@ -61,6 +61,17 @@ test "a swipe from a slider leaves the ship, but a sideways drag of its thumb ch
   expect tab.texts(css("#set-cargo + .reading, #outlook")) == ["3,000 t", "This ship sinks."]
 }
 
+test "a slider takes a tap that comes between two swipes, and nothing from either swipe" {
+  tab = on_touch_screen("load")
+  swipe_up(tab, "#set-cargo", 0.9)
+  expect tab.texts(css("#set-cargo + .reading")) == ["900 t"]
+  wait(1s)
+  tap_along(tab, "#set-cargo", 0.5)
+  expect tab.texts(css("#set-cargo + .reading")) == ["1,500 t"]
+  swipe_up(tab, "#set-cargo", 0.1)
+  expect tab.texts(css("#set-cargo + .reading")) == ["1,500 t"]
+}
+
 // The chart and every slider that's on the page. A slider that isn't named here fails the test.
 fn controls(tab: BrowserTab) -> List<Text> {
   sliders = Setting.all.map(setting => "#set-{setting.name}")

@@ -1,4 +1,5 @@
 import test_tabs { BrowserTab, css, open_tab, wait }
+import ../hands { click_along, on_laptop }
 import ../lesson/passage { Passage }
 import ./controls { in_yard }
 
@@ -30,6 +31,23 @@ test "pressing the chart holds the ship at that angle" {
   tab.point_at(css("#chart"), 10.0, 20.0)
   wait(2s)
   expect tab.texts(css("#verdict, #heel-reading")) == ["Capsizing", "90° starboard"]
+}
+
+test "a sinking ship can't be heeled from the chart or its picture, until it floats again" {
+  tab = on_laptop("load")
+  tab.type(css("#set-cargo"), "2600")
+  click_along(tab, "#chart", 0.5)
+  tab.point_at(css("#scene"), 0.0, -100.0)
+  tab.pointer_down()
+  tab.point_at(css("#scene"), 120.0, -100.0)
+  tab.pointer_up()
+  expect tab.texts(css("#verdict, #heel-reading")) == ["Sinking", "0°"]
+    and tab.is_disabled("Let go")
+  tab.click("−10 t of cargo")
+  expect tab.texts(css("#verdict, #heel-reading")) == ["Balanced", "0°"]
+  click_along(tab, "#chart", 0.5)
+  wait(2s)
+  expect tab.texts(css("#verdict, #heel-reading")) == ["Righting", "90° starboard"]
 }
 
 fn verdicts_at(tab: BrowserTab, heels: [Int]) -> List<Text> {

@@ -1,5 +1,6 @@
 // These build a ship with the page's controls, and read back what's said about it.
 import test_tabs { BrowserTab, css, open_tab, wait }
+import ../hands { on_laptop }
 
 with test_tabs
 
@@ -186,4 +187,16 @@ test "a tank that's taken out comes back as it was, until the yard is started ov
   tab.click("Start over")
   tab.click("Fit a tank")
   expect tank_readings(tab) == ["2,225 t", "50%", "0"] and not tab.is_checked("Frozen")
+}
+
+test "a step of cargo leaves a held ship held, and its figures follow" {
+  tab = on_laptop("yard")
+  tab.type(css("#heel"), "30")
+  expect tab.texts(css(".figures dd"))[0] == "1.042 m"
+  tab.click("+10 t of cargo")
+  wait(3s)
+  expect tab.texts(css("#heel-reading")) == ["30° starboard"] and tab.is_enabled("Let go")
+  expect tab.texts(css(".force .label")) == ["Buoyancy 1,710 t", "Weight 1,710 t"]
+  shown = tab.texts(css(".figures dd"))
+  expect [shown[0], shown[3], shown[4]] == ["1.032 m", "1.66 m", "3.77 m"]
 }

@@ -1,4 +1,5 @@
 import test_tabs { BrowserTab, css, open_tab, wait }
+import ../hands { on_laptop, ticked_tabs }
 
 with test_tabs
 
@@ -110,6 +111,57 @@ test "whatever is done, the heaviest cargo is ticked just when it has stood for 
     if stood >= 1s { here.is_ticked = true }
     expect has_found_heaviest(tab) == here.is_ticked
   }
+}
+
+test "Shape is ticked once its ship recovers from 95°, and stays so" {
+  tab = on_laptop("shape")
+  tab.type("Deck width", "140")
+  tab.type("Bottom width", "80")
+  tab.type("Depth", "84")
+  expect tab.texts(css("#outlook")) == ["This ship recovers from any heel short of 95°."]
+  expect tab.count(css(".done, .finished")) == 0
+  tab.type("Depth", "85")
+  expect tab.texts(css("#outlook")) == ["This ship recovers from any heel short of 96°."]
+  expect tab.count(css(".done")) == 1 and ticked_tabs(tab) == ["Shape"]
+  tab.type("Depth", "70")
+  expect tab.texts(css("#outlook")) == ["This ship recovers from any heel short of 78°."]
+  expect tab.count(css(".done")) == 1 and ticked_tabs(tab) == ["Shape"]
+}
+
+test "the river barge has to recover from 60° itself, and one order doesn't finish the Yard" {
+  tab = on_laptop("yard")
+  for label in ["Deck width", "Bottom width"] { tab.type(label, "160") }
+  tab.type("Depth", "65")
+  for label in ["Vee of bottom", "Round of bilge"] { tab.type(label, "0") }
+  tab.type(css("#set-cargo"), "3000")
+  tab.type("Cargo lifted", "4")
+  expect tab.has_text(css("#outlook"), "recovers from any heel short of 60°.")
+  expect tab.count(css(".done")) == 0
+  tab.type("Cargo lifted", "3")
+  expect tab.has_text(css("#outlook"), "recovers from any heel short of 67°.")
+  expect tab.count(css(".done")) == 1 and tab.has_text(css(".done"), "river barge")
+  expect ticked_tabs(tab).is_empty()
+}
+
+test "Survey's tab needs both goals, and starting it over leaves Load as it was" {
+  tab = on_laptop("load")
+  tab.type(css("#set-cargo"), "2590")
+  wait(1.5s)
+  tab.click("Survey")
+  tab.type(css("#set-cargo"), "1260")
+  wait(1.5s)
+  expect ticked_tabs(tab) == ["Load"] and tab.count(css(".done")) == 1 and has_found_heaviest(tab)
+  tab.type(css("#set-cargo"), "2000")
+  tab.type("Vent height", "20")
+  tab.type("Vents set in", "30")
+  expect ticked_tabs(tab) == ["Load", "Survey"]
+
+  tab.click("Start over")
+  expect tab.texts(css(".sliders .reading")) == ["900 t", "0.8 m", "1.0 m"]
+  expect ticked_tabs(tab) == ["Load"] and tab.count(css(".done")) == 0
+  tab.click("Load")
+  expect tab.texts(css(".sliders .reading")) == ["2,590 t"]
+  expect ticked_tabs(tab) == ["Load"] and has_found_heaviest(tab)
 }
 
 test "a lifeboat fills one of the yard's three orders" {

@@ -1,4 +1,5 @@
-import test_tabs { BrowserTab, css, open_tab, wait }
+import test_tabs { BrowserTab, css, open_tab, role, wait }
+import ../hands { click_along, on_laptop, ticked_tabs }
 
 with test_tabs
 
@@ -56,6 +57,22 @@ test "while there's a question, pressing the chart moves the guess" {
   expect tab.texts(css("#heel-reading")) == ["0°"]
 }
 
+test "once the guess is tried, pressing the chart holds the ship, and leaves the guess" {
+  tab = on_laptop("cargo")
+  tab.set_frame_rate(20)
+  click_along(tab, "#chart", 0.25)
+  tab.click("Lift the cargo 5 m")
+  report = "You said 45°, which is 9° too cautious. Released there, it comes back."
+  expect tab.texts(css("#result span")) == [report]
+  wait(25s)
+  expect tab.texts(css("#verdict, #heel-reading")) == ["Balanced", "0°"]
+  click_along(tab, "#chart", 0.5)
+  wait(2s)
+  expect tab.texts(css("#verdict, #heel-reading")) == ["Capsizing", "90° starboard"]
+  expect tab.texts(css("#result span")) == [report]
+  expect tab.attribute(css("#guess-line"), "x1") == "25.00%"
+}
+
 test "thawing the tank costs range, and changes no weight" {
   tab = open_tab("/?passage=tank")
   weights: List<Text> = ["Hull 800 t", "Tank 535 t", "Cargo 800 t", "Weight 2,135 t"]
@@ -99,6 +116,28 @@ test "the logbook lists the guesses that were tried, in the lesson's order" {
   tab.click("Dividers")
   expect tab.texts(css(".logbook tbody tr"))
     == ["Cargo 40° 54° 14° too cautious", "Dividers 56° 56° exactly right"]
+}
+
+test "starting one question over forgets its guess and its tick, and keeps the others'" {
+  tab = on_laptop("cargo")
+  for (passage, guess, action) in [
+    ("Cargo", "40", "Lift the cargo 5 m"),
+    ("Tank", "43", "Thaw the tank"),
+    ("Dividers", "60", "Fit two dividers"),
+  ] {
+    tab.click(role(:tab, passage))
+    tab.type(css("#guess"), guess)
+    tab.click(action)
+  }
+
+  expect ticked_tabs(tab) == ["Cargo", "Tank", "Dividers"]
+  expect tab.count(css(".logbook tbody tr")) == 3
+  tab.click(role(:tab, "Cargo"))
+  tab.click("Start over")
+  expect tab.value(css("#guess")) == "114" and ticked_tabs(tab) == ["Tank", "Dividers"]
+  tab.click(role(:tab, "Dividers"))
+  expect tab.texts(css(".logbook tbody tr"))
+    == ["Tank 43° 43° exactly right", "Dividers 60° 56° 4° too hopeful"]
 }
 
 test "cargo that's lifted too high makes the ship fall from upright, and loll" {

@@ -1,11 +1,12 @@
 import test_tabs { BrowserTab, css, open_tab, role, wait }
+import ./reader { open_passage, set }
 
 with test_tabs
 
 test "a ship that's held over shows its righting force, and comes back when it's let go" {
   tab = open_tab("/")
   expect tab.texts(css("#verdict")) == ["Balanced"] and tab.is_disabled("Let go")
-  tab.type(css("#heel"), "-40")
+  set(tab, heel: -40)
   wait(3s)
   expect tab.texts(css("#verdict, #heel-reading")) == ["Righting", "40° port"]
   tab.click("Let go")
@@ -16,7 +17,7 @@ test "a ship that's held over shows its righting force, and comes back when it's
 
 test "a ship that's let go past its limit turns over, and can be stood up again" {
   tab = open_tab("/")
-  tab.type(css("#heel"), "100")
+  set(tab, heel: 100)
   expect tab.texts(css("#verdict")) == ["Capsizing"]
   tab.click("Let go")
   wait(20s)
@@ -28,7 +29,7 @@ test "a ship that's let go past its limit turns over, and can be stood up again"
 
 test "each passage has an address, and keeps its own ship" {
   tab = open_tab("/")
-  tab.type(css("#heel"), "20")
+  set(tab, heel: 20)
   tab.click("Next: Load")
   expect tab.address() == "/?passage=load" and tab.is_focused(css("h2"))
   expect tab.texts(css("h2, #heel-reading")) == ["It sinks until it floats", "0°"]
@@ -53,9 +54,9 @@ test "every passage fits a phone, with its question answered" {
 }
 
 test "on a phone, the ship and its curve stay in view while a slider is used" {
-  tab = open_tab("/?passage=yard")
+  tab = open_passage(:yard)
   tab.resize(390, 800)
-  tab.type("Ballast", "300")
+  set(tab, ballast: 300)
   (scene, chart) = (tab.bounding_box(css(".scene")), tab.bounding_box(css(".chart")))
   expect scene.y == 0.0 and chart.y == scene.height
   expect tab.bounding_box(css("#set-ballast")).y > chart.y + chart.height
@@ -63,13 +64,13 @@ test "on a phone, the ship and its curve stay in view while a slider is used" {
 
 test "nothing that's done at random breaks the page" {
   set_time_limit(120s)
-  tab = open_tab("/?passage={each("heel", "tank", "survey", "yard")}")
+  tab = open_passage(each(:heel, :tank, :survey, :yard))
   tab.set_frame_rate(10)
   tab.run_random_steps(40)
 }
 
 test "on a phone, all eight passages' tabs are in sight" {
-  tab = open_tab("/?passage=survey")
+  tab = open_passage(:survey)
   width = each(320, 390, 600)
   tab.resize(width, 740)
   boxes = tab.bounding_boxes(css("[role=tab]"))
@@ -86,7 +87,7 @@ fn expect_summing_up_clear_of(slider: Str, tab: BrowserTab) {
 test "at 1366 by 768, the survey's summing-up stays in sight while any slider is used" {
   set_time_limit(120s)
   passage = each(Passage.survey, Passage.yard)
-  tab = open_tab("/?passage={passage.name}")
+  tab = open_passage(passage)
   tab.resize(1366, 768)
   if passage == :yard { tab.click("Fit a tank") }
   sliders = passage.settings().map(setting => "#set-{setting.name}")

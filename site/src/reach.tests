@@ -1,14 +1,15 @@
 // A mouse alone, or a finger alone, can set whatever a goal needs.
-import test_tabs { BrowserTab, css, open_tab, role, wait }
-import ./hands { click_along, on_touch_screen, tap_along }
+import test_tabs { BrowserTab, css, role, wait }
 import ./lesson/goal { Goal }
+import ./lesson/passage { Passage }
+import ./reader { click_along, on_touch_screen, open_passage, set, tap_along }
 
 with test_tabs
 
 fn cargo(tab: BrowserTab) -> Text { tab.texts(css("#set-cargo + .reading")).join("") }
 
 test "with a mouse, a step up from 1,250 t passes the survey, and one more fails it" {
-  tab = open_tab("/?passage=survey")
+  tab = open_passage(:survey)
   tab.resize(1280, 720)
   click_along(tab, "#set-cargo", 0.4225)
   expect cargo(tab) == "1,250 t"
@@ -22,8 +23,8 @@ test "with a mouse, a step up from 1,250 t passes the survey, and one more fails
 }
 
 test "with a finger, a step down from 2,600 t floats the ship" {
-  tab = on_touch_screen("load", width: 320, height: 640)
-  tab.type(css("#set-cargo"), "2600")
+  tab = on_touch_screen(:load, width: 320, height: 640)
+  set(tab, cargo: 2600)
   expect tab.texts(css("#verdict")) == ["Sinking"]
   tab.tap("−10 t of cargo")
   expect cargo(tab) == "2,590 t" and tab.texts(css("article dl div")).has("In reserve 9 t")
@@ -91,9 +92,9 @@ test "every goal can be met with a mouse alone, and with a finger alone on the n
   set_time_limit(120s)
   (hand, goal) = (each(Hand.mouse, Hand.finger), Goal.all[each(0..Goal.all.size)])
   tab = if hand == :mouse {
-    open_tab("/")
+    open_passage(:heel)
   } else {
-    on_touch_screen("heel", width: 320, height: 600)
+    on_touch_screen(:heel, width: 320, height: 600)
   }
 
   if hand == :mouse { tab.resize(1024, 768) }
@@ -107,9 +108,9 @@ test "every goal can be met with a mouse alone, and with a finger alone on the n
 }
 
 test "wherever Cargo has a slider, its steps stop at 0 t and 3,000 t, and keep the focus" {
-  tab = open_tab("/?passage={each("load", "survey", "yard")}")
-  (start, step, end) = each(("10", "−10 t of cargo", "0 t"), ("2990", "+10 t of cargo", "3,000 t"))
-  tab.type(css("#set-cargo"), start)
+  tab = open_passage(each(:load, :survey, :yard))
+  (start, step, end) = each((10, "−10 t of cargo", "0 t"), (2990, "+10 t of cargo", "3,000 t"))
+  set(tab, cargo: start)
   expect tab.attribute(step, "aria-disabled") != "true"
   tab.press_in(step, "enter")
   expect cargo(tab) == end and tab.attribute(step, "aria-disabled") == "true"
@@ -119,9 +120,9 @@ test "wherever Cargo has a slider, its steps stop at 0 t and 3,000 t, and keep t
 }
 
 test "the steps fit the narrowest screen, and the narrowest column, clear of all else" {
-  (passage, width) = (each("load", "survey", "yard"), each(320, 897))
+  (passage, width) = (each(Passage.load, Passage.survey, Passage.yard), each(320, 897))
   tab = on_touch_screen(passage, width: width, height: 640)
-  tab.type(css("#set-cargo"), "2590")
+  set(tab, cargo: 2590)
   boxes = tab.bounding_boxes(css(".sliders :is(label, input, .reading, button)"))
   for i, box in boxes { expect not boxes[..i].any(other => other.overlaps(box)) }
   expect tab.bounding_boxes(css(".steps button"))

@@ -1,9 +1,9 @@
 // Scrolling never changes a ship, a guess or a goal.
 import random
 import test_tabs { BrowserTab, css, wait }
-import ./hands { click_along, on_touch_screen, point_along, scrolled, swipe, tap_along }
 import ./lesson/passage { Passage }
 import ./lesson/setting { Setting, VentSetting }
+import ./reader { click_along, on_touch_screen, point_along, scrolled, set, swipe, tap_along }
 
 with test_tabs
 
@@ -12,8 +12,8 @@ fn swipe_up(tab: BrowserTab, selector: Str, along: F64) {
 }
 
 test "a swipe up from the chart or the guess's track scrolls the page, and leaves the guess" {
-  tab = on_touch_screen("cargo")
-  tab.type(css("#guess"), "54")
+  tab = on_touch_screen(:cargo)
+  set(tab, guess: 54)
   tab.scroll_by(css("#chart"), 0.0, -2000.0)
   swipe_up(tab, "#chart", 0.8)
   expect scrolled(tab) > 50.0 and tab.value(css("#guess")) == "54"
@@ -30,7 +30,7 @@ fn expect_nothing_found(tab: BrowserTab) {
 }
 
 test "a swipe from the chart or the helm gives nothing away, but a tap on the chart holds the ship" {
-  tab = on_touch_screen("heel")
+  tab = on_touch_screen(:heel)
   swipe_up(tab, "#chart", 0.8)
   expect_nothing_found(tab)
   swipe_up(tab, "#heel", 0.9)
@@ -42,8 +42,8 @@ test "a swipe from the chart or the helm gives nothing away, but a tap on the ch
 }
 
 test "a held ship stays held through swipes from the chart and a vent's track" {
-  tab = on_touch_screen("yard")
-  tab.type(css("#heel"), "40")
+  tab = on_touch_screen(:yard)
+  set(tab, heel: 40)
   swipe_up(tab, "#chart", 0.8)
   swipe_up(tab, "#set-vent_height", 0.9)
   wait(1s)
@@ -52,7 +52,7 @@ test "a held ship stays held through swipes from the chart and a vent's track" {
 }
 
 test "a swipe from a slider leaves the ship, but a sideways drag of its thumb changes it" {
-  tab = on_touch_screen("yard")
+  tab = on_touch_screen(:yard)
   swipe_up(tab, "#set-cargo", 0.9)
   swipe(tab, "#set-depth", 0.9, down: 120.0)
   expect tab.texts(css("#set-depth + .reading, #set-cargo + .reading")) == ["7.0 m", "900 t"]
@@ -62,7 +62,7 @@ test "a swipe from a slider leaves the ship, but a sideways drag of its thumb ch
 }
 
 test "a slider takes a tap that comes between two swipes, and nothing from either swipe" {
-  tab = on_touch_screen("load")
+  tab = on_touch_screen(:load)
   swipe_up(tab, "#set-cargo", 0.9)
   expect tab.texts(css("#set-cargo + .reading")) == ["900 t"]
   wait(1s)
@@ -121,13 +121,13 @@ test "in every passage, a swipe from the chart or from any slider changes nothin
   set_time_limit(120s)
   passage = Passage.all[each(0..Passage.all.size)]
   (width, height) = each((390, 800), (1366, 1024))
-  tab = on_touch_screen(passage.name, width: width, height: height)
+  tab = on_touch_screen(passage, width: width, height: height)
   if passage == :yard { tab.tap("Fit a tank") }
   if passage.question() is some(question) {
     expect_no_change(tab, "#guess", Swipe { percent_along: 90, is_upward: true })
     expect_no_change(tab, "#chart", Swipe { percent_along: 90, is_upward: false })
     tab.tap(question.action)
-    tab.type(css("#heel"), "20")
+    set(tab, heel: 20)
   }
 
   wait(3s)
@@ -140,7 +140,7 @@ test "in every passage, a swipe from the chart or from any slider changes nothin
 test "no swipe changes anything, wherever it starts and however it slants" {
   set_time_limit(120s)
   (control, seed) = each(("#chart", 1), ("#heel", 2), ("#set-cargo", 3))
-  tab = on_touch_screen("load")
+  tab = on_touch_screen(:load)
   var dice = random.new(seed)
   for _ in 0..12 {
     made = Swipe {
@@ -167,9 +167,9 @@ test "no swipe changes anything, wherever it starts and however it slants" {
 }
 
 test "a rolling ship rolls on through a swipe" {
-  tab = on_touch_screen("heel")
+  tab = on_touch_screen(:heel)
   tab.set_frame_rate(20)
-  tab.type(css("#heel"), "40")
+  set(tab, heel: 40)
   tab.tap("Let go")
   wait(500ms)
   swipe_up(tab, each("#chart", "#heel"), 0.9)
@@ -180,11 +180,11 @@ test "a rolling ship rolls on through a swipe" {
 
 test "a tap or a sideways drag sets what a mouse does, on the chart and on each kind of slider" {
   (passage, control, field) = each(
-    ("heel", "#chart", "#heel"),
-    ("heel", "#heel", "#heel"),
-    ("cargo", "#chart", "#guess"),
-    ("cargo", "#guess", "#guess"),
-    ("load", "#set-cargo", "#set-cargo"),
+    (Passage.heel, "#chart", "#heel"),
+    (Passage.heel, "#heel", "#heel"),
+    (Passage.cargo, "#chart", "#guess"),
+    (Passage.cargo, "#guess", "#guess"),
+    (Passage.load, "#set-cargo", "#set-cargo"),
   )
   tab = on_touch_screen(passage)
   tap_along(tab, control, 0.75)
@@ -204,7 +204,7 @@ test "a tap or a sideways drag sets what a mouse does, on the chart and on each 
 
 test "a second finger that lands on a control during a scroll changes nothing" {
   control = each("#chart", "#heel")
-  tab = on_touch_screen("heel")
+  tab = on_touch_screen(:heel)
   tab.finger_down(css("h2"), 20.0, 10.0)
   tab.finger_move(css("h2"), 20.0, -30.0)
   (x, y) = point_along(tab, control, 0.9)

@@ -1,7 +1,7 @@
 // The ship is in sight while a guess is tried.
 import test_tabs { BrowserTab, css, wait }
-import ./hands { on_touch_screen, tap_along }
 import ./lesson/passage { Passage }
+import ./reader { on_touch_screen, set, tap_along }
 
 with test_tabs
 
@@ -13,9 +13,9 @@ fn is_picture_in_sight(tab: BrowserTab, height: Int) -> Bool {
 test "on a short screen, the ship is seen to be pulled over, let go and come back" {
   set_time_limit(120s)
   (width, height) = each((375, 553), (844, 340))
-  tab = on_touch_screen("cargo", width: width, height: height)
+  tab = on_touch_screen(:cargo, width: width, height: height)
   tab.set_frame_rate(20)
-  tab.type(css("#guess"), "50")
+  set(tab, guess: 50)
   tab.tap("Lift the cargo 5 m")
   expect is_picture_in_sight(tab, height) and tab.is_focused(css("#result"))
   expect tab.texts(css("#result span"))
@@ -39,7 +39,7 @@ test "in each question, on every kind of screen, the picture is in sight and the
   (passage, width) =
     (each(Passage.cargo, Passage.tank, Passage.dividers), widths[each(0..widths.size)])
   question = passage.question() else panic("this passage has no question")
-  tab = on_touch_screen(passage.name, width: width)
+  tab = on_touch_screen(passage, width: width)
   tab.set_frame_rate(5)
   for height in heights {
     tab.resize(width, height)
@@ -60,7 +60,7 @@ test "in each question, on every kind of screen, the picture is in sight and the
 }
 
 test "a reader who scrolls away from the ship isn't brought back" {
-  tab = on_touch_screen("cargo", width: 375, height: 553)
+  tab = on_touch_screen(:cargo, width: 375, height: 553)
   tab.set_frame_rate(5)
   tab.tap("Lift the cargo 5 m")
   tab.scroll_by(css("#chart"), 0.0, 400.0)
@@ -69,9 +69,9 @@ test "a reader who scrolls away from the ship isn't brought back" {
 }
 
 test "the second half of a double tap doesn't seize the ship that has come under it" {
-  tab = on_touch_screen("cargo", width: 844, height: 340)
+  tab = on_touch_screen(:cargo, width: 844, height: 340)
   tab.set_frame_rate(20)
-  tab.type(css("#guess"), "50")
+  set(tab, guess: 50)
   tab.double_click("Lift the cargo 5 m")
   wait(1.2s)
   expect tab.texts(css("#heel-reading")) == ["50° starboard"] and tab.is_focused(css("#result"))

@@ -1,7 +1,6 @@
-import test_tabs { BrowserTab, css, open_tab, wait }
-import ../hands { click_along, on_laptop }
+import test_tabs { BrowserTab, css, wait }
 import ../lesson/passage { Passage }
-import ./controls { in_yard }
+import ../reader { click_along, on_laptop, open_passage, set }
 
 with test_tabs
 
@@ -10,18 +9,18 @@ fn curve_points(tab: BrowserTab) -> List<Text> {
 }
 
 test "the curve and its figures appear only as far as the ship has been heeled" {
-  tab = open_tab("/")
+  tab = open_passage(:heel)
   expect tab.texts(css(".figures dd"))[1..3] == ["heel it to see", "heel it to see"]
-  tab.type(css("#heel"), "-50")
-  tab.type(css("#heel"), "10")
+  set(tab, heel: -50)
+  set(tab, heel: 10)
   expect curve_points(tab).size == 51 and tab.count(css("#limit-line")) == 0
-  tab.type(css("#heel"), "76")
+  set(tab, heel: 76)
   expect tab.texts(css(".figures dd"))[2] == "at 76°"
   expect tab.attribute(css("#limit-line"), "x1") == "42.22%"
 }
 
 test "pressing the chart holds the ship at that angle" {
-  tab = open_tab("/")
+  tab = open_passage(:heel)
   width = tab.bounding_box(css("#chart")).width
   tab.point_at(css("#chart"), width / 6.0, 20.0)
   tab.pointer_down()
@@ -34,8 +33,8 @@ test "pressing the chart holds the ship at that angle" {
 }
 
 test "a sinking ship can't be heeled from the chart or its picture, until it floats again" {
-  tab = on_laptop("load")
-  tab.type(css("#set-cargo"), "2600")
+  tab = on_laptop(:load)
+  set(tab, cargo: 2600)
   click_along(tab, "#chart", 0.5)
   tab.point_at(css("#scene"), 0.0, -100.0)
   tab.pointer_down()
@@ -53,7 +52,7 @@ test "a sinking ship can't be heeled from the chart or its picture, until it flo
 fn verdicts_at(tab: BrowserTab, heels: [Int]) -> List<Text> {
   var verdicts = List<Text>()
   for heel in heels {
-    tab.type(css("#heel"), "{heel}")
+    set(tab, heel: heel)
     verdicts.append(tab.texts(css("#verdict")))
   }
 
@@ -62,13 +61,13 @@ fn verdicts_at(tab: BrowserTab, heels: [Int]) -> List<Text> {
 
 test "each outlook is borne out by heeling the ship that's on the page, to either side" {
   side = each(-1, 1)
-  tab = open_tab("/?passage=yard")
-  tab.type("Cargo lifted", "50")
+  tab = open_passage(:yard)
+  set(tab, lift: 50)
   expect tab.texts(css("#outlook"))
     == ["This ship recovers from any heel short of 54°. Its vents flood at 38°."]
   expect verdicts_at(tab, [side, 53 * side, 54 * side]) == ["Righting", "Righting", "Capsizing"]
 
-  tab.type("Cargo lifted", "65")
+  set(tab, lift: 65)
   expect tab.has_text(css("#outlook"), "It lolls at about 17°, and turns over from 38°.")
   expect verdicts_at(tab, [16, 18, 37, 38].map(heel => heel * side))
     == ["Capsizing", "Righting", "Righting", "Capsizing"]
@@ -78,24 +77,24 @@ test "each outlook is borne out by heeling the ship that's on the page, to eithe
   expect tab.texts(css(".figures dd"))[1..3] == ["—", "at once"]
   expect verdicts_at(tab, [1, 30, 90, 179].map(heel => heel * side)).all(it => it == "Capsizing")
 
-  tab.type(css("#set-cargo"), "3000")
+  set(tab, cargo: 3000)
   expect tab.texts(css("#outlook, #verdict")) == ["This ship sinks.", "Sinking"]
 }
 
 test "the limit's flag is clear of the chart's key, wherever the limit is" {
   set_time_limit(120s)
-  tab = open_tab("/?passage=yard")
+  tab = open_passage(:yard)
   tab.resize(each(360, 1280), 800)
-  tab.type(css("#set-cargo"), "2500")
+  set(tab, cargo: 2500)
   for lift in [1, 3, 4, 5, 6, 7, 8, 12, 20] {
-    tab.type("Cargo lifted", "{lift}")
+    set(tab, lift: lift)
     (flag, key) = (tab.bounding_box(css(".flag.limit")), tab.bounding_box(css(".key")))
     expect flag.x + flag.width < key.x or key.x + key.width < flag.x
   }
 }
 
 test "the chart marks the flooding angle, and fades the curve beyond it" {
-  tab = open_tab("/?passage=survey")
+  tab = open_passage(:survey)
   expect tab.texts(css(".flag")) == ["114°", "floods at 38°"]
   expect tab.attribute(css("#flooding-line"), "x1") == "21.11%"
   expect curve_points(tab).size == 39 and curve_points(tab)[38] == "38,-2112"
@@ -103,7 +102,7 @@ test "the chart marks the flooding angle, and fades the curve beyond it" {
   expect faded.starts_with("38,-2112 39,") and faded.ends_with(" 180,0")
   expect tab.name_of(css("#chart")).ends_with("Its vents flood at 38°.")
 
-  tab.type(css("#set-cargo"), "2600")
+  set(tab, cargo: 2600)
   expect tab.count(css("#flooding-line, .flag, .faded")) == 0
   tab.click("Load")
   expect tab.count(css("#flooding-line, .faded")) == 0 and curve_points(tab).size == 181
@@ -124,31 +123,31 @@ fn expect_labels_apart(tab: BrowserTab) {
 // it's barely afloat.
 test "no labels overlap, wherever the flooding angle and the limit are" {
   set_time_limit(120s)
-  tab = in_yard([80, 160, 90, 0, 0], 0, 0)
+  tab = open_passage(:yard)
+  set(tab, deck_width: 80, bottom_width: 160, depth: 90, rise: 0, rounding: 0)
+  set(tab, cargo: 0, lift: 0)
   tab.resize(each(320, 1366), 768)
   for (height, inset) in [(3, 35), (3, 5)] {
-    tab.type("Vent height", "{height}")
-    tab.type("Vents set in", "{inset}")
+    set(tab, vent_height: height, vent_inset: inset)
     for (cargo, lift) in [(0, 0), (900, 0), (900, 70), (3000, 0), (3000, 30), (3000, 70)] {
-      tab.type(css("#set-cargo"), "{cargo}")
-      tab.type("Cargo lifted", "{lift}")
+      set(tab, cargo: cargo, lift: lift)
       expect_labels_apart(tab)
     }
   }
 
-  tab.type("Ballast", "620")
+  set(tab, ballast: 620)
   expect tab.is_visible("floods at 4°")
   expect_labels_apart(tab)
-  tab.type("Ballast", "800")
+  set(tab, ballast: 800)
   expect tab.is_visible("A ship that sinks has no curve.")
   expect_labels_apart(tab)
 }
 
 test "nor do they wherever a guess is" {
-  tab = open_tab("/?passage=cargo")
+  tab = open_passage(:cargo)
   tab.resize(each(320, 1366), 768)
   for guess in [0, 29, 30, 150, 180] {
-    tab.type(css("#guess"), "{guess}")
+    set(tab, guess: guess)
     expect_labels_apart(tab)
   }
 }
@@ -160,17 +159,16 @@ fn expect_labels_on_top(tab: BrowserTab) {
 }
 
 test "on a phone, the flooding angle's flag is drawn over an arm that crosses it" {
-  tab = open_tab("/?passage=survey")
+  tab = open_passage(:survey)
   tab.resize(390, 800)
-  tab.type(css("#set-cargo"), "1270")
-  tab.type(css("#heel"), "40")
+  set(tab, cargo: 1270, heel: 40)
   expect tab.texts(css(".flood")) == ["floods at 31°"]
   expect tab.bounding_box(css("#chart g:has(.arm)")).overlaps(tab.bounding_box(css(".flood")))
   expect_labels_on_top(tab)
 }
 
 test "in every passage, the labels are drawn over the arm, the curve and the lines" {
-  tab = open_tab("/?passage={Passage.all[each(0..Passage.all.size)].name}")
-  tab.type(css("#heel"), "150")
+  tab = open_passage(Passage.all[each(0..Passage.all.size)])
+  set(tab, heel: 150)
   expect_labels_on_top(tab)
 }

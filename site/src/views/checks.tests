@@ -1,9 +1,7 @@
-import test_tabs { BrowserTab, css, open_tab, wait }
-import ./controls { in_yard, outlook }
+import test_tabs { BrowserTab, css, wait }
+import ../reader { open_passage, set }
 
 with test_tabs
-
-const first_hull = [130, 120, 70, 5, 20]
 
 fn column(tab: BrowserTab, number: Int) -> List<Text> {
   tab.texts(css(".checks tbody tr > :nth-child({number})"))
@@ -14,6 +12,7 @@ fn figures(tab: BrowserTab) -> Text {
   column(tab, 2).map(figure => "{figure.cut(' ').0}").join(" ")
 }
 
+fn outlook(tab: BrowserTab) -> Text { tab.texts(css("#outlook")).join("") }
 fn results(tab: BrowserTab) -> Text { column(tab, 4).join(" ") }
 fn summing_up(tab: BrowserTab) -> Text { tab.texts(css("#summing-up")).join("") }
 fn freeboard(tab: BrowserTab) -> Text { tab.texts(css(".figures dd"))[5] }
@@ -23,19 +22,8 @@ fn has_met(tab: BrowserTab, goal: Str) -> Bool {
   tab.texts(css(".done")).any(done => done.contains(goal))
 }
 
-fn move_vents(tab: BrowserTab, height: Int, inset: Int) {
-  tab.type("Vent height", "{height}")
-  tab.type("Vents set in", "{inset}")
-}
-
-fn in_survey(cargo: Int) -> BrowserTab {
-  tab = open_tab("/?passage=survey")
-  tab.type(css("#set-cargo"), "{cargo}")
-  tab
-}
-
 test "Survey comes between Dividers and the Yard, and opens on a ship that passes" {
-  tab = open_tab("/?passage=dividers")
+  tab = open_passage(:dividers)
   tab.click("Next: Survey")
   expect tab.is_visible("Passage 7 of 8") and tab.is_visible("Next: Yard")
   expect tab.texts(css(".sliders .reading")) == ["900 t", "0.8 m", "1.0 m"]
@@ -53,14 +41,15 @@ test "Survey comes between Dividers and the Yard, and opens on a ship that passe
 }
 
 test "1,260 t is the heaviest cargo that passes" {
-  tab = in_survey(1250)
+  tab = open_passage(:survey)
+  set(tab, cargo: 1250)
   wait(1s)
   expect summing_up(tab) == "Passes the survey."
-  tab.type(css("#set-cargo"), "1270")
+  set(tab, cargo: 1270)
   wait(1s)
   expect flooding_angle(tab) == "31°" and column(tab, 2)[2] == "0.028 m·rad"
   expect summing_up(tab) == "Fails 1 of 6 checks." and tab.count(css(".done")) == 0
-  tab.type(css("#set-cargo"), "1260")
+  set(tab, cargo: 1260)
   wait(1s)
   expect flooding_angle(tab) == "32°" and figures(tab) == "0.429 0.485 0.057 1.656 32° 3.01"
   expect summing_up(tab) == "Passes the survey."
@@ -73,12 +62,13 @@ fn expect_deep_laden(tab: BrowserTab) {
 }
 
 test "2,000 t passes once the vents are moved, whatever the heel" {
-  tab = in_survey(2000)
-  tab.type(css("#heel"), each("0", "-120"))
+  tab = open_passage(:survey)
+  set(tab, cargo: 2000)
+  set(tab, heel: each(0, -120))
   expect flooding_angle(tab) == "19°" and figures(tab) == "0.142 0.142 0.000 — 19° 2.74"
   expect summing_up(tab) == "Fails 3 of 6 checks." and tab.count(css(".done")) == 0
   expect_deep_laden(tab)
-  move_vents(tab, 20, 30)
+  set(tab, vent_height: 20, vent_inset: 30)
   expect flooding_angle(tab) == "33°" and figures(tab) == "0.303 0.351 0.048 0.925 33° 2.74"
   expect summing_up(tab) == "Passes the survey."
   expect has_met(tab, "2,000 t")
@@ -88,74 +78,82 @@ test "2,000 t passes once the vents are moved, whatever the heel" {
 }
 
 test "a ship that floods at exactly 30° has an arm there, but no area beyond" {
-  tab = in_survey(2300)
-  move_vents(tab, 25, 35)
+  tab = open_passage(:survey)
+  set(tab, cargo: 2300, vent_height: 25, vent_inset: 35)
   expect flooding_angle(tab) == "30°" and figures(tab) == "0.213 0.213 0.000 0.579 30° 2.68"
   expect results(tab) == "Pass Pass Fail Pass Pass Pass"
 }
 
 test "a ship that sinks has only dashes, and fails" {
-  tab = in_survey(2600)
-  move_vents(tab, 25, 35)
+  tab = open_passage(:survey)
+  set(tab, cargo: 2600, vent_height: 25, vent_inset: 35)
   expect tab.texts(css(".figures dd"))[4..] == ["—", "—", "—", "—"]
   expect figures(tab) == "— — — — — —" and results(tab) == "Fail Fail Fail Fail Fail Fail"
   expect outlook(tab) == "This ship sinks." and summing_up(tab) == "Fails the survey: it sinks."
 }
 
 test "a ship with its deck almost awash rights itself from any angle, and passes only on GM" {
-  tab = in_yard(first_hull, 2590, 0)
+  tab = open_passage(:yard)
+  set(tab, cargo: 2590, lift: 0)
   expect freeboard(tab) == "0.02 m"
   expect outlook(tab) == "This ship rights itself from any angle. Its vents flood at 5°."
   expect results(tab) == "Fail Fail Fail Fail Fail Pass" and not has_met(tab, "lifeboat")
 }
 
 test "a lifeboat that passes fills its order" {
-  tab = in_yard([150, 80, 90, 0, 0], 0, 0)
-  tab.type("Ballast", "800")
+  tab = open_passage(:yard)
+  set(tab, deck_width: 150, bottom_width: 80, depth: 90, rise: 0, rounding: 0)
+  set(tab, cargo: 0, lift: 0, ballast: 800)
   expect flooding_angle(tab) == "47°" and summing_up(tab) == "Passes the survey."
   expect has_met(tab, "lifeboat")
 }
 
 test "the river barge is exempt" {
-  tab = in_yard([160, 160, 65, 0, 0], 3000, 0)
+  tab = open_passage(:yard)
+  set(tab, deck_width: 160, bottom_width: 160, depth: 65, rise: 0, rounding: 0)
+  set(tab, cargo: 3000, lift: 0)
   expect flooding_angle(tab) == "11°" and summing_up(tab) == "Fails 5 of 6 checks."
   expect has_met(tab, "river barge, exempt")
 }
 
 test "the deck cargo's order waits until its vents are moved, and it passes" {
-  tab = in_yard([160, 160, 75, 0, 0], 1000, 43)
-  tab.type("Ballast", "400")
+  tab = open_passage(:yard)
+  set(tab, deck_width: 160, bottom_width: 160, depth: 75, rise: 0, rounding: 0)
+  set(tab, cargo: 1000, lift: 43, ballast: 400)
   tab.click("Fit a tank")
-  tab.type(css("#set-dividers"), "4")
+  set(tab, dividers: 4)
   expect flooding_angle(tab) == "28°" and results(tab) == "Pass Pass Fail Fail Pass Pass"
   expect not has_met(tab, "on deck")
-  move_vents(tab, 20, 30)
+  set(tab, vent_height: 20, vent_inset: 30)
   expect flooding_angle(tab) == "41°" and summing_up(tab) == "Passes the survey."
   expect has_met(tab, "on deck")
 }
 
 test "an area of about 0.0549 reads as 0.055, and passes" {
-  tab = in_yard(first_hull, 830, 62)
+  tab = open_passage(:yard)
+  set(tab, cargo: 830, lift: 62)
   expect tab.texts(css(".checks tbody tr"))[0] == "Area from 0° to 30° 0.055 m·rad 0.055 m·rad Pass"
   expect summing_up(tab) == "Passes the survey."
 }
 
 test "a top-heavy ship fails everything, and turns over before its vents matter" {
-  tab = in_yard(first_hull, 900, 70)
+  tab = open_passage(:yard)
+  set(tab, cargo: 900, lift: 70)
   expect figures(tab) == "−0.027 −0.037 −0.011 −0.017 — −0.44"
   expect summing_up(tab) == "Fails 6 of 6 checks."
   expect outlook(tab) == "This ship can’t stay upright at all."
-  tab.type("Cargo lifted", "66")
+  set(tab, lift: 66)
   expect outlook(tab).ends_with("and turns over from 37°.") and flooding_angle(tab) == "38°"
 }
 
 test "loose water fails a ship on GM alone, and one divider mends that" {
-  tab = in_yard(first_hull, 900, 10)
+  tab = open_passage(:yard)
+  set(tab, cargo: 900, lift: 10)
   tab.click("Fit a tank")
-  move_vents(tab, 25, 35)
+  set(tab, vent_height: 25, vent_inset: 35)
   expect flooding_angle(tab) == "51°" and figures(tab) == "0.060 0.124 0.065 0.380 37° 0.09"
   expect results(tab) == "Pass Pass Pass Pass Pass Fail"
-  tab.type(css("#set-dividers"), "1")
+  set(tab, dividers: 1)
 
   // The ticket says 1.79 m. But frozen, GM is 1.82 m, and a divider leaves a quarter of the 1.73 m
   // that the loose water costs. README.md has the question.
@@ -163,15 +161,16 @@ test "loose water fails a ship on GM alone, and one divider mends that" {
 }
 
 test "the survey's GM reads the same as the one above the chart" {
-  tab = open_tab("/?passage=yard")
+  tab = open_passage(:yard)
   for lift in 55..=70 {
-    tab.type("Cargo lifted", "{lift}")
+    set(tab, lift: lift)
     expect column(tab, 2)[5] == tab.texts(css(".figures dd"))[3]
   }
 }
 
 test "the widest figures fit a small phone, and the narrowest column beside the scene" {
-  tab = in_yard(first_hull, 900, 70)
+  tab = open_passage(:yard)
+  set(tab, cargo: 900, lift: 70)
   tab.resize(each(320, 900), 740)
   expect not tab.overflows_horizontally(css("html, .checks, .figures"))
 }

@@ -1,33 +1,14 @@
 // These build a ship with the page's controls, and read back what's said about it.
-import test_tabs { BrowserTab, css, open_tab, wait }
-import ../hands { on_laptop }
+import test_tabs { BrowserTab, css, wait }
+import ../reader { on_laptop, open_passage, set }
 
 with test_tabs
 
-// The hull is its deck width, bottom width, depth, vee and round. Those and the lift are in
-// decimeters.
-pub fn in_yard(hull: [Int], cargo: Int, lift: Int) -> BrowserTab {
-  tab = open_tab("/?passage=yard")
-  for i, label in ["Deck width", "Bottom width", "Depth", "Vee of bottom", "Round of bilge"] {
-    tab.type(label, "{hull[i]}")
-  }
-
-  tab.type(css("#set-cargo"), "{cargo}")
-  tab.type("Cargo lifted", "{lift}")
-  tab
-}
-
-fn loaded_with(cargo: Int) -> BrowserTab {
-  tab = open_tab("/?passage=load")
-  tab.type(css("#set-cargo"), "{cargo}")
-  tab
-}
-
-pub fn outlook(tab: BrowserTab) -> Text { tab.texts(css("#outlook")).join("") }
+fn outlook(tab: BrowserTab) -> Text { tab.texts(css("#outlook")).join("") }
 fn stops_recovering(tab: BrowserTab) -> Text { tab.texts(css(".figures dd"))[2] }
 
 fn verdict_at(tab: BrowserTab, heel: Int) -> Text {
-  tab.type(css("#heel"), "{heel}")
+  set(tab, heel: heel)
   tab.texts(css("#verdict")).join("")
 }
 
@@ -38,30 +19,35 @@ fn rest(tab: BrowserTab) -> Text {
 }
 
 fn rest_from(tab: BrowserTab, heel: Int) -> Text {
-  tab.type(css("#heel"), "{heel}")
+  set(tab, heel: heel)
   tab.click("Let go")
   rest(tab)
 }
 
 test "a ship that's only Balanced at 179° never stops recovering" {
-  tab = loaded_with(2540)
+  tab = open_passage(:load)
+  set(tab, cargo: 2540)
   expect stops_recovering(tab) == "never" and tab.count(css("#limit-line")) == 0
   expect verdict_at(tab, 179) == "Balanced" and rest_from(tab, 179) == "0°"
 }
 
 test "a Balanced degree is the limit if the ship is Capsizing next" {
-  expect stops_recovering(loaded_with(2530)) == "at 177°"
-  tab = loaded_with(2000)
+  tab = open_passage(:load)
+  set(tab, cargo: 2530)
+  expect stops_recovering(tab) == "at 177°"
+  set(tab, cargo: 2000)
   expect stops_recovering(tab) == "at 145°"
   expect verdict_at(tab, 145) == "Balanced" and verdict_at(tab, 146) == "Capsizing"
 }
 
 test "a ship that's Balanced on its way back still rights itself from any angle" {
-  tab = in_yard([160, 129, 50, 2, 19], 350, 8)
+  tab = open_passage(:yard)
+  set(tab, deck_width: 160, bottom_width: 129, depth: 50, rise: 2, rounding: 19)
+  set(tab, cargo: 350, lift: 8)
   tab.click("Fit a tank")
-  tab.type("Tank filled", "80")
+  set(tab, fill: 80)
   expect tab.count(css(".done")) == 0
-  tab.type("Ballast", "660")
+  set(tab, ballast: 660)
   expect verdict_at(tab, 10) == "Balanced"
   expect outlook(tab) == "This ship rights itself from any angle. Its vents flood at 6°."
   expect tab.texts(css("#summing-up")) == ["Fails 5 of 6 checks."] and tab.count(css(".done")) == 0
@@ -69,7 +55,9 @@ test "a ship that's Balanced on its way back still rights itself from any angle"
 }
 
 test "a ship that's Balanced and then Righting again recovers until it's Capsizing" {
-  tab = in_yard([134, 80, 61, 9, 20], 1220, 7)
+  tab = open_passage(:yard)
+  set(tab, deck_width: 134, bottom_width: 80, depth: 61, rise: 9, rounding: 20)
+  set(tab, cargo: 1220, lift: 7)
   for heel in 133..=165 {
     expect verdict_at(tab, heel) == if heel < 135 { "Balanced" } else { "Righting" }
   }
@@ -83,31 +71,35 @@ test "a ship that's Balanced and then Righting again recovers until it's Capsizi
 }
 
 fn reason_at(tab: BrowserTab, heel: Int) -> Text {
-  tab.type(css("#heel"), "{heel}")
+  set(tab, heel: heel)
   tab.texts(css("#reason")).join("")
 }
 
 test "a ship that's upside down isn't told that nothing turns it back, if it recovers" {
   side = each(-1, 1)
-  tab = loaded_with(2540)
+  tab = open_passage(:load)
+  set(tab, cargo: 2540)
   expect reason_at(tab, 179 * side) == "Weight and buoyancy are in line."
   expect reason_at(tab, 180 * side) == "Weight and buoyancy are in line."
-  tab.type(css("#set-cargo"), "2530")
+  set(tab, cargo: 2530)
   expect reason_at(tab, 177 * side) == "It’s upside down, and nothing turns it back."
   expect reason_at(tab, 180 * side) == "It’s upside down, and nothing turns it back."
 }
 
 test "nor is a ship that a second hump brings back" {
-  tab = in_yard([112, 158, 54, 21, 14], 120, 68)
-  tab.type("Ballast", "670")
+  tab = open_passage(:yard)
+  set(tab, deck_width: 112, bottom_width: 158, depth: 54, rise: 21, rounding: 14)
+  set(tab, cargo: 120, lift: 68, ballast: 670)
   tab.click("Fit a tank")
-  tab.type("Tank filled", "45")
+  set(tab, fill: 45)
   expect tab.has_text(css("#outlook"), "12°") and rest_from(tab, 180) == "0°"
   expect reason_at(tab, 180) == "Weight and buoyancy are in line."
 }
 
 test "a lolling ship that falls past its lean, and turns over, is said to be at risk of that" {
-  tab = in_yard([118, 80, 80, 7, 18], 370, 66)
+  tab = open_passage(:yard)
+  set(tab, deck_width: 118, bottom_width: 80, depth: 80, rise: 7, rounding: 18)
+  set(tab, cargo: 370, lift: 66)
   expect rest(tab) == "180°"
   expect outlook(tab)
     == "This ship won’t stand upright. It lolls at about 43°, and turns over from 52°. "
@@ -115,23 +107,25 @@ test "a lolling ship that falls past its lean, and turns over, is said to be at 
 }
 
 test "the caution begins where the lifted cargo's arms add up to less than nothing" {
-  tab = open_tab("/?passage=cargo")
+  tab = open_passage(:cargo)
   tab.click("Lift the cargo 5 m")
-  tab.type("Cargo lifted", "66")
+  set(tab, lift: 66)
   expect outlook(tab)
     == "This ship won’t stand upright. It lolls at about 20°, and turns over from 37°."
-  tab.type("Cargo lifted", "67")
+  set(tab, lift: 67)
   expect outlook(tab)
     == "This ship won’t stand upright. It lolls at about 22°, and turns over from 36°. "
       + "Its fall from upright may carry it too far."
-  tab.type("Cargo lifted", "70")
+  set(tab, lift: 70)
   expect outlook(tab) == "This ship can’t stay upright at all."
 }
 
-pub fn stiffness(tab: BrowserTab) -> Text { tab.texts(css(".figures dd"))[3] }
+fn stiffness(tab: BrowserTab) -> Text { tab.texts(css(".figures dd"))[3] }
 
 test "a ship that can't stay upright says why its positive GM is no comfort" {
-  tab = in_yard([144, 124, 59, 1, 3], 2400, 19)
+  tab = open_passage(:yard)
+  set(tab, deck_width: 144, bottom_width: 124, depth: 59, rise: 1, rounding: 3)
+  set(tab, cargo: 2400, lift: 19)
   expect stiffness(tab) == "1.93 m"
   expect outlook(tab)
     == "This ship can’t stay upright at all. Its GM is positive, but GM speaks only for the smallest heels."
@@ -139,10 +133,11 @@ test "a ship that can't stay upright says why its positive GM is no comfort" {
 }
 
 test "so does a ship that lolls, though its GM is only a centimeter" {
-  tab = in_yard([86, 126, 68, 18, 19], 860, 5)
-  tab.type("Ballast", "630")
+  tab = open_passage(:yard)
+  set(tab, deck_width: 86, bottom_width: 126, depth: 68, rise: 18, rounding: 19)
+  set(tab, cargo: 860, lift: 5, ballast: 630)
   tab.click("Fit a tank")
-  tab.type("Tank filled", "30")
+  set(tab, fill: 30)
   expect stiffness(tab) == "0.01 m"
   expect outlook(tab)
     == "This ship won’t stand upright. It lolls at about 52°. Its GM is positive, but GM speaks only for the smallest heels."
@@ -154,10 +149,14 @@ test "so does a ship that lolls, though its GM is only a centimeter" {
 // once.
 test "at every lift, GM is explained exactly when it reads as positive on a ship that falls" {
   set_time_limit(120s)
-  (hull, cargo) = each(([144, 124, 59, 1, 3], 2400), ([130, 120, 70, 5, 20], 900))
-  tab = in_yard(hull, cargo, 0)
+  tab = open_passage(:yard)
+  is_almost_awash = each(true, false)
+  if is_almost_awash {
+    set(tab, deck_width: 144, bottom_width: 124, depth: 59, rise: 1, rounding: 3, cargo: 2400)
+  }
+
   for lift in 0..=70 {
-    tab.type("Cargo lifted", "{lift}")
+    set(tab, lift: lift)
     reads_positive = not stiffness(tab).starts_with("−") and stiffness(tab) != "0.00 m"
     falls = stops_recovering(tab) == "at once" or stops_recovering(tab).starts_with("lolls")
     expect outlook(tab).ends_with("for the smallest heels.") == (reads_positive and falls)
@@ -171,10 +170,9 @@ fn tank_readings(tab: BrowserTab) -> List<Text> {
 }
 
 test "a tank that's taken out comes back as it was, until the yard is started over" {
-  tab = open_tab("/?passage=yard")
+  tab = open_passage(:yard)
   tab.click("Fit a tank")
-  tab.type("Tank filled", "80")
-  tab.type(css("#set-dividers"), "3")
+  set(tab, fill: 80, dividers: 3)
   tab.click("Frozen")
   expect tank_readings(tab) == ["2,540 t", "80%", "3"]
 
@@ -190,8 +188,8 @@ test "a tank that's taken out comes back as it was, until the yard is started ov
 }
 
 test "a step of cargo leaves a held ship held, and its figures follow" {
-  tab = on_laptop("yard")
-  tab.type(css("#heel"), "30")
+  tab = on_laptop(:yard)
+  set(tab, heel: 30)
   expect tab.texts(css(".figures dd"))[0] == "1.042 m"
   tab.click("+10 t of cargo")
   wait(3s)

@@ -1,9 +1,10 @@
 // These read the drawings back. The expected figures were worked out by a separate program, which
 // added up thin horizontal strips of the heeled hull.
-import test_tabs { BoundingBox, BrowserTab, css, open_tab, wait }
+import test_tabs { BoundingBox, BrowserTab, css, wait }
 import ../physics/ship { Ship }
 import ../physics/stance { float }
 import ../physics/verdict { Heel }
+import ../reader { open_passage, set }
 import ./camera { in_world }
 
 with test_tabs
@@ -30,14 +31,9 @@ fn position(tab: BrowserTab, selector: Str) -> Point {
   in_world(read_point(rest.cut(')').0))
 }
 
-fn held_at(address: Str, heel: Int) -> BrowserTab {
-  tab = open_tab(address)
-  tab.type(css("#heel"), "{heel}")
-  tab
-}
-
 test "at 30°, the hatching, both centers and the gap are where they should be" {
-  tab = held_at("/", 30)
+  tab = open_passage(:heel)
+  set(tab, heel: 30)
   submerged = drawn_shape(tab, "#submerged")
   buoyancy = position(tab, "#center-of-buoyancy")
   expect (submerged.area() * 41.0).is_near(1700.0, 0.5)
@@ -51,19 +47,22 @@ test "at 30°, the hatching, both centers and the gap are where they should be" 
 }
 
 test "the hull is drawn at its heel, with its waterline at the sea's" {
-  tab = held_at("/", 30)
+  tab = open_passage(:heel)
+  set(tab, heel: 30)
   expect position(tab, ".aboard:has(.plating)").y.is_near(-3.144, 0.002)
   expect attribute(tab, ".aboard:has(.plating)", "transform").ends_with("rotate(30.00)")
 }
 
 test "buoyancy's trail ends at buoyancy, on either side" {
-  tab = held_at("/", each(-60, 60))
+  tab = open_passage(:heel)
+  set(tab, heel: each(-60, 60))
   trail = drawn_shape(tab, "#trail").corners
   expect (trail[60] - position(tab, "#center-of-buoyancy")).length() < 0.002
 }
 
 test "the figures and the curve agree with the separate program" {
-  tab = held_at("/", -120)
+  tab = open_passage(:heel)
+  set(tab, heel: -120)
   expect tab.texts(css(".figures dd")) == ["−1.640 m", "1.135 m at 37°", "at 76°", "1.67 m"]
   expect tab.texts(css("#reason")) == ["2,788 t·m turns it away from upright."]
   curve = drawn_points(tab, "#curve")
@@ -77,7 +76,8 @@ test "the figures and the curve agree with the separate program" {
 }
 
 test "a tank's water slops, settles level, and pulls the center of gravity after it" {
-  tab = held_at("/?passage=dividers", 20)
+  tab = open_passage(:dividers)
+  set(tab, heel: 20)
   expect not is_level(drawn_shape(tab, ".pool").turned(20.0))
   wait(10s)
   pool = drawn_shape(tab, ".pool").turned(20.0)
@@ -92,14 +92,15 @@ fn is_level(pool: Polygon) -> Bool {
 }
 
 test "the dashed curve is the one that the passage began with" {
-  tab = open_tab("/?passage=shape")
+  tab = open_passage(:shape)
   first = drawn_points(tab, "#curve")
-  tab.type("Depth", "90")
+  set(tab, depth: 90)
   expect drawn_points(tab, "#earlier-curve") == first and drawn_points(tab, "#curve") != first
 }
 
 test "the chart is green above its axis and red below, and its scale runs upward" {
-  tab = held_at("/", 180)
+  tab = open_passage(:heel)
+  set(tab, heel: 180)
   (green, red) = (drawn_points(tab, ".area.righting"), drawn_points(tab, ".area.capsizing"))
   expect (green[37].y, green[120].y, red[37].y, red[120].y) == (-1135.0, 0.0, 0.0, 1640.0)
   expect tab.attribute(css(".length", text: "1 m"), "y") == "25.00%"
@@ -108,7 +109,7 @@ test "the chart is green above its axis and red below, and its scale runs upward
 
 test "the cargo is drawn at its size, on its lift" {
   // The floor is 0.95 m above the keel, the lift is 3 m, and 900 t stands 1.5 m high.
-  tab = open_tab("/")
+  tab = open_passage(:heel)
   expect position(tab, ".cargo").y.is_near(3.95, 0.001)
   expect (attribute(tab, ".crate", "y").to_float() else 0.0).is_near(-30.0, 0.001)
 }
@@ -134,8 +135,8 @@ fn readable_letters(tab: BrowserTab) -> List<Text> {
 }
 
 test "both letters can be read on the heaviest ship that floats, and their centers stay put" {
-  tab = open_tab("/?passage=load")
-  tab.type(css("#set-cargo"), "2590")
+  tab = open_passage(:load)
+  set(tab, cargo: 2590)
   expect readable_letters(tab) == ["B", "G"]
 
   // G is at (800 × 3.85 + 2,590 × 3.108) / 3,390 m.
@@ -149,12 +150,12 @@ test "both letters can be read on the heaviest ship that floats, and their cente
 // travels far, and passes the cargo's knob.
 test "both letters can be read, wherever the centers are" {
   set_time_limit(120s)
-  tab = open_tab("/?passage=yard")
-  tab.type(css("#set-cargo"), each("900", "2500"))
+  tab = open_passage(:yard)
+  set(tab, cargo: each(900, 2500))
   for lift in [0, 2, 4, 6, 9, 12, 16, 24] {
-    tab.type("Cargo lifted", "{lift}")
+    set(tab, lift: lift)
     for heel in [0, 3, -10, 20, 45, -90, 90, 180] {
-      tab.type(css("#heel"), "{heel}")
+      set(tab, heel: heel)
       expect readable_letters(tab) == ["B", "G"]
     }
   }

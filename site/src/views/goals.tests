@@ -1,16 +1,17 @@
-import test_tabs { BrowserTab, css, open_tab, wait }
-import ../hands { on_laptop, ticked_tabs }
+import test_tabs { BrowserTab, css, wait }
+import ../lesson/passage { Passage }
+import ../reader { on_laptop, open_passage, set, ticked_tabs }
 
 with test_tabs
 
 test "a goal is ticked when it's met, and stays so until the passage is started over" {
-  tab = open_tab("/?passage=load")
-  tab.type(css("#set-cargo"), "2600")
+  tab = open_passage(:load)
+  set(tab, cargo: 2600)
   wait(1s)
   expect tab.count(css(".done, .finished")) == 0
-  tab.type(css("#set-cargo"), "2590")
+  set(tab, cargo: 2590)
   wait(1s)
-  tab.type(css("#set-cargo"), "100")
+  set(tab, cargo: 100)
   expect tab.count(css(".done, .finished")) == 2
   tab.click("Start over")
   expect tab.count(css(".done, .finished")) == 0
@@ -20,10 +21,10 @@ fn has_found_heaviest(tab: BrowserTab) -> Bool { tab.count(css(".done"), showing
 
 test "passing over the heaviest cargo doesn't find it" {
   set_time_limit(120s)
-  tab = open_tab("/?passage={each("load", "survey")}")
+  tab = open_passage(each(:load, :survey))
   tab.set_frame_rate(5)
   for cargo in 900..=3000 by 10 {
-    tab.type(css("#set-cargo"), "{cargo}")
+    set(tab, cargo: cargo)
     wait(100ms)
   }
 
@@ -32,8 +33,8 @@ test "passing over the heaviest cargo doesn't find it" {
 }
 
 test "starting over within the second leaves nothing ticked" {
-  tab = open_tab("/?passage=load")
-  tab.type(css("#set-cargo"), "2590")
+  tab = open_passage(:load)
+  set(tab, cargo: 2590)
   wait(500ms)
   tab.click("Start over")
   wait(5s)
@@ -41,11 +42,11 @@ test "starting over within the second leaves nothing ticked" {
 }
 
 test "the heaviest cargo is found after a second, though the ship is heeled meanwhile" {
-  (passage, cargo) = each(("load", "2590"), ("survey", "1260"))
-  tab = open_tab("/?passage={passage}")
-  tab.type(css("#set-cargo"), cargo)
+  (passage, cargo) = each((Passage.load, 2590), (Passage.survey, 1260))
+  tab = open_passage(passage)
+  set(tab, cargo: cargo)
   wait(500ms)
-  tab.type(css("#heel"), "40")
+  set(tab, heel: 40)
   tab.click("Let go")
   wait(450ms)
   expect not has_found_heaviest(tab)
@@ -72,23 +73,23 @@ test "whatever is done, the heaviest cargo is ticked just when it has stood for 
   steps: Steps,
 ) {
   set_time_limit(120s)
-  tab = open_tab("/?passage=survey")
+  tab = open_passage(:survey)
   tab.set_frame_rate(2)
-  tab.type(css("#set-cargo"), "1260")
+  set(tab, cargo: 1260)
   tab.click("Load")
-  tab.type(css("#set-cargo"), "2590")
+  set(tab, cargo: 2590)
   var here = Progress {}, other = Progress {}, is_in_load = true, stood = 0ms
   for step in steps + [:long_pause] {
     heaviest = if is_in_load { 2590 } else { 1260 }
     match step {
       :load_heaviest | :load_more => {
         here.is_heaviest = step == :load_heaviest
-        tab.type(css("#set-cargo"), "{if here.is_heaviest { heaviest } else { heaviest + 10 }}")
+        set(tab, cargo: if here.is_heaviest { heaviest } else { heaviest + 10 })
       }
-      :heel => if tab.is_enabled(css("#heel")) { tab.type(css("#heel"), "30") }
+      :heel => if tab.is_enabled(css("#heel")) { set(tab, heel: 30) }
       :move_vents => if not is_in_load {
         here.has_moved_vents = not here.has_moved_vents
-        tab.type("Vent height", if here.has_moved_vents { "9" } else { "8" })
+        set(tab, vent_height: if here.has_moved_vents { 9 } else { 8 })
       }
       :pause | :long_pause => {
         time = if step == :pause { 400ms } else { 800ms }
@@ -114,46 +115,39 @@ test "whatever is done, the heaviest cargo is ticked just when it has stood for 
 }
 
 test "Shape is ticked once its ship recovers from 95°, and stays so" {
-  tab = on_laptop("shape")
-  tab.type("Deck width", "140")
-  tab.type("Bottom width", "80")
-  tab.type("Depth", "84")
+  tab = on_laptop(:shape)
+  set(tab, deck_width: 140, bottom_width: 80, depth: 84)
   expect tab.texts(css("#outlook")) == ["This ship recovers from any heel short of 95°."]
   expect tab.count(css(".done, .finished")) == 0
-  tab.type("Depth", "85")
+  set(tab, depth: 85)
   expect tab.texts(css("#outlook")) == ["This ship recovers from any heel short of 96°."]
   expect tab.count(css(".done")) == 1 and ticked_tabs(tab) == ["Shape"]
-  tab.type("Depth", "70")
+  set(tab, depth: 70)
   expect tab.texts(css("#outlook")) == ["This ship recovers from any heel short of 78°."]
   expect tab.count(css(".done")) == 1 and ticked_tabs(tab) == ["Shape"]
 }
 
 test "the river barge has to recover from 60° itself, and one order doesn't finish the Yard" {
-  tab = on_laptop("yard")
-  for label in ["Deck width", "Bottom width"] { tab.type(label, "160") }
-  tab.type("Depth", "65")
-  for label in ["Vee of bottom", "Round of bilge"] { tab.type(label, "0") }
-  tab.type(css("#set-cargo"), "3000")
-  tab.type("Cargo lifted", "4")
+  tab = on_laptop(:yard)
+  set(tab, deck_width: 160, bottom_width: 160, depth: 65, rise: 0, rounding: 0)
+  set(tab, cargo: 3000, lift: 4)
   expect tab.has_text(css("#outlook"), "recovers from any heel short of 60°.")
   expect tab.count(css(".done")) == 0
-  tab.type("Cargo lifted", "3")
+  set(tab, lift: 3)
   expect tab.has_text(css("#outlook"), "recovers from any heel short of 67°.")
   expect tab.count(css(".done")) == 1 and tab.has_text(css(".done"), "river barge")
   expect ticked_tabs(tab).is_empty()
 }
 
 test "Survey's tab needs both goals, and starting it over leaves Load as it was" {
-  tab = on_laptop("load")
-  tab.type(css("#set-cargo"), "2590")
+  tab = on_laptop(:load)
+  set(tab, cargo: 2590)
   wait(1.5s)
   tab.click("Survey")
-  tab.type(css("#set-cargo"), "1260")
+  set(tab, cargo: 1260)
   wait(1.5s)
   expect ticked_tabs(tab) == ["Load"] and tab.count(css(".done")) == 1 and has_found_heaviest(tab)
-  tab.type(css("#set-cargo"), "2000")
-  tab.type("Vent height", "20")
-  tab.type("Vents set in", "30")
+  set(tab, cargo: 2000, vent_height: 20, vent_inset: 30)
   expect ticked_tabs(tab) == ["Load", "Survey"]
 
   tab.click("Start over")
@@ -165,14 +159,11 @@ test "Survey's tab needs both goals, and starting it over leaves Load as it was"
 }
 
 test "a lifeboat fills one of the yard's three orders" {
-  tab = open_tab("/?passage=yard")
+  tab = open_passage(:yard)
   expect tab.texts(css("#outlook"))
     == ["This ship recovers from any heel short of 76°. Its vents flood at 38°."]
-  for (label, value) in [("Depth", "90"), ("Bottom width", "80"), ("Ballast", "800")] {
-    tab.type(label, value)
-  }
-
-  tab.type("Cargo lifted", "0")
+  set(tab, bottom_width: 80, depth: 90, ballast: 800)
+  set(tab, lift: 0)
   expect tab.texts(css("#outlook"))
     == ["This ship rights itself from any angle. Its vents flood at 31°."]
   expect tab.texts(css(".figures dd"))[2] == "never" and tab.count(css("#limit-line")) == 0
@@ -181,12 +172,11 @@ test "a lifeboat fills one of the yard's three orders" {
 }
 
 test "a tank brings its own controls and weight, and takes them away again" {
-  tab = open_tab("/?passage=yard")
-  tab.type("Round of bilge", "0")
-  tab.type("Deck width", "120")
-  tab.type("Ballast", "70")
+  tab = open_passage(:yard)
+  set(tab, rounding: 0)
+  set(tab, deck_width: 120, ballast: 70)
   tab.click("Fit a tank")
-  tab.type("Tank filled", "35")
+  set(tab, fill: 35)
   expect tab.texts(css("#items dd")) == ["800 t", "70 t", "399 t", "900 t", "2,169 t"]
   tab.click("Fit a tank")
   expect tab.texts(css("#items dd")) == ["800 t", "70 t", "900 t", "1,770 t"]

@@ -1,13 +1,14 @@
-import test_tabs { BrowserTab, css, open_tab, wait }
+import test_tabs { BrowserTab, css, wait }
+import ../reader { open_passage, set }
 
 with test_tabs
 
 fn has_focus(tab: BrowserTab) -> Bool { tab.count(css(":focus:not(:disabled)")) == 1 }
 
 test "the keyboard keeps its place on a sinking ship, and can tab on from there" {
-  tab = open_tab("/?passage=load")
-  tab.type(css("#heel"), "30")
-  tab.type(css("#set-cargo"), "2600")
+  tab = open_passage(:load)
+  set(tab, heel: 30)
+  set(tab, cargo: 2600)
   tab.press_in("Let go", "enter")
   expect has_focus(tab)
   tab.press("tab")
@@ -19,8 +20,8 @@ test "the keyboard keeps its place on a sinking ship, and can tab on from there"
 }
 
 test "the keyboard keeps its place when the ship stands upright by itself" {
-  tab = open_tab("/")
-  tab.type(css("#heel"), "30")
+  tab = open_passage(:heel)
+  set(tab, heel: 30)
   tab.click("Let go")
   tab.focus("Stand upright")
   wait(20s)
@@ -28,8 +29,8 @@ test "the keyboard keeps its place when the ship stands upright by itself" {
 }
 
 test "the keyboard keeps its place when going back to a ship that's sinking" {
-  tab = open_tab("/?passage=load")
-  tab.type(css("#set-cargo"), "2600")
+  tab = open_passage(:load)
+  set(tab, cargo: 2600)
   tab.click("Yard")
   tab.focus(css("#heel"))
   tab.back()
@@ -50,16 +51,16 @@ fn Control.target(self) -> Text {
 
 test "whatever is done at the helm, something has the focus" (steps: Steps) {
   set_time_limit(120s)
-  tab = open_tab("/?passage=load")
+  tab = open_passage(:load)
   tab.set_frame_rate(20)
-  tab.type(css("#set-cargo"), "2600")
+  set(tab, cargo: 2600)
   tab.click("Yard")
-  tab.type(css("#heel"), "30")
+  set(tab, heel: 30)
   for step in steps {
     match step {
-      :hold => if tab.is_enabled(css("#heel")) { tab.type(css("#heel"), "30") }
-      :sink => tab.type(css("#set-cargo"), "2600")
-      :refloat => tab.type(css("#set-cargo"), "900")
+      :hold => if tab.is_enabled(css("#heel")) { set(tab, heel: 30) }
+      :sink => set(tab, cargo: 2600)
+      :refloat => set(tab, cargo: 900)
       :reach(control) => if tab.is_enabled(control.target()) { tab.focus(control.target()) }
       :use(control) => if tab.is_enabled(control.target()) {
         tab.press_in(control.target(), "enter")

@@ -1,18 +1,19 @@
-import test_tabs { BrowserTab, css, open_tab, role, wait }
-import ../hands { click_along, on_laptop, ticked_tabs }
+import test_tabs { BrowserTab, css, role, wait }
+import ../lesson/passage { Passage }
+import ../reader { click_along, on_laptop, open_passage, set, ticked_tabs }
 
 with test_tabs
 
-fn try_guess(passage: Str, action: Str, degrees: Int) -> BrowserTab {
-  tab = open_tab("/?passage={passage}")
+fn try_guess(passage: Passage, action: Str, degrees: Int) -> BrowserTab {
+  tab = open_passage(passage)
   tab.set_frame_rate(20)
-  tab.type(css("#guess"), "{degrees}")
+  set(tab, guess: degrees)
   tab.click(action)
   tab
 }
 
 test "a hopeful guess capsizes the ship" {
-  tab = try_guess("cargo", "Lift the cargo 5 m", 70)
+  tab = try_guess(:cargo, "Lift the cargo 5 m", 70)
   expect tab.is_focused(css("#result"))
     and tab.texts(css("#result > *")) == [
       "With that change, it stops recovering at 54°.",
@@ -25,23 +26,23 @@ test "a hopeful guess capsizes the ship" {
 }
 
 test "a cautious guess brings the ship back" {
-  tab = try_guess("cargo", "Lift the cargo 5 m", 53)
+  tab = try_guess(:cargo, "Lift the cargo 5 m", 53)
   expect tab.has_text(css("#result"), "1° too cautious. Released there, it comes back.")
   wait(25s)
   expect tab.texts(css("#verdict, #heel-reading")) == ["Balanced", "0°"]
 }
 
 test "the ship can't be changed until the guess is tried, and the result then stands" {
-  tab = open_tab("/?passage=cargo")
+  tab = open_passage(:cargo)
   expect tab.count(css(".sliders, .knob")) == 0 and tab.count(css(".plan")) == 1
   tab.click("Lift the cargo 5 m")
   expect tab.count(css(".sliders, .knob")) == 2 and tab.count(css(".plan")) == 0
-  tab.type("Cargo lifted", "30")
+  set(tab, lift: 30)
   expect tab.texts(css(".figures dd"))[2] == "at 76°" and tab.has_text(css("#result"), "at 54°")
 }
 
 test "starting over in the middle of a trial stops it, and asks again" {
-  tab = try_guess("cargo", "Lift the cargo 5 m", 120)
+  tab = try_guess(:cargo, "Lift the cargo 5 m", 120)
   wait(1s)
   tab.click("Start over")
   wait(5s)
@@ -49,7 +50,7 @@ test "starting over in the middle of a trial stops it, and asks again" {
 }
 
 test "while there's a question, pressing the chart moves the guess" {
-  tab = open_tab("/?passage=cargo")
+  tab = open_passage(:cargo)
   tab.point_at(css("#chart"), tab.bounding_box(css("#chart")).width / 4.0, 20.0)
   tab.pointer_down()
   tab.pointer_up()
@@ -58,7 +59,7 @@ test "while there's a question, pressing the chart moves the guess" {
 }
 
 test "once the guess is tried, pressing the chart holds the ship, and leaves the guess" {
-  tab = on_laptop("cargo")
+  tab = on_laptop(:cargo)
   tab.set_frame_rate(20)
   click_along(tab, "#chart", 0.25)
   tab.click("Lift the cargo 5 m")
@@ -74,7 +75,7 @@ test "once the guess is tried, pressing the chart holds the ship, and leaves the
 }
 
 test "thawing the tank costs range, and changes no weight" {
-  tab = open_tab("/?passage=tank")
+  tab = open_passage(:tank)
   weights: List<Text> = ["Hull 800 t", "Tank 535 t", "Cargo 800 t", "Weight 2,135 t"]
   expect tab.texts(css("#items div")) == weights and tab.count(css(".ice")) == 1
   frozen_figures = tab.texts(css(".figures dd"))
@@ -86,13 +87,13 @@ test "thawing the tank costs range, and changes no weight" {
 }
 
 test "a full tank falls short of the dashed curve, says why, and is no different frozen" {
-  tab = open_tab("/?passage=tank")
+  tab = open_passage(:tank)
   expect not tab.has_text(css("article"), "nearer the sea")
   tab.click("Thaw the tank")
   expect tab.has_text(css("article"), "the added water sets the deck nearer the sea")
   expect tab.is_visible("Freeze the full tank,")
 
-  tab.type("Tank filled", "100")
+  set(tab, fill: 100)
   thawed = tab.attribute(css("#curve"), "points")
   expect tab.texts(css(".figures dd"))[2] == "at 48°"
   tab.click("Frozen")
@@ -100,18 +101,18 @@ test "a full tank falls short of the dashed curve, says why, and is no different
 }
 
 test "two dividers make three pools, and win back some of the range" {
-  tab = open_tab("/?passage=dividers")
+  tab = open_passage(:dividers)
   expect tab.count(css(".pool")) == 1 and tab.count(css(".plan")) == 2
   tab.click("Fit two dividers")
   expect tab.count(css(".pool")) == 3 and tab.has_text(css("#result"), "at 56°")
-  tab.type(css("#set-dividers"), "5")
+  set(tab, dividers: 5)
   expect tab.count(css(".pool")) == 6
 }
 
 test "the logbook lists the guesses that were tried, in the lesson's order" {
-  tab = try_guess("dividers", "Fit two dividers", 56)
+  tab = try_guess(:dividers, "Fit two dividers", 56)
   tab.click("Cargo")
-  tab.type(css("#guess"), "40")
+  set(tab, guess: 40)
   tab.click("Lift the cargo 5 m")
   tab.click("Dividers")
   expect tab.texts(css(".logbook tbody tr"))
@@ -119,14 +120,14 @@ test "the logbook lists the guesses that were tried, in the lesson's order" {
 }
 
 test "starting one question over forgets its guess and its tick, and keeps the others'" {
-  tab = on_laptop("cargo")
+  tab = on_laptop(:cargo)
   for (passage, guess, action) in [
-    ("Cargo", "40", "Lift the cargo 5 m"),
-    ("Tank", "43", "Thaw the tank"),
-    ("Dividers", "60", "Fit two dividers"),
+    ("Cargo", 40, "Lift the cargo 5 m"),
+    ("Tank", 43, "Thaw the tank"),
+    ("Dividers", 60, "Fit two dividers"),
   ] {
     tab.click(role(:tab, passage))
-    tab.type(css("#guess"), guess)
+    set(tab, guess: guess)
     tab.click(action)
   }
 
@@ -141,9 +142,9 @@ test "starting one question over forgets its guess and its tick, and keeps the o
 }
 
 test "cargo that's lifted too high makes the ship fall from upright, and loll" {
-  tab = try_guess("cargo", "Lift the cargo 5 m", 0)
+  tab = try_guess(:cargo, "Lift the cargo 5 m", 0)
   wait(2s)
-  tab.type("Cargo lifted", "65")
+  set(tab, lift: 65)
   wait(60s)
   expect tab.texts(css("#outlook"))
     == ["This ship won’t stand upright. It lolls at about 17°, and turns over from 38°."]

@@ -1,4 +1,5 @@
-import test_tabs { BrowserTab, css, open_tab, wait }
+import test_tabs { BrowserTab, css, wait }
+import ../reader { open_passage, set }
 
 with test_tabs
 
@@ -8,7 +9,7 @@ const pivot_y = 5.0
 fn reading(tab: BrowserTab) -> List<Text> { tab.texts(css("#verdict, #heel-reading")) }
 
 test "the ship follows a hand, and rolls back when the hand lets go" {
-  tab = open_tab("/")
+  tab = open_passage(:heel)
   tab.point_at(css("#scene"), 0.0, pivot_y - 120.0)
   tab.pointer_down()
   tab.point_at(css("#scene"), 120.0, pivot_y - 120.0)
@@ -23,8 +24,8 @@ test "the ship follows a hand, and rolls back when the hand lets go" {
 
 // This ship's arm changes sides at 53.3°, and the hand goes to 53.4°.
 test "a ship that's dragged to just short of its limit comes back, as its outlook says" {
-  tab = open_tab("/?passage=yard")
-  tab.type("Cargo lifted", "50")
+  tab = open_passage(:yard)
+  set(tab, lift: 50)
   expect tab.texts(css("#outlook"))
     == ["This ship recovers from any heel short of 54°. Its vents flood at 38°."]
   tab.point_at(css("#scene"), 0.0, pivot_y - 150.0)
@@ -38,7 +39,7 @@ test "a ship that's dragged to just short of its limit comes back, as its outloo
 }
 
 test "a touch that's interrupted lets go of the ship" {
-  tab = open_tab("/")
+  tab = open_passage(:heel)
   tab.finger_down(css("#scene"), 0.0, pivot_y - 120.0)
   tab.finger_move(css("#scene"), -120.0, pivot_y - 120.0)
   expect reading(tab) == ["Righting", "45° port"]
@@ -50,7 +51,7 @@ test "a touch that's interrupted lets go of the ship" {
 }
 
 test "a second finger takes over, and lifting the first doesn't drop the ship" {
-  tab = open_tab("/")
+  tab = open_passage(:heel)
   tab.finger_down(css("#scene"), -150.0, 60.0, finger: 1)
   tab.finger_down(css("#scene"), 0.0, pivot_y - 120.0, finger: 2)
   tab.finger_move(css("#scene"), 120.0, pivot_y - 120.0, finger: 2)
@@ -67,7 +68,7 @@ fn grab_deck_edge(tab: BrowserTab) {
 }
 
 test "dragging a corner reshapes the hull, and doesn't heel it" {
-  tab = open_tab("/?passage=shape")
+  tab = open_passage(:shape)
   grab_deck_edge(tab)
   tab.point_at(css("#scene"), 150.0, -85.0)
   tab.pointer_up()
@@ -78,7 +79,7 @@ test "dragging a corner reshapes the hull, and doesn't heel it" {
 }
 
 test "a drag that outlasts its passage changes neither ship" {
-  tab = open_tab("/?passage=load")
+  tab = open_passage(:load)
   tab.click("Shape")
   grab_deck_edge(tab)
   tab.back()
@@ -91,10 +92,9 @@ test "a drag that outlasts its passage changes neither ship" {
 }
 
 test "a deep ship still follows the hand when the camera has panned down to it" {
-  tab = open_tab("/?passage=yard")
-  tab.type("Depth", "90")
-  tab.type("Cargo lifted", "0")
-  tab.type(css("#set-cargo"), "3000")
+  tab = open_passage(:yard)
+  set(tab, depth: 90, lift: 0)
+  set(tab, cargo: 3000)
 
   // The keel is kept at 134 units, and the pivot is 4.5 m above it.
   tab.point_at(css("#scene"), 0.0, 44.0 - 100.0)

@@ -1,5 +1,6 @@
-import test_tabs { BrowserTab, css, open_tab, role, wait }
+import test_tabs { BrowserTab, css, role, wait }
 import ../lesson/passage { Passage }
+import ../reader { open_passage, set }
 
 with test_tabs
 
@@ -9,7 +10,7 @@ fn mouths(tab: BrowserTab) -> List<Text> {
 }
 
 test "only Survey and the Yard have vents" {
-  tab = open_tab("/")
+  tab = open_passage(:heel)
   for passage in Passage.all {
     tab.click(role(:tab, passage.tab))
     expect tab.count(css(".vent")) == if passage is :survey | :yard { 2 } else { 0 }
@@ -18,16 +19,13 @@ test "only Survey and the Yard have vents" {
 }
 
 test "the mouths follow their sliders and the deck, until the passage is started over" {
-  tab = open_tab("/?passage=yard")
+  tab = open_passage(:yard)
   first: List<Text> = ["translate(-110.00,-156.00)", "translate(110.00,-156.00)"]
   expect mouths(tab) == first
-  tab.type("Vent height", "25")
-  tab.type("Vents set in", "5")
+  set(tab, vent_height: 25, vent_inset: 5)
   expect mouths(tab) == ["translate(-120.00,-190.00)", "translate(120.00,-190.00)"]
-  tab.type("Vent height", "3")
-  tab.type("Vents set in", "35")
-  tab.type("Deck width", "80")
-  tab.type("Depth", "90")
+  set(tab, vent_height: 3, vent_inset: 35)
+  set(tab, deck_width: 80, depth: 90)
   expect mouths(tab) == ["translate(-10.00,-186.00)", "translate(10.00,-186.00)"]
   tab.click("Start over")
   expect mouths(tab) == first
@@ -40,11 +38,10 @@ fn physics(tab: BrowserTab) -> List<Text> {
 }
 
 test "vents change no weight, waterline, arm, verdict, limit or GM" {
-  tab = open_tab("/?passage={each("survey", "yard")}")
-  tab.type(css("#heel"), "45")
+  tab = open_passage(each(:survey, :yard))
+  set(tab, heel: 45)
   before = physics(tab)
-  tab.type("Vent height", "25")
-  tab.type("Vents set in", "35")
+  set(tab, vent_height: 25, vent_inset: 35)
   expect physics(tab) == before and tab.count(css("#earlier-curve")) == 0
 }
 
@@ -52,10 +49,10 @@ const warning = "A vent is under water. A real ship would be flooding."
 
 test "a vent that's under water is marked and warned of, but no water comes aboard" {
   (side, low_vent) = each((-1, "vent-port"), (1, "vent-starboard"))
-  tab = open_tab("/?passage=survey")
-  tab.type(css("#heel"), "{37 * side}")
+  tab = open_passage(:survey)
+  set(tab, heel: 37 * side)
   expect not tab.is_visible(warning) and tab.count(css(".flooding, .alarm")) == 0
-  tab.type(css("#heel"), "{38 * side}")
+  set(tab, heel: 38 * side)
   expect tab.texts(css("#verdict, #warning")) == ["Righting", warning]
   expect tab.attribute(css(".flooding"), "id") == low_vent and tab.count(css(".alarm")) == 1
 
@@ -68,15 +65,15 @@ test "a vent that's under water is marked and warned of, but no water comes aboa
 }
 
 test "both vents of an upturned ship are marked, and a sinking ship has no waterline to mark" {
-  tab = open_tab("/?passage=yard")
-  tab.type(css("#heel"), "180")
+  tab = open_passage(:yard)
+  set(tab, heel: 180)
   expect tab.is_visible(warning) and tab.count(css(".flooding")) == 2
-  tab.type(css("#set-cargo"), "2600")
+  set(tab, cargo: 2600)
   expect not tab.is_visible(warning) and tab.count(css(".flooding")) == 0
 }
 
 test "a ship without vents is never warned" {
-  tab = open_tab("/?passage=load")
-  tab.type(css("#heel"), "90")
+  tab = open_passage(:load)
+  set(tab, heel: 90)
   expect not tab.is_visible(warning)
 }

@@ -1,5 +1,5 @@
 import test_tabs { BrowserTab, css, open_tab, role, wait }
-import ./reader { open_passage, set }
+import ./reader { heel_reading, open_passage, set, verdict_and_heel }
 
 with test_tabs
 
@@ -8,11 +8,11 @@ test "a ship that's held over shows its righting force, and comes back when it's
   expect tab.texts(css("#verdict")) == ["Balanced"] and tab.is_disabled("Let go")
   set(tab, heel: -40)
   wait(3s)
-  expect tab.texts(css("#verdict, #heel-reading")) == ["Righting", "40° port"]
+  expect verdict_and_heel(tab) == ["Righting", "40° port"]
   tab.click("Let go")
   expect tab.is_focused(css("#heel"))
   wait(20s)
-  expect tab.texts(css("#verdict, #heel-reading")) == ["Balanced", "0°"]
+  expect verdict_and_heel(tab) == ["Balanced", "0°"]
 }
 
 test "a ship that's let go past its limit turns over, and can be stood up again" {
@@ -21,10 +21,10 @@ test "a ship that's let go past its limit turns over, and can be stood up again"
   expect tab.texts(css("#verdict")) == ["Capsizing"]
   tab.click("Let go")
   wait(20s)
-  expect tab.texts(css("#heel-reading")) == ["180°"]
+  expect heel_reading(tab) == "180°"
   expect tab.is_visible("It’s upside down, and nothing turns it back.")
   tab.click("Stand upright")
-  expect tab.texts(css("#verdict, #heel-reading")) == ["Balanced", "0°"]
+  expect verdict_and_heel(tab) == ["Balanced", "0°"]
 }
 
 test "each passage has an address, and keeps its own ship" {

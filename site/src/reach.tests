@@ -2,24 +2,24 @@
 import test_tabs { BrowserTab, css, role, wait }
 import ./lesson/goal { Goal }
 import ./lesson/passage { Passage }
-import ./reader { click_along, on_touch_screen, open_passage, set, tap_along }
+import ./reader {
+  cargo_reading, click_along, is_ticked, on_touch_screen, open_passage, set, summing_up, tap_along,
+}
 
 with test_tabs
-
-fn cargo(tab: BrowserTab) -> Text { tab.texts(css("#set-cargo + .reading")).join("") }
 
 test "with a mouse, a step up from 1,250 t passes the survey, and one more fails it" {
   tab = open_passage(:survey)
   tab.resize(1280, 720)
   click_along(tab, "#set-cargo", 0.4225)
-  expect cargo(tab) == "1,250 t"
+  expect cargo_reading(tab) == "1,250 t"
   tab.click("+10 t of cargo")
-  expect cargo(tab) == "1,260 t" and tab.texts(css("#summing-up")) == ["Passes the survey."]
+  expect cargo_reading(tab) == "1,260 t" and summing_up(tab) == "Passes the survey."
   wait(1s)
-  expect tab.has_text(css(".done"), "heaviest")
+  expect is_ticked(tab, "heaviest")
   tab.click("+10 t of cargo")
-  expect cargo(tab) == "1,270 t" and tab.texts(css("#summing-up")) == ["Fails 1 of 6 checks."]
-  expect tab.has_text(css(".done"), "heaviest")
+  expect cargo_reading(tab) == "1,270 t" and summing_up(tab) == "Fails 1 of 6 checks."
+  expect is_ticked(tab, "heaviest")
 }
 
 test "with a finger, a step down from 2,600 t floats the ship" {
@@ -27,7 +27,7 @@ test "with a finger, a step down from 2,600 t floats the ship" {
   set(tab, cargo: 2600)
   expect tab.texts(css("#verdict")) == ["Sinking"]
   tab.tap("−10 t of cargo")
-  expect cargo(tab) == "2,590 t" and tab.texts(css("article dl div")).has("In reserve 9 t")
+  expect cargo_reading(tab) == "2,590 t" and tab.texts(css("article dl div")).has("In reserve 9 t")
   wait(500ms)
   expect tab.count(css(".done")) == 0
   wait(1s)
@@ -104,7 +104,7 @@ test "every goal can be met with a mouse alone, and with a finger alone on the n
   if goal == :deck_cargo { hand.press(tab, "Fit a tank") }
   for (name, wanted) in design_for(goal) { hand.set(tab, "#set-{name}", wanted) }
   wait(1.5s)
-  expect tab.has_text(css(".done"), goal.text)
+  expect is_ticked(tab, goal.text)
 }
 
 test "wherever Cargo has a slider, its steps stop at 0 t and 3,000 t, and keep the focus" {
@@ -113,7 +113,7 @@ test "wherever Cargo has a slider, its steps stop at 0 t and 3,000 t, and keep t
   set(tab, cargo: start)
   expect tab.attribute(step, "aria-disabled") != "true"
   tab.press_in(step, "enter")
-  expect cargo(tab) == end and tab.attribute(step, "aria-disabled") == "true"
+  expect cargo_reading(tab) == end and tab.attribute(step, "aria-disabled") == "true"
   before = tab.screen()
   tab.press("enter")
   expect tab.screen() == before and tab.is_focused(step)

@@ -1,6 +1,7 @@
 // What a reader does to the page, and sees on it. Any helper that page tests share goes here.
 import test_tabs { BrowserTab, css, open_blank_tab, open_tab }
 import ./lesson/passage { Passage }
+import ./physics/geometry { Point }
 
 pub fn open_passage(passage: Passage) -> BrowserTab { open_tab("/?passage={passage.name}") }
 
@@ -88,4 +89,54 @@ pub fn click_along(tab: BrowserTab, selector: Str, along: F64) {
 // In pixels from the page's top.
 pub fn scrolled(tab: BrowserTab) -> F64 { -tab.bounding_box(css(".page")).y }
 
+// The selector has to match just one element.
+pub fn text_of(tab: BrowserTab, selector: Str) -> Text {
+  [text] = tab.texts(css(selector)) else panic("the page doesn't show exactly one {selector}")
+  text
+}
+
+pub fn outlook(tab: BrowserTab) -> Text { text_of(tab, "#outlook") }
+pub fn summing_up(tab: BrowserTab) -> Text { text_of(tab, "#summing-up") }
+pub fn heel_reading(tab: BrowserTab) -> Text { text_of(tab, "#heel-reading") }
+pub fn cargo_reading(tab: BrowserTab) -> Text { text_of(tab, "#set-cargo + .reading") }
+pub fn weights(tab: BrowserTab) -> List<Text> { tab.texts(css("#items div")) }
+
+pub fn verdict_and_heel(tab: BrowserTab) -> List<Text> { tab.texts(css("#verdict, #heel-reading")) }
+
+// The ship is left held at that heel.
+pub fn verdict_at(tab: BrowserTab, heel: Int) -> Text {
+  set(tab, heel: heel)
+  text_of(tab, "#verdict")
+}
+
+// One of the figures above the chart. Its name is without the "(GZ)" or "(GM)" that a phone hides.
+pub fn figure(tab: BrowserTab, name: Str) -> Text {
+  texts = tab.texts(css(".figures dt, .figures dd"))
+  place = texts.find_where(text => text.starts_with(name)) else panic("no figure is called {name}")
+  texts[place + 1]
+}
+
+// All of those figures, each after its name.
+pub fn figures(tab: BrowserTab) -> List<Text> { tab.texts(css(".figures div")) }
+
+// The words have to be in just one of the open passage's goals.
+pub fn is_ticked(tab: BrowserTab, words: Str) -> Bool {
+  expect tab.count(css(".goals li"), showing: words) == 1
+  tab.count(css(".done"), showing: words) == 1
+}
+
 pub fn ticked_tabs(tab: BrowserTab) -> List<Text> { tab.texts(css("[role=tab]:has(.finished)")) }
+
+pub fn attribute(tab: BrowserTab, selector: Str, name: Str) -> Text {
+  tab.attribute(css(selector), name) else panic("{selector} has no {name}")
+}
+
+pub fn read_point(text: Str) -> Point {
+  (x, some(y)) = text.cut(',') else panic("{text} isn't a point")
+  Point { x: x.to_float() else panic("no x"), y: y.to_float() else panic("no y") }
+}
+
+// A polyline's or a polygon's points, in its drawing's own units.
+pub fn drawn_points(tab: BrowserTab, selector: Str) -> List<Point> {
+  attribute(tab, selector, "points").split(' ').list().map(read_point)
+}

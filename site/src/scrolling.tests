@@ -3,7 +3,10 @@ import random
 import test_tabs { BrowserTab, css, wait }
 import ./lesson/passage { Passage }
 import ./lesson/setting { Setting, VentSetting }
-import ./reader { click_along, on_touch_screen, point_along, scrolled, set, swipe, tap_along }
+import ./reader {
+  cargo_reading, click_along, figure, heel_reading, on_touch_screen, point_along, scrolled, set,
+  swipe, tap_along,
+}
 
 with test_tabs
 
@@ -24,8 +27,9 @@ test "a swipe up from the chart or the guess's track scrolls the page, and leave
 }
 
 fn expect_nothing_found(tab: BrowserTab) {
-  expect tab.texts(css("#heel-reading")) == ["0°"] and tab.is_disabled("Let go")
-  expect tab.texts(css(".figures dd"))[1..3] == ["heel it to see", "heel it to see"]
+  expect heel_reading(tab) == "0°" and tab.is_disabled("Let go")
+  expect figure(tab, "Strongest") == "heel it to see"
+    and figure(tab, "Stops recovering") == "heel it to see"
   expect tab.count(css(".done")) == 0
 }
 
@@ -37,8 +41,8 @@ test "a swipe from the chart or the helm gives nothing away, but a tap on the ch
   expect_nothing_found(tab)
   tap_along(tab, "#chart", 0.8)
   wait(1s)
-  expect tab.texts(css("#heel-reading")) == ["144° starboard"]
-  expect tab.texts(css(".figures dd"))[2] == "at 76°" and tab.count(css(".done")) == 1
+  expect heel_reading(tab) == "144° starboard"
+  expect figure(tab, "Stops recovering") == "at 76°" and tab.count(css(".done")) == 1
 }
 
 test "a held ship stays held through swipes from the chart and a vent's track" {
@@ -47,7 +51,7 @@ test "a held ship stays held through swipes from the chart and a vent's track" {
   swipe_up(tab, "#chart", 0.8)
   swipe_up(tab, "#set-vent_height", 0.9)
   wait(1s)
-  expect tab.texts(css("#heel-reading")) == ["40° starboard"] and tab.is_enabled("Let go")
+  expect heel_reading(tab) == "40° starboard" and tab.is_enabled("Let go")
   expect tab.value(css("#set-vent_height")) == "8"
 }
 
@@ -64,12 +68,12 @@ test "a swipe from a slider leaves the ship, but a sideways drag of its thumb ch
 test "a slider takes a tap that comes between two swipes, and nothing from either swipe" {
   tab = on_touch_screen(:load)
   swipe_up(tab, "#set-cargo", 0.9)
-  expect tab.texts(css("#set-cargo + .reading")) == ["900 t"]
+  expect cargo_reading(tab) == "900 t"
   wait(1s)
   tap_along(tab, "#set-cargo", 0.5)
-  expect tab.texts(css("#set-cargo + .reading")) == ["1,500 t"]
+  expect cargo_reading(tab) == "1,500 t"
   swipe_up(tab, "#set-cargo", 0.1)
-  expect tab.texts(css("#set-cargo + .reading")) == ["1,500 t"]
+  expect cargo_reading(tab) == "1,500 t"
 }
 
 // The chart and every slider that's on the page. A slider that isn't named here fails the test.
@@ -175,7 +179,7 @@ test "a rolling ship rolls on through a swipe" {
   swipe_up(tab, each("#chart", "#heel"), 0.9)
   expect tab.is_disabled("Let go")
   wait(20s)
-  expect tab.texts(css("#heel-reading")) == ["0°"] and tab.value(css("#heel")) == "0"
+  expect heel_reading(tab) == "0°" and tab.value(css("#heel")) == "0"
 }
 
 test "a tap or a sideways drag sets what a mouse does, on the chart and on each kind of slider" {

@@ -1,7 +1,7 @@
 // The ship is in sight while a guess is tried.
 import test_tabs { BrowserTab, css, wait }
 import ./lesson/passage { Passage }
-import ./reader { on_touch_screen, set, tap_along }
+import ./reader { heel_reading, on_touch_screen, set, tap_along }
 
 with test_tabs
 
@@ -21,13 +21,13 @@ test "on a short screen, the ship is seen to be pulled over, let go and come bac
   expect tab.texts(css("#result span"))
     == ["You said 50°, which is 4° too cautious. Released there, it comes back."]
   wait(1.2s)
-  expect is_picture_in_sight(tab, height) and tab.texts(css("#heel-reading")) == ["50° starboard"]
+  expect is_picture_in_sight(tab, height) and heel_reading(tab) == "50° starboard"
   for _ in 0..20 {
     wait(1s)
     expect is_picture_in_sight(tab, height)
   }
 
-  expect tab.texts(css("#heel-reading")) == ["0°"]
+  expect heel_reading(tab) == "0°"
 }
 
 // These are on both sides of each width and height at which the layout changes.
@@ -74,7 +74,7 @@ test "the second half of a double tap doesn't seize the ship that has come under
   set(tab, guess: 50)
   tab.double_click("Lift the cargo 5 m")
   wait(1.2s)
-  expect tab.texts(css("#heel-reading")) == ["50° starboard"] and tab.is_focused(css("#result"))
+  expect heel_reading(tab) == "50° starboard" and tab.is_focused(css("#result"))
   tap_along(tab, "#chart", 0.1)
-  expect tab.texts(css("#heel-reading")) == ["18° starboard"]
+  expect heel_reading(tab) == "18° starboard"
 }

@@ -1,21 +1,22 @@
 import test_tabs { BrowserTab, css, wait }
 import ../lesson/passage { Passage }
-import ../reader { click_along, on_laptop, open_passage, set }
+import ../physics/geometry { Point }
+import ../reader {
+  attribute, click_along, drawn_points, figure, heel_reading, on_laptop, open_passage, outlook, set,
+  verdict_and_heel, verdict_at,
+}
 
 with test_tabs
 
-fn curve_points(tab: BrowserTab) -> List<Text> {
-  (tab.attribute(css("#curve"), "points") else "").split(' ').list().map(point => "{point}")
-}
-
 test "the curve and its figures appear only as far as the ship has been heeled" {
   tab = open_passage(:heel)
-  expect tab.texts(css(".figures dd"))[1..3] == ["heel it to see", "heel it to see"]
+  expect figure(tab, "Strongest") == "heel it to see"
+    and figure(tab, "Stops recovering") == "heel it to see"
   set(tab, heel: -50)
   set(tab, heel: 10)
-  expect curve_points(tab).size == 51 and tab.count(css("#limit-line")) == 0
+  expect drawn_points(tab, "#curve").size == 51 and tab.count(css("#limit-line")) == 0
   set(tab, heel: 76)
-  expect tab.texts(css(".figures dd"))[2] == "at 76°"
+  expect figure(tab, "Stops recovering") == "at 76°"
   expect tab.attribute(css("#limit-line"), "x1") == "42.22%"
 }
 
@@ -24,12 +25,12 @@ test "pressing the chart holds the ship at that angle" {
   width = tab.bounding_box(css("#chart")).width
   tab.point_at(css("#chart"), width / 6.0, 20.0)
   tab.pointer_down()
-  expect tab.texts(css("#heel-reading")) == ["30° starboard"]
+  expect heel_reading(tab) == "30° starboard"
   tab.point_at(css("#chart"), width / 2.0, 20.0)
   tab.pointer_up()
   tab.point_at(css("#chart"), 10.0, 20.0)
   wait(2s)
-  expect tab.texts(css("#verdict, #heel-reading")) == ["Capsizing", "90° starboard"]
+  expect verdict_and_heel(tab) == ["Capsizing", "90° starboard"]
 }
 
 test "a sinking ship can't be heeled from the chart or its picture, until it floats again" {
@@ -40,42 +41,31 @@ test "a sinking ship can't be heeled from the chart or its picture, until it flo
   tab.pointer_down()
   tab.point_at(css("#scene"), 120.0, -100.0)
   tab.pointer_up()
-  expect tab.texts(css("#verdict, #heel-reading")) == ["Sinking", "0°"]
-    and tab.is_disabled("Let go")
+  expect verdict_and_heel(tab) == ["Sinking", "0°"] and tab.is_disabled("Let go")
   tab.click("−10 t of cargo")
-  expect tab.texts(css("#verdict, #heel-reading")) == ["Balanced", "0°"]
+  expect verdict_and_heel(tab) == ["Balanced", "0°"]
   click_along(tab, "#chart", 0.5)
   wait(2s)
-  expect tab.texts(css("#verdict, #heel-reading")) == ["Righting", "90° starboard"]
-}
-
-fn verdicts_at(tab: BrowserTab, heels: [Int]) -> List<Text> {
-  var verdicts = List<Text>()
-  for heel in heels {
-    set(tab, heel: heel)
-    verdicts.append(tab.texts(css("#verdict")))
-  }
-
-  verdicts
+  expect verdict_and_heel(tab) == ["Righting", "90° starboard"]
 }
 
 test "each outlook is borne out by heeling the ship that's on the page, to either side" {
   side = each(-1, 1)
   tab = open_passage(:yard)
   set(tab, lift: 50)
-  expect tab.texts(css("#outlook"))
-    == ["This ship recovers from any heel short of 54°. Its vents flood at 38°."]
-  expect verdicts_at(tab, [side, 53 * side, 54 * side]) == ["Righting", "Righting", "Capsizing"]
+  expect outlook(tab) == "This ship recovers from any heel short of 54°. Its vents flood at 38°."
+  expect [1, 53, 54].map(heel => verdict_at(tab, heel * side))
+    == ["Righting", "Righting", "Capsizing"]
 
   set(tab, lift: 65)
   expect tab.has_text(css("#outlook"), "It lolls at about 17°, and turns over from 38°.")
-  expect verdicts_at(tab, [16, 18, 37, 38].map(heel => heel * side))
+  expect [16, 18, 37, 38].map(heel => verdict_at(tab, heel * side))
     == ["Capsizing", "Righting", "Righting", "Capsizing"]
 
   tab.click("Fit a tank")
-  expect tab.texts(css("#outlook")) == ["This ship can’t stay upright at all."]
-  expect tab.texts(css(".figures dd"))[1..3] == ["—", "at once"]
-  expect verdicts_at(tab, [1, 30, 90, 179].map(heel => heel * side)).all(it => it == "Capsizing")
+  expect outlook(tab) == "This ship can’t stay upright at all."
+  expect figure(tab, "Strongest") == "—" and figure(tab, "Stops recovering") == "at once"
+  expect [1, 30, 90, 179].all(heel => verdict_at(tab, heel * side) == "Capsizing")
 
   set(tab, cargo: 3000)
   expect tab.texts(css("#outlook, #verdict")) == ["This ship sinks.", "Sinking"]
@@ -97,15 +87,16 @@ test "the chart marks the flooding angle, and fades the curve beyond it" {
   tab = open_passage(:survey)
   expect tab.texts(css(".flag")) == ["114°", "floods at 38°"]
   expect tab.attribute(css("#flooding-line"), "x1") == "21.11%"
-  expect curve_points(tab).size == 39 and curve_points(tab)[38] == "38,-2112"
-  faded = tab.attribute(css(".faded polyline"), "points") else panic("nothing is faded")
+  curve = drawn_points(tab, "#curve")
+  expect curve.size == 39 and curve[38] == Point { x: 38.0, y: -2112.0 }
+  faded = attribute(tab, ".faded polyline", "points")
   expect faded.starts_with("38,-2112 39,") and faded.ends_with(" 180,0")
   expect tab.name_of(css("#chart")).ends_with("Its vents flood at 38°.")
 
   set(tab, cargo: 2600)
   expect tab.count(css("#flooding-line, .flag, .faded")) == 0
   tab.click("Load")
-  expect tab.count(css("#flooding-line, .faded")) == 0 and curve_points(tab).size == 181
+  expect tab.count(css("#flooding-line, .faded")) == 0 and drawn_points(tab, "#curve").size == 181
 }
 
 fn expect_labels_apart(tab: BrowserTab) {

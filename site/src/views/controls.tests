@@ -1,21 +1,15 @@
 // These build a ship with the page's controls, and read back what's said about it.
 import test_tabs { BrowserTab, css, wait }
-import ../reader { on_laptop, open_passage, set }
+import ../reader {
+  figure, heel_reading, on_laptop, open_passage, outlook, set, summing_up, text_of, verdict_at,
+}
 
 with test_tabs
-
-fn outlook(tab: BrowserTab) -> Text { tab.texts(css("#outlook")).join("") }
-fn stops_recovering(tab: BrowserTab) -> Text { tab.texts(css(".figures dd"))[2] }
-
-fn verdict_at(tab: BrowserTab, heel: Int) -> Text {
-  set(tab, heel: heel)
-  tab.texts(css("#verdict")).join("")
-}
 
 fn rest(tab: BrowserTab) -> Text {
   tab.set_frame_rate(20)
   wait(2m)
-  tab.texts(css("#heel-reading")).join("")
+  heel_reading(tab)
 }
 
 fn rest_from(tab: BrowserTab, heel: Int) -> Text {
@@ -27,16 +21,16 @@ fn rest_from(tab: BrowserTab, heel: Int) -> Text {
 test "a ship that's only Balanced at 179° never stops recovering" {
   tab = open_passage(:load)
   set(tab, cargo: 2540)
-  expect stops_recovering(tab) == "never" and tab.count(css("#limit-line")) == 0
+  expect figure(tab, "Stops recovering") == "never" and tab.count(css("#limit-line")) == 0
   expect verdict_at(tab, 179) == "Balanced" and rest_from(tab, 179) == "0°"
 }
 
 test "a Balanced degree is the limit if the ship is Capsizing next" {
   tab = open_passage(:load)
   set(tab, cargo: 2530)
-  expect stops_recovering(tab) == "at 177°"
+  expect figure(tab, "Stops recovering") == "at 177°"
   set(tab, cargo: 2000)
-  expect stops_recovering(tab) == "at 145°"
+  expect figure(tab, "Stops recovering") == "at 145°"
   expect verdict_at(tab, 145) == "Balanced" and verdict_at(tab, 146) == "Capsizing"
 }
 
@@ -50,7 +44,7 @@ test "a ship that's Balanced on its way back still rights itself from any angle"
   set(tab, ballast: 660)
   expect verdict_at(tab, 10) == "Balanced"
   expect outlook(tab) == "This ship rights itself from any angle. Its vents flood at 6°."
-  expect tab.texts(css("#summing-up")) == ["Fails 5 of 6 checks."] and tab.count(css(".done")) == 0
+  expect summing_up(tab) == "Fails 5 of 6 checks." and tab.count(css(".done")) == 0
   expect rest_from(tab, 90) == "0°"
 }
 
@@ -62,7 +56,7 @@ test "a ship that's Balanced and then Righting again recovers until it's Capsizi
     expect verdict_at(tab, heel) == if heel < 135 { "Balanced" } else { "Righting" }
   }
 
-  expect stops_recovering(tab) == "at 166°" and tab.texts(css(".flag.limit")) == ["166°"]
+  expect figure(tab, "Stops recovering") == "at 166°" and tab.texts(css(".flag.limit")) == ["166°"]
   expect outlook(tab) == "This ship recovers from any heel short of 166°. Its vents flood at 14°."
   expect rest_from(tab, 165) == "0°"
 
@@ -72,7 +66,7 @@ test "a ship that's Balanced and then Righting again recovers until it's Capsizi
 
 fn reason_at(tab: BrowserTab, heel: Int) -> Text {
   set(tab, heel: heel)
-  tab.texts(css("#reason")).join("")
+  text_of(tab, "#reason")
 }
 
 test "a ship that's upside down isn't told that nothing turns it back, if it recovers" {
@@ -120,13 +114,11 @@ test "the caution begins where the lifted cargo's arms add up to less than nothi
   expect outlook(tab) == "This ship can’t stay upright at all."
 }
 
-fn stiffness(tab: BrowserTab) -> Text { tab.texts(css(".figures dd"))[3] }
-
 test "a ship that can't stay upright says why its positive GM is no comfort" {
   tab = open_passage(:yard)
   set(tab, deck_width: 144, bottom_width: 124, depth: 59, rise: 1, rounding: 3)
   set(tab, cargo: 2400, lift: 19)
-  expect stiffness(tab) == "1.93 m"
+  expect figure(tab, "Stiffness") == "1.93 m"
   expect outlook(tab)
     == "This ship can’t stay upright at all. Its GM is positive, but GM speaks only for the smallest heels."
   expect tab.name_of(css("#chart")) == "Righting arm against heel. {outlook(tab)}"
@@ -138,7 +130,7 @@ test "so does a ship that lolls, though its GM is only a centimeter" {
   set(tab, cargo: 860, lift: 5, ballast: 630)
   tab.click("Fit a tank")
   set(tab, fill: 30)
-  expect stiffness(tab) == "0.01 m"
+  expect figure(tab, "Stiffness") == "0.01 m"
   expect outlook(tab)
     == "This ship won’t stand upright. It lolls at about 52°. Its GM is positive, but GM speaks only for the smallest heels."
       + " Its vents flood at 8°."
@@ -157,16 +149,17 @@ test "at every lift, GM is explained exactly when it reads as positive on a ship
 
   for lift in 0..=70 {
     set(tab, lift: lift)
-    reads_positive = not stiffness(tab).starts_with("−") and stiffness(tab) != "0.00 m"
-    falls = stops_recovering(tab) == "at once" or stops_recovering(tab).starts_with("lolls")
+    (stiffness, limit) = (figure(tab, "Stiffness"), figure(tab, "Stops recovering"))
+    reads_positive = not stiffness.starts_with("−") and stiffness != "0.00 m"
+    falls = limit == "at once" or limit.starts_with("lolls")
     expect outlook(tab).ends_with("for the smallest heels.") == (reads_positive and falls)
   }
 }
 
 // The weight, and then the tank's fill and dividers.
 fn tank_readings(tab: BrowserTab) -> List<Text> {
-  weight = tab.texts(css("#items dd")).last() else panic("no weight is shown")
-  [weight] + tab.texts(css("#set-fill + .reading, #set-dividers + .reading"))
+  tab.texts(css("#items .total dd"))
+    + tab.texts(css("#set-fill + .reading, #set-dividers + .reading"))
 }
 
 test "a tank that's taken out comes back as it was, until the yard is started over" {
@@ -190,11 +183,11 @@ test "a tank that's taken out comes back as it was, until the yard is started ov
 test "a step of cargo leaves a held ship held, and its figures follow" {
   tab = on_laptop(:yard)
   set(tab, heel: 30)
-  expect tab.texts(css(".figures dd"))[0] == "1.042 m"
+  expect figure(tab, "Righting arm") == "1.042 m"
   tab.click("+10 t of cargo")
   wait(3s)
-  expect tab.texts(css("#heel-reading")) == ["30° starboard"] and tab.is_enabled("Let go")
+  expect heel_reading(tab) == "30° starboard" and tab.is_enabled("Let go")
   expect tab.texts(css(".force .label")) == ["Buoyancy 1,710 t", "Weight 1,710 t"]
-  shown = tab.texts(css(".figures dd"))
-  expect [shown[0], shown[3], shown[4]] == ["1.032 m", "1.66 m", "3.77 m"]
+  expect figure(tab, "Righting arm") == "1.032 m"
+  expect figure(tab, "Stiffness") == "1.66 m" and figure(tab, "Draft") == "3.77 m"
 }

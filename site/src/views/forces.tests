@@ -1,26 +1,13 @@
 // These read the drawings back. The expected figures were worked out by a separate program, which
 // added up thin horizontal strips of the heeled hull.
-import test_tabs { BoundingBox, BrowserTab, css, wait }
+import test_tabs { BrowserTab, css, wait }
 import ../physics/ship { Ship }
 import ../physics/stance { float }
 import ../physics/verdict { Heel }
-import ../reader { open_passage, set }
+import ../reader { attribute, drawn_points, figure, figures, open_passage, read_point, set }
 import ./camera { in_world }
 
 with test_tabs
-
-fn attribute(tab: BrowserTab, selector: Str, name: Str) -> Text {
-  tab.attribute(css(selector), name) else panic("{selector} has no {name}")
-}
-
-fn read_point(text: Str) -> Point {
-  (x, some(y)) = text.cut(',') else panic("{text} isn't a point")
-  Point { x: x.to_float() else panic("no x"), y: y.to_float() else panic("no y") }
-}
-
-fn drawn_points(tab: BrowserTab, selector: Str) -> List<Point> {
-  attribute(tab, selector, "points").split(' ').list().map(read_point)
-}
 
 fn drawn_shape(tab: BrowserTab, selector: Str) -> Polygon {
   Polygon { corners: drawn_points(tab, selector).map(in_world) }
@@ -63,7 +50,12 @@ test "buoyancy's trail ends at buoyancy, on either side" {
 test "the figures and the curve agree with the separate program" {
   tab = open_passage(:heel)
   set(tab, heel: -120)
-  expect tab.texts(css(".figures dd")) == ["−1.640 m", "1.135 m at 37°", "at 76°", "1.67 m"]
+  expect figures(tab) == [
+    "Righting arm (GZ) −1.640 m",
+    "Strongest 1.135 m at 37°",
+    "Stops recovering at 76°",
+    "Stiffness (GM) 1.67 m",
+  ]
   expect tab.texts(css("#reason")) == ["2,788 t·m turns it away from upright."]
   curve = drawn_points(tab, "#curve")
   for (degrees, arm) in [(0, 0.0), (30, 1041.5), (60, 628.5), (76, 0.3), (120, -1640.2)] {
@@ -83,7 +75,7 @@ test "a tank's water slops, settles level, and pulls the center of gravity after
   pool = drawn_shape(tab, ".pool").turned(20.0)
   expect is_level(pool) and (pool.area() * 40.0).is_near(535.0, 0.5)
   expect position(tab, "#center-of-gravity").x.is_near(1.993, 0.002)
-  expect tab.texts(css(".figures dd"))[0] == "0.258 m"
+  expect figure(tab, "Righting arm") == "0.258 m"
 }
 
 fn is_level(pool: Polygon) -> Bool {
@@ -114,10 +106,6 @@ test "the cargo is drawn at its size, on its lift" {
   expect (attribute(tab, ".crate", "y").to_float() else 0.0).is_near(-30.0, 0.001)
 }
 
-fn overlap(a: BoundingBox, b: BoundingBox) -> Bool {
-  a.x < b.x + b.width and b.x < a.x + a.width and a.y < b.y + b.height and b.y < a.y + a.height
-}
-
 // Whatever comes later in a drawing is painted over what came before.
 fn readable_letters(tab: BrowserTab) -> List<Text> {
   shapes = css("#scene :is(.letter, .arrow, circle:not(.reach))")
@@ -126,7 +114,7 @@ fn readable_letters(tab: BrowserTab) -> List<Text> {
 
   var letters = List<Text>()
   for i, text in texts {
-    if text != "" and not boxes[i + 1..].any(later => overlap(boxes[i], later)) {
+    if text != "" and not boxes[i + 1..].any(later => boxes[i].overlaps(later)) {
       letters.push(text)
     }
   }

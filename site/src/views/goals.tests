@@ -1,6 +1,6 @@
-import test_tabs { BrowserTab, css, wait }
+import test_tabs { css, wait }
 import ../lesson/passage { Passage }
-import ../reader { on_laptop, open_passage, set, ticked_tabs }
+import ../reader { figure, is_ticked, on_laptop, open_passage, outlook, set, ticked_tabs, weights }
 
 with test_tabs
 
@@ -16,8 +16,6 @@ test "a goal is ticked when it's met, and stays so until the passage is started 
   tab.click("Start over")
   expect tab.count(css(".done, .finished")) == 0
 }
-
-fn has_found_heaviest(tab: BrowserTab) -> Bool { tab.count(css(".done"), showing: "heaviest") == 1 }
 
 test "passing over the heaviest cargo doesn't find it" {
   set_time_limit(120s)
@@ -49,9 +47,9 @@ test "the heaviest cargo is found after a second, though the ship is heeled mean
   set(tab, heel: 40)
   tab.click("Let go")
   wait(450ms)
-  expect not has_found_heaviest(tab)
+  expect not is_ticked(tab, "heaviest")
   wait(100ms)
-  expect has_found_heaviest(tab)
+  expect is_ticked(tab, "heaviest")
 }
 
 type Step =
@@ -110,20 +108,20 @@ test "whatever is done, the heaviest cargo is ticked just when it has stood for 
 
     if not here.is_heaviest or here.has_moved_vents { stood = 0ms }
     if stood >= 1s { here.is_ticked = true }
-    expect has_found_heaviest(tab) == here.is_ticked
+    expect is_ticked(tab, "heaviest") == here.is_ticked
   }
 }
 
 test "Shape is ticked once its ship recovers from 95°, and stays so" {
   tab = on_laptop(:shape)
   set(tab, deck_width: 140, bottom_width: 80, depth: 84)
-  expect tab.texts(css("#outlook")) == ["This ship recovers from any heel short of 95°."]
+  expect outlook(tab) == "This ship recovers from any heel short of 95°."
   expect tab.count(css(".done, .finished")) == 0
   set(tab, depth: 85)
-  expect tab.texts(css("#outlook")) == ["This ship recovers from any heel short of 96°."]
+  expect outlook(tab) == "This ship recovers from any heel short of 96°."
   expect tab.count(css(".done")) == 1 and ticked_tabs(tab) == ["Shape"]
   set(tab, depth: 70)
-  expect tab.texts(css("#outlook")) == ["This ship recovers from any heel short of 78°."]
+  expect outlook(tab) == "This ship recovers from any heel short of 78°."
   expect tab.count(css(".done")) == 1 and ticked_tabs(tab) == ["Shape"]
 }
 
@@ -135,7 +133,7 @@ test "the river barge has to recover from 60° itself, and one order doesn't fin
   expect tab.count(css(".done")) == 0
   set(tab, lift: 3)
   expect tab.has_text(css("#outlook"), "recovers from any heel short of 67°.")
-  expect tab.count(css(".done")) == 1 and tab.has_text(css(".done"), "river barge")
+  expect tab.count(css(".done")) == 1 and is_ticked(tab, "river barge")
   expect ticked_tabs(tab).is_empty()
 }
 
@@ -146,7 +144,9 @@ test "Survey's tab needs both goals, and starting it over leaves Load as it was"
   tab.click("Survey")
   set(tab, cargo: 1260)
   wait(1.5s)
-  expect ticked_tabs(tab) == ["Load"] and tab.count(css(".done")) == 1 and has_found_heaviest(tab)
+  expect ticked_tabs(tab) == ["Load"]
+    and tab.count(css(".done")) == 1
+    and is_ticked(tab, "heaviest")
   set(tab, cargo: 2000, vent_height: 20, vent_inset: 30)
   expect ticked_tabs(tab) == ["Load", "Survey"]
 
@@ -155,19 +155,17 @@ test "Survey's tab needs both goals, and starting it over leaves Load as it was"
   expect ticked_tabs(tab) == ["Load"] and tab.count(css(".done")) == 0
   tab.click("Load")
   expect tab.texts(css(".sliders .reading")) == ["2,590 t"]
-  expect ticked_tabs(tab) == ["Load"] and has_found_heaviest(tab)
+  expect ticked_tabs(tab) == ["Load"] and is_ticked(tab, "heaviest")
 }
 
 test "a lifeboat fills one of the yard's three orders" {
   tab = open_passage(:yard)
-  expect tab.texts(css("#outlook"))
-    == ["This ship recovers from any heel short of 76°. Its vents flood at 38°."]
+  expect outlook(tab) == "This ship recovers from any heel short of 76°. Its vents flood at 38°."
   set(tab, bottom_width: 80, depth: 90, ballast: 800)
   set(tab, lift: 0)
-  expect tab.texts(css("#outlook"))
-    == ["This ship rights itself from any angle. Its vents flood at 31°."]
-  expect tab.texts(css(".figures dd"))[2] == "never" and tab.count(css("#limit-line")) == 0
-  expect tab.count(css(".done")) == 1 and tab.has_text(css(".done"), "lifeboat")
+  expect outlook(tab) == "This ship rights itself from any angle. Its vents flood at 31°."
+  expect figure(tab, "Stops recovering") == "never" and tab.count(css("#limit-line")) == 0
+  expect tab.count(css(".done")) == 1 and is_ticked(tab, "lifeboat")
   expect tab.count(css(".finished")) == 0
 }
 
@@ -177,8 +175,9 @@ test "a tank brings its own controls and weight, and takes them away again" {
   set(tab, deck_width: 120, ballast: 70)
   tab.click("Fit a tank")
   set(tab, fill: 35)
-  expect tab.texts(css("#items dd")) == ["800 t", "70 t", "399 t", "900 t", "2,169 t"]
+  expect weights(tab)
+    == ["Hull 800 t", "Ballast 70 t", "Tank 399 t", "Cargo 900 t", "Weight 2,169 t"]
   tab.click("Fit a tank")
-  expect tab.texts(css("#items dd")) == ["800 t", "70 t", "900 t", "1,770 t"]
+  expect weights(tab) == ["Hull 800 t", "Ballast 70 t", "Cargo 900 t", "Weight 1,770 t"]
   expect not tab.is_visible("Tank filled") and tab.count(css(".pool")) == 0
 }

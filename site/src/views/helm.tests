@@ -1,5 +1,5 @@
 import test_tabs { BrowserTab, css, wait }
-import ../reader { open_passage, set }
+import ../reader { heel_reading, open_passage, set }
 
 with test_tabs
 
@@ -14,7 +14,7 @@ test "the keyboard keeps its place on a sinking ship, and can tab on from there"
   tab.press("tab")
   expect tab.is_focused("Stand upright")
   tab.press("enter")
-  expect has_focus(tab) and tab.texts(css("#heel-reading")) == ["0°"]
+  expect has_focus(tab) and heel_reading(tab) == "0°"
   tab.press("shift+tab")
   expect tab.is_focused("Next: Shape")
 }

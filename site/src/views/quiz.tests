@@ -1,6 +1,9 @@
 import test_tabs { BrowserTab, css, role, wait }
 import ../lesson/passage { Passage }
-import ../reader { click_along, on_laptop, open_passage, set, ticked_tabs }
+import ../reader {
+  click_along, figure, figures, heel_reading, on_laptop, open_passage, outlook, set, ticked_tabs,
+  verdict_and_heel, weights,
+}
 
 with test_tabs
 
@@ -20,16 +23,16 @@ test "a hopeful guess capsizes the ship" {
       "You said 70°, which is 16° too hopeful. Released there, it turns over.",
     ]
   wait(1.6s)
-  expect tab.texts(css("#verdict, #heel-reading")) == ["Capsizing", "70° starboard"]
+  expect verdict_and_heel(tab) == ["Capsizing", "70° starboard"]
   wait(20s)
-  expect tab.texts(css("#heel-reading")) == ["180°"]
+  expect heel_reading(tab) == "180°"
 }
 
 test "a cautious guess brings the ship back" {
   tab = try_guess(:cargo, "Lift the cargo 5 m", 53)
   expect tab.has_text(css("#result"), "1° too cautious. Released there, it comes back.")
   wait(25s)
-  expect tab.texts(css("#verdict, #heel-reading")) == ["Balanced", "0°"]
+  expect verdict_and_heel(tab) == ["Balanced", "0°"]
 }
 
 test "the ship can't be changed until the guess is tried, and the result then stands" {
@@ -38,7 +41,7 @@ test "the ship can't be changed until the guess is tried, and the result then st
   tab.click("Lift the cargo 5 m")
   expect tab.count(css(".sliders, .knob")) == 2 and tab.count(css(".plan")) == 0
   set(tab, lift: 30)
-  expect tab.texts(css(".figures dd"))[2] == "at 76°" and tab.has_text(css("#result"), "at 54°")
+  expect figure(tab, "Stops recovering") == "at 76°" and tab.has_text(css("#result"), "at 54°")
 }
 
 test "starting over in the middle of a trial stops it, and asks again" {
@@ -46,7 +49,7 @@ test "starting over in the middle of a trial stops it, and asks again" {
   wait(1s)
   tab.click("Start over")
   wait(5s)
-  expect tab.texts(css("#heel-reading")) == ["0°"] and tab.is_visible("Lift the cargo 5 m")
+  expect heel_reading(tab) == "0°" and tab.is_visible("Lift the cargo 5 m")
 }
 
 test "while there's a question, pressing the chart moves the guess" {
@@ -55,7 +58,7 @@ test "while there's a question, pressing the chart moves the guess" {
   tab.pointer_down()
   tab.pointer_up()
   expect tab.value(css("#guess")) == "45" and tab.attribute(css("#guess-line"), "x1") == "25.00%"
-  expect tab.texts(css("#heel-reading")) == ["0°"]
+  expect heel_reading(tab) == "0°"
 }
 
 test "once the guess is tried, pressing the chart holds the ship, and leaves the guess" {
@@ -66,24 +69,25 @@ test "once the guess is tried, pressing the chart holds the ship, and leaves the
   report = "You said 45°, which is 9° too cautious. Released there, it comes back."
   expect tab.texts(css("#result span")) == [report]
   wait(25s)
-  expect tab.texts(css("#verdict, #heel-reading")) == ["Balanced", "0°"]
+  expect verdict_and_heel(tab) == ["Balanced", "0°"]
   click_along(tab, "#chart", 0.5)
   wait(2s)
-  expect tab.texts(css("#verdict, #heel-reading")) == ["Capsizing", "90° starboard"]
+  expect verdict_and_heel(tab) == ["Capsizing", "90° starboard"]
   expect tab.texts(css("#result span")) == [report]
   expect tab.attribute(css("#guess-line"), "x1") == "25.00%"
 }
 
 test "thawing the tank costs range, and changes no weight" {
   tab = open_passage(:tank)
-  weights: List<Text> = ["Hull 800 t", "Tank 535 t", "Cargo 800 t", "Weight 2,135 t"]
-  expect tab.texts(css("#items div")) == weights and tab.count(css(".ice")) == 1
-  frozen_figures = tab.texts(css(".figures dd"))
+  lines: List<Text> = ["Hull 800 t", "Tank 535 t", "Cargo 800 t", "Weight 2,135 t"]
+  expect weights(tab) == lines and tab.count(css(".ice")) == 1
+  expect figure(tab, "Stops recovering") == "at 62°"
+  frozen_figures = figures(tab)
   tab.click("Thaw the tank")
-  expect tab.texts(css("#items div")) == weights and tab.count(css(".ice")) == 0
-  expect tab.has_text(css("#result"), "at 43°") and frozen_figures[2] == "at 62°"
+  expect weights(tab) == lines and tab.count(css(".ice")) == 0
+  expect tab.has_text(css("#result"), "at 43°")
   tab.click("Frozen")
-  expect tab.texts(css(".figures dd")) == frozen_figures
+  expect figures(tab) == frozen_figures
 }
 
 test "a full tank falls short of the dashed curve, says why, and is no different frozen" {
@@ -95,7 +99,7 @@ test "a full tank falls short of the dashed curve, says why, and is no different
 
   set(tab, fill: 100)
   thawed = tab.attribute(css("#curve"), "points")
-  expect tab.texts(css(".figures dd"))[2] == "at 48°"
+  expect figure(tab, "Stops recovering") == "at 48°"
   tab.click("Frozen")
   expect tab.count(css(".ice")) == 1 and tab.attribute(css("#curve"), "points") == thawed
 }
@@ -146,8 +150,8 @@ test "cargo that's lifted too high makes the ship fall from upright, and loll" {
   wait(2s)
   set(tab, lift: 65)
   wait(60s)
-  expect tab.texts(css("#outlook"))
-    == ["This ship won’t stand upright. It lolls at about 17°, and turns over from 38°."]
-  expect tab.texts(css(".figures dd"))[2] == "lolls at 17°"
-  expect tab.texts(css("#verdict, #heel-reading")) == ["Balanced", "17° starboard"]
+  expect outlook(tab)
+    == "This ship won’t stand upright. It lolls at about 17°, and turns over from 38°."
+  expect figure(tab, "Stops recovering") == "lolls at 17°"
+  expect verdict_and_heel(tab) == ["Balanced", "17° starboard"]
 }

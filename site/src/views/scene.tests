@@ -1,12 +1,10 @@
 import test_tabs { BrowserTab, css, wait }
-import ../reader { open_passage, set }
+import ../reader { open_passage, outlook, set, verdict_and_heel }
 
 with test_tabs
 
 // The ship floats 3.75 m deep and turns about a point 3.5 m above its keel, at 20 units to a meter.
 const pivot_y = 5.0
-
-fn reading(tab: BrowserTab) -> List<Text> { tab.texts(css("#verdict, #heel-reading")) }
 
 test "the ship follows a hand, and rolls back when the hand lets go" {
   tab = open_passage(:heel)
@@ -14,40 +12,39 @@ test "the ship follows a hand, and rolls back when the hand lets go" {
   tab.pointer_down()
   tab.point_at(css("#scene"), 120.0, pivot_y - 120.0)
   wait(2s)
-  expect reading(tab) == ["Righting", "45° starboard"]
+  expect verdict_and_heel(tab) == ["Righting", "45° starboard"]
   expect tab.count(css(".counterclockwise")) == 1 and tab.count(css(".clockwise")) == 0
   tab.pointer_up()
   tab.set_frame_rate(20)
   wait(15s)
-  expect reading(tab) == ["Balanced", "0°"]
+  expect verdict_and_heel(tab) == ["Balanced", "0°"]
 }
 
 // This ship's arm changes sides at 53.3°, and the hand goes to 53.4°.
 test "a ship that's dragged to just short of its limit comes back, as its outlook says" {
   tab = open_passage(:yard)
   set(tab, lift: 50)
-  expect tab.texts(css("#outlook"))
-    == ["This ship recovers from any heel short of 54°. Its vents flood at 38°."]
+  expect outlook(tab) == "This ship recovers from any heel short of 54°. Its vents flood at 38°."
   tab.point_at(css("#scene"), 0.0, pivot_y - 150.0)
   tab.pointer_down()
   tab.point_at(css("#scene"), 120.4, pivot_y - 89.4)
-  expect reading(tab) == ["Righting", "53° starboard"]
+  expect verdict_and_heel(tab) == ["Righting", "53° starboard"]
   tab.pointer_up()
   tab.set_frame_rate(20)
   wait(25s)
-  expect reading(tab) == ["Balanced", "0°"]
+  expect verdict_and_heel(tab) == ["Balanced", "0°"]
 }
 
 test "a touch that's interrupted lets go of the ship" {
   tab = open_passage(:heel)
   tab.finger_down(css("#scene"), 0.0, pivot_y - 120.0)
   tab.finger_move(css("#scene"), -120.0, pivot_y - 120.0)
-  expect reading(tab) == ["Righting", "45° port"]
+  expect verdict_and_heel(tab) == ["Righting", "45° port"]
   expect tab.count(css(".clockwise")) == 1
   tab.cancel_touch()
   tab.set_frame_rate(20)
   wait(15s)
-  expect reading(tab) == ["Balanced", "0°"]
+  expect verdict_and_heel(tab) == ["Balanced", "0°"]
 }
 
 test "a second finger takes over, and lifting the first doesn't drop the ship" {
@@ -58,7 +55,7 @@ test "a second finger takes over, and lifting the first doesn't drop the ship" {
   tab.finger_move(css("#scene"), -50.0, 120.0, finger: 1)
   tab.finger_up(finger: 1)
   wait(2s)
-  expect reading(tab) == ["Righting", "45° starboard"]
+  expect verdict_and_heel(tab) == ["Righting", "45° starboard"]
 }
 
 // The upright ship's deck edge is 6.5 m out and 3.25 m above the sea.
@@ -74,7 +71,7 @@ test "dragging a corner reshapes the hull, and doesn't heel it" {
   tab.pointer_up()
   tab.point_at(css("#scene"), 100.0, -20.0)
   expect tab.texts(css(".sliders .reading")) == ["15.0 m", "12.0 m", "8.0 m", "0.5 m", "2.0 m"]
-  expect reading(tab) == ["Balanced", "0°"]
+  expect verdict_and_heel(tab) == ["Balanced", "0°"]
   expect tab.attribute(css("#knob-port_deck"), "transform") == "translate(-150.00,-160.00)"
 }
 
@@ -100,5 +97,5 @@ test "a deep ship still follows the hand when the camera has panned down to it" 
   tab.point_at(css("#scene"), 0.0, 44.0 - 100.0)
   tab.pointer_down()
   tab.point_at(css("#scene"), 100.0, 44.0 - 100.0)
-  expect reading(tab) == ["Righting", "45° starboard"]
+  expect verdict_and_heel(tab) == ["Righting", "45° starboard"]
 }

@@ -1,6 +1,6 @@
 import test_tabs { BrowserTab, css, role, wait }
 import ../lesson/passage { Passage }
-import ../reader { open_passage, set }
+import ../reader { attribute, figure, open_passage, set, verdict_and_heel }
 
 with test_tabs
 
@@ -33,8 +33,8 @@ test "the mouths follow their sliders and the deck, until the passage is started
 
 fn physics(tab: BrowserTab) -> List<Text> {
   tab.texts(css("#items dd, #displacement dd, #verdict, #reason"))
-    + tab.texts(css(".figures dd"))[..4]
-    + [tab.attribute(css("#submerged"), "points") else panic("nothing is hatched")]
+    + ["Righting arm", "Strongest", "Stops recovering", "Stiffness"].map(name => figure(tab, name))
+    + [attribute(tab, "#submerged", "points")]
 }
 
 test "vents change no weight, waterline, arm, verdict, limit or GM" {
@@ -59,7 +59,7 @@ test "a vent that's under water is marked and warned of, but no water comes aboa
   tab.click("Let go")
   tab.set_frame_rate(20)
   wait(30s)
-  expect tab.texts(css("#verdict, #heel-reading")) == ["Balanced", "0°"]
+  expect verdict_and_heel(tab) == ["Balanced", "0°"]
   expect tab.texts(css("#items .total dd")) == ["1,700 t"]
   expect not tab.is_visible(warning) and tab.count(css(".flooding, .alarm")) == 0
 }

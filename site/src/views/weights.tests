@@ -1,15 +1,16 @@
-import test_tabs { BrowserTab, css }
-import ../reader { open_passage, set }
+import test_tabs { css }
+import ../reader { figure, figures, open_passage, set, weights }
 
 with test_tabs
 
 test "the weights add up, and the displaced water matches them at every heel" {
   tab = open_passage(:load)
   set(tab, cargo: 1230)
-  expect tab.texts(css("#items div")) == ["Hull 800 t", "Cargo 1,230 t", "Weight 2,030 t"]
+  expect weights(tab) == ["Hull 800 t", "Cargo 1,230 t", "Weight 2,030 t"]
   for heel in -180..=180 by 15 {
     set(tab, heel: heel)
-    expect tab.texts(css("#displacement dd")) == ["3,399 t", "1,369 t", "2,030 t"]
+    expect tab.texts(css("#displacement div"))
+      == ["Whole hull 3,399 t", "In reserve 1,369 t", "Displaced 2,030 t"]
     expect tab.texts(css(".force .label")) == ["Buoyancy 2,030 t", "Weight 2,030 t"]
   }
 }
@@ -18,7 +19,8 @@ test "an overloaded hull is reported as sinking, and floats again when it's ligh
   tab = open_passage(:load)
   set(tab, cargo: 2600)
   expect tab.texts(css("#verdict, .over")) == ["Sinks 1 t over", "Sinking"]
-  expect tab.texts(css(".figures dd")) == ["—", "—", "—", "—"]
+  expect figures(tab)
+    == ["Righting arm (GZ) —", "Strongest —", "Stops recovering —", "Stiffness (GM) —"]
   expect tab.count(css("#curve, .force")) == 0 and tab.is_disabled(css("#heel"))
   set(tab, cargo: 2590)
   expect tab.texts(css("#verdict")) == ["Balanced"] and tab.count(css("#curve, .force")) == 3
@@ -27,7 +29,7 @@ test "an overloaded hull is reported as sinking, and floats again when it's ligh
 test "starting over puts the first ship back" {
   tab = open_passage(:load)
   set(tab, cargo: 0)
-  expect tab.texts(css("#items dd")) == ["800 t", "800 t"] and tab.count(css("#earlier-curve")) == 1
+  expect weights(tab) == ["Hull 800 t", "Weight 800 t"] and tab.count(css("#earlier-curve")) == 1
   tab.click("Start over")
   expect tab.value(css("#set-cargo")) == "900" and tab.count(css("#earlier-curve")) == 0
 }
@@ -48,9 +50,6 @@ test "the bar shows each item as its share of what the whole hull displaces" {
   expect (tab.bounding_box(css(".bar .part-cargo")).width / whole).is_near(900.0 / 3399.0, 0.005)
 }
 
-fn stiffness(tab: BrowserTab) -> Text { tab.texts(css(".figures dd"))[3] }
-fn listed(tab: BrowserTab) -> List<Text> { tab.texts(css("#items div")) }
-
 fn tank_lines(count: Int, each_holds: Int) -> List<Text> {
   List.filled_by(count, i => "Tank {i + 1} {each_holds} t")
 }
@@ -62,11 +61,11 @@ test "each compartment has a line, which is the same at any heel, frozen or thaw
   lines: List<Text> = [
     "Hull 800 t", "Tank 1 175 t", "Tank 2 175 t", "Tank 3 175 t", "Cargo 900 t", "Weight 2,225 t",
   ]
-  expect listed(tab) == lines and stiffness(tab) == "1.63 m"
+  expect weights(tab) == lines and figure(tab, "Stiffness") == "1.63 m"
   set(tab, heel: -40)
-  expect listed(tab) == lines
+  expect weights(tab) == lines
   tab.click("Frozen")
-  expect listed(tab) == lines and stiffness(tab) == "1.82 m"
+  expect weights(tab) == lines and figure(tab, "Stiffness") == "1.82 m"
 }
 
 test "the compartments' lines go when the tank is switched off or emptied" {
@@ -76,20 +75,20 @@ test "the compartments' lines go when the tank is switched off or emptied" {
   set(tab, ballast: 200)
   wet = ["Hull 800 t", "Ballast 200 t"] + tank_lines(4, 105) + ["Cargo 900 t", "Weight 2,320 t"]
   dry: List<Text> = ["Hull 800 t", "Ballast 200 t", "Cargo 900 t", "Weight 1,900 t"]
-  expect listed(tab) == wet
+  expect weights(tab) == wet
   tab.click("Fit a tank")
-  expect listed(tab) == dry
+  expect weights(tab) == dry
   tab.click("Fit a tank")
-  expect listed(tab) == wet
+  expect weights(tab) == wet
   set(tab, fill: 0)
-  expect listed(tab) == dry and tab.count(css(".bar .part-water")) == 0
+  expect weights(tab) == dry and tab.count(css(".bar .part-water")) == 0
 }
 
 test "a sinking ship lists its compartments too" {
   tab = open_passage(:yard)
   tab.click("Fit a tank")
   set(tab, cargo: 2000, lift: 10, fill: 100, dividers: 1)
-  expect listed(tab) == ["Hull 800 t"] + tank_lines(2, 525) + ["Cargo 2,000 t", "Weight 3,850 t"]
+  expect weights(tab) == ["Hull 800 t"] + tank_lines(2, 525) + ["Cargo 2,000 t", "Weight 3,850 t"]
   expect tab.texts(css("#verdict, .over")) == ["Sinks 451 t over", "Sinking"]
 }
 
@@ -99,7 +98,7 @@ test "the lines follow the hull's shape, and add up when the water doesn't divid
   set(tab, cargo: 900, lift: 10, fill: 35, dividers: 3)
   set(tab, rounding: 0)
   set(tab, deck_width: 120)
-  expect listed(tab)[1..] == tank_lines(3, 100) + ["Tank 4 99 t", "Cargo 900 t", "Weight 2,099 t"]
+  expect weights(tab)[1..] == tank_lines(3, 100) + ["Tank 4 99 t", "Cargo 900 t", "Weight 2,099 t"]
 }
 
 test "there's a line, a swatch and a piece of the bar for each compartment that's drawn" {
@@ -120,7 +119,7 @@ test "on a phone, all six compartments' lines can be read" {
   set(tab, cargo: 900, lift: 10, fill: 100, dividers: 5)
   width = each(320, 390)
   tab.resize(width, 800)
-  expect listed(tab) == ["Hull 800 t"] + tank_lines(6, 175) + ["Cargo 900 t", "Weight 2,750 t"]
+  expect weights(tab) == ["Hull 800 t"] + tank_lines(6, 175) + ["Cargo 900 t", "Weight 2,750 t"]
   expect not tab.overflows_horizontally(
     css("html, .weights, .weights dl, .weights dt, .weights dd")
   )
@@ -135,7 +134,7 @@ const undivided: List<Text> = ["Hull 800 t", "Tank 535 t", "Cargo 800 t", "Weigh
 
 test "Dividers opens with the same weights as Tank" {
   tab = open_passage(each(:tank, :dividers))
-  expect listed(tab) == undivided
+  expect weights(tab) == undivided
   expect tab.texts(css("#displacement div"))
     == ["Whole hull 3,114 t", "In reserve 979 t", "Displaced 2,135 t"]
 }
@@ -145,15 +144,15 @@ test "once Dividers is answered, its weights follow the slider, below the rest o
   expect tab.count(css(".quiz + .weights + footer")) == 1
   tab.click("Fit two dividers")
   expect tab.count(css(".logbook + .weights + footer")) == 1
-  expect listed(tab)[1..]
+  expect weights(tab)[1..]
     == ["Tank 1 179 t", "Tank 2 178 t", "Tank 3 178 t", "Cargo 800 t", "Weight 2,135 t"]
 
   set(tab, dividers: 4)
-  expect listed(tab) == ["Hull 800 t"] + tank_lines(5, 107) + ["Cargo 800 t", "Weight 2,135 t"]
+  expect weights(tab) == ["Hull 800 t"] + tank_lines(5, 107) + ["Cargo 800 t", "Weight 2,135 t"]
   expect tab.count(css(".bar [class*=part-]")) == 7
-  expect tab.texts(css(".figures dd"))[2..] == ["at 58°", "2.66 m"]
+  expect figure(tab, "Stops recovering") == "at 58°" and figure(tab, "Stiffness") == "2.66 m"
   set(tab, dividers: 0)
-  expect listed(tab) == undivided
+  expect weights(tab) == undivided
 }
 
 test "on a phone, the thinnest pieces are wider than their seams, and the bar still ends at the weight" {
@@ -162,7 +161,7 @@ test "on a phone, the thinnest pieces are wider than their seams, and the bar st
   set(tab, cargo: 2500, lift: 10, fill: 5, dividers: 5)
   set(tab, ballast: 10)
   tab.resize(320, 800)
-  expect listed(tab).last() == "Weight 3,362 t"
+  expect weights(tab).last() == "Weight 3,362 t"
   (pieces, whole) = (tab.bounding_boxes(css(".pieces span")), tab.bounding_box(css(".capacity")))
   expect pieces.size == 9 and pieces.all(piece => piece.width >= 4.0)
   end = pieces[8].x + pieces[8].width - whole.x

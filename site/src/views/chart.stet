@@ -3,6 +3,7 @@ import ../lab
 import ../lesson/touch { Touch }
 import ../lesson/wording
 import ../physics/stance { Stance }
+import ./outlook
 import ./plot { across }
 import ./track { is_page_gliding }
 
@@ -35,7 +36,7 @@ pub view Chart() {
     <svg
       id="chart"
       role="img"
-      aria-label="Righting arm against heel. {wording.outlook(lab.known_outlook, lab.stiffness, flooding: lab.flooding_angle)}"
+      aria-label="Righting arm against heel. {outlook.sentence}"
       on.pointerdown={
         if event.button == 0 { @pointer = event.id }
         @touch.press(event)

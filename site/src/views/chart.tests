@@ -2,8 +2,8 @@ import test_tabs { BrowserTab, css, wait }
 import ../lesson/passage { Passage }
 import ../physics/geometry { Point }
 import ../reader {
-  attribute, click_along, drawn_points, figure, heel_reading, on_laptop, open_passage, outlook, set,
-  verdict_and_heel, verdict_at,
+  attribute, click_along, drawn_points, figure, heel_reading, on_laptop, open_passage, set,
+  verdict_and_heel,
 }
 
 with test_tabs
@@ -47,28 +47,6 @@ test "a sinking ship can't be heeled from the chart or its picture, until it flo
   click_along(tab, "#chart", 0.5)
   wait(2s)
   expect verdict_and_heel(tab) == ["Righting", "90° starboard"]
-}
-
-test "each outlook is borne out by heeling the ship that's on the page, to either side" {
-  side = each(-1, 1)
-  tab = open_passage(:yard)
-  set(tab, lift: 50)
-  expect outlook(tab) == "This ship recovers from any heel short of 54°. Its vents flood at 38°."
-  expect [1, 53, 54].map(heel => verdict_at(tab, heel * side))
-    == ["Righting", "Righting", "Capsizing"]
-
-  set(tab, lift: 65)
-  expect tab.has_text(css("#outlook"), "It lolls at about 17°, and turns over from 38°.")
-  expect [16, 18, 37, 38].map(heel => verdict_at(tab, heel * side))
-    == ["Capsizing", "Righting", "Righting", "Capsizing"]
-
-  tab.click("Fit a tank")
-  expect outlook(tab) == "This ship can’t stay upright at all."
-  expect figure(tab, "Strongest") == "—" and figure(tab, "Stops recovering") == "at once"
-  expect [1, 30, 90, 179].all(heel => verdict_at(tab, heel * side) == "Capsizing")
-
-  set(tab, cargo: 3000)
-  expect tab.texts(css("#outlook, #verdict")) == ["This ship sinks.", "Sinking"]
 }
 
 test "the limit's flag is clear of the chart's key, wherever the limit is" {

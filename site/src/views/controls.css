@@ -8,5 +8,3 @@
 .steps button { white-space: nowrap; touch-action: manipulation }
 
 .reading { font-weight: 600; font-variant-numeric: tabular-nums; text-align: end; white-space: nowrap }
-
-#outlook { margin: 0; color: var(--muted-foreground); font-style: italic }

@@ -42,12 +42,6 @@ pub view Sliders() {
   </div>
 }
 
-pub view Summary() {
-  <p id="outlook" role="status">
-    {wording.outlook(lab.known_outlook, lab.stiffness, flooding: lab.flooding_angle)}
-  </p>
-}
-
 view Slider(
   id: HtmlName,
   label: Str,

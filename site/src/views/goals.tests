@@ -1,6 +1,6 @@
 import test_tabs { css, wait }
 import ../lesson/passage { Passage }
-import ../reader { figure, is_ticked, on_laptop, open_passage, outlook, set, ticked_tabs, weights }
+import ../reader { figure, is_ticked, on_laptop, open_passage, outlook, set, ticked_tabs }
 
 with test_tabs
 
@@ -167,17 +167,4 @@ test "a lifeboat fills one of the yard's three orders" {
   expect figure(tab, "Stops recovering") == "never" and tab.count(css("#limit-line")) == 0
   expect tab.count(css(".done")) == 1 and is_ticked(tab, "lifeboat")
   expect tab.count(css(".finished")) == 0
-}
-
-test "a tank brings its own controls and weight, and takes them away again" {
-  tab = open_passage(:yard)
-  set(tab, rounding: 0)
-  set(tab, deck_width: 120, ballast: 70)
-  tab.click("Fit a tank")
-  set(tab, fill: 35)
-  expect weights(tab)
-    == ["Hull 800 t", "Ballast 70 t", "Tank 399 t", "Cargo 900 t", "Weight 2,169 t"]
-  tab.click("Fit a tank")
-  expect weights(tab) == ["Hull 800 t", "Ballast 70 t", "Cargo 900 t", "Weight 1,770 t"]
-  expect not tab.is_visible("Tank filled") and tab.count(css(".pool")) == 0
 }

@@ -1,9 +1,10 @@
 // What each passage says, with its controls in their places.
 import ../lesson/passage { Passage }
 import ./checks { Checks }
-import ./controls { FreezeSwitch, Sliders, Summary, TankSwitch }
+import ./controls { FreezeSwitch, Sliders, TankSwitch }
 import ./goals { Goals }
 import ./logbook { Logbook }
+import ./outlook { OutlookSentence }
 import ./quiz { Quiz }
 import ./weights { Weights }
 
@@ -84,7 +85,7 @@ view Shape() {
     "recovering at large angles."
   </p>
   <Sliders/>
-  <Summary/>
+  <OutlookSentence/>
   <Goals/>
 }
 
@@ -104,7 +105,7 @@ view Cargo() {
       "falls from upright by itself, and leans where the lever returns. That’s called lolling."
     </p>
     <Sliders/>
-    <Summary/>
+    <OutlookSentence/>
   </Quiz>
 }
 
@@ -155,7 +156,7 @@ view Survey() {
   </p>
   <Goals/>
   <Sliders/>
-  <Summary/>
+  <OutlookSentence/>
   <Checks/>
   <p>
     "The "
@@ -178,7 +179,7 @@ view Yard() {
     <FreezeSwitch/>
   </div>
   <Sliders/>
-  <Summary/>
+  <OutlookSentence/>
   <Checks/>
   <Weights/>
 }

@@ -1,0 +1,1 @@
+#outlook { margin: 0; color: var(--muted-foreground); font-style: italic }

@@ -1,5 +1,5 @@
 // All that `float` takes on trust. Each is checked whenever it matters, and calls one of these
-// if it's false. lesson/setting.tests tries them on the most extreme ships.
+// if it's false. extremes.tests tries them on the most extreme ships.
 
 pub fn sine_and_cosine_disagree() -> never {
   panic("the squares of a sine and a cosine add up to 1")

@@ -57,7 +57,8 @@ test "a figure passes from its least up" {
   expect failures(none) == 6
 }
 
-// This goes by the ticket's words, in meters and radians, and shares only the curve with the code.
+// This follows the survey's rules in README.md, in meters and radians. It shares only the curve and
+// GM with the code.
 fn model_figures(ship: Ship, flooding: Int) -> List<F64?> {
   arms = curve_of(ship)?.arms().map(arm => F64(arm) / 1000.0) else panic("it sank")
   var areas = [0.0, 0.0], longest: F64? = none, peak: F64? = none, highest = 0.0

@@ -163,8 +163,7 @@ test "loose water fails a ship on GM alone, and one divider mends that" {
   expect results(tab) == "Pass Pass Pass Pass Pass Fail"
   set(tab, dividers: 1)
 
-  // The ticket says 1.79 m. But frozen, GM is 1.82 m, and a divider leaves a quarter of the 1.73 m
-  // that the loose water costs. README.md has the question.
+  // Frozen, GM is 1.82 m. Loose water costs 1.73 m, and one divider cuts that to a quarter.
   expect survey_figure(tab, "GM") == "1.39 m" and summing_up(tab) == "Passes the survey."
 }
 

@@ -1,10 +1,13 @@
 // The physics panics if a ship breaks one of its assumptions, such as that a tank fits in its hull.
 // A ship is likeliest to do that with its sliders at their ends, or when it's barely afloat.
-import ../physics/curve { curve_of }
-import ../physics/hull { Hull }
-import ../physics/stance { capacity_of, float }
-import ../physics/survey { passes, survey_of }
-import ../physics/tank { Tank }
+import ./lesson/setting { Setting }
+import ./physics/curve { curve_of }
+import ./physics/hull { Hull }
+import ./physics/ship { Ship }
+import ./physics/stance { capacity_of, float }
+import ./physics/survey { passes, survey_of }
+import ./physics/tank { Tank }
+import ./physics/vents { Vents }
 
 const hull_settings: List<Setting> = [:deck_width, :bottom_width, :depth, :rise, :rounding]
 

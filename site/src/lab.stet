@@ -1,4 +1,5 @@
-// The page's state, and all that changes it.
+// The experiments' state, and all that changes it. A view keeps only what a gesture needs while
+// it's under way, such as the knob that was pressed.
 import router
 import ./lesson/bench { Bench }
 import ./lesson/drag { Drag }
@@ -32,7 +33,7 @@ pub live is_dragging = @bench.drag is not none
 pub live stance = float(@ship, @heel)
 
 pub live is_flooding =
-  @vents is some(fitted) and @stance is some(afloat) and fitted.are_flooding(@ship.hull, afloat)
+  @vents is some(fitted) and @stance is some(stance) and fitted.are_flooding(@ship.hull, stance)
 
 pub live curve = curve_of(@ship)
 pub live arms = @curve?.arms() else []

@@ -2,7 +2,9 @@
 import test_tabs { BrowserTab, css, role, wait }
 import ./lesson/goal { Goal }
 import ./lesson/passage { Passage }
-import ./reader { cargo_reading, click_along, is_ticked, on_touch_screen, open_passage, set, summing_up, tap_along }
+import ./reader {
+  cargo_reading, click_along, is_ticked, on_touch_screen, open_passage, set, summing_up, tap_along,
+}
 
 with test_tabs
 

@@ -3,7 +3,10 @@ import random
 import test_tabs { BrowserTab, css, wait }
 import ./lesson/passage { Passage }
 import ./lesson/setting { Setting, VentSetting }
-import ./reader { cargo_reading, click_along, figure, heel_reading, on_touch_screen, point_along, scrolled, set, swipe, tap_along }
+import ./reader {
+  cargo_reading, click_along, figure, heel_reading, on_touch_screen, point_along, scrolled, set,
+  swipe, tap_along,
+}
 
 with test_tabs
 

@@ -43,7 +43,7 @@ pub fn Passage.settings(self) -> List<Setting> {
     :cargo => [:lift]
     :tank => [:fill]
     :dividers => [:dividers]
-    :yard => Setting.all.map(setting => setting)
+    :yard => Setting.all
   }
 }
 

@@ -49,13 +49,13 @@ pub fn heel(degrees: F64) -> Text {
   }
 }
 
-pub fn verdict(afloat: Stance?) -> Str {
-  claim (result == "Sinking") == (afloat is none)
-  claim (result == "Righting") == (afloat?.verdict() == :righting)
-  claim (result == "Capsizing") == (afloat?.verdict() == :capsizing)
-  claim (result == "Balanced") == (afloat?.verdict() == :balanced)
+pub fn verdict(maybe_stance: Stance?) -> Str {
+  claim (result == "Sinking") == (maybe_stance is none)
+  claim (result == "Righting") == (maybe_stance?.verdict() == :righting)
+  claim (result == "Capsizing") == (maybe_stance?.verdict() == :capsizing)
+  claim (result == "Balanced") == (maybe_stance?.verdict() == :balanced)
 
-  stance = afloat else return "Sinking"
+  stance = maybe_stance else return "Sinking"
   match stance.verdict() {
     :righting => "Righting"
     :capsizing => "Capsizing"
@@ -63,9 +63,9 @@ pub fn verdict(afloat: Stance?) -> Str {
   }
 }
 
-pub fn reason(afloat: Stance?, afloat_curve: Curve?) -> Text {
+pub fn reason(maybe_stance: Stance?, maybe_curve: Curve?) -> Text {
   (some(stance), some(curve)) =
-    (afloat, afloat_curve) else return "Even its whole hull can’t hold it up."
+    (maybe_stance, maybe_curve) else return "Even its whole hull can’t hold it up."
   force = ((stance.turning_force().abs() + 500) / 1000).with_commas()
   match stance.verdict() {
     :righting => "{force} t·m turns it toward upright."
@@ -145,11 +145,11 @@ pub fn figure(found: Int?, measure: Measure) -> Text {
   }
 }
 
-pub fn summing_up(afloat: Survey?) -> Text {
-  claim (result == "Passes the survey.") == passes(afloat)
+pub fn summing_up(survey: Survey?) -> Text {
+  claim (result == "Passes the survey.") == passes(survey)
 
-  if afloat is none { return "Fails the survey: it sinks." }
-  failed = failures(afloat)
+  if survey is none { return "Fails the survey: it sinks." }
+  failed = failures(survey)
   if failed == 0 { "Passes the survey." } else { "Fails {failed} of {Check.all.size} checks." }
 }
 

@@ -220,11 +220,11 @@ fn fall_toward(limit: Degrees, arms: [Int]) -> Fall {
   if limit < 180 and arms[..limit].sum() <= 0 { :may_go_too_far } else { :stops_short }
 }
 
-pub fn outlook_of(curve: Curve?) -> Outlook {
-  claim (result is :sinks) == (curve is none)
-  claim if curve is some(afloat) { result.describes(afloat.arms()) }
+pub fn outlook_of(maybe_curve: Curve?) -> Outlook {
+  claim (result is :sinks) == (maybe_curve is none)
+  claim if maybe_curve is some(curve) { result.describes(curve.arms()) }
 
-  if curve is some(afloat) { outlook_for(afloat.arms()) } else { :sinks }
+  if maybe_curve is some(curve) { outlook_for(curve.arms()) } else { :sinks }
 }
 
 // A reader who's told a ship's outlook, and then heels that ship, never sees a verdict against it.

@@ -7,7 +7,8 @@ import ./waterline { Microns }
 // In square microns.
 pub const side_error = 150_000_000
 
-pub data Side { low_x: Microns, low_y: Microns, high_x: Microns, high_y: Microns }
+// One of a polygon's sides, with its ends rounded to microns.
+pub data RoundedSide { low_x: Microns, low_y: Microns, high_x: Microns, high_y: Microns }
 
 pub type Span = Int where -40_000_000 <= it <= 40_000_000
 
@@ -20,7 +21,7 @@ pub proof fn wet_strip_rounds(
   low: Point,
   high: Point,
   sea: F64,
-  side: Side,
+  side: RoundedSide,
   level: Microns,
   wet_run: Span,
 ) {

@@ -1,33 +1,32 @@
 import ./tank { Tank }
-
-type Degrees = Int where -180 <= it <= 180
+import ./verdict { WholeHeel }
 
 // This weighs 1,640 t, which is 40 square meters of seawater, so it floats 4 m deep.
 const box = Hull { deck_width: 100, bottom_width: 100, depth: 80 }
 const barge = Ship { hull: box, cargo: 840 }
 const barge_gravity = (800.0 * 4.4 + 840.0 * 1.4) / 1640.0
 
-fn afloat(ship: Ship, heel: Heel) -> Stance { float(ship, heel) else panic("it sank") }
+fn stance_of(ship: Ship, heel: Heel) -> Stance { float(ship, heel) else panic("it sank") }
 
 test "an upright barge floats at its draft, with buoyancy halfway down" {
-  stance = afloat(barge, 0.0)
+  stance = stance_of(barge, 0.0)
   expect stance.sea_level().is_near(4.0, 1e-5)
   expect (stance.buoyancy - Point { y: 2.0 }).length() < 1e-5
   expect (stance.displaced, stance.gap, stance.verdict()) == (1640, 0, :balanced)
 }
 
-test "until its deck is wet, a barge follows the wall-sided formula" (degrees: Degrees) {
+test "until its deck is wet, a barge follows the wall-sided formula" (degrees: WholeHeel) {
   heel = F64(degrees % 39)
   angle = heel.abs().to_radians()
   radius = 10.0 * 10.0 / (12.0 * 4.0)
   arm = angle.sin() * (2.0 + radius - barge_gravity + radius * angle.tan().powi(2) / 2.0)
-  expect F64(afloat(barge, heel).righting_arm()).is_near(arm * 1000.0, 0.51)
+  expect F64(stance_of(barge, heel).righting_arm()).is_near(arm * 1000.0, 0.51)
 }
 
 test "on its side, a barge's arm is from its center of gravity to half of its depth" {
-  expect afloat(barge, 90.0).righting_arm() == 1137
-  expect afloat(barge, 90.0).turning_force() == -1137 * 1640
-  expect afloat(Ship { ..barge, lift: 50 }, 90.0).righting_arm() == -1424
+  expect stance_of(barge, 90.0).righting_arm() == 1137
+  expect stance_of(barge, 90.0).turning_force() == -1137 * 1640
+  expect stance_of(Ship { ..barge, lift: 50 }, 90.0).righting_arm() == -1424
 }
 
 test "GM is KB + BM - KG" {
@@ -45,7 +44,7 @@ test "a barge with a tonne in reserve has the GM of the upright ship" {
 
 // KB + BM - KG, less the free surface correction. It never heels the ship.
 fn stiffness_by_formula(ship: Ship) -> F64 {
-  (upright, weight) = (afloat(ship, 0.0), F64(ship.weight()))
+  (upright, weight) = (stance_of(ship, 0.0), F64(ship.weight()))
   radius = ship.hull.width_at(upright.sea_level()).powi(3) / 12.0 / (weight / 41.0)
   var correction = 0.0
   if ship.tank is some(tank) and not tank.is_frozen and 0 < tank.percent_full < 100 {
@@ -79,7 +78,7 @@ test "loose water takes the free surface correction off GM" (dividers: tank.Divi
 test "a barge floats with a tonne to spare at every angle, and sinks without it" {
   expect capacity_of(box) == 3280
   for degrees in -180..=180 {
-    expect afloat(Ship { ..barge, cargo: 2479 }, F64(degrees)).displaced == 3279
+    expect stance_of(Ship { ..barge, cargo: 2479 }, F64(degrees)).displaced == 3279
     expect float(Ship { ..barge, cargo: 2480 }, F64(degrees)) is none
   }
 }
@@ -113,12 +112,12 @@ test "the submerged part, as it's drawn, displaces the ship's weight" (ship: Shi
 
 test "a ship rights itself as strongly from the left as from the right" (ship: Ship, heel: Heel) {
   right = float(ship, heel) else return
-  expect (right.righting_arm() - afloat(ship, -heel).righting_arm()).abs() <= 1
+  expect (right.righting_arm() - stance_of(ship, -heel).righting_arm()).abs() <= 1
 }
 
 test "every ship is balanced when it's upright, and when it's upside down" (ship: Ship) {
   if float(ship, 0.0) is none { return }
-  expect [-180.0, 0.0, 180.0].all(heel => afloat(ship, heel).verdict() == :balanced)
+  expect [-180.0, 0.0, 180.0].all(heel => stance_of(ship, heel).verdict() == :balanced)
 }
 
 // This knows nothing of centroids. It adds up the sea's pressure on short pieces of the plating,
@@ -139,7 +138,7 @@ fn lift_from_pressure(section: Polygon, sea_level: F64) -> (F64, F64) {
   (lift, moment / lift)
 }
 
-test "buoyancy agrees with the sea's pressure on the plating" (ship: Ship, degrees: Degrees) {
+test "buoyancy agrees with the sea's pressure on the plating" (ship: Ship, degrees: WholeHeel) {
   stance = float(ship, F64(degrees)) else return
   (lift, x) = lift_from_pressure(ship.hull.section().turned(F64(degrees)), stance.sea_level())
   expect lift.is_near(F64(ship.weight()), 0.1)
@@ -148,17 +147,17 @@ test "buoyancy agrees with the sea's pressure on the plating" (ship: Ship, degre
 
 // The work of heeling a ship all goes into lifting G away from B. That's so only if each is truly
 // the center of its area, and if the sea and any loose water have both found their level.
-test "the work done against the righting arm is stored as height" (ship: Ship, from: Degrees) {
+test "the work done against the righting arm is stored as height" (ship: Ship, from: WholeHeel) {
   (first, step) = (F64(from.abs() % 170), 0.02)
   if float(ship, first) is none { return }
 
   var work = 0.0
   for i in 0..500 {
-    arm = afloat(ship, first + (F64(i) + 0.5) * step).righting_arm()
+    arm = stance_of(ship, first + (F64(i) + 0.5) * step).righting_arm()
     work += F64(arm) / 1000.0 * step.to_radians()
   }
 
-  (before, after) = (afloat(ship, first), afloat(ship, first + 10.0))
+  (before, after) = (stance_of(ship, first), stance_of(ship, first + 10.0))
   expect work.is_near(
     (after.gravity - after.buoyancy).y - (before.gravity - before.buoyancy).y,
     1e-4,

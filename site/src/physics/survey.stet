@@ -35,10 +35,10 @@ pub type Survey {
   claim @arms.size == @flooding_angle + 1
   claim every arm in @arms { -40_000 <= arm <= 40_000 }
 
-// `afloat` is the ship's own curve. Returns none if the ship sinks.
-pub fn survey_of(ship: Ship, vents: Vents, afloat: Curve?) -> Survey? {
-  claim (result is none) == (afloat is none or ship.weight() >= capacity_of(ship.hull))
-  claim if result is some(found) and afloat is some(curve) {
+// `maybe_curve` is the ship's own curve. Returns none if the ship sinks.
+pub fn survey_of(ship: Ship, vents: Vents, maybe_curve: Curve?) -> Survey? {
+  claim (result is none) == (maybe_curve is none or ship.weight() >= capacity_of(ship.hull))
+  claim if result is some(found) and maybe_curve is some(curve) {
     found.vents == vents
       and found.flooding_angle == vents.flooding_angle(ship.hull, curve)
       and found.deck_edge_angle == deck_edge_angle(ship.hull, curve)
@@ -52,7 +52,7 @@ pub fn survey_of(ship: Ship, vents: Vents, afloat: Curve?) -> Survey? {
       and (F64(found.stiffness) - height * 100.0).abs() <= 0.501
   }
 
-  curve = try afloat
+  curve = try maybe_curve
   draft = (curve.stances[0].level + microns_per_centimeter / 2).floor_div(microns_per_centimeter)
   flooding_angle = vents.flooding_angle(ship.hull, curve)
   stiffness = try metacentric_height(ship)
@@ -142,15 +142,15 @@ fn halved_in_radians(doubled: Int) -> Int {
 }
 
 // Here and below, a ship that sinks has no survey.
-pub fn Check.is_passed_by(self, afloat: Survey?) -> Bool {
-  afloat?.figure(self) is some(figure) and figure >= @least
+pub fn Check.is_passed_by(self, survey: Survey?) -> Bool {
+  survey?.figure(self) is some(figure) and figure >= @least
 }
 
-pub fn failures(afloat: Survey?) -> Int { Check.all.count(check => not check.is_passed_by(afloat)) }
+pub fn failures(survey: Survey?) -> Int { Check.all.count(check => not check.is_passed_by(survey)) }
 
-pub fn passes(afloat: Survey?) -> Bool {
+pub fn passes(survey: Survey?) -> Bool {
   claim result
-    == (afloat is some(found)
+    == (survey is some(found)
       and reaches(found.figure(:area_to_30), 55)
       and reaches(found.figure(:area_to_40), 90)
       and reaches(found.figure(:area_30_to_40), 30)
@@ -158,7 +158,7 @@ pub fn passes(afloat: Survey?) -> Bool {
       and reaches(found.figure(:peak_angle), 25)
       and reaches(found.figure(:stiffness), 15))
 
-  failures(afloat) == 0
+  failures(survey) == 0
 }
 
 spec fn reaches(figure: Int?, least: Int) -> Bool { figure is some(shown) and shown >= least }

@@ -1,4 +1,4 @@
-type Degrees = Int where -180 <= it <= 180
+import ./verdict { WholeHeel }
 
 // Its tank is 10 m wide, and stands 0.7 m above the keel.
 const box = Hull { deck_width: 106, bottom_width: 106, depth: 70 }
@@ -21,12 +21,12 @@ test "on its side, a half-full tank has all of its water in the lower half" {
   expect (center_of(Tank {}, 90.0) - Point { x: 2.5, y: 1.95 }).length() < 1e-4
 }
 
-test "ice and a full tank don't shift" (heel: Degrees) {
+test "ice and a full tank don't shift" (heel: WholeHeel) {
   expect (center_of(Tank { is_frozen: true }, F64(heel)) - Point { y: 1.325 }).length() < 1e-4
   expect (center_of(Tank { percent_full: 100 }, F64(heel)) - Point { y: 1.95 }).length() < 1e-4
 }
 
-test "no water is lost or gained as it sloshes" (tank: Tank, hull: Hull, heel: Degrees) {
+test "no water is lost or gained as it sloshes" (tank: Tank, hull: Hull, heel: WholeHeel) {
   volume = tank.pools(hull, F64(heel)).sum(pool => pool.area()) * 40.0
   expect volume.is_near(F64(tank.tonnes(hull)), 0.01)
 }

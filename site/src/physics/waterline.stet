@@ -3,7 +3,7 @@
 //
 // The search counts in whole microns, so that its error can be proved to be small for any outline.
 import ./geometry { Point, Polygon }
-import ./rounding { Side, rounds_to, side_error }
+import ./rounding { RoundedSide, rounds_to, side_error }
 import ./strips { area_inside, area_under, wet_strip }
 
 const microns_per_meter = 1_000_000
@@ -189,7 +189,7 @@ proof fn side_agrees(from: Point, to: Point, level: Microns) {
   ).abs() <= side_error
 
   (low, high) = if from.y < to.y { (from, to) } else { (to, from) }
-  rounded = Side {
+  rounded = RoundedSide {
     low_x: microns(low.x),
     low_y: microns(low.y),
     high_x: microns(high.x),

@@ -1,6 +1,6 @@
 import ./geometry { rectangle }
+import ./verdict { WholeHeel }
 
-type Degrees = Int where -180 <= it <= 180
 type SquareMeters = Int where 1 <= it <= 59
 
 const box = rectangle(Point { x: -5.0 }, 10.0, 6.0)
@@ -19,7 +19,7 @@ test "an outline holds all of its area, and no more" {
   expect Outline(box).level_holding(60 * square_meter + 1) is none
 }
 
-test "cutting the polygon at the level leaves that area" (angle: Degrees, area: SquareMeters) {
+test "cutting the polygon at the level leaves that area" (angle: WholeHeel, area: SquareMeters) {
   tilted = box.turned(F64(angle))
   level = Outline(tilted).level_holding(area * square_meter) else panic("the box holds 60")
   expect tilted.below(meters(level)).area().is_near(F64(area), 1e-4)

@@ -35,8 +35,8 @@ pub fn points(polygon: Polygon) -> Text {
 pub fn middle_of(ship: Ship) -> Point { Point { y: in_meters(ship.hull.depth) / 2.0 } }
 
 // Where the keel is. A ship that's sinking starts with its highest corner at the surface.
-pub fn keel_position(ship: Ship, heel: F64, afloat: Stance?) -> Point {
-  sea_level = afloat?.sea_level()
+pub fn keel_position(ship: Ship, heel: F64, stance: Stance?) -> Point {
+  sea_level = stance?.sea_level()
     else ship.hull.section().turned(heel).corners.map(corner => corner.y).max()
     else 0.0
   -in_units(Point { x: middle_of(ship).turned(heel).x, y: sea_level })

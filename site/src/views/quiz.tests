@@ -1,6 +1,9 @@
 import test_tabs { BrowserTab, css, role, wait }
 import ../lesson/passage { Passage }
-import ../reader { click_along, figure, figures, heel_reading, on_laptop, open_passage, outlook, set, ticked_tabs, verdict_and_heel, weights }
+import ../reader {
+  click_along, figure, figures, heel_reading, on_laptop, open_passage, outlook, set, ticked_tabs,
+  verdict_and_heel, weights,
+}
 
 with test_tabs
 

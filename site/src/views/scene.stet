@@ -86,7 +86,7 @@ view Contents() {
   <Cargo ship={lab.ship}/>
   if lab.vents is some(vents) {
     for side in Side.all key side {
-      <Vent vents={vents} hull={lab.ship.hull} side={side} afloat={lab.stance}/>
+      <Vent vents={vents} hull={lab.ship.hull} side={side} maybe_stance={lab.stance}/>
     }
   }
   if lab.open_question is some(question) { <Plan question={question}/> }

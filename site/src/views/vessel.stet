@@ -37,9 +37,10 @@ pub view Plating(hull: Hull) {
   <polygon class="plating" points={points(hull.section())}/>
 }
 
-pub view Vent(vents: Vents, hull: Hull, side: Side, afloat: Stance?) {
+pub view Vent(vents: Vents, hull: Hull, side: Side, maybe_stance: Stance?) {
   live mouth = in_units(vents.mouth(hull, side))
-  live is_flooding = afloat is some(stance) and is_under_water(vents.mouth(hull, side), stance)
+  live is_flooding =
+    maybe_stance is some(stance) and is_under_water(vents.mouth(hull, side), stance)
 
   <g
     id="vent-{side.name}"

@@ -68,3 +68,17 @@ pub fn Touch.lift(edit self, event: PointerEvent) -> Int? {
   :undecided(tap) = replace(edit self, :free) else return none
   if tap.stops_glide { none } else { tap.held_back }
 }
+
+// The browser has taken the finger over, to scroll with it.
+pub fn Touch.cancel(edit self) {
+  claim self is :scrolling
+
+  self = :scrolling
+}
+
+// The finger has left the screen.
+pub fn Touch.end(edit self) {
+  claim self is :free
+
+  self = :free
+}

@@ -50,6 +50,14 @@ test "a finger that stops a gliding page is no tap, but it can go on to drag" {
   expect dragging.admit(8)
 }
 
+test "a finger that the browser takes over gives nothing more, until its touch has ended" {
+  var touch = landed()
+  touch.cancel()
+  expect not touch.admit(8)
+  touch.end()
+  expect touch.admit(9)
+}
+
 test "another finger decides nothing" {
   var touch = landed()
   touch.move(finger_at(300.0, 100.0, id: 2))

@@ -1,11 +1,10 @@
 // The curve of righting arms, with a dot for the ship as it is now.
 import ../lab
-import ../lesson/touch { Touch }
 import ../lesson/wording
 import ../physics/stance { Stance }
+import ./finger { finger_filter }
 import ./outlook
 import ./plot { across }
-import ./track { is_page_gliding }
 
 live scale = plot.scale_for(lab.arms + lab.earlier_arms)
 live traced_arms = List.filled_by(min(lab.arms.size, lab.traced + 1), degrees => lab.arms[degrees])
@@ -16,15 +15,6 @@ live limit = if lab.known_outlook?.limit() is some(degrees) and 0 < degrees < 18
   none
 }
 
-// The pointer that's pressed on the chart, if there is one.
-var pointer: Int? = none
-var touch = Touch.free
-
-fn point(event: PointerEvent) {
-  degrees = plot.angle_under(event)
-  if @pointer == event.id and @touch.admit(degrees) { choose(degrees) }
-}
-
 fn choose(degrees: Int) {
   if lab.stance is none { return }
 
@@ -32,29 +22,38 @@ fn choose(degrees: Int) {
 }
 
 pub view Chart() {
+  live filter = finger_filter(on.accept: choose(value))
+
+  // The browser tells a slider's drag from a hover, but the chart has to do that for itself.
+  var pressed_pointer: Int? = none
+
+  fn offer_angle(event: PointerEvent) {
+    if @pressed_pointer == event.id { @filter.offer(plot.angle_under(event)) }
+  }
+
   <div class="chart">
     <svg
       id="chart"
       role="img"
       aria-label="Righting arm against heel. {outlook.sentence}"
       on.pointerdown={
-        if event.button == 0 { @pointer = event.id }
-        @touch.press(event)
-        point(event)
+        if event.button == 0 { @pressed_pointer = event.id }
+        @filter.pointer_down(event)
+        offer_angle(event)
       }
-      on.touchstart={@touch.land(is_page_gliding(event.handle))}
       on.pointermove={
-        @touch.move(event)
-        point(event)
+        @filter.pointer_move(event)
+        offer_angle(event)
       }
       on.pointerup={
-        @pointer = none
-        if @touch.lift(event) is some(degrees) { choose(degrees) }
+        @pressed_pointer = none
+        @filter.pointer_up(event)
       }
       on.pointercancel={
-        @pointer = none
-        @touch = :scrolling
+        @pressed_pointer = none
+        @filter.pointer_cancel()
       }
+      on.touchstart={@filter.touch_start(event.handle)}
     >
       <Grid/>
       <Curve/>

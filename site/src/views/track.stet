@@ -1,27 +1,22 @@
 // The browser's slider, which moves as soon as a finger lands, made to wait as the chart does.
-import browser
-import ../lesson/touch { Touch }
-
-// A touch can't be canceled if it lands while the page is still gliding on from a swipe.
-pub fn is_page_gliding(touch_start: EventHandle) -> Bool {
-  browser.event_of(touch_start)?.cancelable == false
-}
+import ./finger { finger_filter }
 
 pub view Track(amount: Int, on.adjust: Int, ...input) {
-  var touch = Touch.free
+  live filter = finger_filter(on.accept: on.adjust(value))
 
   <input
     ...
     type="range"
     value={amount}
-    on.input={if @touch.admit(value) { on.adjust(value) }}
-    on.pointerdown={@touch.press(event)}
-    on.touchstart={@touch.land(is_page_gliding(event.handle))}
-    on.pointermove={@touch.move(event)}
-    on.pointerup={if @touch.lift(event) is some(tapped) { on.adjust(tapped) }}
-    // The slider can go on following a finger that's scrolling, so this lasts until the touch ends.
-    on.pointercancel={@touch = :scrolling}
-    on.touchend={@touch = :free}
-    on.touchcancel={@touch = :free}
+    on.input={@filter.offer(value)}
+    on.pointerdown={@filter.pointer_down(event)}
+    on.pointermove={@filter.pointer_move(event)}
+    on.pointerup={@filter.pointer_up(event)}
+    on.pointercancel={@filter.pointer_cancel()}
+    on.touchstart={@filter.touch_start(event.handle)}
+    // Unlike the chart, a slider takes values from the keys, so it has to be freed after a scroll.
+    // That waits for the touch to end, since a slider can go on following a finger that's scrolling.
+    on.touchend={@filter.touch_end()}
+    on.touchcancel={@filter.touch_end()}
   />
 }

@@ -28,7 +28,7 @@ pub type Bench {
   claim if @answer is some(given) { given.guess == @guess }
 
 pub fn Bench.new(passage: Passage) -> Bench {
-  traced = if passage == :heel { 0 } else { 180 }
+  traced = if passage.hides_untraced_curve() { 0 } else { 180 }
 
   // The guess starts at "no change".
   guess = passage.question().map(question => limit_of(question.before)) else 0
@@ -47,8 +47,10 @@ pub fn Bench.open_question(self) -> Question? {
 }
 
 // The ship can't be changed while there's a question about it, which would give the answer away.
+fn Bench.is_locked(self) -> Bool { @open_question() is not none }
+
 pub fn Bench.settings(self) -> List<Setting> {
-  if @open_question() is none { @passage.settings() } else { [] }
+  if @is_locked() { [] } else { @passage.settings() }
 }
 
 pub fn Bench.set_guess(edit self, degrees: Int) {
@@ -84,14 +86,14 @@ pub fn Bench.adjust_vents(edit self, setting: VentSetting, value: Int) {
 }
 
 pub fn Bench.set_frozen(edit self, is_frozen: Bool) {
-  if not @settings().has(:fill) { return }
+  if @is_locked() or not @passage.has_freeze_switch() { return }
 
   if edit @ship.tank is some(tank) { tank.is_frozen = is_frozen }
   @roll.disturb()
 }
 
 pub fn Bench.set_has_tank(edit self, has_tank: Bool) {
-  if @passage != :yard { return }
+  if @is_locked() or not @passage.has_tank_switch() { return }
 
   if @ship.tank is some(fitted) { @tank_ashore = fitted }
   @ship.tank = if has_tank { @tank_ashore } else { none }

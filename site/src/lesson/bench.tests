@@ -93,6 +93,15 @@ test "whatever is done while a tank is out, it comes back as it was" (
   expect bench.ship.tank == tank
 }
 
+test "only the Yard fits a tank, and only it and Tank freeze one" (passage: Passage) {
+  var bench = Bench(passage)
+  bench.try_guess()
+  bench.set_has_tank(true)
+  bench.set_frozen(true)
+  expect (bench.ship.tank is not none) == (passage is :tank | :dividers | :yard)
+  expect (bench.ship.tank?.is_frozen == true) == (passage is :tank | :yard)
+}
+
 test "a finger that takes a knob frees the ship from the finger that was holding it" {
   var bench = Bench(:shape)
   steps: List<Step> = [:turn(0), :move(0, 5, 5), :pull(1, :port_deck), :release(0), :release(1)]

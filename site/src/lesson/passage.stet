@@ -35,6 +35,12 @@ pub fn Passage.first_vents(self) -> Vents? {
   if self is :survey | :yard { Vents {} } else { none }
 }
 
+// Elsewhere the whole curve shows from the start.
+pub fn Passage.hides_untraced_curve(self) -> Bool { self == :heel }
+
+pub fn Passage.has_tank_switch(self) -> Bool { self == :yard }
+pub fn Passage.has_freeze_switch(self) -> Bool { self is :tank | :yard }
+
 pub fn Passage.settings(self) -> List<Setting> {
   match self {
     :heel => []

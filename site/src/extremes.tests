@@ -28,7 +28,8 @@ fn at_ends_of(settings: [Setting], take ships: List<Ship>) -> List<Ship> {
 }
 
 fn with_setting(take ship: Ship, setting: Setting, value: Int) -> Ship {
-  setting.adjust(edit ship, value)
+  var no_vents: Vents? = none
+  setting.adjust(edit ship, edit no_vents, value)
   ship
 }
 

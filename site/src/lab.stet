@@ -6,7 +6,7 @@ import ./lesson/drag { Drag }
 import ./lesson/goal { Goal }
 import ./lesson/passage { Passage }
 import ./lesson/question { Answer }
-import ./lesson/setting { Setting, VentSetting }
+import ./lesson/setting { Setting }
 import ./physics/curve { curve_of, outlook_of }
 import ./physics/geometry { Point }
 import ./physics/stance { capacity_of, float, metacentric_height }
@@ -92,10 +92,6 @@ pub fn start_over() {
 }
 
 pub fn adjust(setting: Setting, value: Int) { @benches[@index].adjust(setting, value) }
-
-pub fn adjust_vents(setting: VentSetting, value: Int) {
-  @benches[@index].adjust_vents(setting, value)
-}
 
 pub fn set_frozen(is_frozen: Bool) { @benches[@index].set_frozen(is_frozen) }
 pub fn set_has_tank(has_tank: Bool) { @benches[@index].set_has_tank(has_tank) }

@@ -2,7 +2,7 @@
 import random
 import test_tabs { BrowserTab, css, wait }
 import ./lesson/passage { Passage }
-import ./lesson/setting { Setting, VentSetting }
+import ./lesson/setting { Setting }
 import ./reader {
   cargo_reading, click_along, figure, heel_reading, on_touch_screen, point_along, scrolled, set,
   swipe, tap_along,
@@ -79,7 +79,6 @@ test "a slider takes a tap that comes between two swipes, and nothing from eithe
 // The chart and every slider that's on the page. A slider that isn't named here fails the test.
 fn controls(tab: BrowserTab) -> List<Text> {
   sliders = Setting.all.map(setting => "#set-{setting.name}")
-    + VentSetting.all.map(setting => "#set-{setting.name}")
     + ["#heel", "#guess"]
   shown = sliders.filter(slider => tab.count(css(slider)) == 1)
   expect shown.size == tab.count(css("input[type=range]"))

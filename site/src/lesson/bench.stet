@@ -8,7 +8,7 @@ import ../physics/vents { Vents }
 import ./drag { Drag, Turn }
 import ./passage { Passage }
 import ./question { Answer, Question, limit_of }
-import ./setting { Setting, VentSetting }
+import ./setting { Setting }
 
 pub type Bench {
   pub readonly passage: Passage,
@@ -72,17 +72,16 @@ pub fn Bench.try_guess(edit self) {
 }
 
 pub fn Bench.adjust(edit self, setting: Setting, value: Int) {
+  // Moving the vents leaves the ship and its roll as they were, and all that's worked out from
+  // them.
+  claim if setting is :vent_height | :vent_inset {
+    identical(self, Bench { ..old self, vents: @vents })
+  }
+
   if not @settings().has(setting) { return }
 
-  setting.adjust(edit @ship, value)
-  @roll.disturb()
-}
-
-pub fn Bench.adjust_vents(edit self, setting: VentSetting, value: Int) {
-  // The ship and its roll are left as they were, and so is all that's worked out from them.
-  claim identical(self, Bench { ..old self, vents: @vents })
-
-  if edit @vents is some(vents) { setting.adjust(edit vents, value) }
+  setting.adjust(edit @ship, edit @vents, value)
+  if not setting.moves_vents() { @roll.disturb() }
 }
 
 pub fn Bench.set_frozen(edit self, is_frozen: Bool) {

@@ -7,7 +7,6 @@ type Value = Int where -200 <= it <= 3200
 
 type Step =
   | adjust(Setting, Value)
-  | adjust_vents(VentSetting, Value)
   | freeze(Bool)
   | fit_tank(Bool)
   | guess(Value)
@@ -24,7 +23,6 @@ type Step =
 fn Bench.take_step(edit self, step: Step) {
   match step {
     :adjust(setting, value) => @adjust(setting, value)
-    :adjust_vents(setting, value) => @adjust_vents(setting, value)
     :freeze(is_frozen) => @set_frozen(is_frozen)
     :fit_tank(has_tank) => @set_has_tank(has_tank)
     :guess(degrees) => @set_guess(degrees)

@@ -57,6 +57,6 @@ pub fn Pull.settings_at(self, point: Point) -> List<(Setting, Int)> {
 }
 
 fn Pull.moved_by(self, setting: Setting, meters: F64) -> (Setting, Int) {
-  first = setting.on(@ship) else panic("every ship has a hull and a lift")
+  first = setting.on(@ship, none) else panic("every ship has a hull and a lift")
   (setting, (F64(first) + meters * 10.0).round().to_int_clamped(setting.least, setting.most))
 }

@@ -44,11 +44,12 @@ pub fn Passage.has_freeze_switch(self) -> Bool { self is :tank | :yard }
 pub fn Passage.settings(self) -> List<Setting> {
   match self {
     :heel => []
-    :load | :survey => [:cargo]
+    :load => [:cargo]
     :shape => [:deck_width, :bottom_width, :depth, :rise, :rounding]
     :cargo => [:lift]
     :tank => [:fill]
     :dividers => [:dividers]
+    :survey => [:cargo, :vent_height, :vent_inset]
     :yard => Setting.all
   }
 }

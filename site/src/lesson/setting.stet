@@ -15,10 +15,15 @@ pub table Setting | label: Str       | least: Int | most: Int | step: Int | unit
   ballast         | "Ballast"        | 0          | 800       | 10        | :tonnes
   fill            | "Tank filled"    | 0          | 100       | 5         | :percent
   dividers        | "Dividers"       | 0          | 5         | 1         | :count
+  vent_height     | "Vent height"    | 3          | 25        | 1         | :decimeters
+  vent_inset      | "Vents set in"   | 5          | 35        | 1         | :decimeters
 }
 
-// Returns none for a tank's setting on a ship that has no tank.
-pub fn Setting.on(self, ship: Ship) -> Int? {
+// Vents are kept apart from the Ship, so these leave it as it was.
+pub fn Setting.moves_vents(self) -> Bool { self is :vent_height | :vent_inset }
+
+// Returns none if the setting is for a tank or vents, and there are none.
+pub fn Setting.on(self, ship: Ship, vents: Vents?) -> Int? {
   match self {
     :deck_width => ship.hull.deck_width
     :bottom_width => ship.hull.bottom_width
@@ -30,14 +35,16 @@ pub fn Setting.on(self, ship: Ship) -> Int? {
     :ballast => ship.ballast
     :fill => (try ship.tank).percent_full
     :dividers => (try ship.tank).dividers
+    :vent_height => (try vents).height
+    :vent_inset => (try vents).inset
   }
 }
 
 // A hand can drag a corner past its limit, so a value that's out of range stops at the end.
-pub fn Setting.adjust(self, edit ship: Ship, wanted: Int) {
+pub fn Setting.adjust(self, edit ship: Ship, edit vents: Vents?, wanted: Int) {
   claim never panics
-  claim if @on(old ship) is not none { @on(ship) == wanted.clamp(@least, @most) }
-  claim every other: Setting { other == self or other.on(ship) == other.on(old ship) }
+  claim if @on(old ship, old vents) is not none { @on(ship, vents) == wanted.clamp(@least, @most) }
+  claim every other: Setting { other == self or other.on(ship, vents) == other.on(old ship, old vents) }
 
   value = wanted.clamp(@least, @most)
   match self {
@@ -51,30 +58,7 @@ pub fn Setting.adjust(self, edit ship: Ship, wanted: Int) {
     :ballast => ship.ballast = value
     :fill => if edit ship.tank is some(tank) { tank.percent_full = value }
     :dividers => if edit ship.tank is some(tank) { tank.dividers = value }
-  }
-}
-
-// These are in decimeters.
-pub table VentSetting | label: Str     | least: Int | most: Int {
-  vent_height         | "Vent height"  | 3          | 25
-  vent_inset          | "Vents set in" | 5          | 35
-}
-
-pub fn VentSetting.on(self, vents: Vents) -> Int {
-  match self {
-    :vent_height => vents.height
-    :vent_inset => vents.inset
-  }
-}
-
-pub fn VentSetting.adjust(self, edit vents: Vents, wanted: Int) {
-  claim never panics
-  claim @on(vents) == wanted.clamp(@least, @most)
-  claim every other: VentSetting { other == self or other.on(vents) == other.on(old vents) }
-
-  value = wanted.clamp(@least, @most)
-  match self {
-    :vent_height => vents.height = value
-    :vent_inset => vents.inset = value
+    :vent_height => if edit vents is some(fitted) { fitted.height = value }
+    :vent_inset => if edit vents is some(fitted) { fitted.inset = value }
   }
 }

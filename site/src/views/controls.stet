@@ -1,23 +1,14 @@
 // The controls that change the ship.
 import ../lab
-import ../lesson/setting { Setting, Unit, VentSetting }
+import ../lesson/setting { Setting }
 import ../lesson/wording
 import ./track { Track }
 
 pub view Sliders() {
   <div class="sliders">
     for setting in lab.settings key setting {
-      if setting.on(lab.ship) is some(amount) {
-        <Slider
-          id="set-{setting.name}"
-          label={setting.label}
-          amount={amount}
-          unit={setting.unit}
-          min={setting.least}
-          max={setting.most}
-          step={setting.step}
-          on.adjust={lab.adjust(setting, value)}
-        />
+      if setting.on(lab.ship, lab.vents) is some(amount) {
+        <Slider setting={setting} amount={amount}/>
         // Cargo has more values than its track has pixels, and two goals need one exactly.
         if setting == :cargo {
           <div class="steps">
@@ -26,44 +17,22 @@ pub view Sliders() {
         }
       }
     }
-    if lab.vents is some(vents) {
-      for setting in VentSetting.all key setting {
-        <Slider
-          id="set-{setting.name}"
-          label={setting.label}
-          amount={setting.on(vents)}
-          unit={:decimeters}
-          min={setting.least}
-          max={setting.most}
-          on.adjust={lab.adjust_vents(setting, value)}
-        />
-      }
-    }
   </div>
 }
 
-view Slider(
-  id: HtmlName,
-  label: Str,
-  amount: Int,
-  unit: Unit,
-  min: Int,
-  max: Int,
-  step: Int = 1,
-  on.adjust: Int,
-) {
-  live reading = wording.amount(amount, unit)
+view Slider(setting: Setting, amount: Int) {
+  live reading = wording.amount(amount, setting.unit)
 
-  <label for={id}>{label}</label>
+  <label for="set-{setting.name}">{setting.label}</label>
   <Track
-    id={id}
+    id="set-{setting.name}"
     class="track"
-    min={min}
-    max={max}
-    step={step}
+    min={setting.least}
+    max={setting.most}
+    step={setting.step}
     aria-valuetext={@reading}
     amount={amount}
-    on.adjust={on.adjust(value)}
+    on.adjust={lab.adjust(setting, value)}
   />
   <span class="reading">{@reading}</span>
 }

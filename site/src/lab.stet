@@ -3,7 +3,7 @@
 import router
 import ./lesson/bench { Bench }
 import ./lesson/drag { Drag }
-import ./lesson/goal { Goal }
+import ./lesson/goal { Goal, goals_of }
 import ./lesson/passage { Passage }
 import ./lesson/question { Answer }
 import ./lesson/setting { Setting }
@@ -11,6 +11,7 @@ import ./physics/curve { curve_of, outlook_of }
 import ./physics/geometry { Point }
 import ./physics/stance { capacity_of, float, metacentric_height }
 import ./physics/survey { survey_of }
+import ./ticks { goal_ticks }
 
 // Each passage keeps its own experiment, so the reader can look back without losing anything.
 var benches: List<Bench> = Passage.all.map(each_passage => Bench(each_passage))
@@ -52,34 +53,16 @@ live first_ship = @passage.first_ship()
 live first_arms = curve_of(@first_ship)?.arms() else []
 pub live earlier_arms = if @ship == @first_ship { [] } else { @first_arms }
 
-// A goal stays achieved after the ship has changed again.
-pub var achieved = Set<Goal>()
-pub live goals = Goal.all.filter(goal => goal.passage == @passage)
+pub live goals = goals_of(@passage)
 live goals_met_now = @goals.filter(goal => goal.is_met(@ship, @known_outlook, @survey))
-live lasting_goals_met_now = @goals_met_now.filter(goal => goal.has_to_last())
+live ticks = goal_ticks(@goals_met_now)
 
-task note_goals {
-  restart on @goals_met_now
-
-  for goal in @goals_met_now {
-    if not goal.has_to_last() { @achieved.add(goal) }
-  }
-}
-
-// Any break starts the second again, and so does leaving the passage.
-task note_lasting_goals {
-  run while not @lasting_goals_met_now.is_empty()
-  restart on @lasting_goals_met_now
-
-  await sleep(1s)
-  for goal in @lasting_goals_met_now { @achieved.add(goal) }
-}
-
+pub fn is_ticked(goal: Goal) -> Bool { @ticks.has(goal) }
 pub fn answer_in(asked: Passage) -> Answer? { @benches[Int(asked)].answer }
 
 pub fn is_finished(asked: Passage) -> Bool {
   if asked.question() is not none { return answer_in(asked) is not none }
-  Goal.all.all(goal => goal.passage != asked or @achieved.has(goal))
+  goals_of(asked).all(goal => is_ticked(goal))
 }
 
 pub fn open(chosen: Passage) {
@@ -88,7 +71,7 @@ pub fn open(chosen: Passage) {
 
 pub fn start_over() {
   @benches[@index] = Bench(@passage)
-  for goal in @goals { @achieved.swap_remove(goal) }
+  @ticks.forget(@goals)
 }
 
 pub fn adjust(setting: Setting, value: Int) { @benches[@index].adjust(setting, value) }

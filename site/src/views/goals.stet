@@ -4,7 +4,7 @@ import ../lab
 pub view Goals() {
   <ul class="goals" aria-label="Things to try" aria-live="polite">
     for goal in lab.goals key goal {
-      is_done = lab.achieved.has(goal)
+      is_done = lab.is_ticked(goal)
       <li class.done={is_done}>
         <Icon name={if is_done { icons.circle_check } else { icons.circle_dashed }}/>
         <span>

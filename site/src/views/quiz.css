@@ -12,8 +12,6 @@
 .quiz.close { border-left-color: var(--righting) }
 #result { gap: 0.1rem }
 
-.cover { position: fixed; z-index: 3 }
-
 label { font-size: 1rem; font-weight: 700 }
 small { color: var(--muted-foreground) }
 button { justify-self: start; margin-top: 0.3rem }

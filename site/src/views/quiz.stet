@@ -1,29 +1,8 @@
 // Asks for a guess, and then says how it turned out.
-import page
 import ../lab
 import ../lesson/question { Answer, Question }
+import ./sight { Cover }
 import ./track { Track }
-
-// Where the button was, just after the page has scrolled away from it. That place is covered, or
-// the second half of a double tap would seize the ship.
-var covered: page.Rect? = none
-
-action show_picture() {
-  overlap if running
-
-  button = page.rect("#try-guess")
-
-  // The report's focus may scroll the page too, so the picture is measured after that.
-  await next_draw()
-  picture = page.rect("#picture") else panic("the scene is always drawn")
-  (_, height) = Window.size()
-  if picture.y >= 0.0 and picture.y + picture.height <= F64(height) { return }
-
-  Window.scroll_into_view("picture")
-  @covered = button
-  await sleep(500ms)
-  @covered = none
-}
 
 // The children explain the answer, so they're held back until the guess has been tried.
 pub view Quiz(children: view()) {
@@ -33,16 +12,7 @@ pub view Quiz(children: view()) {
   } else if lab.open_question is some(question) {
     <Guess question={question}/>
   }
-  if @covered is some(place) {
-    <div
-      class="cover"
-      style.left="{place.x}px"
-      style.top="{place.y}px"
-      style.width="{place.width}px"
-      style.height="{place.height}px"
-      on.mousedown.prevent={}
-    ></div>
-  }
+  <Cover/>
 }
 
 view Guess(question: Question) {
@@ -51,7 +21,7 @@ view Guess(question: Question) {
     on.submit={
       lab.try_guess()
       Window.focus("result")
-      show_picture()
+      sight.show_picture("try-guess")
     }
   >
     <label for="guess">"Where will it stop recovering then?"</label>

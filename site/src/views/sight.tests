@@ -1,7 +1,7 @@
 // The ship is in sight while a guess is tried.
 import test_tabs { BrowserTab, css, wait }
-import ./lesson/passage { Passage }
-import ./reader { heel_reading, on_touch_screen, set, tap_along }
+import ../lesson/passage { Passage }
+import ../reader { heel_reading, on_touch_screen, set, tap_along }
 
 with test_tabs
 

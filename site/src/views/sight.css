@@ -1,0 +1,1 @@
+.cover { position: fixed; z-index: 3 }

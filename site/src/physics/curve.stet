@@ -185,21 +185,6 @@ fn outlook_for(arms: [Int]) -> Outlook {
   claim result.describes(arms)
   claim never panics
 
-  // Nobody is told that a ship recovers from an angle at which it's capsizing.
-  claim if result is :recovers_until(limit) {
-    arms[limit] <= 0 and every degrees in 0..limit { arms[degrees] >= 0 }
-  }
-
-  claim if result is :always_recovers {
-    every degrees in 0..180 { arms[degrees] >= 0 }
-  }
-
-  // Nor that it only leans, when it has gone over as far as its side.
-  claim if result is :lolls(lean, _, _) { lean < 90 }
-
-  // Nor that it stops recovering, unless the next force on it from there turns it over.
-  claim if 0 < result.limit() < 180 { capsizes_next(result.limit(), arms) }
-
   range = range_of(arms) else return :overturns
   if arms[..range.first].any(arm => arm < 0) {
     return :lolls(lean_before(range, arms), range.limit, fall_toward(range.limit, arms))

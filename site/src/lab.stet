@@ -41,8 +41,8 @@ pub live arms = @curve?.arms() else []
 pub live traced = @bench.traced
 pub live outlook = outlook_of(@curve)
 
-// This is none until the reader has traced the curve as far as the limit.
-pub live known_outlook = if @traced >= @outlook.limit() { some(@outlook) } else { none }
+// This is none until the reader has traced the curve to where the ship stops recovering, or its end.
+pub live known_outlook = if @traced < 180 and @outlook.still_recovers_at(@traced) { none } else { some(@outlook) }
 
 // This is none if the ship sinks, or has no vents.
 pub live survey = if @vents is some(fitted) { survey_of(@ship, fitted, @curve) } else { none }

@@ -61,7 +61,8 @@ pub fn Bench.try_guess(edit self) {
   // The answer is the limit of the ship that the reader then sees.
   claim if old @open_question() is some(question) {
     @ship == question.after
-      and @answer == Answer { guess: old @guess, limit: outlook_of(curve_of(@ship)).limit() }
+      and outlook_of(curve_of(@ship)).limit() is some(limit)
+      and @answer == Answer { guess: old @guess, limit }
   }
 
   question = @open_question() else return

@@ -1,5 +1,5 @@
 // The tasks that a passage sets, and what it takes to meet each one.
-import ../physics/curve { Outlook, curve_of }
+import ../physics/curve { Degrees, Outlook, curve_of }
 import ../physics/hull { in_meters }
 import ../physics/ship { CargoTonnes, Ship }
 import ../physics/stance { capacity_of }
@@ -54,8 +54,8 @@ fn passes_with_more(ship: Ship) -> Bool {
 }
 
 // A ship that lolls comes back only as far as its lean, which doesn't count.
-fn recovers_from(outlook: Outlook, degrees: Int) -> Bool {
-  outlook is not :lolls(_, _, _) and outlook.limit() > degrees
+fn recovers_from(outlook: Outlook, degrees: Degrees) -> Bool {
+  outlook is not :lolls(_, _, _) and outlook.still_recovers_at(degrees)
 }
 
 // The millimeter allows for rounding, when the cargo is exactly level with the deck.

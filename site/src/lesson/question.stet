@@ -10,7 +10,9 @@ pub data Answer { guess: Degrees, limit: Degrees }
 // A guess that's within this many degrees of the limit is called close.
 const close_enough = 3
 
-pub fn limit_of(ship: Ship) -> Degrees { outlook_of(curve_of(ship)).limit() }
+pub fn limit_of(ship: Ship) -> Degrees {
+  outlook_of(curve_of(ship)).limit() else panic("a question's ships both have a limit")
+}
 
 pub fn Answer.is_close(self) -> Bool { (@guess - @limit).abs() <= close_enough }
 

@@ -109,7 +109,7 @@ pub fn outlook(known: Outlook?, stiffness: F64?, flooding: Degrees? = none) -> T
     text.add(" Its GM is positive, but GM speaks only for the smallest heels.")
   }
 
-  if flooding is some(degrees) and (degrees < seen.limit() or seen.limit() == 180) {
+  if flooding is some(degrees) and seen.still_recovers_at(degrees) {
     text.add(" Its vents flood at {degrees}°.")
   }
 
@@ -121,7 +121,7 @@ fn fate(seen: Outlook) -> Text {
     :sinks => "This ship sinks."
     :overturns => "This ship can’t stay upright at all."
     :lolls(lean, last, fall) => {
-      beyond = if last < 180 { ", and turns over from {last}°" } else { "" }
+      beyond = if last is some(degrees) { ", and turns over from {degrees}°" } else { "" }
       caution = if fall == :may_go_too_far {
         " Its fall from upright may carry it too far."
       } else {

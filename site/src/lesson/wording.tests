@@ -28,13 +28,13 @@ test "a ship that lolls with no caution never falls as far as its limit" (ship: 
   lifts = List.filled_by(71, lift => Ship { ..ship, lift })
   unwarned = lifts.partition_point(lifted => not is_warned_of(lifted))
   for lifted in lifts[max(unwarned - 2, 0)..unwarned] {
-    known = outlook_of(curve_of(lifted))
-    if known is not :lolls(_, _, _) or known.limit() == 180 or is_warned_of(lifted) { continue }
+    :lolls(_, some(limit), _) = outlook_of(curve_of(lifted)) else continue
+    if is_warned_of(lifted) { continue }
 
     var roll = Roll()
     while not roll.is_still() {
       roll.advance(lifted, 0.05)
-      expect roll.heel.abs() < F64(known.limit())
+      expect roll.heel.abs() < F64(limit)
     }
   }
 }
@@ -53,7 +53,7 @@ test "GM is explained last, from the first value that reads as 0.01 m" {
 test "the vents come last, unless the ship stops recovering by the time that they flood" {
   expect outlook(:recovers_until(39), 1.0, flooding: 38).ends_with("39°. Its vents flood at 38°.")
   expect outlook(:recovers_until(38), 1.0, flooding: 38).ends_with("short of 38°.")
-  expect outlook(:lolls(20, 180, :stops_short), 0.01, flooding: 9)
+  expect outlook(:lolls(20, none, :stops_short), 0.01, flooding: 9)
     .ends_with("smallest heels. Its vents flood at 9°.")
   expect outlook(:overturns, -1.0, flooding: 1) == "This ship can’t stay upright at all."
 }

@@ -16,8 +16,8 @@ pub type Curve { pub readonly stances: List<Stance> } where stances.size == 181
 
 // The whole degrees from which the ship rights itself. `limit` is just past their end, and is what
 // naval architects call the angle of vanishing stability. Balanced degrees alone don't end a range,
-// so `limit` is 180 if the ship is never Capsizing after `first`.
-data Range { first: Degrees, limit: Degrees }
+// so there's no limit if the ship is never Capsizing after `first`.
+data Range { first: Degrees, limit: Degrees? }
 
 // A lolling ship gathers speed as it falls from upright, and so swings past its lean.
 pub type Fall = stops_short | may_go_too_far
@@ -26,9 +26,30 @@ pub type Outlook =
   | sinks
   | overturns
   // It won't stand upright, but can rest at the lean.
-  | lolls(lean: Degrees, limit: Degrees, fall: Fall)
+  | lolls(lean: Degrees, limit: Degrees?, fall: Fall)
   | recovers_until(Degrees)
   | always_recovers
+
+// The angle at which the ship stops recovering. There's none if it never starts, or never stops.
+pub fn Outlook.limit(self) -> Degrees? {
+  match self {
+    :sinks | :overturns | :always_recovers => none
+    :lolls(_, limit, _) => limit
+    :recovers_until(limit) => limit
+  }
+}
+
+// A ship that lolls counts too, though it comes back only as far as its lean.
+pub fn Outlook.still_recovers_at(self, degrees: Degrees) -> Bool {
+  claim result == match self {
+    :sinks | :overturns => false
+    :recovers_until(limit) => degrees < limit
+    :lolls(_, some(limit), _) => degrees < limit
+    :lolls(_, none, _) | :always_recovers => true
+  }
+
+  if @limit() is some(limit) { degrees < limit } else { self is not :sinks | :overturns }
+}
 
 // Returns none if the ship sinks.
 pub fn curve_of(ship: Ship) -> Curve? {
@@ -66,8 +87,7 @@ pub fn Curve.buoyancy_trail(self, heel: F64) -> List<Point> {
 // next force that way is Righting.
 pub fn Curve.turns_back_from(self, degrees: Degrees) -> Bool {
   // A ship on its side or beyond always does, if it's said to recover from there.
-  spec limit = outlook_of(some(self)).limit()
-  claim if on_its_side <= degrees and (degrees < limit or limit == 180) { result }
+  claim if on_its_side <= degrees and outlook_of(some(self)).still_recovers_at(degrees) { result }
 
   arms = @arms()
   inward = arms[..degrees].last_where(arm => arm != 0) else 0
@@ -94,7 +114,7 @@ fn range_of(arms: [Int]) -> Range? {
   require arms.size == 181
   claim (result is none) == (every degrees in 0..on_its_side { arms[degrees] <= 0 })
   claim if result is some(range) {
-    range.first < range.limit
+    range.first < (range.limit else 180)
       and (every degrees in 0..range.first { arms[degrees] <= 0 })
       and arms[range.first] > 0
       and ends_at(range.limit, arms)
@@ -109,7 +129,7 @@ fn range_of(arms: [Int]) -> Range? {
     if arms[degrees] > 0 { limit = degrees + 1 }
   }
 
-  Range { first, limit: 180 }
+  Range { first, limit: none }
 }
 
 // What each outlook tells the reader about the arms.
@@ -121,28 +141,27 @@ pub spec fn Outlook.describes(self, arms: [Int]) -> Bool {
   match self {
     :sinks | :overturns => false
     :lolls(lean, limit, fall) => {
-      lean < limit
+      lean < (limit else 180)
         and comes_to_rest_at(lean, arms)
         and ends_at(limit, arms)
-        and (fall == :may_go_too_far) == (limit < 180 and arms[..limit].sum() <= 0)
+        and (fall == :may_go_too_far) == (limit is some(end) and arms[..end].sum() <= 0)
     }
-    :recovers_until(limit) => limit < 180 and stands_up_to(limit, arms) and ends_at(limit, arms)
-    :always_recovers => stands_up_to(180, arms) and ends_at(180, arms)
+    :recovers_until(limit) => stands_up_to(limit, arms) and ends_at(limit, arms)
+    :always_recovers => stands_up_to(180, arms) and ends_at(none, arms)
   }
 }
 
 // Once the ship has begun to right itself, it's never Capsizing short of the limit. If there is a
 // limit, it's Righting just before it, and Capsizing next.
-spec fn ends_at(limit: Degrees, arms: [Int]) -> Bool {
+spec fn ends_at(limit: Degrees?, arms: [Int]) -> Bool {
   require arms.size == 181
 
-  limit > 0
-    and (every earlier in 0..limit {
-      if arms[earlier] > 0 {
-        every later in earlier..limit { arms[later] >= 0 }
-      }
-    })
-    and (limit == 180 or (arms[limit - 1] > 0 and capsizes_next(limit, arms)))
+  end = limit else 180
+  (every earlier in 0..end {
+    if arms[earlier] > 0 {
+      every later in earlier..end { arms[later] >= 0 }
+    }
+  }) and (limit is none or (0 < end < 180 and arms[end - 1] > 0 and capsizes_next(end, arms)))
 }
 
 // From this angle on, the ship is Capsizing before it's ever Righting.
@@ -190,7 +209,7 @@ fn outlook_for(arms: [Int]) -> Outlook {
     return :lolls(lean_before(range, arms), range.limit, fall_toward(range.limit, arms))
   }
 
-  if range.limit == 180 { :always_recovers } else { :recovers_until(range.limit) }
+  if range.limit is some(limit) { :recovers_until(limit) } else { :always_recovers }
 }
 
 // The curve crosses zero just before the range begins, and this is the nearer whole degree.
@@ -201,8 +220,8 @@ fn lean_before(range: Range, arms: [Int]) -> Degrees {
 
 // The arms add up to the work that it takes to heel the ship that far. If that's nothing, the fall
 // alone could take it there, and only the sea's drag holds it back.
-fn fall_toward(limit: Degrees, arms: [Int]) -> Fall {
-  if limit < 180 and arms[..limit].sum() <= 0 { :may_go_too_far } else { :stops_short }
+fn fall_toward(limit: Degrees?, arms: [Int]) -> Fall {
+  if limit is some(end) and arms[..end].sum() <= 0 { :may_go_too_far } else { :stops_short }
 }
 
 pub fn outlook_of(maybe_curve: Curve?) -> Outlook {
@@ -218,19 +237,20 @@ pub proof fn outlook_agrees_with_verdict(ship: Ship, degrees: Degrees) {
 
   spec outlook = outlook_of(curve_of(ship))
   spec verdict = float(ship, F64(degrees))?.verdict()
+  spec end = outlook.limit() else 180
   claim (outlook is :sinks) == (verdict is none)
   claim if outlook is :overturns and degrees < 90 { verdict != :righting }
-  claim if outlook is :recovers_until(_) | :always_recovers and degrees < outlook.limit() {
+  claim if outlook is :recovers_until(_) | :always_recovers and degrees < end {
     verdict != :capsizing
   }
 
   claim if outlook is :lolls(lean, limit, _) {
     (if degrees < lean { verdict != :righting })
-      and (if lean < degrees < limit { verdict != :capsizing })
+      and (if lean < degrees < (limit else 180) { verdict != :capsizing })
   }
 
-  claim if degrees == outlook.limit() - 1 and outlook.limit() < 180 { verdict == :righting }
-  claim if degrees == outlook.limit() and degrees < 180 { verdict != :righting }
+  claim if outlook.limit() is some(limit) and degrees == limit - 1 { verdict == :righting }
+  claim if outlook.limit() is some(limit) and degrees == limit { verdict != :righting }
 }
 
 // A ship that has started Righting is never Capsizing short of its limit. From its limit on, it's
@@ -238,19 +258,12 @@ pub proof fn outlook_agrees_with_verdict(ship: Ship, degrees: Degrees) {
 pub proof fn limit_divides_the_verdicts(curve: Curve, righting: Degrees) {
   require curve.stances[righting].verdict() == :righting
 
-  spec limit = outlook_of(some(curve)).limit()
-  claim every degrees in righting..limit { curve.stances[degrees].verdict() != :capsizing }
-  claim if 0 < limit <= righting and limit < 180 {
-    any degrees in limit..righting { curve.stances[degrees].verdict() == :capsizing }
+  spec outlook = outlook_of(some(curve))
+  claim every degrees in righting..180 {
+    if outlook.still_recovers_at(degrees) { curve.stances[degrees].verdict() != :capsizing }
   }
-}
 
-// The angle at which the ship stops recovering. It's 0 for one that doesn't recover at all.
-pub fn Outlook.limit(self) -> Degrees {
-  match self {
-    :sinks | :overturns => 0
-    :lolls(_, limit, _) => limit
-    :recovers_until(limit) => limit
-    :always_recovers => 180
+  claim if outlook.limit() is some(limit) and limit <= righting {
+    any degrees in limit..righting { curve.stances[degrees].verdict() == :capsizing }
   }
 }

@@ -18,8 +18,23 @@ test "each shape of curve has its outlook" {
   expect outlook_for(arms_righting_in([])) == :overturns
 }
 
+test "only a ship that starts to recover, and then stops, has a limit" {
+  for outlook in [Outlook.recovers_until(64), :lolls(12, 64, :stops_short)] {
+    expect outlook.limit() == 64
+    expect outlook.still_recovers_at(63) and not outlook.still_recovers_at(64)
+  }
+
+  for outlook in [Outlook.always_recovers, :lolls(12, none, :stops_short)] {
+    expect outlook.limit() is none and outlook.still_recovers_at(180)
+  }
+
+  for outlook in [Outlook.sinks, :overturns] {
+    expect outlook.limit() is none and not outlook.still_recovers_at(0)
+  }
+}
+
 test "a loll has to begin before the ship is on its side" {
-  expect outlook_for(arms_righting_in([(89, 180)])) == :lolls(89, 180, :stops_short)
+  expect outlook_for(arms_righting_in([(89, 180)])) == :lolls(89, none, :stops_short)
   expect outlook_for(arms_righting_in([(90, 180)])) == :overturns
 }
 
@@ -40,7 +55,7 @@ test "a fall may go too far if the arms short of the limit add up to zero or les
 
 test "a fall can't go too far if there's no limit" {
   arms = arms_righting_in([(89, 180)]).map(arm => min(arm, 1))
-  expect arms.sum() < 0 and outlook_for(arms) == :lolls(89, 180, :stops_short)
+  expect arms.sum() < 0 and outlook_for(arms) == :lolls(89, none, :stops_short)
 }
 
 test "a second hump doesn't count, since the ship can't get back from it" {
@@ -63,7 +78,7 @@ test "Balanced degrees end a recovery only if the ship is Capsizing next" {
 test "a lolling ship that's never Capsizing again has no limit" {
   var arms = arms_righting_in([(12, 180)])
   for degrees in [40, 178, 179] { arms[degrees] = 0 }
-  expect outlook_for(arms) == :lolls(12, 180, :stops_short)
+  expect outlook_for(arms) == :lolls(12, none, :stops_short)
 }
 
 test "a box with its weight at half of its depth stops recovering on its side" {

@@ -8,12 +8,7 @@ import ./plot { across }
 
 live scale = plot.scale_for(lab.arms + lab.earlier_arms)
 live traced_arms = List.filled_by(min(lab.arms.size, lab.traced + 1), degrees => lab.arms[degrees])
-
-live limit = if lab.known_outlook?.limit() is some(degrees) and 0 < degrees < 180 {
-  some(degrees)
-} else {
-  none
-}
+live limit = lab.known_outlook?.limit()
 
 fn choose(degrees: Int) {
   if lab.stance is none { return }
@@ -88,7 +83,7 @@ view Labels() {
   <text class="side capsizing" x="6" y="100%" dy="-6">"↓ capsizes it"</text>
   if not lab.earlier_arms.is_empty() {
     // It shares its line with the limit's flag, so it keeps to the other half.
-    is_left = lab.outlook.limit() is 91..=179
+    is_left = lab.outlook.limit() is some(degrees) and degrees > 90
     <text class="key" class.left={is_left} x={if is_left { "0" } else { "100%" }} y="-6">
       "- - - as it began"
     </text>

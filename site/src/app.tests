@@ -90,8 +90,7 @@ test "at 1366 by 768, the survey's summing-up stays in sight while any slider is
   tab = open_passage(passage)
   tab.resize(1366, 768)
   if passage == :yard { tab.click("Fit a tank") }
-  sliders = passage.settings().map(setting => "#set-{setting.name}")
-    + ["#heel"]
+  sliders = passage.settings().map(setting => "#set-{setting.name}") + ["#heel"]
   for scroll in [-2000.0, 2000.0] {
     for slider in sliders {
       tab.scroll_by(css("article"), 0.0, scroll)

@@ -3,7 +3,7 @@
 import router
 import ./lesson/bench { Bench }
 import ./lesson/drag { Drag }
-import ./lesson/goal { Goal, goals_of }
+import ./lesson/goal { Goal }
 import ./lesson/passage { Passage }
 import ./lesson/question { Answer }
 import ./lesson/setting { Setting }
@@ -41,8 +41,13 @@ pub live arms = @curve?.arms() else []
 pub live traced = @bench.traced
 pub live outlook = outlook_of(@curve)
 
-// This is none until the reader has traced the curve to where the ship stops recovering, or its end.
-pub live known_outlook = if @traced < 180 and @outlook.still_recovers_at(@traced) { none } else { some(@outlook) }
+// This is none until the reader has traced the curve to its end, or to where the ship stops
+// recovering.
+pub live known_outlook = if @traced < 180 and @outlook.still_recovers_at(@traced) {
+  none
+} else {
+  some(@outlook)
+}
 
 // This is none if the ship sinks, or has no vents.
 pub live survey = if @vents is some(fitted) { survey_of(@ship, fitted, @curve) } else { none }
@@ -53,7 +58,7 @@ live first_ship = @passage.first_ship()
 live first_arms = curve_of(@first_ship)?.arms() else []
 pub live earlier_arms = if @ship == @first_ship { [] } else { @first_arms }
 
-pub live goals = goals_of(@passage)
+pub live goals = Goal.all.filter(goal => goal.passage == @passage)
 live goals_met_now = @goals.filter(goal => goal.is_met(@ship, @known_outlook, @survey))
 live ticks = goal_ticks(@goals_met_now)
 
@@ -62,7 +67,7 @@ pub fn answer_in(asked: Passage) -> Answer? { @benches[Int(asked)].answer }
 
 pub fn is_finished(asked: Passage) -> Bool {
   if asked.question() is not none { return answer_in(asked) is not none }
-  goals_of(asked).all(goal => is_ticked(goal))
+  Goal.all.all(goal => goal.passage != asked or is_ticked(goal))
 }
 
 pub fn open(chosen: Passage) {

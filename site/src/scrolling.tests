@@ -78,8 +78,7 @@ test "a slider takes a tap that comes between two swipes, and nothing from eithe
 
 // The chart and every slider that's on the page. A slider that isn't named here fails the test.
 fn controls(tab: BrowserTab) -> List<Text> {
-  sliders = Setting.all.map(setting => "#set-{setting.name}")
-    + ["#heel", "#guess"]
+  sliders = Setting.all.map(setting => "#set-{setting.name}") + ["#heel", "#guess"]
   shown = sliders.filter(slider => tab.count(css(slider)) == 1)
   expect shown.size == tab.count(css("input[type=range]"))
   shown + ["#chart"]

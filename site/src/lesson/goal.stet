@@ -19,8 +19,6 @@ pub table Goal | passage: Passage | text: Str {
   lifeboat     | :yard            | "Build a lifeboat, which rights itself from any angle and passes the survey."
 }
 
-pub fn goals_of(passage: Passage) -> List<Goal> { Goal.all.filter(goal => goal.passage == passage) }
-
 // Any drag of Cargo to its end passes over these, so they count only if the reader stays there.
 pub fn Goal.has_to_last(self) -> Bool { self is :load_fully | :pass_fully }
 

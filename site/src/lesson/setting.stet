@@ -44,7 +44,9 @@ pub fn Setting.on(self, ship: Ship, vents: Vents?) -> Int? {
 pub fn Setting.adjust(self, edit ship: Ship, edit vents: Vents?, wanted: Int) {
   claim never panics
   claim if @on(old ship, old vents) is not none { @on(ship, vents) == wanted.clamp(@least, @most) }
-  claim every other: Setting { other == self or other.on(ship, vents) == other.on(old ship, old vents) }
+  claim every other: Setting {
+    other == self or other.on(ship, vents) == other.on(old ship, old vents)
+  }
 
   value = wanted.clamp(@least, @most)
   match self {

@@ -10,6 +10,15 @@ live scale = plot.scale_for(lab.arms + lab.earlier_arms)
 live traced_arms = List.filled_by(min(lab.arms.size, lab.traced + 1), degrees => lab.arms[degrees])
 live limit = lab.known_outlook?.limit()
 
+live filter = finger_filter(on.accept: choose(value))
+
+// The browser tells a slider's drag from a hover, but the chart has to do that for itself.
+var pressed_pointer: Int? = none
+
+fn offer_angle(event: PointerEvent) {
+  if @pressed_pointer == event.id { @filter.offer(plot.angle_under(event)) }
+}
+
 fn choose(degrees: Int) {
   if lab.stance is none { return }
 
@@ -17,15 +26,6 @@ fn choose(degrees: Int) {
 }
 
 pub view Chart() {
-  live filter = finger_filter(on.accept: choose(value))
-
-  // The browser tells a slider's drag from a hover, but the chart has to do that for itself.
-  var pressed_pointer: Int? = none
-
-  fn offer_angle(event: PointerEvent) {
-    if @pressed_pointer == event.id { @filter.offer(plot.angle_under(event)) }
-  }
-
   <div class="chart">
     <svg
       id="chart"

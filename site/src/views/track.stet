@@ -15,7 +15,8 @@ pub view Track(amount: Int, on.adjust: Int, ...input) {
     on.pointercancel={@filter.pointer_cancel()}
     on.touchstart={@filter.touch_start(event.handle)}
     // Unlike the chart, a slider takes values from the keys, so it has to be freed after a scroll.
-    // That waits for the touch to end, since a slider can go on following a finger that's scrolling.
+    // That waits for the touch to end, since a slider can go on following a finger that's
+    // scrolling.
     on.touchend={@filter.touch_end()}
     on.touchcancel={@filter.touch_end()}
   />

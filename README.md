@@ -1,35 +1,103 @@
 # Why a Hull Rights Itself
 
-A page for seeing a ship's stability before calculating it. Drag a cross section over and let go. The page finds the waterline and the center of the submerged area, and the sideways gap between weight and buoyancy traces the curve of righting arms.
+This web page is for trainees at a shipyard, who should see a ship's stability before they calculate it. You tip a ship's cross section over and let go, and the page shows why it comes back, or why it doesn't.
 
-Its eight passages heel the ship, load it until it sinks, reshape its hull, lift its cargo, thaw a half-full tank, divide that tank, survey a ship whose vents can flood, and end in a yard with three ships to design. The cargo, tank and divider passages ask where the ship will stop recovering, and then pull it over to your guess and let go. Whatever can be dragged has a slider too.
+A ship's weight pulls down through a point called G. The sea pushes up through B, the center of the part that's under water. As the ship leans, or *heels*, B moves, and the sideways gap between G and B becomes a lever. That lever is the *righting arm*, and the page draws its length at every angle as a curve. The angle where the ship stops recovering is its *limit*.
 
-It's written in Stet, whose pages are experimental, and it has been tried only in Chromium. It has no server. Running it needs Node 22.15 or later.
+In eight passages, you heel the ship, load it, reshape it, lift its cargo, thaw a tank, divide the tank, survey the ship, and design three of your own. It's a lesson, and not a tool for judging a real ship.
 
-    stet run --watch                  # serves it at http://127.0.0.1:8080
+## Running it
+
+You need Stet, the language that it's written in, and Node 22.15 or later. In this folder, run:
+
+    stet run
+
+It prints `Open http://127.0.0.1:8080`. Open that address, and try this:
+
+1. The first passage, "Push it over", shows an upright ship that weighs 1,700 t. It's "Balanced".
+2. Move the Heel slider under the picture to "30° starboard". The arrow keys move it a degree at a time. The ship is now "Righting", its righting arm is 1.042 m, and the page says "1,771 t·m turns it toward upright."
+3. Press "Let go". The ship rocks, and comes to rest at 0°.
+4. Move the slider to "100° starboard". The ship is "Capsizing", "Stops recovering" reads "at 76°", and the passage's goal is ticked.
+5. Press "Let go" again. The ship rolls over to 180°, and the page says "It’s upside down, and nothing turns it back."
+
+These commands are for working on it:
+
+    stet run --watch                  # serves it as you edit
     stet prove --thorough             # proves the claims
     stet test --thorough --scripts    # runs the tests, some of them in Chromium
-    stet release                      # writes the site to site/dist
+    stet release                      # writes the site, which needs no server, to site/dist
 
-## The controls
+Stet's pages are experimental, and this one has been tried only in Chromium. **No real phone has been tried,** so all touch in the tests is emulated.
 
-**Scrolling never changes a ship, a guess or a goal.** A swipe up or down from the chart or from any slider only scrolls, and does nothing if the page can go no farther. So a finger or a pen sets a value when it lifts from a tap, or once it has gone 16 pixels farther sideways than up or down. One that joins a scroll, or stops the page as it glides, isn't a tap. Pulling down doesn't reload the page. A drag in the ship's picture turns or reshapes the ship, and doesn't scroll.
+## What is proved, and what is only tested
 
-**A guess is tried in sight.** On a screen of at least 320 by 340, answering a question scrolls the ship's whole picture into sight, unless it's there already. The report takes the focus either way. For half a second after that scroll, a press where the button was does nothing, so that a double tap can't seize the ship.
+A proof covers every ship that the controls can make, and a test covers just the ones that it tries.
 
-**Every goal can be met with a mouse alone, or a finger alone.** Cargo has more values than its track has pixels, so it also has buttons that add or remove 10 t, and stop at 0 t and 3,000 t.
+| Subject | This is proved | This is only tested |
+|-|-|-|
+| Floating | The displaced water matches the weight at every angle, and an overloaded hull sinks. | The hull has the measurements on the sliders. |
+| Weights | The list adds up exactly, in whole tonnes. | A tank holds the right amount. |
+| The verdict | It follows the turning force. | G and B are in the right places. |
+| The limit | It agrees with the ship's own curve, to starboard. | It's the same to port. |
+| Rolling | A ship that's let go starts to turn with the force. | It ends up where the page says. |
+| Questions | The answer is the limit of the ship that you then see. | Each guess ends as its report says. |
+| The survey | The flooding angle, the six figures and the pass follow their rules. | Each check's Pass or Fail, and the count of failures, is right. |
+| Touch | The finger's rule lets no value through while it may be scrolling. | The chart and the sliders go by that rule. |
+| Errors | Floating a ship always ends, and can fail in just four ways. | Those never happen, and nothing else fails. |
+| The screen | The words for a verdict and a pass are chosen rightly. | They reach the screen, and all else on it is right. |
 
-**The heaviest cargo has to stand for a second.** Load's goal and Survey's first are ticked only once they've been met for one second without a break, with their passage open, however the cargo was set. Heeling is no break. Other goals are ticked at once. Every tick stays until "Start over".
+The proofs share three gaps:
 
-## The list of weights
+- **Where G and B are is only tested, and so is GM,** the ship's stiffness near upright. That includes what loose water and dividers do to G. Every arm, verdict, limit and survey figure rests on those. It's proved just that B is worked out from the hatched shape, and G from the ship at that heel. Tests compare them with textbook formulas, the sea's pressure on the plating, and the energy that heeling stores.
+- **The curve, and all that's read from it, is proved only at whole degrees to starboard.** It's proved that you can hold a ship only at a whole degree, but a rolling ship passes between them.
+- **That a ship is turned by the right angle is only tested,** since the prover can't follow `sin` and `cos`. Turning it is proved to keep its area, which the proofs take to be the trapezoid formula over its sides.
 
-Load, Tank, Dividers, Survey and the Yard list the ship's weights, under a bar that has a piece for each line. A divided tank has a line for each compartment in place of its own: "Tank 1", "Tank 2" and so on, from port to starboard. A tank that's empty or switched off has none. The lines are the same frozen or thawed, at any heel, afloat or sinking.
+## The rules
 
-The compartments share the water evenly, but the lines are whole tonnes and have to add up exactly. So any tonnes that are left over go one each to the first lines, and 535 t in three compartments reads 179 t, 178 t and 178 t. That's only how they're listed: the ship is floated with the same water in each.
+The rules that are marked ✓ are proved, within those gaps. The rest are only tested, unless they say otherwise.
 
-## Vents and the survey
+### Floating and sinking
 
-In Survey and the Yard, a ship has a vent on each side of its deck. Its flooding angle is the first whole degree at which a vent's mouth is at or under the waterline. It passes the survey if it floats, and each of six figures, rounded as it's shown, reaches its least:
+- ✓ The hull under the waterline displaces the weight to within 0.1 t, so the two agree in whole tonnes. The hatched shape is that part of the hull, and as it's drawn it's within 0.3 t. Tests find 0.01 t.
+- ✓ A hull's *capacity* is within 0.7 t of what all of it displaces. A ship sinks exactly when it weighs that much or more, and any other has a waterline.
+- ✓ Floating a ship can fail only if a sine and cosine are off the unit circle, the ballast doesn't fit in the hull, something with weight has no center, or G or B is over 20 m from the keel, sideways. Those four are checked on every call.
+
+### The list of weights
+
+Load, Tank, Dividers, Survey and the Yard list the ship's weights, under a bar that has a piece for each line.
+
+- ✓ The hull, and any ballast or cargo, have one line each, with their own weight. A tank has a line for each compartment, less than a tonne from an even share, or none if it's empty or switched off.
+- ✓ Lifting the cargo, freezing the tank or dividing it never changes the ship's weight.
+- A divided tank's lines are "Tank 1", "Tank 2" and so on, from port to starboard. Any tonnes that are left over go one each to the first lines, so 535 t in three reads 179 t, 178 t and 178 t. The ship is still floated with the same water in each.
+- The lines are the same frozen or thawed, at any heel, afloat or sinking.
+- A tank that's switched off counts for nothing, and comes back as it was. "Start over" forgets it.
+
+### The verdict and the outlook
+
+✓ The turning force is the weight times the righting arm, which is rounded to a millimeter, so an arm under half a millimeter counts as 0. The *verdict* is Righting when that force turns the ship toward upright, Balanced when it's zero, and Capsizing otherwise. So a ship is never called Righting while G is on the low side of B, or Capsizing while it's on the high side. A top-heavy ship that's falling toward a lean where it can rest is Capsizing too.
+
+✓ The *outlook* is the sentence that says what will become of a ship that floats. It's read from the curve like this:
+
+| The ship is said to | Exactly when |
+|-|-|
+| be unable to stay upright | It's never Righting short of 90°. |
+| right itself from any angle | It starts Righting short of 90°, and is never Capsizing up to 179°. |
+| recover until a limit | It starts Righting short of 90°, and is Capsizing later but not earlier. The limit is the degree after the last Righting one before that. |
+| *loll*, or rest at a lean | It's Capsizing at first, and starts Righting short of 90°. The lean is the degree nearest to that change, and any limit is found as above. |
+| risk falling too far as it lolls | It has a limit, and its arms short of the limit add up to zero or less. |
+
+- ✓ Once a ship has started Righting, it's never Capsizing short of its limit, though it may be Balanced there. From its limit on, it's Capsizing before it's ever Righting again.
+- A ship that's let go short of its limit comes back, and a lolling ship with no caution never falls as far as its limit. An upturned ship doesn't come back when the page says that nothing turns it back.
+- GM is the slope of the curve at upright, so it can be positive on a ship that's Capsizing a degree later. If a ship lolls or can't stay upright, and its GM shows as 0.01 m or more, its outlook says why.
+
+### Vents and the survey
+
+In Survey and the Yard, a ship has a vent on each side of its deck.
+
+- ✓ The vents' mouths are where the sliders say. Moving them leaves the ship that's weighed and floated, and its roll, as they were.
+- ✓ The *flooding angle* is the first whole degree at which a mouth is at or under the waterline, and the angle of the deck's edge is found in the same way. That a ship has both is checked on every call.
+- ✓ The draft is the upright waterline to the nearest centimeter, and the freeboard is the rest of the depth.
+- ✓ The page says "Passes the survey." just when the ship floats, and each of these figures, rounded as it's shown, reaches its least.
 
 | Check | Least |
 |-|-|
@@ -40,110 +108,62 @@ In Survey and the Yard, a ship has a vent on each side of its deck. Its flooding
 | Angle of the longest arm | 25° |
 | GM | 0.15 m |
 
-Only the arms at whole degrees up to and including the flooding angle count. Areas join them by straight lines, negative arms subtract, and an area with no span left is 0.000. The fourth check has a dash if the ship floods short of 30°. The fifth takes the first of equal arms, and has a dash if none is positive. A dash fails. The Yard's deck cargo and lifeboat have to pass, and its river barge is exempt.
+- ✓ Only the arms at whole degrees up to and including the flooding angle count. Areas join them by straight lines, negative arms subtract, and an area with no span left is 0.000.
+- ✓ The fourth check has a dash if the ship floods short of 30°. The fifth takes the first of equal arms, and has a dash if none is positive. A dash fails.
+- ✓ A ship that passes has no vent under water by 30°, and is Righting somewhere short of 90°. It isn't proved that such a ship never lolls.
 
-## Its rules
+### Questions and goals
 
-The proofs cover every ship that the controls can make. They share some gaps, which are listed once, under "Where the proofs stop". Below, G is the center of the ship's weight, and B is the center of its buoyancy.
+Cargo, Tank and Dividers ask where the ship will stop recovering, and then pull it over to your guess and let go. The other passages set goals.
 
-**Displaced water matches the weight.** It's proved that at every angle, the hull under the waterline displaces the ship's weight to within 0.1 t, so the two agree in the whole tonnes that are shown. The hatched shape is proved to be the hull cut at that waterline, and to displace the weight to within 0.3 t. Tests find that it's within 0.01 t.
+- ✓ A question's ship can't be changed until the question is answered. That the ship has a limit to ask about is checked on every call.
+- On a screen of at least 320 by 340, answering scrolls the ship's whole picture into sight, unless it's there already. The report takes the focus either way. For half a second after that scroll, a press where the button was does nothing, so that a double tap can't seize the ship.
+- ✓ Only a ship that passes can meet a goal in Survey or the Yard, but for the river barge, which is exempt.
+- Load's goal and Survey's first ask for the heaviest cargo, which in Survey is 1,260 t. They're ticked only once they've been met for one second without a break, with their passage open, however the cargo was set. Heeling is no break.
+- Other goals are ticked at once. Every tick stays until "Start over", even if the ship is changed.
 
-**An overloaded hull sinks.** It's proved that at every angle, a ship sinks exactly when it weighs at least its capacity, and that any other ship has a waterline. The capacity is proved to be within 0.7 t of what the whole hull displaces. That the hull has the measurements on the sliders is only tested.
+### The controls
 
-**Weights add up.** It's proved that each item is counted once, in whole tonnes, and that the lines of the list add up to the ship's weight. Lifting the cargo, freezing the tank or dividing it never changes that weight. How much a tank holds is only tested.
+- Whatever can be dragged has a slider too, and the keyboard keeps its focus at the Heel slider and its buttons.
+- Every goal can be met with a mouse alone, or a finger alone. Cargo has more values than its track has pixels, so it also has buttons that add or remove 10 t, and stop at 0 t and 3,000 t.
+- Scrolling never changes a ship, a guess or a goal. A swipe up or down from the chart or a slider only scrolls, or does nothing at the page's end. So a finger or a pen sets a value when it lifts from a tap, or once it has gone 16 pixels farther sideways than up or down. One that joins a scroll, or stops the page as it glides, isn't a tap. A real glide was tried only by hand, in Chromium.
+- ✓ A finger that has gone at least as far up or down as sideways isn't then taken for a drag, and lifting one that's scrolling gives no value.
+- A drag in the ship's picture turns or reshapes the ship, and doesn't scroll.
+- Pulling down is set not to reload the page, but that hasn't been tried.
 
-**Each compartment has a line.** It's proved that a tank with water in it has one line for each compartment, each less than a tonne from an even share, and that an empty or missing tank has none. The hull, and any ballast or cargo, have one line each, with their own weight. The lines' names and order, and which of them take the tonnes that are left over, are only tested.
+### The layout
 
-**The verdict follows the turning force.** The force is the weight times the sideways gap between G and B, which is rounded to a millimeter. It's proved that the verdict is Righting when the force turns the ship toward upright, Balanced when it's zero, and Capsizing otherwise. So a ship is never called Righting while G is on the low side of B, or Capsizing while it's on the high side.
-
-It's proved that a ship that's let go starts to turn the way that the force does. The rest of its roll is only tested.
-
-**The limit agrees with the curve.** The limit is the angle where a ship stops recovering. It's proved that the curve holds the ship's own righting arms, and that the outlook is read from it like this:
-
-| The ship is said to | Exactly when |
-|-|-|
-| sink | it weighs at least its capacity |
-| be unable to stay upright | it's never Righting short of 90° |
-| right itself from any angle | it starts Righting short of 90°, and is never Capsizing up to 179° |
-| recover until a limit | it starts Righting short of 90°, and is Capsizing later but not earlier. The limit is the degree after the last Righting one before that |
-| loll, or rest at a lean | it's Capsizing at first, and starts Righting short of 90°. The lean is the degree nearest to that change. Any limit is found as above |
-| risk falling too far as it lolls | it has a limit, and its arms short of the limit add up to zero or less |
-
-So once a ship has started Righting, it's never Capsizing short of its limit. From its limit on, it's Capsizing before it's ever Righting again. If it is Righting again, that's a second hump, which the outlook leaves out.
-
-How a ship then rolls is only tested. Tests find that it comes back from short of its limit, that a lolling ship with no caution never falls as far as its limit, and that an upturned ship doesn't come back when the page says that nothing turns it back.
-
-**A question is fair.** It's proved that its ship can't be changed until it's answered, and that the answer is the limit of the ship that the reader then sees.
-
-**A ship floods at its flooding angle, and at no whole degree before.** It's proved that this is the first whole degree at which a vent's mouth is at or under the waterline, and that the mouths are where the sliders say. The angle at which the deck's edge goes under is proved in the same way. That every ship has both angles is tested, and checked on every call.
-
-**A ship passes exactly when it floats and all six figures reach their least.** That's proved of the rounded figures, and the summing-up says "Passes the survey." just then. It's also proved that:
-
-- Each figure or dash follows from GM, or from the arms up to the flooding angle, as "Vents and the survey" says.
-- A ship that passes has no vent under water by 30°, and is Righting somewhere short of 90°. It isn't proved that such a ship never lolls.
-- Only a ship that passes can meet a goal in Survey or the Yard, but for the river barge's. A goal stays ticked when the ship is changed afterward.
-- The draft is the upright waterline to the nearest centimeter, and the freeboard is the rest of the depth.
-
-Each check's Pass or Fail, the count of failures, and that the heaviest cargo that passes is 1,260 t are only tested.
-
-**Vents change nothing else.** It's proved that moving them leaves the ship that's weighed and floated, and its roll, as they were.
-
-**A finger waits to be told from a scroll.** It's proved that no value is let through while a finger is undecided or scrolling, that one that has gone at least as far up or down as sideways isn't then taken for a drag, and that lifting one that's scrolling gives no value. That the chart and the sliders go by this, and that a tap or a drag does set a value, are only tested. So are the other three rules under "The controls".
-
-**Every ship floats or sinks.** It's proved that floating a ship always ends, and stops with an error only if one of these is false:
-
-- A sine and cosine lie on the unit circle.
-- The ballast fits in the hull.
-- Whatever has weight has a center.
-- G and B are within 20 m of the keel, sideways.
-
-Those are checked at run time. That they always hold is only tested, on generated ships and with every slider at its ends, down to a tonne or two in reserve. That surveying, rolling, dragging and drawing never stop with an error is only tested too.
-
-### Where the proofs stop
-
-**Where G and B are is only tested, and so is GM.** That includes how far loose water moves G, and what dividers do about it. Every arm, verdict, limit and survey figure rests on those. It's proved just that B is worked out from the hatched shape, and G from the ship at that heel. Tests compare them with textbook formulas, the sea's pressure on the plating, and the energy that heeling stores.
-
-**The curve, the limit, the flooding angle and the survey are proved only at whole degrees to starboard.** That port is the same is only tested. It's proved that a reader can hold a ship only at a whole degree, but a rolling ship passes between them.
-
-**That a ship is turned by the right angle is only tested,** since the prover can't follow `sin` and `cos`. Turning it is proved to keep its area, which the proofs take to be the trapezoid formula over its sides.
-
-**No proof covers what the page shows, or how a mouse or a finger reaches its rules.** The words for the verdict and for a pass are proved to be chosen rightly. That they reach the screen, for the ship that's on it, is only tested, as are all other sentences, printed figures and drawings.
-
-Page tests read back the figures, the weights, the curve, the hatched area, both centers and the tank's water, and heel a ship to see its outlook borne out. Tests also check that each guess ends as the page says, that each goal can be met, that a positive GM is explained when it should be, that a refitted tank is the same tank, that nothing hides G's or B's letter, and that the keyboard keeps its focus at the helm. Others read back the survey and the vents' warning, and check that no chart labels overlap or have anything drawn over them, that a phone shows all eight tabs and all six compartments' lines, and that the summing-up stays in sight at 1366 by 768.
-
-Tests of the controls swipe from the chart and every slider, answer each question at 30 sizes of screen, meet each goal with a mouse and with a finger, and compare the delayed ticks with a model. Their touch is emulated, and no real phone has been tried. Stopping a glide was checked in Chromium only by hand, and pulling down to reload not at all.
+- Nothing hides G's or B's letter. Within 0.9 m of each other they stand aside, and dots mark their true places.
+- The chart's labels don't overlap. They're drawn on top, so one can hide the dot at the end of the arm.
+- A phone shows all eight tabs and all six compartments' lines. At 1366 by 768, the survey's summing-up stays in sight.
 
 ## What it assumes
 
-- The ship has one section for all of its 40 m, in calm seawater of 1.025 t/m³. The deck is watertight, even with vents, the cargo is lashed, and only the hull floats. It's a lesson, and not a tool for judging a real ship.
+- The ship has one section for all of its 40 m, in calm seawater of 1.025 t/m³. The cargo is lashed, and only the hull floats.
+- The deck is watertight, even with vents. When one is under water, the page warns that a real ship would be flooding, but this one weighs the same and rolls as before.
 - The hull weighs 800 t whatever its shape, with its center at 55% of its depth. The lift and the dividers weigh nothing. The tank is as wide as the hull allows, so reshaping the hull changes how much it holds.
-- A tank that's switched off counts for nothing, and comes back as it was. "Start over" forgets it.
-- A ship with nothing in reserve counts as sinking.
-- An arm under half a millimeter counts as 0, and reads Balanced. Balanced degrees alone don't end a recovery, so a ship may read Balanced short of its limit.
 - The waterline is found to about a micron, so a mouth or a deck's edge that's within 5 microns of it is at it.
-- A top-heavy ship that's falling toward its angle of loll is called Capsizing, since the force turns it away from upright.
-- GM is the slope of the curve at upright, so it can be positive on a ship that's Capsizing a degree later. If a ship lolls or can't stay upright, and its GM shows as 0.01 m or more, its outlook says why.
 - No sea is perfectly calm, so a ship that's balanced drifts to the next whole degree at which there's a force, if that force would carry it on.
-- When G and B are within 0.9 m of each other, their letters stand aside, and dots mark their true places.
 - The rolling is sped up, and its inertia and damping are made up. A tank's water is drawn slopping about, but the forces take its surface to be level.
 
 ## Its limits
 
-- No water comes aboard through a vent. The page warns that a real ship would be flooding, but this one weighs the same and rolls as before.
-- A sinking ship has no waterline, so it gets no warning about its vents.
-- A loll begins short of 90°. A ship that would fall that far before it starts to right itself has overturned, and isn't said to loll.
-- The outlook is read from the curve alone, and a second hump stays out of it. So a ship that "turns over" may be caught by one, and a few come all the way back. The caution about a fall ignores the sea's drag, so a ship that gets it may still stop at its lean.
+- A curve that turns Righting again past the limit has a second hump, which the outlook leaves out. So a ship that "turns over" may be caught by one, and a few come all the way back. "Strongest" is the peak of the whole curve, even past the limit.
+- The caution about a lolling ship's fall ignores the sea's drag, so a ship that gets it may still stop at its lean.
 - A ship whose first degrees are Balanced still "recovers", though it may rest a few degrees over. The Tank passage's ship does, with its thawed tank 10% full.
-- "Strongest" is the peak of the whole curve, even past the limit.
+- A sinking ship has no waterline, so it gets no warning about its vents.
 - Cargo is on deck only when its base is at or above the deck. Cargo that's a few centimeters lower looks as if it's on deck, but doesn't meet the Yard's order.
 - The bar draws no piece under 4 pixels wide with its seam, so a very light one looks heavier than it is. The bar as a whole still ends at the ship's weight.
-- The chart's labels are drawn on top, so one can hide the dot at the end of the arm.
 - The page saves nothing, so a reload keeps just the passage. "Start over" doesn't ask first.
 
-## The code
+## A map of the code
 
-- site/src/physics/ has the rules and their proofs. Start with stance.stet and waterline.stet. vents.stet and survey.stet build on those, and sheet.stet makes the list of weights. strips.stet and rounding.stet hold only proofs about areas, and assumptions.stet lists what floating a ship checks at run time.
-- site/src/lesson/ has the passages, questions, goals and gestures, also as plain values.
-- site/src/lab.stet has the state, and site/src/views/ draws it. Draw any new slider with `Track`, in track.stet, since a bare one moves under a finger that's scrolling.
+It's all under site/src, and a file's tests are beside it.
+
+- physics/ has the physical rules and their proofs. Start with stance.stet and waterline.stet. curve.stet, vents.stet and survey.stet build on those, and sheet.stet makes the list of weights. strips.stet and rounding.stet hold only proofs about areas, and assumptions.stet lists the four ways that floating can fail.
+- lesson/ has the passages, settings, questions, goals and gestures, also as plain values. passage.stet says what each passage allows, and bench.stet is one passage's experiment.
+- lab.stet holds the experiments' state, and ticks.stet the goals' ticks.
+- app.stet and views/ draw the page. A view keeps only the state of a gesture that's under way. Draw any new slider with `Track`, in track.stet, since a bare one moves under a finger that's scrolling. It and the chart both wait by means of finger.stet.
+- reader.tests has the helpers with which every page test works the page and reads it. app.tests, reach.tests and scrolling.tests try the whole page, and extremes.tests floats ships with every slider at its ends.
 
 The page uses Stet's look, tabs, icons and data table. It leaves extra/gestures and extra/zoomable, which pan and zoom a picture, since a drag here turns the ship or pulls a corner, and the chart and the sliders have to leave a swipe to the browser. It leaves widgets/range_slider, since each slider has one thumb, and widgets/tooltips, since the terms are explained in the text, where a finger can reach them. The weights are a key to a bar, so they're a list and not a table.

@@ -1,7 +1,28 @@
 import test_tabs { BrowserTab, css, open_tab, role, wait }
-import ./reader { heel_reading, open_passage, set, verdict_and_heel }
+import ./reader { figure, heel_reading, is_ticked, open_passage, set, text_of, verdict_and_heel }
 
 with test_tabs
+
+test "the example in README.md goes just as it's shown" {
+  tab = open_tab("/")
+  expect text_of(tab, "h2") == "Push it over" and verdict_and_heel(tab) == ["Balanced", "0°"]
+  expect tab.is_visible("Weight 1,700 t")
+  set(tab, heel: 29)
+  tab.press_in(css("#heel"), "right")
+  expect verdict_and_heel(tab) == ["Righting", "30° starboard"]
+  expect figure(tab, "Righting arm") == "1.042 m"
+  expect text_of(tab, "#reason") == "1,771 t·m turns it toward upright."
+  tab.click("Let go")
+  wait(20s)
+  expect heel_reading(tab) == "0°" and not is_ticked(tab, "Find the angle")
+  set(tab, heel: 100)
+  expect verdict_and_heel(tab) == ["Capsizing", "100° starboard"]
+  expect figure(tab, "Stops recovering") == "at 76°" and is_ticked(tab, "Find the angle")
+  tab.click("Let go")
+  wait(20s)
+  expect heel_reading(tab) == "180°"
+  expect text_of(tab, "#reason") == "It’s upside down, and nothing turns it back."
+}
 
 test "a ship that's held over shows its righting force, and comes back when it's let go" {
   tab = open_tab("/")
